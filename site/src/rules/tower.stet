@@ -1,0 +1,91 @@
+// How the tower bends, and where its weight is. Nothing here is random, and nothing pushes on it.
+import ./point { Point }
+import ./sight { Sights }
+import ./species { Species }
+import ./ticks { tick_seconds }
+
+// The tower stands on a trunk, which tips once the weight is beyond either end.
+pub const trunk_half_width = 100.0
+pub const trunk_height = 52.0
+
+// From a tourist's feet to the shoulders, and from there to the eyes.
+pub const storey = 84.0
+pub const eye_rise = 19.0
+
+// Whoever stands on tilted shoulders inherits this share of their tilt, which smooths the curve.
+const inherited_tilt = 0.4
+
+// A leader that's closer than this draws only a gentle lean, so that nobody shivers about it.
+const arms_length = 110.0
+
+// Where a tourist is. Both angles are clockwise from upright.
+pub data Pose { species: Species, feet: Point, tilt: F64 = 0.0, foothold_tilt: F64 = 0.0 }
+
+pub fn Pose.above_feet(self, distance: F64) -> Point { @feet + Point(0.0, distance).tipped(@tilt) }
+pub fn Pose.shoulders(self) -> Point { @above_feet(storey) }
+pub fn Pose.eye(self) -> Point { @above_feet(storey + eye_rise) }
+
+pub data Load { weight: F64, position: Point }
+
+pub fn Pose.load(self) -> Load {
+  Load { weight: @species.weight, position: @above_feet(storey * 0.7) }
+}
+
+pub fn center_of(loads: [Load]) -> Point {
+  var moment = Point {}, weight = 0.0
+  for load in loads {
+    moment += load.position * load.weight
+    weight += load.weight
+  }
+
+  moment / weight
+}
+
+// The lean that a tourist wants, when its leader is at `offset` from its eye.
+pub fn wanted_lean(species: Species, offset: Point) -> F64 {
+  spec is_in_town = offset.x.abs() <= 1e4 and offset.y.abs() <= 1e4
+  claim if is_in_town and offset.x >= 0.001 { result > 0.0 }
+  claim if is_in_town and offset.x <= -0.001 { result < 0.0 }
+
+  // Height counts for little, so that an umbrella far overhead can still steer the ground floor.
+  reach = (offset.x * offset.x + 0.1 * (offset.y * offset.y) + arms_length * arms_length).sqrt()
+  species.keenness * (offset.x / reach)
+}
+
+// One tourist in the tower. `swing` is how fast the lean is changing.
+pub data Floor { species: Species, lean: F64 = 0.0, swing: F64 = 0.0 }
+
+// A lean follows its wish as a spring would, overshooting a little.
+fn Floor.lean_toward(edit self, wanted: F64) {
+  briskness = @species.briskness
+  @swing += (briskness * briskness * (wanted - @lean) - 1.4 * briskness * @swing) * tick_seconds
+  @lean += @swing * tick_seconds
+}
+
+// The floors go from the bottom up.
+pub data Tower { floors: List<Floor> }
+
+pub fn Tower.poses(self) -> List<Pose> {
+  claim result.size == @floors.size
+
+  var poses = List<Pose>(), feet = Point(0.0, trunk_height), foothold_tilt = 0.0
+  for floor in @floors {
+    tilt = floor.lean + inherited_tilt * foothold_tilt
+    pose = Pose { species: floor.species, feet, tilt, foothold_tilt }
+    feet = pose.shoulders()
+    foothold_tilt = tilt
+    poses.push(pose)
+  }
+
+  poses
+}
+
+pub fn Tower.sway(edit self, sights: Sights) {
+  claim @floors.size == old @floors.size
+
+  poses = @poses()
+  for i, pose in poses {
+    eye = pose.eye()
+    @floors[i].lean_toward(wanted_lean(pose.species, sights.leader_for(eye).position - eye))
+  }
+}
