@@ -5,7 +5,7 @@ import ./species { Species }
 import ./ticks { tick_seconds }
 
 // The tower stands on a trunk, which tips once the weight is beyond either end.
-pub const trunk_half_width = 100.0
+pub const trunk_half_width = 85.0
 pub const trunk_height = 52.0
 
 // From a tourist's feet to the shoulders, and from there to the eyes.
@@ -16,7 +16,10 @@ pub const eye_rise = 19.0
 const inherited_tilt = 0.4
 
 // A leader that's closer than this draws only a gentle lean, so that nobody shivers about it.
-const arms_length = 110.0
+const arms_length = 80.0
+
+// Carrying this many stone halves a lean, so the lower floors stiffen as the tower grows.
+const halving_burden = 55.0
 
 // Where a tourist is. Both angles are clockwise from upright.
 pub data Pose { species: Species, feet: Point, tilt: F64 = 0.0, foothold_tilt: F64 = 0.0 }
@@ -41,15 +44,16 @@ pub fn center_of(loads: [Load]) -> Point {
   moment / weight
 }
 
-// The lean that a tourist wants, when its leader is at `offset` from its eye.
-pub fn wanted_lean(species: Species, offset: Point) -> F64 {
-  spec is_in_town = offset.x.abs() <= 1e4 and offset.y.abs() <= 1e4
+// The lean that a tourist wants, when its leader is at `offset` from its eye and it carries
+// `burden` stone.
+pub fn wanted_lean(species: Species, offset: Point, burden: F64) -> F64 {
+  spec is_in_town = offset.x.abs() <= 1e4 and offset.y.abs() <= 1e4 and 0.0 <= burden <= 1e3
   claim if is_in_town and offset.x >= 0.001 { result > 0.0 }
   claim if is_in_town and offset.x <= -0.001 { result < 0.0 }
 
   // Height counts for little, so that an umbrella far overhead can still steer the ground floor.
   reach = (offset.x * offset.x + 0.1 * (offset.y * offset.y) + arms_length * arms_length).sqrt()
-  species.keenness * (offset.x / reach)
+  species.keenness * (offset.x / reach) / (1.0 + burden / halving_burden)
 }
 
 // One tourist in the tower. `swing` is how fast the lean is changing.
@@ -86,6 +90,7 @@ pub fn Tower.sway(edit self, sights: Sights) {
   poses = @poses()
   for i, pose in poses {
     eye = pose.eye()
-    @floors[i].lean_toward(wanted_lean(pose.species, sights.leader_for(eye).position - eye))
+    burden = poses[i + 1..].sum(above => above.species.weight)
+    @floors[i].lean_toward(wanted_lean(pose.species, sights.leader_for(eye).position - eye, burden))
   }
 }

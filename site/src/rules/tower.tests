@@ -26,9 +26,9 @@ test "the center of weight is nearer to the heavier load" {
 }
 
 test "three leaders bend the tower into an S" {
-  lures = [yellow(:rival, Point(300.0, 150.0)), yellow(:canary, Point(300.0, 1000.0))]
+  lures = [yellow(:rival, Point(300.0, 150.0)), yellow(:canary, Point(200.0, 950.0))]
   poses = settled(12, Sights { umbrella: Point(-200.0, 560.0), lures }).poses()
-  expect poses[1].tilt > 0.3 and poses[6].tilt < -0.3 and poses[11].tilt > 0.3
+  expect poses[2].tilt > 0.25 and poses[6].tilt < -0.3 and poses[11].tilt > 0.3
 }
 
 test "wherever the umbrella is held, everyone comes to lean toward it" (x: i8, y: u8) {

@@ -1,0 +1,34 @@
+// The way from the queue to the top of the tower.
+import math { pi }
+import ./point { Point }
+import ./tower { Pose, trunk_half_width, trunk_height }
+
+// This share of a climb goes on getting from the queue onto the trunk.
+const approach = 0.2
+
+pub fn queue_spot(place: F64) -> Point { Point(-trunk_half_width - 45.0 - 50.0 * place, 0.0) }
+
+// How far the climber has got onto the trunk, from 0 to 1. The trunk bears that much of its weight.
+pub fn boarded(progress: F64) -> F64 { min(progress / approach, 1.0) }
+
+// Where the climber's feet are, as `progress` goes from 0 to 1.
+pub fn feet_at(progress: F64, tower: [Pose]) -> Point {
+  if progress < approach {
+    share = boarded(progress)
+    hop = Point(0.0, 45.0 * (share.sqrt() * pi).sin())
+    return queue_spot(0.0).toward(Point(0.0, trunk_height), share) + hop
+  }
+
+  share = (progress - approach) / (1.0 - approach)
+  height = share * F64(tower.size)
+  floor = height.to_int_clamped(0, tower.size - 1)
+  bearer = tower[floor]
+  outward = Point(-44.0 * min(1.0, 4.0 * (share * pi).sin()), 0.0)
+  bearer.feet.toward(bearer.shoulders(), height - F64(floor)) + outward
+}
+
+test "a climb runs from the head of the queue to the top shoulders" {
+  tower = [Pose { species: :luncher, feet: Point(0.0, 52.0) }]
+  expect feet_at(0.0, tower) == Point(-130.0, 0.0)
+  expect feet_at(1.0, tower).distance_to(Point(0.0, 136.0)) < 0.001
+}

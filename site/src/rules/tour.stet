@@ -1,0 +1,132 @@
+// One attempt at a monument, from the first two tourists to a fall or a good look.
+import random
+import ./climb
+import ./lure { Lure, Route }
+import ./monument { Monument }
+import ./point { Point }
+import ./sight { Sights }
+import ./species { Species, party_of }
+import ./ticks { tick_seconds, ticks_per_second }
+import ./tower { Floor, Load, Pose, Tower, center_of, trunk_half_width }
+
+const first_floors = 2
+const climb_seconds = 5.0
+const umbrella_speed = 1600.0
+
+// The umbrella has to be this near the statue's eye, and the top tourist this near its level.
+pub const eye_radius = 70.0
+pub const look_ticks = 3 * ticks_per_second
+
+pub type Ending = fell | saw
+
+pub type Tour {
+  pub readonly monument: Monument,
+  pub readonly tower: Tower,
+  pub readonly sights: Sights,
+  // Those who aren't up yet. The first is on its way, and `progress` is how far it has got.
+  pub readonly queue: List<Species>,
+  pub readonly progress: F64 = 0.0,
+  pub readonly ticks: Int = 0,
+  pub readonly ticks_looking: Int = 0,
+}
+  // Nobody is lost on the way up, and the statue can't be seen until they're all there.
+  claim @tower.floors.size + @queue.size == @monument.party_size
+  claim @ticks_looking == 0 or @queue.is_empty()
+  // Nothing lures from off the stage.
+  claim every lure in @sights.lures { not lure.is_yellow() or @monument.stage().has(lure.position) }
+
+// The seed picks the party and the distractions' pace. Nothing after that is left to chance.
+pub fn Tour.new(monument: Monument, seed: Int) -> Tour {
+  var rng = random.new(seed), lures = List<Lure>()
+  party = party_of(monument.party_size, edit rng)
+  for route in monument.routes() {
+    pace = 0.85 + 0.3 * rng.float()
+    lures.push(Lure(Route { ..route, seconds_per_leg: route.seconds_per_leg * pace }))
+  }
+
+  Tour {
+    monument,
+    tower: Tower { floors: party[..first_floors].map(species => Floor { species }) },
+    sights: Sights { umbrella: Point(70.0, 330.0), lures },
+    queue: party[first_floors..],
+  }
+}
+
+pub fn Tour.climber(self) -> Pose? {
+  Pose { species: try @queue.first(), feet: climb.feet_at(@progress, @tower.poses()) }
+}
+
+// A climber follows the nearest yellow thing like anyone else, and stops to stare unless that's the
+// umbrella. This is what keeps a guide from parking in one safe spot.
+pub fn Tour.is_climbing(self) -> Bool {
+  climber = @climber() else return false
+  @sights.leader_for(climber.eye()).thing == :umbrella
+}
+
+pub fn Tour.center_of_weight(self) -> Point {
+  var loads = @tower.poses().map(pose => pose.load())
+  if @climber() is some(climber) {
+    load = climber.load()
+    loads.push(Load { ..load, weight: load.weight * climb.boarded(@progress) })
+  }
+
+  center_of(loads)
+}
+
+// Where the weight is, from -1 at the trunk's left end to 1 at its right.
+pub fn Tour.strain(self) -> F64 { @center_of_weight().x / trunk_half_width }
+
+pub fn Tour.ending(self) -> Ending? {
+  claim (result == some(Ending.fell)) == (@center_of_weight().x.abs() > trunk_half_width)
+  claim if result == some(Ending.saw) { @tower.floors.size == @monument.party_size }
+
+  if @center_of_weight().x.abs() > trunk_half_width { return :fell }
+  if @ticks_looking >= look_ticks { :saw } else { none }
+}
+
+// The top tourist looks only at what's yellow, so the umbrella has to lead its gaze to the eye.
+pub fn Tour.is_eye_to_eye(self) -> Bool {
+  claim if result { @queue.is_empty() }
+
+  poses = @tower.poses()
+  eye = (poses.last() else return false).eye()
+  @queue.is_empty()
+    and @sights.leader_for(eye).thing == :umbrella
+    and @sights.umbrella.distance_to(@monument.eye()) <= eye_radius
+    and (eye.y - @monument.eye().y).abs() <= eye_radius
+}
+
+// Moves on by one tick, in which the umbrella flies toward `aim`.
+pub fn Tour.advance(edit self, aim: Point) {
+  claim if old @ending() is not none { identical(self, old self) }
+
+  if @ending() is not none { return }
+  @ticks += 1
+  @fly_umbrella(aim)
+  @move_lures()
+  @tower.sway(@sights)
+  if @is_climbing() { @climb() }
+  if @is_eye_to_eye() { @ticks_looking += 1 }
+}
+
+fn Tour.fly_umbrella(edit self, aim: Point) {
+  gap = @monument.stage().nearest_to(aim) - @sights.umbrella
+  @sights.umbrella += gap.with_length(min(gap.length() * 18.0, umbrella_speed) * tick_seconds)
+}
+
+fn Tour.move_lures(edit self) {
+  stage = @monument.stage()
+  floors = @tower.floors.size
+  for edit lure in @sights.lures {
+    if floors >= lure.route.cue { lure.advance(stage) }
+  }
+}
+
+fn Tour.climb(edit self) {
+  if @queue.is_empty() { return }
+  @progress += tick_seconds / climb_seconds
+  if @progress >= 1.0 {
+    @tower.floors.push(Floor { species: @queue.remove(0) })
+    @progress = 0.0
+  }
+}

@@ -1,0 +1,72 @@
+import ./veteran { Veteran }
+
+fn hold(edit tour: Tour, aim: Point, seconds: Int) {
+  for _ in 0..seconds * ticks_per_second { tour.advance(aim) }
+}
+
+test "a climber who follows the umbrella is up in five seconds" {
+  var tour = Tour(:head, 1)
+  third = tour.queue[0]
+  hold(edit tour, Point(0.0, 300.0), 4)
+  expect tour.tower.floors.size == 2
+  hold(edit tour, Point(0.0, 300.0), 2)
+  expect tour.tower.floors.size == 3 and tour.tower.floors[2].species == third
+}
+
+test "the umbrella can't leave the stage" {
+  var tour = Tour(:head, 1)
+  hold(edit tour, Point(9000.0, -9000.0), 2)
+  expect tour.sights.umbrella.distance_to(Point(380.0, 0.0)) < 0.001
+}
+
+test "the umbrella is the only yellow thing at first" {
+  var tour = Tour(each(Monument.all), 1)
+  hold(edit tour, Point(0.0, 300.0), 8)
+  expect not tour.sights.lures.any(lure => lure.is_yellow())
+}
+
+test "a climber stops to stare at the marigolds, and goes on when it's fetched" {
+  var tour = Tour(:head, 1)
+  hold(edit tour, Point(0.0, 300.0), 24)
+
+  // It has stopped just where the two are equally near, so back away to leave it in no doubt.
+  hold(edit tour, Point(0.0, 260.0), 1)
+  progress = tour.progress
+  hold(edit tour, Point(0.0, 260.0), 2)
+  eye = (tour.climber() else panic("someone is climbing")).eye()
+  expect tour.sights.leader_for(eye).thing == :marigolds
+  expect tour.progress == progress and tour.tower.floors.size == 5
+  hold(edit tour, eye + Point(0.0, 60.0), 2)
+  expect tour.tower.floors.size == 6
+}
+
+// This works the weight out again from nothing but the leans, and shares no code with the tower.
+fn weight_offset(tour: Tour) -> F64 {
+  var x = 0.0, tilt = 0.0, moment = 0.0, weight = 0.0
+  for floor in tour.tower.floors {
+    tilt = floor.lean + 0.4 * tilt
+    moment += floor.species.weight * (x + 58.8 * tilt.sin())
+    weight += floor.species.weight
+    x += 84.0 * tilt.sin()
+  }
+
+  if tour.climber() is some(climber) {
+    borne = climber.species.weight * min(tour.progress * 5.0, 1.0)
+    moment += borne * climber.feet.x
+    weight += borne
+  }
+
+  moment / weight
+}
+
+test "the tower falls on the very tick that its weight passes the end of the trunk" {
+  side = each(-1.0, 1.0)
+  var tour = Tour(:head, 1), guide = Veteran { is_ambitious: false }
+  while tour.queue.size > 1 { guide.lead(edit tour) }
+  while tour.ending() is none and tour.ticks < 20_000 {
+    expect weight_offset(tour).abs() <= 85.0
+    tour.advance(tour.tower.poses()[2].eye() + Point(side * 120.0, 0.0))
+  }
+
+  expect tour.ending() == :fell and weight_offset(tour) * side > 85.0
+}

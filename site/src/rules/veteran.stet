@@ -1,0 +1,46 @@
+// A guide who plays by itself. It runs the tour behind the title, and shows in tests that every
+// monument can be seen. It decides only twice a second, as a person might.
+import ./point { Point }
+import ./sight { Sights }
+import ./ticks { ticks_per_second }
+import ./tour { Tour, eye_radius }
+import ./tower { center_of }
+
+const ticks_per_decision = ticks_per_second / 2
+
+// With `is_ambitious` it goes for the statue's eye, and without, it just keeps the tower up.
+pub data Veteran { is_ambitious: Bool, aim: Point = Point {} }
+
+pub fn Veteran.lead(edit self, edit tour: Tour) {
+  if tour.ticks % ticks_per_decision == 0 { @aim = @choose_aim(tour) }
+  tour.advance(@aim)
+}
+
+fn Veteran.choose_aim(self, tour: Tour) -> Point {
+  var aims: List<Point> = [@aim, tour.monument.eye() - Point(50.0, 0.0)]
+  for pose in tour.tower.poses() {
+    for side in [-120.0, -50.0, 50.0, 120.0] { aims.push(pose.eye() + Point(side, 0.0)) }
+  }
+
+  aims.min_by(aim => @cost(tour, aim)) else @aim
+}
+
+// Balance comes first, then getting on with the tour, and last of all a short flight.
+fn Veteran.cost(self, tour: Tour, aim: Point) -> F64 {
+  sights = Sights { ..tour.sights, umbrella: aim }
+  is_useful = if tour.climber() is some(climber) {
+    sights.leader_for(climber.eye()).thing == :umbrella
+  } else {
+    @is_ambitious == (aim.distance_to(tour.monument.eye()) <= eye_radius)
+  }
+
+  danger = (drift(tour, sights) / 10.0).powi(2)
+  danger + (if is_useful { 0.0 } else { 8.0 }) + 0.004 * aim.distance_to(@aim)
+}
+
+// How far off center the weight would be after a second of these sights.
+fn drift(tour: Tour, sights: Sights) -> F64 {
+  var tower = copy tour.tower
+  for _ in 0..ticks_per_second { tower.sway(sights) }
+  center_of(tower.poses().map(pose => pose.load())).x.abs()
+}
