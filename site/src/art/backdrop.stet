@@ -1,0 +1,13 @@
+// Everything that stands still. It has thousands of lines, so it's drawn once and kept.
+import ../rules/monument { Monument }
+import ../rules/point { Point }
+import ./camera { Camera }
+import ./pen { Pen }
+import ./town { draw_crowd, draw_town }
+
+pub fn draw_backdrop(pen: Pen, monument: Monument, camera: Camera) {
+  top_right = camera.to_square(Point(camera.width, 0.0))
+  bottom = camera.to_square(Point(0.0, camera.height)).y
+  draw_town(pen, top_right.x, bottom, top_right.y)
+  draw_crowd(pen)
+}

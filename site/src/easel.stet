@@ -1,0 +1,28 @@
+// Gets a canvas ready to be drawn on.
+import browser
+import ./art/camera { Camera }
+import ./art/pen { Pen }
+import ./rules/point { Point }
+
+// Wipes a canvas and gives it `size` pixels. The pen's origin is at the pixel `origin`.
+pub fn blank_sheet(canvas: HTMLCanvasElement, size: Point, origin: Point, scale: F64) -> Pen? {
+  (width, height) = (size.x.round().to_int_clamped(), size.y.round().to_int_clamped())
+  if canvas.width != width or canvas.height != height {
+    canvas.width = width
+    canvas.height = height
+  }
+
+  context = try canvas.get_context("2d")
+  context.reset_transform()
+  context.clear_rect(0, 0, width, height)
+  context.set_transform(scale, 0, 0, -scale, origin.x, origin.y)
+  context.line_cap = :round
+  context.line_join = :round
+  Pen { context }
+}
+
+// The same, with a pen that draws in the square's own units.
+pub fn blank_square(canvas: HTMLCanvasElement, camera: Camera, density: F64) -> Pen? {
+  size = Point(camera.width, camera.height) * density
+  blank_sheet(canvas, size, camera.to_picture(Point {}) * density, camera.scale * density)
+}
