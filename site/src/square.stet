@@ -2,17 +2,18 @@
 import browser
 import ./art/backdrop { draw_backdrop }
 import ./art/camera { Camera }
+import ./art/scene { draw_scene }
 import ./easel { blank_square }
+import ./rules/figure { all_figures }
 import ./rules/monument { Monument }
+import ./session
 
 // Fine hatching shimmers at one pixel to the point, so the backdrop always has two.
 const backdrop_density = 2.0
 
-var shown = Monument.head
-
 fn camera_for(canvas: HTMLCanvasElement) -> Camera? {
   if canvas.client_width == 0 or canvas.client_height == 0 { return none }
-  Camera(@shown.stage(), F64(canvas.client_width), F64(canvas.client_height))
+  Camera(session.current.monument.stage(), F64(canvas.client_width), F64(canvas.client_height))
 }
 
 fn keep_backdrop(canvas: HTMLCanvasElement) {
@@ -20,14 +21,28 @@ fn keep_backdrop(canvas: HTMLCanvasElement) {
   loop {
     _ = await Window.next_frame()
     camera = camera_for(canvas) else continue
-    if drawn == some((@shown, camera)) { continue }
-    draw_backdrop(blank_square(canvas, camera, backdrop_density) else return, @shown, camera)
-    drawn = (@shown, camera)
+    if drawn == some((session.current.monument, camera)) { continue }
+    draw_backdrop(
+      blank_square(canvas, camera, backdrop_density) else return,
+      session.current.monument,
+      camera,
+    )
+    drawn = (session.current.monument, camera)
+  }
+}
+
+fn animate(canvas: HTMLCanvasElement) {
+  loop {
+    _ = await Window.next_frame()
+    camera = camera_for(canvas) else continue
+    pen = blank_square(canvas, camera, window.device_pixel_ratio) else return
+    draw_scene(pen, session.current, all_figures(session.current))
   }
 }
 
 pub view Square() {
   <div class="square">
     <canvas id="backdrop" aria-hidden="true" on.mount={await keep_backdrop(element)}></canvas>
+    <canvas id="scene" role="img" aria-label="The tower" on.mount={await animate(element)}></canvas>
   </div>
 }

@@ -17,6 +17,9 @@ const umbrella_speed = 1600.0
 pub const eye_radius = 70.0
 pub const look_ticks = 3 * ticks_per_second
 
+// Past this share of the way to the trunk's end, everyone looks alarmed.
+pub const dangerous_strain = 0.65
+
 pub type Ending = fell | saw
 
 pub type Tour {
@@ -75,6 +78,8 @@ pub fn Tour.center_of_weight(self) -> Point {
 
 // Where the weight is, from -1 at the trunk's left end to 1 at its right.
 pub fn Tour.strain(self) -> F64 { @center_of_weight().x / trunk_half_width }
+
+pub fn Tour.is_in_danger(self) -> Bool { @strain().abs() > dangerous_strain }
 
 pub fn Tour.ending(self) -> Ending? {
   claim (result == some(Ending.fell)) == (@center_of_weight().x.abs() > trunk_half_width)

@@ -1,0 +1,58 @@
+// Everyone in the party, as they should be drawn.
+import ./climb { boarded, queue_spot }
+import ./point { Point }
+import ./sight { Leader, Sights }
+import ./tour { Tour }
+import ./tower { Pose, wanted_lean }
+
+pub type Role = standing | climbing | queueing | falling
+
+// Only this file can make one, so a gaze can't be drawn toward anything but the tourist's leader.
+pub type Figure { pub readonly pose: Pose, pub readonly role: Role, pub readonly leader: Leader }
+
+pub fn Figure.new(pose: Pose, role: Role, sights: Sights) -> Figure {
+  claim identical(result.leader, sights.leader_for(result.pose.eye()))
+
+  Figure { pose, role, leader: sights.leader_for(pose.eye()) }
+}
+
+pub fn Figure.is_loyal(self) -> Bool { @leader.thing == :umbrella }
+
+pub fn Figure.gaze(self) -> Point { @leader.position - @pose.eye() }
+
+// This is -1 for left, and 1 for right.
+pub fn Figure.facing(self) -> F64 {
+  if @gaze().x < 0.0 { -1.0 } else { 1.0 }
+}
+
+// From the bottom up.
+pub fn tower_figures(tour: Tour) -> List<Figure> {
+  tour.tower.poses().map(pose => Figure(pose, :standing, tour.sights))
+}
+
+// The tower, then the climber, and then the queue.
+pub fn all_figures(tour: Tour) -> List<Figure> {
+  var figures = tower_figures(tour)
+  climber = tour.climber() else return figures
+  figures.push(Figure(craning(climber, tour.sights), :climbing, tour.sights))
+  for i, species in tour.queue[1..] {
+    feet = queue_spot(F64(i) + 1.0 - boarded(tour.progress))
+    figures.push(Figure(craning(Pose { species, feet }, tour.sights), :queueing, tour.sights))
+  }
+
+  figures
+}
+
+// Those who aren't in the tower yet lean too, though only for show.
+fn craning(pose: Pose, sights: Sights) -> Pose {
+  offset = sights.leader_for(pose.eye()).position - pose.eye()
+  Pose { ..pose, tilt: 0.25 * wanted_lean(pose.species, offset, 0.0) }
+}
+
+test "the whole party is there, and at first they all watch the umbrella" {
+  tour = Tour(:head, 1)
+  figures = all_figures(tour)
+  expect figures.map(figure => figure.role)[..4] == [:standing, :standing, :climbing, :queueing]
+  expect figures.size == 8 and figures.all(figure => figure.leader.position == tour.sights.umbrella)
+  expect figures[2..].all(figure => figure.pose.tilt > 0.0)
+}
