@@ -61,14 +61,14 @@ fn draw_front(pen: Pen, pot: Point) {
     hatch(pen, arch, tilt: 1.57, ink: :gray)
     pen.line(arch, ink: :slate)
     var sill = pot.y - 40.0
-    while sill > 215.0 {
+    while sill > 195.0 {
       pen.placed(Point(x, sill), () => draw_window(pen))
       sill -= 110.0
     }
   }
 
-  pen.shape(box(left + 14.0, 168.0, width - 36.0, 32.0), :paper)
-  pen.write("HOTEL BELLEVUE", Point(left + width / 2.0, 177.0), 19.0, face: :spaced, room: 240.0)
+  pen.shape(box(left + 14.0, 146.0, width - 36.0, 26.0), :paper)
+  pen.write("HOTEL BELLEVUE", Point(left + width / 2.0, 153.0), 17.0, face: :spaced, room: 240.0)
   draw_bracket(pen, pot - Point(0.0, 46.0))
 }
 

@@ -68,10 +68,10 @@ pub fn Pen.write(
 pub fn Pen.placed(
   self,
   point: Point,
-  draw: fn(),
   tilt: F64 = 0.0,
   size: F64 = 1.0,
   facing: F64 = 1.0,
+  draw: fn(),
 ) {
   @context.save()
   @context.translate(point.x, point.y)

@@ -22,7 +22,7 @@ pub table plumage_of(species: Species) -> Plumage {
   :snapper   => Plumage(:rose, :navy, :brown, :black, :checks)
   :mapper    => Plumage(:verdigris, :leather, :tan, :leather, :buttons)
   :dozer     => Plumage(:rose, :blue, :fair, :gray, :stripes)
-  :haggler   => Plumage(:navy, :white, :fair, :black, :buttons)
+  :magpie    => Plumage(:navy, :white, :fair, :black, :buttons)
   :dauber    => Plumage(:navy, :black, :tan, :black, :stripes)
   :aunt      => Plumage(:green, :plum, :brown, :stone, :skirt)
   :straggler => Plumage(:haze, :leather, :fair, :leather, :buttons)
@@ -55,7 +55,7 @@ pub fn draw_hat(pen: Pen, species: Species) {
       pen.shape("M 14 12 C 6 36 -28 34 -32 6 Q -22 16 -16 9 Z", :blue)
       pen.shape(circle(-32.0, 3.0, 4.5), :white)
     }
-    :haggler => {
+    :magpie => {
       pen.shape("M -12 12 L -8 30 8 30 12 12 Z", :scarlet)
       pen.line("M 0 31 Q -18 34 -19 14", width: 2.6)
     }
@@ -111,8 +111,7 @@ pub fn draw_belongings(pen: Pen, species: Species) {
       pen.shape("M -5 10 L 0 -7 5 10 Z", :tan)
       pen.shape(circle(0.0, 14.0, 6.0), :rose)
     }
-    :haggler =>
-      pen.shape("M -4 0 v -5 C -16 -12 -6 -20 -4 -26 h 8 C 6 -20 16 -12 4 -5 v 5 Z", :blue)
+    :magpie => pen.shape("M -4 0 v -5 C -16 -12 -6 -20 -4 -26 h 8 C 6 -20 16 -12 4 -5 v 5 Z", :blue)
     :dauber => {
       pen.shape(oval(-6.0, 2.0, 13.0, 9.0), :plaster)
       pen.dashes("M -14 0 Q -10 8 0 6", 0.1, 6.0, 4.0, :scarlet)

@@ -1,13 +1,37 @@
 // Everything that moves, from back to front.
 import ../rules/figure { Figure }
-import ../rules/tour { Tour, look_ticks }
+import ../rules/tour { Tour }
+import ./marks { draw_goal, draw_ooh, draw_plumb_line, draw_trunk, draw_warning }
 import ./pen { Pen }
 import ./statue { draw_statue_eyes }
+import ./things { draw_lure, draw_rival, draw_umbrella }
 import ./tourist { draw_body, draw_face, draw_pointing_arm, draw_sightline }
 
 pub fn draw_scene(pen: Pen, tour: Tour, figures: [Figure]) {
-  draw_statue_eyes(pen, tour.monument, F64(tour.ticks_looking) / F64(look_ticks))
+  draw_statue_eyes(pen, tour.monument, tour.share_seen())
+  for lure in tour.sights.lures {
+    if lure.route.thing == :rival { draw_rival(pen, lure) }
+  }
+
+  draw_trunk(pen)
   draw_party(pen, tour, figures)
+  if tour.ending() is none { draw_prompts(pen, tour) }
+
+  // Nothing may hide a lure, so they go in front.
+  for lure in tour.sights.lures { draw_lure(pen, lure) }
+  pen.placed(tour.sights.umbrella, () => draw_umbrella(pen))
+}
+
+fn draw_prompts(pen: Pen, tour: Tour) {
+  if tour.climber() is some(climber) {
+    if not tour.is_climbing() { draw_ooh(pen, climber.eye()) }
+  } else {
+    draw_goal(pen, tour)
+  }
+
+  for lure in tour.sights.lures {
+    if lure.is_warning() { draw_warning(pen, lure) }
+  }
 }
 
 // Sightlines cross the bodies, and faces go on last, so that every gaze can be read.
@@ -26,6 +50,7 @@ fn draw_party(pen: Pen, tour: Tour, figures: [Figure]) {
     draw_pointing_arm(pen, figure)
   }
 
+  draw_plumb_line(pen, tour)
   is_alarmed = tour.is_in_danger()
   for figure in reverse figures { draw_face(pen, figure, is_alarmed: is_alarmed) }
 }

@@ -13,15 +13,15 @@ fn girth(species: Species) -> F64 { 3.0 + 1.6 * species.weight }
 pub fn draw_body(pen: Pen, figure: Figure, stride: F64 = 0.0) {
   pose = figure.pose
   plumage = plumage_of(pose.species)
-  pen.placed(pose.feet, () => {
+  pen.placed(pose.feet, tilt: pose.tilt, () => {
     for side in [-1.0, 1.0] {
       foot = Point(side * 20.0, 16.0 * max(side * stride, 0.0))
       draw_leg(pen, side, foot.tipped(pose.foothold_tilt - pose.tilt), plumage.legs)
     }
 
     draw_coat(pen, girth(pose.species), plumage)
-    pen.placed(Point {}, () => draw_spare_arm(pen, pose.species), facing: figure.facing())
-  }, tilt: pose.tilt)
+    pen.placed(Point {}, facing: figure.facing(), () => draw_spare_arm(pen, pose.species))
+  })
 }
 
 fn draw_leg(pen: Pen, side: F64, foot: Point, ink: Ink) {
@@ -71,11 +71,11 @@ pub fn draw_pointing_arm(pen: Pen, figure: Figure) {
   plumage = plumage_of(pose.species)
   shoulder = pose.feet + Point(19.0 * figure.facing(), 77.0).tipped(pose.tilt)
   aim = figure.leader.position - shoulder
-  pen.placed(shoulder, () => {
+  pen.placed(shoulder, tilt: aim.x.atan2(aim.y), () => {
     pen.limb("M 0 32 V 44", 2.2, plumage.skin)
     pen.limb("M 0 0 Q {3.0 * figure.facing()} 14 0 27", 6.5, plumage.coat)
     pen.shape(circle(figure.facing(), 33.0, 4.2), plumage.skin)
-  }, tilt: aim.x.atan2(aim.y))
+  })
 }
 
 pub fn draw_face(pen: Pen, figure: Figure, is_alarmed: Bool = false) {
@@ -84,27 +84,22 @@ pub fn draw_face(pen: Pen, figure: Figure, is_alarmed: Bool = false) {
   elevation = figure.gaze().y.atan2(figure.gaze().x.abs())
 
   // The neck turns half of the way, and the eyes do the rest.
-  pen.placed(
-    figure.pose.eye(),
-    () => {
-      pen.shape(oval(0.0, -1.0, 16.5, 17.5), plumage.skin, outline: 1.4)
-      pen.shape("M -4 16 C -20 14 -21 -4 -13 -11 Q -12 4 -4 16 Z", plumage.hair, outline: 0.9)
-      pen.line("M -9 -8 l 3 -5 m 0 6 l 4 -8 m -1 7 l 3 -7", width: 0.5)
-      if is_alarmed {
-        pen.fill(oval(7.0, -11.0, 3.6, 4.6), :black)
-      } else {
-        pen.line("M 2 -9 q 4 -4 9 -2")
-      }
+  nod = -figure.facing() * elevation / 2.0
+  pen.placed(figure.pose.eye(), tilt: nod, size: 1.08, facing: figure.facing(), () => {
+    pen.shape(oval(0.0, -1.0, 16.5, 17.5), plumage.skin, outline: 1.4)
+    pen.shape("M -4 16 C -20 14 -21 -4 -13 -11 Q -12 4 -4 16 Z", plumage.hair, outline: 0.9)
+    pen.line("M -12 -4 q 1 -7 6 -12 M -10 -3 q 1 -8 7 -14 M -8 -4 q 2 -8 8 -13", width: 0.4)
+    if is_alarmed {
+      pen.fill(oval(7.0, -11.0, 3.6, 4.6), :black)
+    } else {
+      pen.line("M 2 -9 q 4 -4 9 -2")
+    }
 
-      draw_eyes(pen, elevation / 2.0)
-      draw_whiskers(pen, species)
-      pen.shape("M 8 -1 Q 20 1 26 -2 Q 22 -8 9 -6", plumage.skin)
-      draw_hat(pen, species)
-    },
-    tilt: -figure.facing() * elevation / 2.0,
-    size: 1.08,
-    facing: figure.facing(),
-  )
+    draw_eyes(pen, elevation / 2.0)
+    draw_whiskers(pen, species)
+    pen.shape("M 9 -1 Q 15 -1 22 1 C 27 -3 20 -8 10 -6", plumage.skin)
+    draw_hat(pen, species)
+  })
 }
 
 fn draw_eyes(pen: Pen, elevation: F64) {

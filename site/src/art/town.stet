@@ -7,14 +7,8 @@ import ./pen { Pen, box, circle, oval, segment }
 // Fills the picture from `bottom` to `top`, and out to `reach` on each side.
 pub fn draw_town(pen: Pen, reach: F64, bottom: F64, top: F64) {
   draw_sky(pen, reach, top)
-  for side in [-1.0, 1.0] {
-    pen.placed(
-      Point {},
-      () => draw_street(pen, reach, if side < 0.0 { 2 } else { 9 }),
-      facing: side,
-    )
-  }
-
+  draw_street(pen, reach, 9)
+  pen.placed(Point {}, facing: -1.0, () => draw_street(pen, reach, 2))
   pen.faded(0.6, () => pen.fill(box(-reach, 0.0, 2.0 * reach, top), :paper))
   draw_pavement(pen, reach, bottom)
 }
@@ -31,7 +25,7 @@ fn draw_sky(pen: Pen, reach: F64, top: F64) {
     (-1150.0, 640.0, 1.4), (-690.0, 760.0, 1.2), (-40.0, 640.0, 0.8), (760.0, 620.0, 1.3),
     (980.0, 930.0, 1.0), (-560.0, 1080.0, 0.9), (90.0, 1300.0, 1.2),
   ] {
-    pen.placed(Point(x, height), () => draw_cloud(pen), size: size)
+    pen.placed(Point(x, height), size: size, () => draw_cloud(pen))
   }
 }
 
@@ -112,7 +106,7 @@ pub fn draw_crowd(pen: Pen) {
       spot =
         Point(140.0 + 36.0 * F64(i) + 18.0 * F64(row) + 8.0 * rng.float(), 18.0 - 14.0 * F64(row))
       has_top_hat = rng.chance(0.5)
-      pen.placed(spot, () => draw_bystander(pen, has_top_hat), size: 0.85 + 0.25 * rng.float())
+      pen.placed(spot, size: 0.85 + 0.25 * rng.float(), () => draw_bystander(pen, has_top_hat))
     }
   }
 }

@@ -29,6 +29,6 @@ pub fn feet_at(progress: F64, tower: [Pose]) -> Point {
 
 test "a climb runs from the head of the queue to the top shoulders" {
   tower = [Pose { species: :luncher, feet: Point(0.0, 52.0) }]
-  expect feet_at(0.0, tower) == Point(-130.0, 0.0)
+  expect feet_at(0.0, tower) == Point(-145.0, 0.0)
   expect feet_at(1.0, tower).distance_to(Point(0.0, 136.0)) < 0.001
 }

@@ -55,6 +55,11 @@ pub fn Lure.is_yellow(self) -> Bool {
 
 pub fn Lure.is_warning(self) -> Bool { 0 < @ticks_in_view < warning_ticks }
 
+// This is -1 if it's heading left, and otherwise 1.
+pub fn Lure.facing(self) -> F64 {
+  if @route.position_at(to_seconds(@age + 1)).x < @position.x { -1.0 } else { 1.0 }
+}
+
 pub fn Lure.advance(edit self, stage: Stage) {
   claim @ticks_in_view == if stage.has(@position) { old @ticks_in_view + 1 } else { 0 }
 

@@ -14,7 +14,7 @@ pub table Species | title: Str                | latin: Str              | weight
   snapper         | "Common Snapper"          | "Photographus vulgaris" | 11.0        | 0.59          | 2.3
   mapper          | "Inverted Map-reader"     | "Errabundus confidens"  | 11.0        | 0.56          | 1.9
   dozer           | "Night-coach Dozer"       | "Somnolentus viator"    | 11.0        | 0.56          | 1.5
-  haggler         | "Tasselled Haggler"       | "Emptor nugarum"        | 10.5        | 0.58          | 2.2
+  magpie          | "Souvenir Magpie"         | "Emptor nugarum"        | 10.5        | 0.58          | 2.2
   dauber          | "Wandering Dauber"        | "Pictor dominicalis"    | 10.5        | 0.59          | 2.1
   aunt            | "Migratory Aunt"          | "Amita indefessa"       | 10.0        | 0.57          | 2.4
   straggler       | "Lesser Straggler"        | "Cunctator minor"       | 9.5         | 0.60          | 1.6

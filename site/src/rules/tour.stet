@@ -13,8 +13,10 @@ const first_floors = 2
 const climb_seconds = 5.0
 const umbrella_speed = 1600.0
 
-// The umbrella has to be this near the statue's eye, and the top tourist this near its level.
-pub const eye_radius = 70.0
+// For a good look, the umbrella has to be this near the viewpoint, and the top tourist this near
+// the level of the statue's eye, for this long in all.
+pub const viewpoint_radius = 56.0
+const level_tolerance = 90.0
 pub const look_ticks = 3 * ticks_per_second
 
 // Past this share of the way to the trunk's end, everyone looks alarmed.
@@ -81,6 +83,9 @@ pub fn Tour.strain(self) -> F64 { @center_of_weight().x / trunk_half_width }
 
 pub fn Tour.is_in_danger(self) -> Bool { @strain().abs() > dangerous_strain }
 
+// How much of a good look the top tourist has had, from 0 to 1.
+pub fn Tour.share_seen(self) -> F64 { F64(@ticks_looking) / F64(look_ticks) }
+
 pub fn Tour.ending(self) -> Ending? {
   claim (result == some(Ending.fell)) == (@center_of_weight().x.abs() > trunk_half_width)
   claim if result == some(Ending.saw) { @tower.floors.size == @monument.party_size }
@@ -97,8 +102,9 @@ pub fn Tour.is_eye_to_eye(self) -> Bool {
   eye = (poses.last() else return false).eye()
   @queue.is_empty()
     and @sights.leader_for(eye).thing == :umbrella
-    and @sights.umbrella.distance_to(@monument.eye()) <= eye_radius
-    and (eye.y - @monument.eye().y).abs() <= eye_radius
+    and @sights.umbrella.distance_to(@monument.viewpoint()) <= viewpoint_radius
+    and eye.x < @sights.umbrella.x
+    and (eye.y - @monument.eye().y).abs() <= level_tolerance
 }
 
 // Moves on by one tick, in which the umbrella flies toward `aim`.

@@ -44,7 +44,7 @@ test "a climber stops to stare at the marigolds, and goes on when it's fetched" 
 fn weight_offset(tour: Tour) -> F64 {
   var x = 0.0, tilt = 0.0, moment = 0.0, weight = 0.0
   for floor in tour.tower.floors {
-    tilt = floor.lean + 0.4 * tilt
+    tilt = floor.lean + 0.48 * tilt
     moment += floor.species.weight * (x + 58.8 * tilt.sin())
     weight += floor.species.weight
     x += 84.0 * tilt.sin()
@@ -64,9 +64,9 @@ test "the tower falls on the very tick that its weight passes the end of the tru
   var tour = Tour(:head, 1), guide = Veteran { is_ambitious: false }
   while tour.queue.size > 1 { guide.lead(edit tour) }
   while tour.ending() is none and tour.ticks < 20_000 {
-    expect weight_offset(tour).abs() <= 85.0
+    expect weight_offset(tour).abs() <= 100.0
     tour.advance(tour.tower.poses()[2].eye() + Point(side * 120.0, 0.0))
   }
 
-  expect tour.ending() == :fell and weight_offset(tour) * side > 85.0
+  expect tour.ending() == :fell and weight_offset(tour) * side > 100.0
 }

@@ -5,7 +5,7 @@ import ./species { Species }
 import ./ticks { tick_seconds }
 
 // The tower stands on a trunk, which tips once the weight is beyond either end.
-pub const trunk_half_width = 85.0
+pub const trunk_half_width = 100.0
 pub const trunk_height = 52.0
 
 // From a tourist's feet to the shoulders, and from there to the eyes.
@@ -13,13 +13,13 @@ pub const storey = 84.0
 pub const eye_rise = 19.0
 
 // Whoever stands on tilted shoulders inherits this share of their tilt, which smooths the curve.
-const inherited_tilt = 0.4
+const inherited_tilt = 0.48
 
 // A leader that's closer than this draws only a gentle lean, so that nobody shivers about it.
-const arms_length = 80.0
+const arms_length = 100.0
 
 // Carrying this many stone halves a lean, so the lower floors stiffen as the tower grows.
-const halving_burden = 55.0
+const halving_burden = 100.0
 
 // Where a tourist is. Both angles are clockwise from upright.
 pub data Pose { species: Species, feet: Point, tilt: F64 = 0.0, foothold_tilt: F64 = 0.0 }

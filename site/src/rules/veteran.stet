@@ -3,7 +3,7 @@
 import ./point { Point }
 import ./sight { Sights }
 import ./ticks { ticks_per_second }
-import ./tour { Tour, eye_radius }
+import ./tour { Tour, viewpoint_radius }
 import ./tower { center_of }
 
 const ticks_per_decision = ticks_per_second / 2
@@ -17,7 +17,7 @@ pub fn Veteran.lead(edit self, edit tour: Tour) {
 }
 
 fn Veteran.choose_aim(self, tour: Tour) -> Point {
-  var aims: List<Point> = [@aim, tour.monument.eye() - Point(50.0, 0.0)]
+  var aims: List<Point> = [@aim, tour.monument.viewpoint()]
   for pose in tour.tower.poses() {
     for side in [-120.0, -50.0, 50.0, 120.0] { aims.push(pose.eye() + Point(side, 0.0)) }
   }
@@ -28,14 +28,20 @@ fn Veteran.choose_aim(self, tour: Tour) -> Point {
 // Balance comes first, then getting on with the tour, and last of all a short flight.
 fn Veteran.cost(self, tour: Tour, aim: Point) -> F64 {
   sights = Sights { ..tour.sights, umbrella: aim }
-  is_useful = if tour.climber() is some(climber) {
-    sights.leader_for(climber.eye()).thing == :umbrella
-  } else {
-    @is_ambitious == (aim.distance_to(tour.monument.eye()) <= eye_radius)
+  danger = (drift(tour, sights) / 12.0).powi(2)
+  danger - 8.0 * @usefulness(tour, sights) + 0.004 * aim.distance_to(@aim)
+}
+
+// It's useful to lead the climber, or once they're all up, to lead the top one toward the eye.
+fn Veteran.usefulness(self, tour: Tour, sights: Sights) -> F64 {
+  pupil = tour.climber() else tour.tower.poses().last() else return 0.0
+  if sights.leader_for(pupil.eye()).thing != :umbrella { return 0.0 }
+  if not tour.queue.is_empty() { return 1.0 }
+  if sights.umbrella.distance_to(tour.monument.viewpoint()) <= viewpoint_radius {
+    return if @is_ambitious { 2.0 } else { -9.0 }
   }
 
-  danger = (drift(tour, sights) / 10.0).powi(2)
-  danger + (if is_useful { 0.0 } else { 8.0 }) + 0.004 * aim.distance_to(@aim)
+  if @is_ambitious and sights.umbrella.x > pupil.eye().x { 1.0 } else { 0.0 }
 }
 
 // How far off center the weight would be after a second of these sights.

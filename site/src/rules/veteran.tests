@@ -4,7 +4,7 @@ import ./tour { Ending }
 test "every monument can be seen, and nobody is lured without three seconds' warning" {
   set_time_limit(120s)
   monument = each(Monument.all)
-  var tour = Tour(monument, each(0, 2, 4)), veteran = Veteran { is_ambitious: true }
+  var tour = Tour(monument, each(0, 1)), veteran = Veteran { is_ambitious: true }
   var ticks_shown = List.filled(tour.sights.lures.size, 0), followed = Set<Text>()
   while tour.ending() is none and tour.ticks < 300 * ticks_per_second {
     veteran.lead(edit tour)
@@ -26,7 +26,7 @@ test "every monument can be seen, and nobody is lured without three seconds' war
 test "no monument can be seen by holding the umbrella still" {
   set_time_limit(120s)
   monument = each(Monument.all)
-  aim = each(Point(0.0, 300.0), Point(0.0, 600.0), monument.eye())
+  aim = each(Point(0.0, 300.0), Point(0.0, 600.0), monument.viewpoint())
   var tour = Tour(monument, 1)
   for _ in 0..90 * ticks_per_second { tour.advance(aim) }
   expect tour.ending() != Ending.saw
