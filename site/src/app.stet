@@ -1,5 +1,28 @@
+import ./caption { Caption }
+import ./controls
+import ./session
 import ./square { Square }
+import ./title { Title }
+
+fn press_key(event: KeyEvent) {
+  if session.phase != :playing { return }
+  if event.key is " " | "Escape" {
+    event.prevent_default()
+    if not event.repeat { session.pause() }
+  } else {
+    controls.hold_key(event)
+  }
+}
 
 view Page() {
-  <main><Square/></main>
+  <main
+    class="light"
+    class.has-title={session.phase == :title}
+    on.keydown={press_key(event)}
+    on.keyup={controls.release_key(event)}
+  >
+    if session.phase == :title { <Title/> }
+    <Square/>
+    if session.phase != :title { <Caption/> }
+  </main>
 }

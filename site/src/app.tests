@@ -1,20 +1,84 @@
-import test_tabs { TestColor, css, open_tab, wait }
+import test_tabs { css, open_blank_tab, open_tab, wait }
+import ./helpers { aim_at, begin_first_tour, color_at, text_of, white, yellow }
 
 with test_tabs
 
-test "the town fills the window, and again after a resize" {
+test "the town fills its room, and again on a phone" {
   tab = open_tab("/")
   wait(100ms)
   expect tab.color_at(css("#backdrop"), 2.0, 2.0).a == 255
   tab.resize(390, 800)
+  expect not tab.overflows_horizontally(css("html"))
+  tab.click("Minerva Awaiting the Omnibus")
   wait(100ms)
   expect tab.color_at(css("#backdrop"), 388.0, 2.0).a == 255
   expect tab.attribute(css("#backdrop"), "width") == "780"
+  expect text_of(tab, "#aloft") == "2 of 12 aloft"
+  expect not tab.overflows_horizontally(css("html"))
 }
 
-test "the weathercock waits in white" {
-  tab = open_tab("/")
-  tab.resize(852, 946)
-  wait(20ms)
-  expect tab.color_at(css("#scene"), 160.0, 148.0) == TestColor { r: 255, g: 255, b: 255, a: 255 }
+test "the umbrella follows the mouse, and the third tourist climbs up after it" {
+  tab = begin_first_tour()
+  aim_at(tab, -100.0, 600.0)
+  wait(1s)
+  expect color_at(tab, -100.0, 600.0) == yellow and color_at(tab, 70.0, 330.0) != yellow
+  expect text_of(tab, "#aloft") == "2 of 8 aloft"
+  wait(4750ms)
+  expect text_of(tab, "#aloft") == "3 of 8 aloft" and text_of(tab, "#time") == "0:05"
+}
+
+test "the umbrella rides above a finger, and stays when the touch is interrupted" {
+  tab = open_blank_tab()
+  tab.add_touch_screen()
+  tab.visit("/")
+  tab.resize(852, 1002)
+  tab.set_frame_rate(4)
+  tab.tap("The Great Disapproving Head")
+  tab.finger_down(css("#scene"), 326.0, 356.0)
+  tab.cancel_touch()
+  wait(1s)
+  expect color_at(tab, -100.0, 600.0) == yellow
+}
+
+test "the keys fly the umbrella as far as the edge of the stage" {
+  tab = begin_first_tour()
+  tab.key_down("up")
+  wait(2s)
+  tab.key_up("up")
+  tab.key_down("d")
+  wait(2s)
+  expect color_at(tab, 380.0, 854.0) == yellow
+}
+
+test "the marigolds are white, then ringed, and only then yellow" {
+  tab = begin_first_tour()
+  aim_at(tab, 0.0, 240.0)
+  wait(14s)
+  expect color_at(tab, -175.0, 423.0) == white and color_at(tab, -129.0, 420.0).a == 0
+  wait(2750ms)
+  expect text_of(tab, "#commentary") == "The marigolds are coming into bloom."
+  expect color_at(tab, -175.0, 423.0) == white and color_at(tab, -129.0, 420.0).r == 196
+  wait(2s)
+  expect color_at(tab, -175.0, 423.0) == yellow
+}
+
+test "a pause stops the clock, and forgets a key that was held" {
+  tab = begin_first_tour()
+  wait(1500ms)
+  tab.key_down("up")
+  tab.press(each("space", "escape"))
+  wait(10s)
+  expect text_of(tab, "#time") == "0:01"
+  tab.click("Carry on")
+  wait(2s)
+  expect text_of(tab, "#time") == "0:03" and color_at(tab, 70.0, 330.0) == yellow
+}
+
+test "leaving the tab pauses the tour, and Space carries on" {
+  tab = begin_first_tour()
+  tab.hide()
+  tab.show()
+  expect tab.is_visible("Carry on")
+  tab.press("space")
+  expect not tab.is_visible("Carry on")
 }

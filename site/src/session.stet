@@ -1,22 +1,66 @@
-// The tour that's on the screen.
+// The tour that's on the screen, and how far the player has got with it.
+import ./controls
+import ./rules/monument { Monument }
 import ./rules/ticks { tick_seconds }
 import ./rules/tour { Tour }
-import ./rules/veteran { Veteran }
+import ./rules/veteran { Veteran, showpiece }
 
-pub var current = Tour(:head, 1)
+pub type Phase = title | playing | paused
+
+pub var phase = Phase.title
+pub var current = showpiece()
 var guide = Veteran { is_ambitious: false }
 
+pub fn begin(monument: Monument) {
+  controls.release_all()
+  @current = Tour(monument, 3)
+  @phase = :playing
+}
+
+pub fn pause() {
+  controls.release_all()
+  if @phase == :playing { @phase = :paused }
+}
+
+pub fn resume() {
+  if @phase == :paused { @phase = :playing }
+}
+
+pub fn show_title() {
+  @current = showpiece()
+  @phase = :title
+}
+
+fn tick() {
+  match @phase {
+    :title => @guide.lead(edit @current)
+    :playing => @current.advance(controls.aim_from(@current.sights.umbrella))
+    :paused => {}
+  }
+
+  if @current.ending() is not none { show_title() }
+}
+
 task keep_time {
+  run while @phase != :paused
+
   var last_frame = await Window.next_frame(), owed = 0.0
   loop {
     now = await Window.next_frame()
 
     // A long gap counts as a short one, so that a stutter can't swallow a warning.
-    owed += min(now - last_frame, 100.0) / 1000.0
+    owed += min(now - last_frame, 250.0) / 1000.0
     last_frame = now
     while owed >= tick_seconds {
       owed -= tick_seconds
-      @guide.lead(edit @current)
+      tick()
     }
+  }
+}
+
+task pause_when_away {
+  loop {
+    await Window.wait_for(["blur", "visibilitychange"])
+    pause()
   }
 }

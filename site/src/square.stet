@@ -3,6 +3,7 @@ import browser
 import ./art/backdrop { draw_backdrop }
 import ./art/camera { Camera }
 import ./art/scene { draw_scene }
+import ./controls
 import ./easel { blank_square }
 import ./rules/figure { all_figures }
 import ./rules/monument { Monument }
@@ -40,9 +41,25 @@ fn animate(canvas: HTMLCanvasElement) {
   }
 }
 
+fn steer(event: PointerEvent) {
+  if session.phase == :playing {
+    controls.follow_pointer(event, session.current.monument.stage())
+  }
+}
+
 pub view Square() {
-  <div class="square">
+  <div
+    class="square"
+    class.steerable={session.phase == :playing}
+    on.pointerdown={steer(event)}
+    on.pointermove={steer(event)}
+  >
     <canvas id="backdrop" aria-hidden="true" on.mount={await keep_backdrop(element)}></canvas>
-    <canvas id="scene" role="img" aria-label="The tower" on.mount={await animate(element)}></canvas>
+    <canvas
+      id="scene"
+      role="img"
+      aria-label="A tower of tourists before {session.current.monument.title}"
+      on.mount={await animate(element)}
+    ></canvas>
   </div>
 }

@@ -23,7 +23,7 @@ pub fn feet_at(progress: F64, tower: [Pose]) -> Point {
   height = share * F64(tower.size)
   floor = height.to_int_clamped(0, tower.size - 1)
   bearer = tower[floor]
-  outward = Point(-58.0 * min(1.0, 4.0 * (share * pi).sin()), 0.0)
+  outward = Point(-58.0 * min(1.0, 2.0 * (share * pi).sin()), 0.0)
   bearer.feet.toward(bearer.shoulders(), height - F64(floor)) + outward
 }
 

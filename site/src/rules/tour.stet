@@ -9,7 +9,6 @@ import ./species { Species, party_of }
 import ./ticks { tick_seconds, ticks_per_second }
 import ./tower { Floor, Load, Pose, Tower, center_of, trunk_half_width }
 
-const first_floors = 2
 const climb_seconds = 5.0
 const umbrella_speed = 1600.0
 
@@ -41,7 +40,7 @@ pub type Tour {
   claim every lure in @sights.lures { not lure.is_yellow() or @monument.stage().has(lure.position) }
 
 // The seed picks the party and the distractions' pace. Nothing after that is left to chance.
-pub fn Tour.new(monument: Monument, seed: Int) -> Tour {
+pub fn Tour.new(monument: Monument, seed: Int, aloft: Size = 2) -> Tour {
   var rng = random.new(seed), lures = List<Lure>()
   party = party_of(monument.party_size, edit rng)
   for route in monument.routes() {
@@ -51,9 +50,9 @@ pub fn Tour.new(monument: Monument, seed: Int) -> Tour {
 
   Tour {
     monument,
-    tower: Tower { floors: party[..first_floors].map(species => Floor { species }) },
+    tower: Tower { floors: party[..aloft].map(species => Floor { species }) },
     sights: Sights { umbrella: Point(70.0, 330.0), lures },
-    queue: party[first_floors..],
+    queue: party[aloft..],
   }
 }
 
@@ -104,7 +103,11 @@ pub fn Tour.is_eye_to_eye(self) -> Bool {
     and @sights.leader_for(eye).thing == :umbrella
     and @sights.umbrella.distance_to(@monument.viewpoint()) <= viewpoint_radius
     and eye.x < @sights.umbrella.x
-    and (eye.y - @monument.eye().y).abs() <= level_tolerance
+    and @is_at_eye_level(eye)
+}
+
+pub fn Tour.is_at_eye_level(self, eye: Point) -> Bool {
+  (eye.y - @monument.eye().y).abs() <= level_tolerance
 }
 
 // Moves on by one tick, in which the umbrella flies toward `aim`.

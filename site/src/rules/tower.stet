@@ -60,10 +60,10 @@ pub fn wanted_lean(species: Species, offset: Point, burden: F64) -> F64 {
 pub data Floor { species: Species, lean: F64 = 0.0, swing: F64 = 0.0 }
 
 // A lean follows its wish as a spring would, overshooting a little.
-fn Floor.lean_toward(edit self, wanted: F64) {
+fn Floor.lean_toward(edit self, wanted: F64, seconds: F64) {
   briskness = @species.briskness
-  @swing += (briskness * briskness * (wanted - @lean) - 1.4 * briskness * @swing) * tick_seconds
-  @lean += @swing * tick_seconds
+  @swing += (briskness * briskness * (wanted - @lean) - 1.4 * briskness * @swing) * seconds
+  @lean += @swing * seconds
 }
 
 // The floors go from the bottom up.
@@ -84,13 +84,14 @@ pub fn Tower.poses(self) -> List<Pose> {
   poses
 }
 
-pub fn Tower.sway(edit self, sights: Sights) {
+pub fn Tower.sway(edit self, sights: Sights, seconds: F64 = tick_seconds) {
   claim @floors.size == old @floors.size
 
   poses = @poses()
   for i, pose in poses {
     eye = pose.eye()
     burden = poses[i + 1..].sum(above => above.species.weight)
-    @floors[i].lean_toward(wanted_lean(pose.species, sights.leader_for(eye).position - eye, burden))
+    wanted = wanted_lean(pose.species, sights.leader_for(eye).position - eye, burden)
+    @floors[i].lean_toward(wanted, seconds)
   }
 }

@@ -16,6 +16,13 @@ pub fn Veteran.lead(edit self, edit tour: Tour) {
   tour.advance(@aim)
 }
 
+// A tour that's already well under way, for the title page.
+pub fn showpiece() -> Tour {
+  var tour = Tour(:head, 6, aloft: 7), veteran = Veteran { is_ambitious: false }
+  for _ in 0..7 * ticks_per_second { veteran.lead(edit tour) }
+  tour
+}
+
 fn Veteran.choose_aim(self, tour: Tour) -> Point {
   var aims: List<Point> = [@aim, tour.monument.viewpoint()]
   for pose in tour.tower.poses() {
@@ -44,9 +51,9 @@ fn Veteran.usefulness(self, tour: Tour, sights: Sights) -> F64 {
   if @is_ambitious and sights.umbrella.x > pupil.eye().x { 1.0 } else { 0.0 }
 }
 
-// How far off center the weight would be after a second of these sights.
+// How far off center the weight would be after about a second of these sights.
 fn drift(tour: Tour, sights: Sights) -> F64 {
   var tower = copy tour.tower
-  for _ in 0..ticks_per_second { tower.sway(sights) }
+  for _ in 0..12 { tower.sway(sights, seconds: 0.08) }
   center_of(tower.poses().map(pose => pose.load())).x.abs()
 }

@@ -1,0 +1,33 @@
+// The strip under the picture. It's kept off the picture, where it might hide a distraction.
+import icons { Icon }
+import widgets/dialog { Dialog }
+import ./rules/commentary { commentary }
+import ./rules/ticks { clock_text }
+import ./session
+
+pub view Caption() {
+  live tour = session.current
+
+  <footer>
+    <p id="aloft">"{@tour.tower.floors.size} of {@tour.monument.party_size} aloft"</p>
+    <p id="time">{clock_text(@tour.ticks)}</p>
+    <p id="commentary" role="status">{commentary(@tour)}</p>
+    <div>
+      <button class="ghost icon" aria-label="Pause" on.click={session.pause()}>
+        <Icon name={icons.pause}/>
+      </button>
+    </div>
+  </footer>
+  if session.phase == :paused { <Pause/> }
+}
+
+view Pause() {
+  <Dialog aria-label="Paused" on.close={session.resume()}>
+    <h2>"A short stop for refreshments"</h2>
+    <p>"Nobody will move until you do."</p>
+    <div class="row">
+      <button class="primary" autofocus on.click={session.resume()}>"Carry on"</button>
+      <button on.click={session.show_title()}>"Call off the tour"</button>
+    </div>
+  </Dialog>
+}

@@ -1,0 +1,35 @@
+// The title page, which stands beside a tour that plays itself.
+import ./rules/monument { Monument }
+import ./session
+
+pub view Title() {
+  <section class="title">
+    <h1><small>"Kindly Follow the "</small>"Yellow Umbrella"</h1>
+    <p class="subtitle">"Being a natural history of the tourist, as observed in stacks"</p>
+    <ol>
+      <li>
+        "Each tourist leans toward the " <em>"nearest yellow thing"</em> ". At first, that’s you."
+      </li>
+      <li>"Lead the climbers up, and keep the " <em>"plumb line over the trunk"</em> "."</li>
+      <li>"When all are aloft, lead the top one’s gaze to " <em>"the statue’s eye"</em> "."</li>
+    </ol>
+    <nav aria-label="Tours">
+      <h2>"Choose a tour"</h2>
+      for monument in Monument.all { <Ticket monument={monument}/> }
+    </nav>
+    <p class="hint">"Steer with the mouse, a finger or the arrow keys. Space pauses."</p>
+  </section>
+}
+
+view Ticket(monument: Monument) {
+  <button
+    class="plain ticket"
+    class.first={monument == :head}
+    aria-label={monument.title}
+    autofocus={monument == :head}
+    on.click={session.begin(monument)}
+  >
+    <strong>{monument.title}</strong>
+    <small>"{monument.party_size} tourists, {monument.routes().size} distractions"</small>
+  </button>
+}
