@@ -1,5 +1,5 @@
 import test_tabs { css, open_blank_tab, open_tab, wait }
-import ./helpers { aim_at, begin_first_tour, color_at, text_of, white, yellow }
+import ./helpers { aim_at, begin_first_tour, color_at, text_of, topple, white, yellow }
 
 with test_tabs
 
@@ -81,4 +81,12 @@ test "leaving the tab pauses the tour, and Space carries on" {
   expect tab.is_visible("Carry on")
   tab.press("space")
   expect not tab.is_visible("Carry on")
+}
+
+test "a tower that's led too far falls, and can't be paused in the air" {
+  set_time_limit(120s)
+  tab = begin_first_tour()
+  topple(tab)
+  tab.press("escape")
+  expect tab.is_disabled("Pause") and not tab.is_visible("Carry on")
 }

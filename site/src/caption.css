@@ -8,6 +8,10 @@ footer {
   line-height: 1.1;
 }
 
+footer > p {
+  margin: 0;
+}
+
 #aloft {
   font-variant: small-caps;
 }

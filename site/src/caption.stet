@@ -13,7 +13,12 @@ pub view Caption() {
     <p id="time">{clock_text(@tour.ticks)}</p>
     <p id="commentary" role="status">{commentary(@tour)}</p>
     <div>
-      <button class="ghost icon" aria-label="Pause" on.click={session.pause()}>
+      <button
+        class="ghost icon"
+        aria-label="Pause"
+        disabled={session.phase == :closing}
+        on.click={session.pause()}
+      >
         <Icon name={icons.pause}/>
       </button>
     </div>

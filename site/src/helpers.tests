@@ -1,4 +1,6 @@
-import test_tabs { BrowserTab, TestColor, css, open_tab }
+import test_tabs { BrowserTab, TestColor, becomes_true, css, open_tab, wait }
+import ./rules/tour { Tour }
+import ./rules/veteran { Veteran }
 
 pub const yellow = TestColor { r: 255, g: 208, b: 0, a: 255 }
 pub const white = TestColor { r: 255, g: 255, b: 255, a: 255 }
@@ -20,3 +22,22 @@ pub fn color_at(tab: BrowserTab, x: F64, y: F64) -> TestColor {
 }
 
 pub fn text_of(tab: BrowserTab, selector: Str) -> Text { tab.texts(css(selector)).join("|") }
+
+// The veteran plays a twin of the page's first tour, and the mouse copies each of its moves.
+pub fn play_until(tab: BrowserTab, is_done: fn(Tour) -> Bool) {
+  var twin = Tour(:head, 3), veteran = Veteran { is_ambitious: true }
+  while not is_done(twin) and twin.ending() is none {
+    for _ in 0..60 { veteran.lead(edit twin) }
+    aim_at(tab, veteran.aim.x, veteran.aim.y)
+    wait(500ms)
+  }
+}
+
+// Builds most of the tower, and then drags it over to the right.
+pub fn topple(tab: BrowserTab) {
+  play_until(tab, twin => twin.tower.floors.size == 7)
+  aim_at(tab, 170.0, 290.0)
+  expect becomes_true(10s, () => text_of(tab, "#commentary").starts_with("Too much weight"))
+  expect text_of(tab, "#commentary") == "Too much weight on the right! Lead the lower floors left."
+  expect becomes_true(10s, () => text_of(tab, "#commentary") == "Oh dear.")
+}

@@ -1,15 +1,21 @@
 // The tour that's on the screen, and how far the player has got with it.
 import ./controls
+import ./rules/figure { Figure, all_figures }
 import ./rules/monument { Monument }
 import ./rules/ticks { tick_seconds }
 import ./rules/tour { Tour }
+import ./rules/tumble { Tumble }
 import ./rules/veteran { Veteran, showpiece }
 
-pub type Phase = title | playing | paused
+// A tour that has ended is `closing` for a few seconds, so that the player sees how it did.
+pub type Phase = title | playing | paused | closing
 
 pub var phase = Phase.title
 pub var current = showpiece()
 var guide = Veteran { is_ambitious: false }
+var fall: Tumble? = none
+
+pub fn figures() -> List<Figure> { @fall?.figures() else all_figures(@current) }
 
 pub fn begin(monument: Monument) {
   controls.release_all()
@@ -33,12 +39,27 @@ pub fn show_title() {
 
 fn tick() {
   match @phase {
-    :title => @guide.lead(edit @current)
-    :playing => @current.advance(controls.aim_from(@current.sights.umbrella))
+    :title => {
+      @guide.lead(edit @current)
+      if @current.ending() is not none { show_title() }
+    }
+    :playing => {
+      @current.advance(controls.aim_from(@current.sights.umbrella))
+      if @current.ending() is not none { close() }
+    }
+    :closing => if edit @fall is some(fall) { fall.advance() }
     :paused => {}
   }
+}
 
-  if @current.ending() is not none { show_title() }
+action close() {
+  skip if running
+
+  @phase = :closing
+  if @current.ending() == :fell { @fall = Tumble(@current) }
+  await sleep(3s)
+  @fall = none
+  show_title()
 }
 
 task keep_time {

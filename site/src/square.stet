@@ -5,7 +5,6 @@ import ./art/camera { Camera }
 import ./art/scene { draw_scene }
 import ./controls
 import ./easel { blank_square }
-import ./rules/figure { all_figures }
 import ./rules/monument { Monument }
 import ./session
 
@@ -37,7 +36,7 @@ fn animate(canvas: HTMLCanvasElement) {
     _ = await Window.next_frame()
     camera = camera_for(canvas) else continue
     pen = blank_square(canvas, camera, window.device_pixel_ratio) else return
-    draw_scene(pen, session.current, all_figures(session.current))
+    draw_scene(pen, session.current, session.figures())
   }
 }
 

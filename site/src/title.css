@@ -47,6 +47,7 @@ ol {
   text-align: left;
 }
 
+.title > *,
 li {
   margin: 0;
 }

@@ -43,6 +43,14 @@ pub fn draw_goal(pen: Pen, tour: Tour) {
   draw_dial(pen, tour.monument.viewpoint(), viewpoint_radius, tour.share_seen(), :navy)
 }
 
+// Rays burst from the statue's eye when it has been met.
+pub fn draw_glory(pen: Pen, eye: Point) {
+  for i in 0..24 {
+    ray = "M 0 48 L -3.5 64 0 {if i % 2 == 0 { 140 } else { 98 }} 3.5 64 Z"
+    pen.placed(eye, tilt: tau * F64(i) / 24.0, () => pen.shape(ray, :white, outline: 0.9))
+  }
+}
+
 // A climber who has stopped to stare says so.
 pub fn draw_ooh(pen: Pen, eye: Point) {
   pen.placed(eye + Point(-46.0, 58.0), () => {

@@ -1,7 +1,7 @@
 // Everything that moves, from back to front.
 import ../rules/figure { Figure }
 import ../rules/tour { Tour }
-import ./marks { draw_goal, draw_ooh, draw_plumb_line, draw_trunk, draw_warning }
+import ./marks { draw_glory, draw_goal, draw_ooh, draw_plumb_line, draw_trunk, draw_warning }
 import ./pen { Pen }
 import ./statue { draw_statue_eyes }
 import ./things { draw_lure, draw_rival, draw_umbrella }
@@ -16,6 +16,7 @@ pub fn draw_scene(pen: Pen, tour: Tour, figures: [Figure]) {
   draw_trunk(pen)
   draw_party(pen, tour, figures)
   if tour.ending() is none { draw_prompts(pen, tour) }
+  if tour.ending() == :saw { draw_glory(pen, tour.monument.eye()) }
 
   // Nothing may hide a lure, so they go in front.
   for lure in tour.sights.lures { draw_lure(pen, lure) }
@@ -50,7 +51,7 @@ fn draw_party(pen: Pen, tour: Tour, figures: [Figure]) {
     draw_pointing_arm(pen, figure)
   }
 
-  draw_plumb_line(pen, tour)
+  if figures.any(figure => figure.role == :standing) { draw_plumb_line(pen, tour) }
   is_alarmed = tour.is_in_danger()
   for figure in reverse figures { draw_face(pen, figure, is_alarmed: is_alarmed) }
 }
