@@ -1,5 +1,6 @@
 import ./caption { Caption }
 import ./controls
+import ./plate { PlatePage }
 import ./session
 import ./square { Square }
 import ./title { Title }
@@ -21,8 +22,12 @@ view Page() {
     on.keydown={press_key(event)}
     on.keyup={controls.release_key(event)}
   >
-    if session.phase == :title { <Title/> }
-    <Square/>
-    if session.phase != :title { <Caption/> }
+    if session.phase == :engraved {
+      <PlatePage plate={session.plate}/>
+    } else {
+      if session.phase == :title { <Title/> }
+      <Square/>
+      if session.phase != :title { <Caption/> }
+    }
   </main>
 }

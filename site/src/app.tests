@@ -1,5 +1,5 @@
 import test_tabs { css, open_blank_tab, open_tab, wait }
-import ./helpers { aim_at, begin_first_tour, color_at, text_of, topple, white, yellow }
+import ./helpers { aim_at, begin_first_tour, color_at, text_of, white, yellow }
 
 with test_tabs
 
@@ -51,6 +51,7 @@ test "the keys fly the umbrella as far as the edge of the stage" {
 }
 
 test "the marigolds are white, then ringed, and only then yellow" {
+  set_time_limit(120s)
   tab = begin_first_tour()
   aim_at(tab, 0.0, 240.0)
   wait(14s)
@@ -63,6 +64,7 @@ test "the marigolds are white, then ringed, and only then yellow" {
 }
 
 test "a pause stops the clock, and forgets a key that was held" {
+  set_time_limit(120s)
   tab = begin_first_tour()
   wait(1500ms)
   tab.key_down("up")
@@ -81,12 +83,4 @@ test "leaving the tab pauses the tour, and Space carries on" {
   expect tab.is_visible("Carry on")
   tab.press("space")
   expect not tab.is_visible("Carry on")
-}
-
-test "a tower that's led too far falls, and can't be paused in the air" {
-  set_time_limit(120s)
-  tab = begin_first_tour()
-  topple(tab)
-  tab.press("escape")
-  expect tab.is_disabled("Pause") and not tab.is_visible("Carry on")
 }

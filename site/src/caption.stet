@@ -32,7 +32,7 @@ view Pause() {
     <p>"Nobody will move until you do."</p>
     <div class="row">
       <button class="primary" autofocus on.click={session.resume()}>"Carry on"</button>
-      <button on.click={session.show_title()}>"Call off the tour"</button>
+      <button on.click={session.call_off()}>"Call off the tour"</button>
     </div>
   </Dialog>
 }

@@ -1,6 +1,7 @@
 // The tour that's on the screen, and how far the player has got with it.
 import ./controls
 import ./rules/figure { Figure, all_figures }
+import ./rules/legend { Plate }
 import ./rules/monument { Monument }
 import ./rules/ticks { tick_seconds }
 import ./rules/tour { Tour }
@@ -8,12 +9,14 @@ import ./rules/tumble { Tumble }
 import ./rules/veteran { Veteran, showpiece }
 
 // A tour that has ended is `closing` for a few seconds, so that the player sees how it did.
-pub type Phase = title | playing | paused | closing
+pub type Phase = title | playing | paused | closing | engraved
 
 pub var phase = Phase.title
 pub var current = showpiece()
 var guide = Veteran { is_ambitious: false }
 var fall: Tumble? = none
+
+pub live plate = Plate { number: 1, tour: @current }
 
 pub fn figures() -> List<Figure> { @fall?.figures() else all_figures(@current) }
 
@@ -32,6 +35,12 @@ pub fn resume() {
   if @phase == :paused { @phase = :playing }
 }
 
+pub fn call_off() {
+  if @phase == :paused { engrave() }
+}
+
+fn engrave() { @phase = :engraved }
+
 pub fn show_title() {
   @current = showpiece()
   @phase = :title
@@ -48,7 +57,7 @@ fn tick() {
       if @current.ending() is not none { close() }
     }
     :closing => if edit @fall is some(fall) { fall.advance() }
-    :paused => {}
+    :paused | :engraved => {}
   }
 }
 
@@ -59,11 +68,11 @@ action close() {
   if @current.ending() == :fell { @fall = Tumble(@current) }
   await sleep(3s)
   @fall = none
-  show_title()
+  engrave()
 }
 
 task keep_time {
-  run while @phase != :paused
+  run while @phase is :title | :playing | :closing
 
   var last_frame = await Window.next_frame(), owed = 0.0
   loop {

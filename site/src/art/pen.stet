@@ -13,10 +13,16 @@ pub table Face | css: Str     | spacing: F64 {
   spaced       | "normal"     | 0.2
 }
 
-pub data Pen { context: CanvasRenderingContext2D }
+// An ink that has a tone fills shapes and limbs with that, in place of flat color.
+pub data Pen { context: CanvasRenderingContext2D, tones: Map<Ink, CanvasPattern> = Map() }
 
 pub fn Pen.fill(self, path: Str, ink: Ink) {
-  @context.fill_style = ink.css()
+  if @tones.get(ink) is some(tone) {
+    @context.fill_style = tone
+  } else {
+    @context.fill_style = ink.css()
+  }
+
   @context.fill(Path2D(path))
 }
 
@@ -41,7 +47,10 @@ pub fn Pen.shape(self, path: Str, ink: Ink, outline: F64 = 1.2) {
 // A thick line with a black outline, such as an arm.
 pub fn Pen.limb(self, path: Str, width: F64, ink: Ink) {
   @line(path, width: width + 2.4)
-  @line(path, width: width, ink: ink)
+  tone = @tones.get(ink) else return @line(path, width: width, ink: ink)
+  @context.stroke_style = tone
+  @context.line_width = width
+  @context.stroke(Path2D(path))
 }
 
 // Writes a line of text that's centered on `point`, and narrowed if it's wider than `room`.

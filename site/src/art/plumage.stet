@@ -121,3 +121,9 @@ pub fn draw_belongings(pen: Pen, species: Species) {
     :gawper => {}
   }
 }
+
+// The origin is at its owner's feet.
+pub fn draw_rucksack(pen: Pen) {
+  pen.shape("M -10 48 H -42 Q -52 70 -42 94 H -10 Z M -46 78 h 30 M -38 82 v -14", :leather)
+  pen.shape("{circle(-33.0, 102.0, 9.0)} {circle(-33.0, 102.0, 4.0)}", :rose)
+}

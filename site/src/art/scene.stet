@@ -7,7 +7,7 @@ import ./statue { draw_statue_eyes }
 import ./things { draw_lure, draw_rival, draw_umbrella }
 import ./tourist { draw_body, draw_face, draw_pointing_arm, draw_sightline }
 
-pub fn draw_scene(pen: Pen, tour: Tour, figures: [Figure]) {
+pub fn draw_scene(pen: Pen, tour: Tour, figures: [Figure], has_prompts: Bool = true) {
   draw_statue_eyes(pen, tour.monument, tour.share_seen())
   for lure in tour.sights.lures {
     if lure.route.thing == :rival { draw_rival(pen, lure) }
@@ -15,7 +15,7 @@ pub fn draw_scene(pen: Pen, tour: Tour, figures: [Figure]) {
 
   draw_trunk(pen)
   draw_party(pen, tour, figures)
-  if tour.ending() is none { draw_prompts(pen, tour) }
+  if has_prompts and tour.ending() is none { draw_prompts(pen, tour) }
   if tour.ending() == :saw { draw_glory(pen, tour.monument.eye()) }
 
   // Nothing may hide a lure, so they go in front.

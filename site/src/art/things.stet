@@ -1,7 +1,8 @@
 // The yellow things. Each is drawn facing right, with the origin at the spot that tourists look at.
 import math { tau }
-import ../rules/lure { Lure }
+import ../rules/lure { Lure, Thing }
 import ../rules/point { Point }
+import ../rules/sight { Leader }
 import ../rules/ticks { to_seconds }
 import ./hotel { pulley_of }
 import ./pen { Pen, box, circle, oval }
@@ -24,17 +25,30 @@ pub fn draw_umbrella(pen: Pen) {
 }
 
 pub fn draw_lure(pen: Pen, lure: Lure) {
-  seconds = to_seconds(lure.age)
-  is_yellow = lure.is_yellow()
-  pen.placed(lure.position, facing: lure.facing(), () => match lure.route.thing {
+  if lure.route.thing == :cheese {
+    pulley = pulley_of(lure.route)
+    pen.line("M {pulley.x} {pulley.y - 12.0} V {lure.position.y + 38.0}")
+    pen.shape(circle(pulley.x, pulley.y - 12.0, 6.0), :gray)
+  }
+
+  pen.placed(lure.position, facing: lure.facing(), () => {
+    draw_thing(pen, lure.route.thing, to_seconds(lure.age), lure.is_yellow())
+  })
+}
+
+// A picture of what someone was following, for a study on a plate.
+pub fn draw_likeness(pen: Pen, leader: Leader) { draw_thing(pen, leader.thing, 0.0, true) }
+
+fn draw_thing(pen: Pen, thing: Thing, seconds: F64, is_yellow: Bool) {
+  match thing {
     :rival => draw_parasol(pen, is_yellow)
     :marigolds => draw_marigolds(pen, seconds, is_yellow)
     :canary => draw_canary(pen, seconds, is_yellow)
     :weathercock => draw_weathercock(pen, seconds, is_yellow)
-    :cheese => draw_cheese(pen, pulley_of(lure.route).y - lure.position.y, is_yellow)
+    :cheese => draw_cheese(pen, is_yellow)
     :butterfly => draw_butterfly(pen, seconds, is_yellow)
     :umbrella => draw_umbrella(pen)
-  })
+  }
 }
 
 // The rival himself is drawn apart from his parasol, so that he can pass behind the tower.
@@ -122,9 +136,8 @@ fn draw_weathercock(pen: Pen, seconds: F64, is_yellow: Bool) {
   })
 }
 
-fn draw_cheese(pen: Pen, rope: F64, is_yellow: Bool) {
-  pen.line("M 0 {rope - 12.0} V 38 L -34 -18 M 0 38 L 34 -18")
-  pen.shape(circle(0.0, rope - 12.0, 6.0), :gray)
+fn draw_cheese(pen: Pen, is_yellow: Bool) {
+  pen.line("M 0 38 L -34 -18 M 0 38 L 34 -18")
   pen.shape(box(-36.0, -22.0, 72.0, 5.0), :leather)
   gild(pen, "M -30 -17 H 30 V 10 Q 24 24 4 25 L -30 6 Z", is_yellow)
   pen.line(

@@ -4,7 +4,7 @@ import ../rules/point { Point }
 import ../rules/species { Species }
 import ./ink { Ink }
 import ./pen { Pen, circle, oval, segment }
-import ./plumage { Plumage, draw_belongings, draw_hat, draw_whiskers, plumage_of }
+import ./plumage { Plumage, draw_belongings, draw_hat, draw_rucksack, draw_whiskers, plumage_of }
 
 // Half of its width.
 fn girth(species: Species) -> F64 { 3.0 + 1.6 * species.weight }
@@ -17,6 +17,10 @@ pub fn draw_body(pen: Pen, figure: Figure, stride: F64 = 0.0) {
     for side in [-1.0, 1.0] {
       foot = Point(side * 20.0, 16.0 * max(side * stride, 0.0))
       draw_leg(pen, side, foot.tipped(pose.foothold_tilt - pose.tilt), plumage.legs)
+    }
+
+    if pose.species == :packer {
+      pen.placed(Point {}, facing: figure.facing(), () => draw_rucksack(pen))
     }
 
     draw_coat(pen, girth(pose.species), plumage)

@@ -1,0 +1,151 @@
+// The naturalist's plate: a view of the tower with its tourists numbered, and a study of each.
+import ../rules/figure { Figure, all_figures }
+import ../rules/legend { Plate, habit_of }
+import ../rules/point { Point }
+import ../rules/sight { Sights }
+import ../rules/tower { Pose }
+import ./backdrop { draw_backdrop }
+import ./burin { bleach, burin_for }
+import ./camera { Camera }
+import ./pen { Pen, box, circle, oval, segment }
+import ./scene { draw_scene }
+import ./things { draw_likeness }
+import ./tourist { draw_body, draw_face, draw_pointing_arm }
+
+pub data Area { left: F64, bottom: F64, width: F64, height: F64 }
+
+fn Area.grown(self, by: F64) -> Text {
+  box(@left - by, @bottom - by, @width + 2.0 * by, @height + 2.0 * by)
+}
+
+// The origin of a sheet is at its bottom left.
+pub data Sheet { width: F64, height: F64, view: Area, title_line: F64, studies: Area }
+
+pub const landscape = Sheet {
+  width: 1600.0,
+  height: 1060.0,
+  view: Area { left: 70.0, bottom: 176.0, width: 720.0, height: 770.0 },
+  title_line: 118.0,
+  studies: Area { left: 812.0, bottom: 166.0, width: 732.0, height: 790.0 },
+}
+
+pub const portrait = Sheet {
+  width: 860.0,
+  height: 1860.0,
+  view: Area { left: 70.0, bottom: 976.0, width: 720.0, height: 770.0 },
+  title_line: 918.0,
+  studies: Area { left: 64.0, bottom: 68.0, width: 732.0, height: 790.0 },
+}
+
+// A study is laid out in a cell of this size, and then scaled to fit.
+const cell = Point(244.0, 232.0)
+
+pub fn draw_plate(pen: Pen, plate: Plate, sheet: Sheet) {
+  paper = Area { left: 0.0, bottom: 0.0, width: sheet.width, height: sheet.height }
+  pen.fill(paper.grown(0.0), :paper)
+  draw_frame(pen, paper, -32.0)
+  draw_lettering(pen, plate, sheet)
+  draw_view(pen, plate, sheet.view)
+  draw_studies(burin_for(pen), plate.specimens(), sheet.studies)
+}
+
+fn draw_frame(pen: Pen, area: Area, outset: F64) {
+  pen.line(area.grown(outset), width: 1.0)
+  pen.line(area.grown(outset + 6.0), width: 2.6)
+}
+
+fn draw_lettering(pen: Pen, plate: Plate, sheet: Sheet) {
+  (middle, room) = (sheet.width / 2.0, sheet.width - 140.0)
+  heading = "The Natural History of the Tourist · {plate.heading()}".upper_ascii()
+  pen.write(heading, Point(middle, sheet.height - 82.0), 21.0, face: :spaced, room: room)
+  pen.write(
+    plate.tour.monument.title,
+    Point(middle, sheet.title_line),
+    44.0,
+    face: :capitals,
+    room: room,
+  )
+  pen.write(
+    plate.verdict(),
+    Point(middle, sheet.title_line - 40.0),
+    27.0,
+    face: :italic,
+    room: room,
+  )
+  credit = "Drawn from life for Kindly Follow the Yellow Umbrella"
+  pen.write(credit, Point(222.0, 44.0), 15.0, face: :italic, room: 340.0)
+}
+
+fn draw_view(pen: Pen, plate: Plate, area: Area) {
+  tour = plate.tour
+  camera = Camera(tour.monument.stage(), area.width, area.height)
+  origin = Point(area.left + area.width / 2.0, area.bottom + area.height - camera.ground)
+  pen.inside(area.grown(0.0), () => {
+    pen.placed(origin, size: camera.scale, () => draw_backdrop(pen, tour.monument, camera))
+    bleach(pen, area.grown(0.0))
+    pen.placed(origin, size: camera.scale, () => {
+      draw_scene(burin_for(pen), tour, all_figures(tour), has_prompts: false)
+      for i, figure in plate.specimens() { draw_number(pen, i + 1, figure) }
+    })
+  })
+
+  draw_frame(pen, area, 0.0)
+}
+
+// A number goes behind its tourist's head, clear of the sightline.
+fn draw_number(pen: Pen, number: Int, figure: Figure) {
+  x = -figure.facing() * 78.0
+  pen.placed(figure.pose.eye(), () => {
+    pen.line("M {x} 0 H {x * 0.27}")
+    pen.shape(circle(x, 0.0, 17.0), :white)
+    pen.write("{number}", Point(x, -8.0), 24.0)
+  })
+}
+
+fn draw_studies(pen: Pen, specimens: [Figure], area: Area) {
+  count = specimens.size
+  columns = if count <= 4 { 2 } else { 3 }
+  rows = count.ceil_div(columns)
+  step = Point(area.width / F64(columns), area.height / F64(rows))
+  size = min(step.x / cell.x, step.y / cell.y)
+  for i, figure in specimens {
+    row = i / columns
+    in_row = min(columns, count - row * columns)
+    x = area.left + area.width / 2.0 + step.x * (F64(i % columns) - F64(in_row - 1) / 2.0)
+    y = area.bottom + area.height - step.y * (F64(row) + 0.5)
+    pen.placed(Point(x, y), size: size, () => draw_study(pen, i + 1, figure))
+  }
+}
+
+// A tourist stands by itself, still gazing at a miniature of whatever it was following.
+fn draw_study(pen: Pen, number: Int, specimen: Figure) {
+  species = specimen.pose.species
+  feet = Point(-16.0 * specimen.facing(), -34.0)
+  miniature = Point(78.0 * specimen.facing(), 82.0)
+  figure = Figure(Pose { species, feet }, :standing, Sights { umbrella: miniature })
+  pen.placed(feet, () => draw_turf(pen))
+  pen.dashes(segment(figure.pose.eye(), miniature), 0.1, 5.0, 1.6, :black)
+  draw_body(pen, figure)
+  draw_pointing_arm(pen, figure)
+  draw_face(pen, figure)
+  pen.placed(miniature, size: 0.55, () => draw_likeness(pen, specimen.leader))
+  pen.write(
+    "{number}. {species.title}",
+    Point(0.0, -64.0),
+    20.0,
+    face: :capitals,
+    room: cell.x - 12.0,
+  )
+  pen.write(species.latin, Point(0.0, -85.0), 19.0, face: :italic)
+  pen.write(habit_of(species), Point(0.0, -105.0), 17.0, ink: :slate, room: cell.x - 12.0)
+}
+
+fn draw_turf(pen: Pen) {
+  pen.inside(
+    oval(6.0, -1.0, 66.0, 9.0),
+    () => pen.line("M -70 -9" + " h 150 m -150 2.6".repeat(8), width: 0.6),
+  )
+  for x in [-52.0, 46.0, 58.0] {
+    pen.line("M {x} 0 q 0 7 -6 11 M {x} 0 q 2 8 0 15 M {x} 0 q 2 6 7 9", width: 0.8)
+  }
+}

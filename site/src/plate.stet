@@ -1,0 +1,80 @@
+// The plate that ends each attempt, and what the player can do next.
+import browser
+import icons { Icon }
+import extra/zoomable { Zoomable }
+import ./art/engraving { Sheet, draw_plate, landscape, portrait }
+import ./easel { blank_sheet }
+import ./rules/legend { Plate }
+import ./rules/point { Point }
+import ./session
+
+fn engrave(canvas: HTMLCanvasElement, plate: Plate, sheet: Sheet) {
+  // There are pixels to spare for zooming in, but not so many that a coarse screen makes them
+  // jagged.
+  density = window.device_pixel_ratio.clamp(1.5, 2.0)
+  size = Point(sheet.width, sheet.height) * density
+  draw_plate(blank_sheet(canvas, size, Point(0.0, size.y), density) else return, plate, sheet)
+}
+
+fn save(number: Int) {
+  canvas = document.element("canvas#plate")
+  picture = await canvas.blob("image/png") else return
+  Files.download(File([picture], "yellow-umbrella-plate-{number}.png", type: "image/png"))
+}
+
+fn is_window_tall() -> Bool {
+  (width, height) = Window.size()
+  height >= width
+}
+
+pub view PlatePage(plate: Plate) {
+  var is_tall = is_window_tall()
+
+  task follow_window {
+    loop {
+      await Window.wait_for(["resize"])
+      @is_tall = is_window_tall()
+    }
+  }
+
+  <section class="folio" aria-label={plate.heading()}>
+    <div class="print">
+      <Zoomable label="The engraving">
+        <canvas
+          id="plate"
+          key={@is_tall}
+          role="img"
+          aria-label="{plate.heading()}. {plate.tour.monument.title}. {plate.verdict()}"
+          on.mount={engrave(element, plate, if @is_tall { portrait } else { landscape })}
+        ></canvas>
+      </Zoomable>
+    </div>
+    <ol class="sr-only" aria-label="The tourists, from the bottom up">
+      for i, figure in plate.specimens() key i {
+        <li>"{figure.pose.species.title}, following {figure.leader.thing.title}"</li>
+      }
+    </ol>
+    <Choices plate={plate}/>
+  </section>
+}
+
+view Choices(plate: Plate) {
+  live next = if plate.tour.ending() == :saw { plate.tour.monument.next() } else { none }
+
+  <nav aria-label="What next">
+    if @next is some(monument) {
+      <button class="primary" autofocus on.click={session.begin(monument)}>"Next monument"</button>
+    }
+    <button
+      class.primary={@next is none}
+      autofocus={@next is none}
+      on.click={session.begin(plate.tour.monument)}
+    >
+      "Try again"
+    </button>
+    <button on.click={await save(plate.number)}>
+      <Icon name={icons.download}/>"Keep this plate"
+    </button>
+    <button on.click={session.show_title()}>"All tours"</button>
+  </nav>
+}

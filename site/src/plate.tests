@@ -1,0 +1,54 @@
+import test_tabs { BrowserTab, css, wait }
+import ./helpers { begin_first_tour, play_until, text_of, topple }
+
+with test_tabs
+
+fn inscription(tab: BrowserTab) -> Text { tab.name_of(css("#plate")) }
+
+test "a tour that's called off still gets its plate, which can be kept" {
+  set_time_limit(120s)
+  tab = begin_first_tour()
+  wait(6500ms)
+  tab.click("Pause")
+  tab.click("Call off the tour")
+  expect inscription(tab)
+    == "Plate I. The Great Disapproving Head. A column of 3 tourists, abandoned by its guide after 6 seconds."
+  expect tab.texts(css("li")) == [
+    "Scarlet Basker, following the umbrella",
+    "Humpbacked Overpacker, following the umbrella",
+    "Bearded Explainer, following the umbrella",
+  ]
+  tab.click("Keep this plate")
+
+  // The browser encodes the picture in real time, which the test's clock knows nothing of.
+  while tab.downloads().is_empty() { wait(10ms) }
+  file = tab.downloads()[0]
+  expect file.name == "yellow-umbrella-plate-1.png"
+  expect file.body[1..4] == "PNG".bytes and file.body.be32(16) == 1290
+}
+
+test "a tower that's led too far falls, can't be paused in the air, and can be tried again" {
+  set_time_limit(3m)
+  tab = begin_first_tour()
+  topple(tab)
+  tab.press("escape")
+  expect tab.is_disabled("Pause") and not tab.is_visible("Carry on")
+  wait(3500ms)
+  expect inscription(tab).contains("A column of 7 tourists, about to fall to the right")
+  expect not tab.is_visible("Next monument")
+  tab.press("enter")
+  expect text_of(tab, "#aloft") == "2 of 8 aloft" and text_of(tab, "#time") == "0:00"
+}
+
+test "a good guide gets the Lesser Straggler its look, and goes on to the Cat" {
+  set_time_limit(3m)
+  tab = begin_first_tour()
+  play_until(tab, _ => false)
+  wait(500ms)
+  expect text_of(tab, "#commentary") == "Eye to eye at last!"
+  wait(3500ms)
+  expect inscription(tab).ends_with("8 tourists, which looked it in the eye after 59 seconds.")
+  expect tab.texts(css("li"))[7] == "Lesser Straggler, following the umbrella"
+  tab.click("Next monument")
+  expect text_of(tab, "#aloft") == "2 of 10 aloft"
+}
