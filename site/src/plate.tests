@@ -47,7 +47,7 @@ test "a good guide gets the Lesser Straggler its look, and goes on to the Cat" {
   wait(500ms)
   expect text_of(tab, "#commentary") == "Eye to eye at last!"
   wait(3500ms)
-  expect inscription(tab).ends_with("8 tourists, which looked it in the eye after 59 seconds.")
+  expect inscription(tab).ends_with("8 tourists, which looked it in the eye after 71 seconds.")
   expect tab.texts(css("li"))[7] == "Lesser Straggler, following the umbrella"
   tab.click("Next monument")
   expect text_of(tab, "#aloft") == "2 of 10 aloft"

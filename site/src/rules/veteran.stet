@@ -51,9 +51,9 @@ fn Veteran.usefulness(self, tour: Tour, sights: Sights) -> F64 {
   if @is_ambitious and sights.umbrella.x > pupil.eye().x { 1.0 } else { 0.0 }
 }
 
-// How far off center the weight would be after about a second of these sights.
+// How far off center the weight would be after a second and a half of these sights.
 fn drift(tour: Tour, sights: Sights) -> F64 {
   var tower = copy tour.tower
-  for _ in 0..12 { tower.sway(sights, seconds: 0.08) }
+  for _ in 0..12 { tower.sway(sights, seconds: 0.12) }
   center_of(tower.poses().map(pose => pose.load())).x.abs()
 }

@@ -4,7 +4,7 @@ import ./tour { Ending }
 test "every monument can be seen, and nobody is lured without three seconds' warning" {
   set_time_limit(120s)
   monument = each(Monument.all)
-  var tour = Tour(monument, each(0, 1)), veteran = Veteran { is_ambitious: true }
+  var tour = Tour(monument, each(0, 1, 2, 4)), veteran = Veteran { is_ambitious: true }
   var ticks_shown = List.filled(tour.sights.lures.size, 0), followed = Set<Text>()
   while tour.ending() is none and tour.ticks < 300 * ticks_per_second {
     veteran.lead(edit tour)
