@@ -1,16 +1,20 @@
-import test_tabs { BrowserTab, css, wait }
+import test_tabs { BrowserTab, css, open_blank_tab, wait }
 import ./helpers { begin_first_tour, play_until, text_of, topple }
 
 with test_tabs
 
 fn inscription(tab: BrowserTab) -> Text { tab.name_of(css("#plate")) }
 
+fn call_off(tab: BrowserTab) {
+  tab.click("Pause")
+  tab.click("Call off the tour")
+}
+
 test "a tour that's called off still gets its plate, which can be kept" {
   set_time_limit(120s)
   tab = begin_first_tour()
   wait(6500ms)
-  tab.click("Pause")
-  tab.click("Call off the tour")
+  call_off(tab)
   expect inscription(tab)
     == "Plate I. The Great Disapproving Head. A column of 3 tourists, abandoned by its guide after 6 seconds."
   expect tab.texts(css("li")) == [
@@ -28,7 +32,7 @@ test "a tour that's called off still gets its plate, which can be kept" {
 }
 
 test "a tower that's led too far falls, can't be paused in the air, and can be tried again" {
-  set_time_limit(3m)
+  set_time_limit(5m)
   tab = begin_first_tour()
   topple(tab)
   tab.press("escape")
@@ -41,7 +45,7 @@ test "a tower that's led too far falls, can't be paused in the air, and can be t
 }
 
 test "a good guide gets the Lesser Straggler its look, and goes on to the Cat" {
-  set_time_limit(3m)
+  set_time_limit(5m)
   tab = begin_first_tour()
   play_until(tab, _ => false)
   wait(500ms)
@@ -51,4 +55,35 @@ test "a good guide gets the Lesser Straggler its look, and goes on to the Cat" {
   expect tab.texts(css("li"))[7] == "Lesser Straggler, following the umbrella"
   tab.click("Next monument")
   expect text_of(tab, "#aloft") == "2 of 10 aloft"
+  tab.reload()
+  expect tab.texts(css(".ticket small")) == [
+    "8 tourists, 4 distractions. Seen in 1:11",
+    "10 tourists, 5 distractions",
+    "12 tourists, 6 distractions",
+  ]
+}
+
+test "plates are numbered on after a reload, and their species are counted" {
+  set_time_limit(120s)
+  tab = begin_first_tour()
+  call_off(tab)
+  tab.reload()
+  tab.click("The Great Disapproving Head")
+  call_off(tab)
+  expect inscription(tab).starts_with("Plate II.")
+  tab.click("All tours")
+
+  // The Overpacker was in both towers.
+  expect text_of(tab, ".subtitle").ends_with("with 3 of 16 species described")
+}
+
+test "a journal that can't be read or saved doesn't stop the plates" {
+  set_time_limit(120s)
+  tab = open_blank_tab()
+  tab.store(:local, "journal", "smudged")
+  tab.set_storage_full(true)
+  tab.visit("/")
+  tab.click("The Cat of Nine Dynasties")
+  call_off(tab)
+  expect inscription(tab).starts_with("Plate I. The Cat of Nine Dynasties.")
 }

@@ -1,6 +1,8 @@
 // The tour that's on the screen, and how far the player has got with it.
+import storage
 import ./controls
 import ./rules/figure { Figure, all_figures }
+import ./rules/journal { Journal }
 import ./rules/legend { Plate }
 import ./rules/monument { Monument }
 import ./rules/ticks { tick_seconds }
@@ -11,18 +13,24 @@ import ./rules/veteran { Veteran, showpiece }
 // A tour that has ended is `closing` for a few seconds, so that the player sees how it did.
 pub type Phase = title | playing | paused | closing | engraved
 
+// Each attempt has a new party, and the very first has the Lesser Straggler on top.
+const first_seed = 3
+
 pub var phase = Phase.title
 pub var current = showpiece()
 var guide = Veteran { is_ambitious: false }
 var fall: Tumble? = none
+var plate_number = 0
 
-pub live plate = Plate { number: 1, tour: @current }
+live saved = storage.slot("journal", Journal {})
+pub live notes = @saved.value
+pub live plate = Plate { number: @plate_number, tour: @current }
 
 pub fn figures() -> List<Figure> { @fall?.figures() else all_figures(@current) }
 
 pub fn begin(monument: Monument) {
   controls.release_all()
-  @current = Tour(monument, 3)
+  @current = Tour(monument, first_seed + Int(@notes.plates))
   @phase = :playing
 }
 
@@ -39,7 +47,12 @@ pub fn call_off() {
   if @phase == :paused { engrave() }
 }
 
-fn engrave() { @phase = :engraved }
+fn engrave() {
+  finished = @current
+  @plate_number = Int(@notes.plates) + 1
+  @saved.change(journal => journal.record(finished))
+  @phase = :engraved
+}
 
 pub fn show_title() {
   @current = showpiece()

@@ -1,11 +1,19 @@
 // The title page, which stands beside a tour that plays itself.
 import ./rules/monument { Monument }
+import ./rules/species { Species }
+import ./rules/ticks { clock_text }
 import ./session
 
 pub view Title() {
   <section class="title">
     <h1><small>"Kindly Follow the "</small>"Yellow Umbrella"</h1>
-    <p class="subtitle">"Being a natural history of the tourist, as observed in stacks"</p>
+    <p class="subtitle">
+      "Being a natural history of the tourist, "
+      match session.notes.described.size {
+        0 => "as observed in stacks"
+        count => "with {count} of {Species.all.size} species described"
+      }
+    </p>
     <ol>
       <li>
         "Each tourist leans toward the " <em>"nearest yellow thing"</em> ". At first, that’s you."
@@ -30,6 +38,9 @@ view Ticket(monument: Monument) {
     on.click={session.begin(monument)}
   >
     <strong>{monument.title}</strong>
-    <small>"{monument.party_size} tourists, {monument.routes().size} distractions"</small>
+    <small>
+      "{monument.party_size} tourists, {monument.routes().size} distractions"
+      if session.notes.best_ticks.get(monument) is some(ticks) { ". Seen in {clock_text(ticks)}" }
+    </small>
   </button>
 }

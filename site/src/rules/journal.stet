@@ -1,0 +1,32 @@
+// What the page remembers from one visit to the next.
+import json { Json }
+import ./monument { Monument }
+import ./species { Species }
+import ./tour { Ending, Tour }
+
+pub data Journal {
+  plates: u32 = 0,
+  // Every species that has been on a plate.
+  described: List<Species> = [],
+  best_ticks: Map<Monument, Int> = Map(),
+}
+
+pub Journal is Json
+
+pub fn Journal.record(edit self, tour: Tour) {
+  // A best time is never lost or worsened, and only a tour that saw the statue can set one.
+  claim every monument, ticks in old @best_ticks {
+    @best_ticks.get(monument) is some(best) and best <= ticks
+  }
+
+  claim tour.ending() == some(Ending.saw) or identical(@best_ticks, old @best_ticks)
+
+  @plates = @plates.checked_add(1) else @plates
+  for floor in tour.tower.floors {
+    if not @described.has(floor.species) { @described.push(floor.species) }
+  }
+
+  if tour.ending() == :saw {
+    @best_ticks[tour.monument] = min(tour.ticks, @best_ticks.get(tour.monument) else tour.ticks)
+  }
+}
