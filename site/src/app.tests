@@ -84,3 +84,13 @@ test "leaving the tab pauses the tour, and Space carries on" {
   tab.press("space")
   expect not tab.is_visible("Carry on")
 }
+
+test "the sound stays off after a reload" {
+  set_time_limit(120s)
+  tab = begin_first_tour()
+  tab.click("Mute")
+  tab.reload()
+  tab.click("The Cat of Nine Dynasties")
+  tab.click("Unmute")
+  expect tab.is_visible("Mute")
+}

@@ -4,6 +4,7 @@ import widgets/dialog { Dialog }
 import ./rules/commentary { commentary }
 import ./rules/ticks { clock_text }
 import ./session
+import ./sound
 
 pub view Caption() {
   live tour = session.current
@@ -13,6 +14,9 @@ pub view Caption() {
     <p id="time">{clock_text(@tour.ticks)}</p>
     <p id="commentary" role="status">{commentary(@tour)}</p>
     <div>
+      <button class="ghost icon" aria-label={if sound.is_on { "Mute" } else { "Unmute" }} on.click={sound.toggle()}>
+        <Icon name={if sound.is_on { icons.volume_2 } else { icons.volume_x }}/>
+      </button>
       <button
         class="ghost icon"
         aria-label="Pause"

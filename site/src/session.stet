@@ -6,9 +6,10 @@ import ./rules/journal { Journal }
 import ./rules/legend { Plate }
 import ./rules/monument { Monument }
 import ./rules/ticks { tick_seconds }
-import ./rules/tour { Tour }
+import ./rules/tour { Ending, Tour }
 import ./rules/tumble { Tumble }
 import ./rules/veteran { Veteran, showpiece }
+import ./sound
 
 // A tour that has ended is `closing` for a few seconds, so that the player sees how it did.
 pub type Phase = title | playing | paused | closing | engraved
@@ -29,6 +30,7 @@ pub live plate = Plate { number: @plate_number, tour: @current }
 pub fn figures() -> List<Figure> { @fall?.figures() else all_figures(@current) }
 
 pub fn begin(monument: Monument) {
+  sound.wake()
   controls.release_all()
   @current = Tour(monument, first_seed + Int(@notes.plates))
   @phase = :playing
@@ -65,20 +67,32 @@ fn tick() {
       @guide.lead(edit @current)
       if @current.ending() is not none { show_title() }
     }
-    :playing => {
-      @current.advance(controls.aim_from(@current.sights.umbrella))
-      if @current.ending() is not none { close() }
-    }
+    :playing => play_tick()
     :closing => if edit @fall is some(fall) { fall.advance() }
     :paused | :engraved => {}
   }
 }
 
-action close() {
+fn play_tick() {
+  floors = @current.tower.floors.size
+  @current.advance(controls.aim_from(@current.sights.umbrella))
+  if @current.tower.floors.size > floors { sound.arrival(floors) }
+  if @current.sights.lures.any(lure => lure.ticks_in_view == 1) { sound.warning() }
+  if @current.ending() is some(ending) { close(ending) }
+}
+
+action close(ending: Ending) {
   skip if running
 
   @phase = :closing
-  if @current.ending() == :fell { @fall = Tumble(@current) }
+  match ending {
+    :saw => sound.triumph()
+    :fell => {
+      sound.fall()
+      @fall = Tumble(@current)
+    }
+  }
+
   await sleep(3s)
   @fall = none
   engrave()
