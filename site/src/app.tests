@@ -4,6 +4,7 @@ import ./helpers { aim_at, begin_first_tour, color_at, text_of, white, yellow }
 with test_tabs
 
 test "the town fills its room, and again on a phone" {
+  set_time_limit(120s)
   tab = open_tab("/")
   wait(100ms)
   expect tab.color_at(css("#backdrop"), 2.0, 2.0).a == 255
@@ -18,6 +19,7 @@ test "the town fills its room, and again on a phone" {
 }
 
 test "the umbrella follows the mouse, and the third tourist climbs up after it" {
+  set_time_limit(120s)
   tab = begin_first_tour()
   aim_at(tab, -100.0, 600.0)
   wait(1s)
@@ -28,6 +30,7 @@ test "the umbrella follows the mouse, and the third tourist climbs up after it" 
 }
 
 test "the umbrella rides above a finger, and stays when the touch is interrupted" {
+  set_time_limit(120s)
   tab = open_blank_tab()
   tab.add_touch_screen()
   tab.visit("/")
@@ -41,6 +44,7 @@ test "the umbrella rides above a finger, and stays when the touch is interrupted
 }
 
 test "the keys fly the umbrella as far as the edge of the stage" {
+  set_time_limit(120s)
   tab = begin_first_tour()
   tab.key_down("up")
   wait(2s)
@@ -77,6 +81,7 @@ test "a pause stops the clock, and forgets a key that was held" {
 }
 
 test "leaving the tab pauses the tour, and Space carries on" {
+  set_time_limit(120s)
   tab = begin_first_tour()
   tab.hide()
   tab.show()

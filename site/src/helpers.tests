@@ -3,6 +3,7 @@ import ./rules/tour { Tour }
 import ./rules/veteran { Veteran }
 
 pub const yellow = TestColor { r: 255, g: 208, b: 0, a: 255 }
+pub const black = TestColor { r: 38, g: 34, b: 44, a: 255 }
 pub const white = TestColor { r: 255, g: 255, b: 255, a: 255 }
 
 // At this size the first tour is drawn at one pixel to the unit, with the foot of the trunk at 426

@@ -41,6 +41,8 @@ pub type Tour {
 
 // The seed picks the party and the distractions' pace. Nothing after that is left to chance.
 pub fn Tour.new(monument: Monument, seed: Int, aloft: Size = 2) -> Tour {
+  claim every lure in result.sights.lures { lure.ticks_in_view == 0 }
+
   var rng = random.new(seed), lures = List<Lure>()
   party = party_of(monument.party_size, edit rng)
   for route in monument.routes() {
@@ -113,6 +115,10 @@ pub fn Tour.is_at_eye_level(self, eye: Point) -> Bool {
 // Moves on by one tick, in which the umbrella flies toward `aim`.
 pub fn Tour.advance(edit self, aim: Point) {
   claim if old @ending() is not none { identical(self, old self) }
+
+  // No warning is hurried.
+  claim @sights.lures.size == old @sights.lures.size
+  claim every i, lure in old @sights.lures { @sights.lures[i].ticks_in_view <= lure.ticks_in_view + 1 }
 
   if @ending() is not none { return }
   @ticks += 1
