@@ -14,7 +14,11 @@ pub view Caption() {
     <p id="time">{clock_text(@tour.ticks)}</p>
     <p id="commentary" role="status">{commentary(@tour)}</p>
     <div>
-      <button class="ghost icon" aria-label={if sound.is_on { "Mute" } else { "Unmute" }} on.click={sound.toggle()}>
+      <button
+        class="ghost icon"
+        aria-label={if sound.is_on { "Mute" } else { "Unmute" }}
+        on.click={sound.toggle()}
+      >
         <Icon name={if sound.is_on { icons.volume_2 } else { icons.volume_x }}/>
       </button>
       <button

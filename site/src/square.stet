@@ -2,7 +2,7 @@
 import browser
 import ./art/backdrop { draw_backdrop }
 import ./art/camera { Camera }
-import ./art/scene { draw_scene }
+import ./art/scene { Purpose, draw_scene }
 import ./controls
 import ./easel { blank_square }
 import ./rules/monument { Monument }
@@ -36,7 +36,8 @@ fn animate(canvas: HTMLCanvasElement) {
     _ = await Window.next_frame()
     camera = camera_for(canvas) else continue
     pen = blank_square(canvas, camera, window.device_pixel_ratio) else return
-    draw_scene(pen, session.current, session.figures())
+    purpose = if session.phase == :title { Purpose.title } else { Purpose.play }
+    draw_scene(pen, session.current, session.figures(), purpose)
   }
 }
 

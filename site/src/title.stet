@@ -34,7 +34,6 @@ view Ticket(monument: Monument) {
     class="plain ticket"
     class.first={monument == :head}
     aria-label={monument.title}
-    autofocus={monument == :head}
     on.click={session.begin(monument)}
   >
     <strong>{monument.title}</strong>

@@ -84,7 +84,7 @@ fn draw_view(pen: Pen, plate: Plate, area: Area) {
     pen.placed(origin, size: camera.scale, () => draw_backdrop(pen, tour.monument, camera))
     bleach(pen, area.grown(0.0))
     pen.placed(origin, size: camera.scale, () => {
-      draw_scene(burin_for(pen), tour, all_figures(tour), has_prompts: false)
+      draw_scene(burin_for(pen), tour, all_figures(tour), :plate)
       for i, figure in plate.specimens() { draw_number(pen, i + 1, figure) }
     })
   })

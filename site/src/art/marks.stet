@@ -41,6 +41,10 @@ pub fn draw_warning(pen: Pen, lure: Lure) {
 
 pub fn draw_goal(pen: Pen, tour: Tour) {
   draw_dial(pen, tour.monument.viewpoint(), viewpoint_radius, tour.share_seen(), :navy)
+  pen.placed(tour.monument.viewpoint() + Point(-20.0, viewpoint_radius + 28.0), () => {
+    pen.shape(box(-58.0, -16.0, 116.0, 32.0), :navy)
+    pen.write("Hold here", Point(0.0, -7.0), 23.0, face: :italic, ink: :white, room: 106.0)
+  })
 }
 
 // Rays burst from the statue's eye when it has been met.

@@ -5,17 +5,21 @@ import ./marks { draw_glory, draw_goal, draw_ooh, draw_plumb_line, draw_trunk, d
 import ./pen { Pen }
 import ./statue { draw_statue_eyes }
 import ./things { draw_lure, draw_rival, draw_umbrella }
-import ./tourist { draw_body, draw_face, draw_pointing_arm, draw_sightline }
+import ./tourist { draw_body, draw_face, draw_halo, draw_pointing_arm, draw_sightline }
 
-pub fn draw_scene(pen: Pen, tour: Tour, figures: [Figure], has_prompts: Bool = true) {
+// The title's tour has no goal to aim for, and a plate has no prompts at all.
+pub type Purpose = play | title | plate
+
+pub fn draw_scene(pen: Pen, tour: Tour, figures: [Figure], purpose: Purpose) {
   draw_statue_eyes(pen, tour.monument, tour.share_seen())
   for lure in tour.sights.lures {
     if lure.route.thing == :rival { draw_rival(pen, lure) }
   }
 
+  if purpose != :plate { draw_halos(pen, figures) }
   draw_trunk(pen)
   draw_party(pen, tour, figures)
-  if has_prompts and tour.ending() is none { draw_prompts(pen, tour) }
+  if purpose != :plate and tour.ending() is none { draw_prompts(pen, tour, purpose) }
   if tour.ending() == :saw { draw_glory(pen, tour.monument.eye()) }
 
   // Nothing may hide a lure, so they go in front.
@@ -23,10 +27,16 @@ pub fn draw_scene(pen: Pen, tour: Tour, figures: [Figure], has_prompts: Bool = t
   pen.placed(tour.sights.umbrella, () => draw_umbrella(pen))
 }
 
-fn draw_prompts(pen: Pen, tour: Tour) {
+fn draw_halos(pen: Pen, figures: [Figure]) {
+  for figure in figures {
+    if figure.is_loyal() and figure.role is :standing | :climbing { draw_halo(pen, figure) }
+  }
+}
+
+fn draw_prompts(pen: Pen, tour: Tour, purpose: Purpose) {
   if tour.climber() is some(climber) {
     if not tour.is_climbing() { draw_ooh(pen, climber.eye()) }
-  } else {
+  } else if purpose == :play {
     draw_goal(pen, tour)
   }
 
@@ -46,7 +56,8 @@ fn draw_party(pen: Pen, tour: Tour, figures: [Figure]) {
     if figure.role == :standing { draw_body(pen, figure) }
   }
 
-  for figure in figures {
+  // The queue's faint lines go underneath, or they would wash out the tower's.
+  for figure in reverse figures {
     pen.faded(if figure.role == :queueing { 0.3 } else { 1.0 }, () => draw_sightline(pen, figure))
     draw_pointing_arm(pen, figure)
   }

@@ -117,9 +117,16 @@ fn draw_eyes(pen: Pen, elevation: F64) {
 // else, so that the two differ in more than color.
 pub fn draw_sightline(pen: Pen, figure: Figure) {
   line = segment(figure.pose.eye(), figure.leader.position)
+  pen.faded(0.75, () => pen.line(line, width: 5.5, ink: :white))
   if figure.is_loyal() {
-    pen.dashes(line, 0.1, 7.0, 3.0, :navy)
+    pen.dashes(line, 0.1, 7.0, 3.8, :navy)
   } else {
-    pen.dashes(line, 9.0, 6.0, 2.2, :scarlet)
+    pen.dashes(line, 9.0, 6.0, 2.6, :scarlet)
   }
+}
+
+// A sightline that runs along the tower is hard to trace, so the umbrella's followers have halos.
+pub fn draw_halo(pen: Pen, figure: Figure) {
+  eye = figure.pose.eye()
+  pen.faded(0.5, () => pen.fill(circle(eye.x, eye.y - 8.0, 50.0), :blue))
 }

@@ -118,7 +118,9 @@ pub fn Tour.advance(edit self, aim: Point) {
 
   // No warning is hurried.
   claim @sights.lures.size == old @sights.lures.size
-  claim every i, lure in old @sights.lures { @sights.lures[i].ticks_in_view <= lure.ticks_in_view + 1 }
+  claim every i, lure in old @sights.lures {
+    @sights.lures[i].ticks_in_view <= lure.ticks_in_view + 1
+  }
 
   if @ending() is not none { return }
   @ticks += 1

@@ -41,14 +41,14 @@ fn Veteran.cost(self, tour: Tour, aim: Point) -> F64 {
 
 // It's useful to lead the climber, or once they're all up, to lead the top one toward the eye.
 fn Veteran.usefulness(self, tour: Tour, sights: Sights) -> F64 {
-  pupil = tour.climber() else tour.tower.poses().last() else return 0.0
-  if sights.leader_for(pupil.eye()).thing != :umbrella { return 0.0 }
+  follower = tour.climber() else tour.tower.poses().last() else return 0.0
+  if sights.leader_for(follower.eye()).thing != :umbrella { return 0.0 }
   if not tour.queue.is_empty() { return 1.0 }
   if sights.umbrella.distance_to(tour.monument.viewpoint()) <= viewpoint_radius {
     return if @is_ambitious { 2.0 } else { -9.0 }
   }
 
-  if @is_ambitious and sights.umbrella.x > pupil.eye().x { 1.0 } else { 0.0 }
+  if @is_ambitious and sights.umbrella.x > follower.eye().x { 1.0 } else { 0.0 }
 }
 
 // How far off center the weight would be after a second and a half of these sights.
