@@ -70,3 +70,20 @@ test "the tower falls on the very tick that its weight passes the end of the tru
 
   expect tour.ending() == :fell and weight_offset(tour) * side > 100.0
 }
+
+test "the look counts only while the umbrella is in the ring" {
+  var tour = Tour(:head, 1, aloft: 8)
+  for _ in 0..40 { tour.advance(Point(125.0, 724.0)) }
+  expect tour.ticks_looking == 0
+  for _ in 0..20 { tour.advance(Point(190.0, 724.0)) }
+  expect tour.ticks_looking > 15
+}
+
+test "the look doesn't count while the top tourist is watching the weathercock" {
+  var tour = Tour(:head, 1, aloft: 8)
+  hold(edit tour, Point(-20.0, 300.0), 5)
+  for _ in 0..50 { tour.advance(Point(230.0, 724.0)) }
+  expect tour.ending() is none and tour.sights.umbrella.distance_to(Point(190.0, 724.0)) < 56.0
+  expect tour.sights.leader_for(tour.tower.poses()[7].eye()).thing == :weathercock
+  expect tour.ticks_looking == 0
+}
