@@ -1,4 +1,4 @@
-import test_tabs { BrowserTab, css, open_blank_tab, wait }
+import test_tabs { BrowserTab, css, open_blank_tab, open_tab, wait }
 import ./helpers { begin_first_tour, play_until, text_of, topple }
 
 with test_tabs
@@ -8,6 +8,16 @@ fn inscription(tab: BrowserTab) -> Text { tab.name_of(css("#plate")) }
 fn call_off(tab: BrowserTab) {
   tab.click("Pause")
   tab.click("Call off the tour")
+}
+
+fn call_off_minerva(width: Int, height: Int, time: Duration) -> BrowserTab {
+  tab = open_tab("/")
+  tab.resize(width, height)
+  tab.set_frame_rate(4)
+  tab.click("Minerva Awaiting the Omnibus")
+  wait(time)
+  call_off(tab)
+  tab
 }
 
 test "a tour that's called off still gets its plate, which can be kept" {
@@ -21,6 +31,11 @@ test "a tour that's called off still gets its plate, which can be kept" {
     "Scarlet Basker, following the umbrella",
     "Humpbacked Overpacker, following the umbrella",
     "Bearded Explainer, following the umbrella",
+    "Night-coach Dozer (climbing), following the umbrella",
+    "Inverted Map-reader (waiting), following the umbrella",
+    "Wandering Dauber (waiting), following the umbrella",
+    "Souvenir Magpie (waiting), following the umbrella",
+    "Lesser Straggler (waiting), following the umbrella",
   ]
   tab.click("Keep this plate")
 
@@ -31,6 +46,15 @@ test "a tour that's called off still gets its plate, which can be kept" {
   expect file.body[1..4] == "PNG".bytes and file.body.be32(16) == 1290
 }
 
+test "Minerva's plate names all twelve, though only three are aloft" {
+  set_time_limit(120s)
+  tab = call_off_minerva(1366, 768, 8s)
+  names = tab.texts(css("li"))
+  expect names.size == 12 and inscription(tab).contains("A column of 3 tourists")
+  expect names[3] == "Bearded Explainer (climbing), following the umbrella"
+  expect names[11] == "Sticky Fidget (waiting), following the umbrella"
+}
+
 test "a tower that's led too far falls, can't be paused in the air, and can be tried again" {
   set_time_limit(5m)
   tab = begin_first_tour()
@@ -39,6 +63,7 @@ test "a tower that's led too far falls, can't be paused in the air, and can be t
   expect tab.is_disabled("Pause") and not tab.is_visible("Carry on")
   wait(3500ms)
   expect inscription(tab).contains("A column of 7 tourists, about to fall to the right")
+  expect tab.texts(css("li"))[7..] == ["Lesser Straggler (climbing), following the marigolds"]
   expect not tab.is_visible("Next monument")
   tab.press("enter")
   expect text_of(tab, "#aloft") == "2 of 8 aloft" and text_of(tab, "#time") == "0:00"
@@ -52,7 +77,10 @@ test "a good guide gets the Lesser Straggler its look, and goes on to the Cat" {
   expect text_of(tab, "#commentary") == "Eye to eye at last!"
   wait(3500ms)
   expect inscription(tab).ends_with("8 tourists, which looked it in the eye after 71 seconds.")
-  expect tab.texts(css("li"))[7] == "Lesser Straggler, following the umbrella"
+  names = tab.texts(css("li"))
+  expect names.size == 8 and not names.any(name => name.contains("("))
+  expect names[0].starts_with("Scarlet Basker, following")
+  expect names[7] == "Lesser Straggler, following the umbrella"
   tab.click("Next monument")
   expect text_of(tab, "#aloft") == "2 of 10 aloft"
   tab.reload()
