@@ -1,5 +1,5 @@
 // The words on a plate.
-import ./figure { Figure, tower_figures }
+import ./figure { Figure, Role, tower_figures }
 import ./point { Point }
 import ./species { Species }
 import ./ticks { ticks_per_second }
@@ -10,8 +10,22 @@ pub data Plate { number: Int, tour: Tour }
 
 pub fn Plate.heading(self) -> Text { "Plate {roman(@number)}" }
 
-// They're numbered from 1, at the bottom.
-pub fn Plate.specimens(self) -> List<Figure> { tower_figures(@tour) }
+// They're numbered from 1, in this order.
+pub fn Plate.specimens(self) -> List<Figure> {
+  // Everyone is there once: the tower from the bottom up, then the climber, and then the queue.
+  spec aloft = @tour.tower.floors.size
+  claim result.size == @tour.monument.party_size
+  claim every i, floor in @tour.tower.floors {
+    result[i].pose.species == floor.species and result[i].role == :standing
+  }
+
+  claim every i, species in @tour.queue {
+    result[aloft + i].pose.species == species
+      and result[aloft + i].role == if i == 0 { Role.climbing } else { Role.queueing }
+  }
+
+  tower_figures(@tour)
+}
 
 pub fn Plate.verdict(self) -> Text {
   column = "A column of {@tour.tower.floors.size} tourists"
