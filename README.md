@@ -32,6 +32,8 @@ There are three monuments and sixteen species. The browser remembers your best t
 
 **Everyone's gaze shows what they're following.** It's proved that the figure to be drawn gets its leader by the same rule as the leaning does. Sightlines are tested by reading pixels. Eyes, noses, pointing arms and halos have only been checked by eye.
 
+**A plate numbers and names the whole party.** It's proved that its list has everyone once: the tower from the bottom up, then the climber, and then the queue from front to back. The picture, the studies and the text alternative are all numbered from that list. The climber is marked "climbing", even if it had stopped, and the queue "waiting". The caption's column counts only those aloft.
+
 It's also proved that the statue can't be seen until the whole party is aloft, and that recording a tour never loses or worsens a best time. Tests show that a computer guide can finish each monument, with the four parties that they try, and they play the first tour through the page to a fall and to a win. They read a plate's words from its text alternative, and its engraving has only been checked by eye. Nobody has listened to the sound.
 
 ## Where the brief was silent

@@ -4,7 +4,7 @@ import icons { Icon }
 import extra/zoomable { Zoomable }
 import ./art/engraving { Sheet, draw_plate, landscape, portrait }
 import ./easel { blank_sheet }
-import ./rules/legend { Plate }
+import ./rules/legend { Plate, describe }
 import ./rules/point { Point }
 import ./session
 
@@ -49,9 +49,9 @@ pub view PlatePage(plate: Plate) {
         ></canvas>
       </Zoomable>
     </div>
-    <ol class="sr-only" aria-label="The tourists, from the bottom up">
+    <ol class="sr-only" aria-label="The tower from the bottom up, then the climber and the queue">
       for i, figure in plate.specimens() key i {
-        <li>"{figure.pose.species.title}, following {figure.leader.thing.title}"</li>
+        <li>{describe(figure)}</li>
       }
     </ol>
     <Choices plate={plate}/>

@@ -1,6 +1,6 @@
-// The naturalist's plate: a view of the tower with its tourists numbered, and a study of each.
-import ../rules/figure { Figure, all_figures }
-import ../rules/legend { Plate, habit_of }
+// The naturalist's plate: a view of the party with its tourists numbered, and a study of each.
+import ../rules/figure { Figure }
+import ../rules/legend { Plate, habit_of, mark_of }
 import ../rules/point { Point }
 import ../rules/sight { Sights }
 import ../rules/tower { Pose }
@@ -77,15 +77,15 @@ fn draw_lettering(pen: Pen, plate: Plate, sheet: Sheet) {
 }
 
 fn draw_view(pen: Pen, plate: Plate, area: Area) {
-  tour = plate.tour
+  (tour, specimens) = (plate.tour, plate.specimens())
   camera = Camera(tour.monument.stage(), area.width, area.height)
   origin = Point(area.left + area.width / 2.0, area.bottom + area.height - camera.ground)
   pen.inside(area.grown(0.0), () => {
     pen.placed(origin, size: camera.scale, () => draw_backdrop(pen, tour.monument, camera))
     bleach(pen, area.grown(0.0))
     pen.placed(origin, size: camera.scale, () => {
-      draw_scene(burin_for(pen), tour, all_figures(tour), :plate)
-      for i, figure in plate.specimens() { draw_number(pen, i + 1, figure) }
+      draw_scene(burin_for(pen), tour, specimens, :plate)
+      for i, figure in specimens { draw_number(pen, i + 1, figure) }
     })
   })
 
@@ -104,7 +104,7 @@ fn draw_number(pen: Pen, number: Int, figure: Figure) {
 
 fn draw_studies(pen: Pen, specimens: [Figure], area: Area) {
   count = specimens.size
-  columns = if count <= 4 { 2 } else { 3 }
+  columns = 3
   rows = count.ceil_div(columns)
   step = Point(area.width / F64(columns), area.height / F64(rows))
   size = min(step.x / cell.x, step.y / cell.y)
@@ -129,6 +129,10 @@ fn draw_study(pen: Pen, number: Int, specimen: Figure) {
   draw_pointing_arm(pen, figure)
   draw_face(pen, figure)
   pen.placed(miniature, size: 0.55, () => draw_likeness(pen, specimen.leader))
+  if mark_of(specimen.role) is some(mark) {
+    pen.write(mark, Point(66.0 * specimen.facing(), -4.0), 21.0, face: :italic, room: 84.0)
+  }
+
   pen.write(
     "{number}. {species.title}",
     Point(0.0, -64.0),

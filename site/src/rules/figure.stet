@@ -25,14 +25,23 @@ pub fn Figure.facing(self) -> F64 {
   if @gaze().x < 0.0 { -1.0 } else { 1.0 }
 }
 
-// From the bottom up.
-pub fn tower_figures(tour: Tour) -> List<Figure> {
-  tour.tower.poses().map(pose => Figure(pose, :standing, tour.sights))
+// Everyone is there once: the tower from the bottom up, then the climber, and then the queue.
+pub spec fn is_whole_party(figures: [Figure], tour: Tour) -> Bool {
+  aloft = tour.tower.floors.size
+  figures.size == tour.monument.party_size and every i, figure in figures {
+    if i < aloft {
+      figure.pose.species == tour.tower.floors[i].species and figure.role == :standing
+    } else {
+      figure.pose.species == tour.queue[i - aloft]
+        and figure.role == if i == aloft { Role.climbing } else { Role.queueing }
+    }
+  }
 }
 
-// The tower, then the climber, and then the queue.
 pub fn all_figures(tour: Tour) -> List<Figure> {
-  var figures = tower_figures(tour)
+  claim is_whole_party(result, tour)
+
+  var figures = tour.tower.poses().map(pose => Figure(pose, :standing, tour.sights))
   climber = tour.climber() else return figures
   figures.push(Figure(craning(climber, tour.sights), :climbing, tour.sights))
   for i, species in tour.queue[1..] {

@@ -1,5 +1,5 @@
 // The words on a plate.
-import ./figure { Figure, Role, tower_figures }
+import ./figure { Figure, Role, all_figures, is_whole_party }
 import ./point { Point }
 import ./species { Species }
 import ./ticks { ticks_per_second }
@@ -12,19 +12,22 @@ pub fn Plate.heading(self) -> Text { "Plate {roman(@number)}" }
 
 // They're numbered from 1, in this order.
 pub fn Plate.specimens(self) -> List<Figure> {
-  // Everyone is there once: the tower from the bottom up, then the climber, and then the queue.
-  spec aloft = @tour.tower.floors.size
-  claim result.size == @tour.monument.party_size
-  claim every i, floor in @tour.tower.floors {
-    result[i].pose.species == floor.species and result[i].role == :standing
-  }
+  claim is_whole_party(result, @tour)
 
-  claim every i, species in @tour.queue {
-    result[aloft + i].pose.species == species
-      and result[aloft + i].role == if i == 0 { Role.climbing } else { Role.queueing }
-  }
+  all_figures(@tour)
+}
 
-  tower_figures(@tour)
+// A climber is marked as one even if it had stopped.
+pub table mark_of(role: Role) -> Str? {
+  :climbing             => "climbing"
+  :queueing             => "waiting"
+  :standing or :falling => none
+}
+
+// What a study shows, for someone who can't see it.
+pub fn describe(specimen: Figure) -> Text {
+  mark = mark_of(specimen.role).map(word => " ({word})") else ""
+  "{specimen.pose.species.title}{mark}, following {specimen.leader.thing.title}"
 }
 
 pub fn Plate.verdict(self) -> Text {

@@ -71,6 +71,7 @@ pub data Tower { floors: List<Floor> }
 
 pub fn Tower.poses(self) -> List<Pose> {
   claim result.size == @floors.size
+  claim every i, pose in result { pose.species == @floors[i].species }
 
   var poses = List<Pose>(), feet = Point(0.0, trunk_height), foothold_tilt = 0.0
   for floor in @floors {
