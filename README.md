@@ -18,7 +18,7 @@ Fly the umbrella with the mouse, a finger, the arrow keys or W, A, S and D. Spac
 - A white thing with a red ring closing round it is about to turn yellow.
 - When all are aloft, win the top tourist, and hold the umbrella in the ring before the statue's eye. That takes three seconds in all, so you can dart away and come back.
 
-There are three monuments and sixteen species. The browser remembers your best times, how many plates you've made and which species were on them.
+There are three monuments and sixteen species. The browser remembers your best times, how many plates you've made and which species have stood in a tower. The title page counts only those, and not one that a plate shows climbing or waiting.
 
 ## The rules that it keeps
 

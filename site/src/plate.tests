@@ -44,6 +44,8 @@ test "a tour that's called off still gets its plate, which can be kept" {
   file = tab.downloads()[0]
   expect file.name == "yellow-umbrella-plate-1.png"
   expect file.body[1..4] == "PNG".bytes and file.body.be32(16) == 1290
+  tab.click("All tours")
+  expect text_of(tab, ".subtitle").ends_with("in which 3 of 16 species have stood in a tower")
 }
 
 test "Minerva's plate names all twelve, though only three are aloft" {
@@ -102,7 +104,7 @@ test "plates are numbered on after a reload, and their species are counted" {
   tab.click("All tours")
 
   // The Overpacker was in both towers.
-  expect text_of(tab, ".subtitle").ends_with("with 3 of 16 species described")
+  expect text_of(tab, ".subtitle").ends_with("in which 3 of 16 species have stood in a tower")
 }
 
 test "a journal that can't be read or saved doesn't stop the plates" {

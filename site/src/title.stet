@@ -11,7 +11,7 @@ pub view Title() {
       "Being a natural history of the tourist, "
       match session.notes.described.size {
         0 => "as observed in stacks"
-        count => "with {count} of {Species.all.size} species described"
+        count => "in which {count} of {Species.all.size} species have stood in a tower"
       }
     </p>
     <ol>

@@ -6,7 +6,7 @@ import ./tour { Ending, Tour }
 
 pub data Journal {
   plates: u32 = 0,
-  // Every species that has been on a plate.
+  // Every species that has stood in a tower.
   described: List<Species> = [],
   best_ticks: Map<Monument, Int> = Map(),
 }
