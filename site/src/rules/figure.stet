@@ -38,8 +38,22 @@ pub spec fn is_whole_party(figures: [Figure], tour: Tour) -> Bool {
   }
 }
 
+// Each follows what the tour says it does. The tour takes anyone who isn't aloft to be upright.
+pub spec fn have_true_leaders(figures: [Figure], tour: Tour) -> Bool {
+  every i, figure in figures {
+    pose = match figure.role {
+      :standing => tour.tower.poses().get(i)
+      :climbing => tour.climber()
+      else => some(Pose { species: figure.pose.species, feet: figure.pose.feet })
+    }
+
+    pose is some(actual) and identical(figure.leader, tour.sights.leader_for(actual.eye()))
+  }
+}
+
 pub fn all_figures(tour: Tour) -> List<Figure> {
   claim is_whole_party(result, tour)
+  claim have_true_leaders(result, tour)
 
   var figures = tour.tower.poses().map(pose => Figure(pose, :standing, tour.sights))
   climber = tour.climber() else return figures

@@ -1,5 +1,5 @@
 // The words on a plate.
-import ./figure { Figure, Role, all_figures, is_whole_party }
+import ./figure { Figure, Role, all_figures, have_true_leaders, is_whole_party }
 import ./point { Point }
 import ./species { Species }
 import ./ticks { ticks_per_second }
@@ -13,6 +13,7 @@ pub fn Plate.heading(self) -> Text { "Plate {roman(@number)}" }
 // They're numbered from 1, in this order.
 pub fn Plate.specimens(self) -> List<Figure> {
   claim is_whole_party(result, @tour)
+  claim have_true_leaders(result, @tour)
 
   all_figures(@tour)
 }
