@@ -34,6 +34,8 @@ There are three monuments and sixteen species. The browser remembers your best t
 
 **A plate numbers and names the whole party.** It's proved that its list has everyone once: the tower from the bottom up, then the climber, and then the queue from front to back. The picture, the studies and the text alternative are all numbered from that list. The climber is marked "climbing", even if it had stopped, and the queue "waiting". The caption's column counts only those aloft.
 
+**A study shows what its tourist was following when the tour ended.** It's proved that each tourist in the plate's list has the leader that the tour gives it. The climber and the queue crane only for show, and that never changes their leaders. The miniatures have only been checked by eye.
+
 It's also proved that the statue can't be seen until the whole party is aloft, and that recording a tour never loses or worsens a best time. Tests show that a computer guide can finish each monument, with the four parties that they try, and they play the first tour through the page to a fall and to a win. They read a plate's words from its text alternative, and its engraving has only been checked by eye. Nobody has listened to the sound.
 
 ## Where the brief was silent

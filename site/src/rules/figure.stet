@@ -25,51 +25,52 @@ pub fn Figure.facing(self) -> F64 {
   if @gaze().x < 0.0 { -1.0 } else { 1.0 }
 }
 
-// Everyone is there once: the tower from the bottom up, then the climber, and then the queue.
-pub spec fn is_whole_party(figures: [Figure], tour: Tour) -> Bool {
+// The party's order is the tower from the bottom up, then the climber, and then the queue.
+pub spec fn Figure.is_member(self, i: Int, tour: Tour) -> Bool {
   aloft = tour.tower.floors.size
-  figures.size == tour.monument.party_size and every i, figure in figures {
-    if i < aloft {
-      figure.pose.species == tour.tower.floors[i].species and figure.role == :standing
-    } else {
-      figure.pose.species == tour.queue[i - aloft]
-        and figure.role == if i == aloft { Role.climbing } else { Role.queueing }
-    }
+  if i < aloft {
+    @pose.species == tour.tower.floors[i].species and @role == :standing
+  } else {
+    @pose.species == tour.queue[i - aloft]
+      and @role == if i == aloft { Role.climbing } else { Role.queueing }
   }
 }
 
-// Each follows what the tour says it does. The tour takes anyone who isn't aloft to be upright.
-pub spec fn have_true_leaders(figures: [Figure], tour: Tour) -> Bool {
-  every i, figure in figures {
-    pose = match figure.role {
-      :standing => tour.tower.poses().get(i)
-      :climbing => tour.climber()
-      else => some(Pose { species: figure.pose.species, feet: figure.pose.feet })
-    }
-
-    pose is some(actual) and identical(figure.leader, tour.sights.leader_for(actual.eye()))
+// It follows what the tour says it does. The tour takes anyone who isn't aloft to be upright.
+pub spec fn Figure.has_true_leader(self, i: Int, tour: Tour) -> Bool {
+  pose = match @role {
+    :standing => tour.tower.poses().get(i)
+    :climbing => tour.climber()
+    else => some(Pose { species: @pose.species, feet: @pose.feet })
   }
+
+  pose is some(actual) and identical(@leader, tour.sights.leader_for(actual.eye()))
 }
 
 pub fn all_figures(tour: Tour) -> List<Figure> {
-  claim is_whole_party(result, tour)
-  claim have_true_leaders(result, tour)
+  claim result.size == tour.monument.party_size
+  claim every i, figure in result {
+    figure.is_member(i, tour) and figure.has_true_leader(i, tour)
+  }
 
   var figures = tour.tower.poses().map(pose => Figure(pose, :standing, tour.sights))
   climber = tour.climber() else return figures
-  figures.push(Figure(craning(climber, tour.sights), :climbing, tour.sights))
+  figures.push(Figure(climber, :climbing, tour.sights).craning())
   for i, species in tour.queue[1..] {
+    invariant figures.size == tour.tower.floors.size + 1 + i
+    invariant every j, figure in figures { figure.is_member(j, tour) }
+    invariant every j, figure in figures { figure.has_true_leader(j, tour) }
+
     feet = queue_spot(F64(i) + 1.0 - boarded(tour.progress))
-    figures.push(Figure(craning(Pose { species, feet }, tour.sights), :queueing, tour.sights))
+    figures.push(Figure(Pose { species, feet }, :queueing, tour.sights).craning())
   }
 
   figures
 }
 
-// Those who aren't in the tower yet lean too, though only for show.
-fn craning(pose: Pose, sights: Sights) -> Pose {
-  offset = sights.leader_for(pose.eye()).position - pose.eye()
-  Pose { ..pose, tilt: 0.25 * wanted_lean(pose.species, offset, 0.0) }
+// Those who aren't in the tower yet lean too, though only for show, so it never changes a leader.
+fn Figure.craning(self) -> Figure {
+  Figure { ..self, pose: Pose { ..@pose, tilt: 0.25 * wanted_lean(@pose.species, @gaze(), 0.0) } }
 }
 
 test "the whole party is there, and at first they all watch the umbrella" {

@@ -1,5 +1,5 @@
 // The words on a plate.
-import ./figure { Figure, Role, all_figures, have_true_leaders, is_whole_party }
+import ./figure { Figure, Role, all_figures }
 import ./point { Point }
 import ./species { Species }
 import ./ticks { ticks_per_second }
@@ -12,8 +12,9 @@ pub fn Plate.heading(self) -> Text { "Plate {roman(@number)}" }
 
 // They're numbered from 1, in this order.
 pub fn Plate.specimens(self) -> List<Figure> {
-  claim is_whole_party(result, @tour)
-  claim have_true_leaders(result, @tour)
+  claim result.size == @tour.monument.party_size
+  claim every i, figure in result { figure.is_member(i, @tour) }
+  claim every i, figure in result { figure.has_true_leader(i, @tour) }
 
   all_figures(@tour)
 }
