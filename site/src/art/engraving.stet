@@ -6,7 +6,8 @@ import ../rules/sight { Sights }
 import ../rules/tower { Pose }
 import ./backdrop { draw_backdrop }
 import ./burin { bleach, burin_for }
-import ./camera { Camera }
+import ./labels { Label, label_radius }
+import ./layout { Layout }
 import ./pen { Pen, box, circle, oval, segment }
 import ./scene { draw_scene }
 import ./things { draw_likeness }
@@ -77,29 +78,25 @@ fn draw_lettering(pen: Pen, plate: Plate, sheet: Sheet) {
 }
 
 fn draw_view(pen: Pen, plate: Plate, area: Area) {
-  (tour, specimens) = (plate.tour, plate.specimens())
-  camera = Camera(tour.monument.stage(), area.width, area.height)
+  tour = plate.tour
+  Layout { figures, labels, camera } = Layout(plate, area.width, area.height)
   origin = Point(area.left + area.width / 2.0, area.bottom + area.height - camera.ground)
   pen.inside(area.grown(0.0), () => {
     pen.placed(origin, size: camera.scale, () => draw_backdrop(pen, tour.monument, camera))
     bleach(pen, area.grown(0.0))
     pen.placed(origin, size: camera.scale, () => {
-      draw_scene(burin_for(pen), tour, specimens, :plate)
-      for i, figure in specimens { draw_number(pen, i + 1, figure) }
+      draw_scene(burin_for(pen), tour, figures, :plate)
+      for i, label in labels { draw_number(pen, i + 1, label) }
     })
   })
 
   draw_frame(pen, area, 0.0)
 }
 
-// A number goes behind its tourist's head, clear of the sightline.
-fn draw_number(pen: Pen, number: Int, figure: Figure) {
-  x = -figure.facing() * 78.0
-  pen.placed(figure.pose.eye(), () => {
-    pen.line("M {x} 0 H {x * 0.27}")
-    pen.shape(circle(x, 0.0, 17.0), :white)
-    pen.write("{number}", Point(x, -8.0), 24.0)
-  })
+fn draw_number(pen: Pen, number: Int, label: Label) {
+  pen.line(segment(label.spot, label.tip))
+  pen.shape(circle(label.spot.x, label.spot.y, label_radius), :white)
+  pen.write("{number}", label.spot - Point(0.0, 8.0), 24.0)
 }
 
 fn draw_studies(pen: Pen, specimens: [Figure], area: Area) {
