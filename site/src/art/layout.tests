@@ -1,7 +1,11 @@
+import random
+import ../rules/figure { all_figures }
 import ../rules/monument { Monument }
 import ../rules/point { Point }
 import ../rules/tour { Tour }
 import ./engraving { landscape, portrait }
+import ./labels { label_radius }
+import ./outline { Disc, outline_of }
 
 // So one layout stands for both sheets.
 expect landscape.view.width == portrait.view.width and landscape.view.height == portrait.view.height
@@ -22,4 +26,36 @@ test "the back of Minerva's queue is in the picture, with what it carries" {
   layout = layout_of(left_alone(:minerva, 0))
   spare_hand = layout.figures[11].pose.above_feet(54.0) - Point(32.0, 0.0)
   expect layout.camera.to_picture(spare_hand).x > 0.0
+}
+
+// A tour at several instants. Its guide darts about the stage, and often right up to a tourist.
+fn erratic_tours(monument: Monument, seed: u16) -> List<Tour> {
+  var rng = random.new(seed), tours = List<Tour>()
+  var tour = Tour(monument, seed, aloft: 2 + rng.below(monument.party_size - 1))
+  while tours.size < 8 and tour.ending() is none {
+    someone = all_figures(tour)[rng.below(monument.party_size)]
+    spread = if rng.chance(0.5) { 200.0 } else { 1200.0 }
+    aim = someone.pose.eye() + Point(rng.float() - 0.5, rng.float() - 0.5) * spread
+    for _ in 0..rng.below(360) { tour.advance(aim) }
+    tours.push(tour)
+  }
+
+  tours
+}
+
+fn expect_all_in_picture(layout: Layout) {
+  camera = layout.camera
+  numbers = layout.labels.map(label => Disc(label.spot, label_radius))
+  for disc in layout.figures.flat_map(outline_of) + numbers {
+    (center, radius) = (camera.to_picture(disc.center), disc.radius * camera.scale)
+    expect radius <= center.x <= camera.width - radius
+    expect radius <= center.y <= camera.height - radius
+  }
+}
+
+test "however a tour ends, its picture is clear" (monument: Monument, seed: u16) {
+  for tour in erratic_tours(monument, seed) {
+    layout = layout_of(tour)
+    expect_all_in_picture(layout)
+  }
 }

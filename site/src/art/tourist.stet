@@ -70,10 +70,13 @@ fn draw_spare_arm(pen: Pen, species: Species) {
   pen.shape(circle(hand.x, hand.y, 3.8), plumage.skin)
 }
 
+pub fn pointing_shoulder(figure: Figure) -> Point {
+  figure.pose.feet + Point(19.0 * figure.facing(), 77.0).tipped(figure.pose.tilt)
+}
+
 pub fn draw_pointing_arm(pen: Pen, figure: Figure) {
-  pose = figure.pose
-  plumage = plumage_of(pose.species)
-  shoulder = pose.feet + Point(19.0 * figure.facing(), 77.0).tipped(pose.tilt)
+  plumage = plumage_of(figure.pose.species)
+  shoulder = pointing_shoulder(figure)
   aim = figure.leader.position - shoulder
   pen.placed(shoulder, tilt: aim.x.atan2(aim.y), () => {
     pen.limb("M 0 32 V 44", 2.2, plumage.skin)
