@@ -1,6 +1,7 @@
 // Fits the whole stage into a picture of any shape.
 import ../rules/point { Point }
 import ../rules/stage { Stage }
+import ./outline { Disc }
 
 // There's room round the stage for all of a thing whose middle is on its edge.
 const margin = 46.0
@@ -15,6 +16,20 @@ pub fn Camera.new(stage: Stage, width: F64, height: F64) -> Camera {
   // On a tall screen, part of what's left over goes below the ground, as room for a thumb.
   spare = height - tall * scale
   Camera { width, height, scale, ground: height - margin * scale - 0.4 * spare }
+}
+
+// Stands back just far enough to show some discs as well as the stage, with a little room to spare.
+pub fn Camera.showing(discs: [Disc], stage: Stage, width: F64, height: F64) -> Camera {
+  var half_width = stage.half_width, top = stage.height, bottom = 0.0
+  for disc in discs {
+    reach = disc.radius + 10.0 - margin
+    half_width = max(half_width, disc.center.x.abs() + reach)
+    top = max(top, disc.center.y + reach)
+    bottom = min(bottom, disc.center.y - reach)
+  }
+
+  camera = Camera(Stage { half_width, height: top - bottom }, width, height)
+  Camera { ..camera, ground: camera.ground + bottom * camera.scale }
 }
 
 pub fn Camera.to_picture(self, point: Point) -> Point {

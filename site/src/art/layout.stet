@@ -3,11 +3,14 @@ import ../rules/figure { Figure }
 import ../rules/legend { Plate }
 import ./camera { Camera }
 import ./labels { Label, labels_for }
+import ./outline { outline_of }
 
 pub data Layout { figures: List<Figure>, labels: List<Label>, camera: Camera }
 
 pub fn Layout.new(plate: Plate, width: F64, height: F64) -> Layout {
   figures = plate.specimens()
   labels = labels_for(figures)
-  Layout { figures, labels, camera: Camera(plate.tour.monument.stage(), width, height) }
+  party = figures.flat_map(outline_of) + labels.map(label => label.disc())
+  camera = Camera.showing(party, plate.tour.monument.stage(), width, height)
+  Layout { figures, labels, camera }
 }

@@ -4,8 +4,6 @@ import ../rules/monument { Monument }
 import ../rules/point { Point }
 import ../rules/tour { Tour }
 import ./engraving { landscape, portrait }
-import ./labels { label_radius }
-import ./outline { Disc, outline_of }
 
 // So one layout stands for both sheets.
 expect landscape.view.width == portrait.view.width and landscape.view.height == portrait.view.height
@@ -45,7 +43,7 @@ fn erratic_tours(monument: Monument, seed: u16) -> List<Tour> {
 
 fn expect_all_in_picture(layout: Layout) {
   camera = layout.camera
-  numbers = layout.labels.map(label => Disc(label.spot, label_radius))
+  numbers = layout.labels.map(label => label.disc())
   for disc in layout.figures.flat_map(outline_of) + numbers {
     (center, radius) = (camera.to_picture(disc.center), disc.radius * camera.scale)
     expect radius <= center.x <= camera.width - radius
