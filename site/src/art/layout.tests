@@ -2,6 +2,7 @@ import random
 import ../rules/figure { all_figures }
 import ../rules/monument { Monument }
 import ../rules/point { Point }
+import ../rules/ticks { ticks_per_second }
 import ../rules/tour { Tour }
 import ./engraving { landscape, portrait }
 
@@ -24,6 +25,23 @@ test "the back of Minerva's queue is in the picture, with what it carries" {
   layout = layout_of(left_alone(:minerva, 0))
   spare_hand = layout.figures[11].pose.above_feet(54.0) - Point(32.0, 0.0)
   expect layout.camera.to_picture(spare_hand).x > 0.0
+}
+
+test "no number lies on the Bearded Explainer as he climbs Minerva's tower" {
+  layout = layout_of(left_alone(:minerva, 8 * ticks_per_second))
+  explainer = layout.figures[3].pose
+  expect explainer.species == :explainer
+
+  // He's 140 tall in his hat, and 50 wide.
+  part = explainer.above_feet(each(20.0, 60.0, 100.0, 140.0))
+  for label in layout.labels {
+    expect label.spot.distance_to(part) > 25.0 + label.disc().radius
+  }
+}
+
+test "a climber who is just behind the tower has a face for its number to point at" {
+  layout = layout_of(left_alone(:head, ticks_per_second))
+  expect layout.figures[2].pose.eye().distance_to(layout.figures[0].pose.eye()) > 36.0
 }
 
 // A tour at several instants. Its guide darts about the stage, and often right up to a tourist.
