@@ -69,9 +69,55 @@ fn expect_all_in_picture(layout: Layout) {
   }
 }
 
+fn yellow_spots(tour: Tour) -> List<Point> {
+  lures = tour.sights.lures.filter(lure => lure.is_yellow())
+  lures.map(lure => lure.position) + [tour.sights.umbrella]
+}
+
+fn expect_nothing_covered(layout: Layout, tour: Tour) {
+  for i, label in layout.labels {
+    for disc in layout.figures.flat_map(outline_of)
+        + layout.labels[..i].map(other => other.disc()) {
+      expect label.spot.distance_to(disc.center) >= disc.radius + label.disc().radius
+    }
+
+    // No yellow thing reaches further than the umbrella's handle.
+    for spot in yellow_spots(tour) {
+      expect label.spot.distance_to(spot) >= 60.0 + label.disc().radius
+    }
+  }
+}
+
+fn points_along(label: Label) -> List<Point> {
+  List.filled_by(41, i => label.tip.toward(label.spot, F64(i) / 40.0))
+}
+
+// A pointer ends on its own tourist's face or coat. It's no longer than two tourists are tall, and
+// passes over nobody else's face, number or pointer.
+fn expect_plain_owners(layout: Layout) {
+  pointers = layout.labels.map(points_along)
+  for i, figure in layout.figures {
+    (label, eye) = (layout.labels[i], figure.pose.eye())
+    expect [eye, figure.pose.above_feet(62.0)].any(part => label.tip.distance_to(part) < 19.0)
+    expect label.spot.distance_to(label.tip) < 260.0
+    for j, other in layout.figures {
+      if j == i { continue }
+      expect eye.distance_to(other.pose.eye()) > 36.0
+      for point in pointers[i] {
+        expect point.distance_to(other.pose.eye()) > 19.0
+        expect point.distance_to(layout.labels[j].spot) > label.disc().radius
+        expect j > i or pointers[j].all(theirs => point.distance_to(theirs) > 3.0)
+      }
+    }
+  }
+}
+
 test "however a tour ends, its picture is clear" (monument: Monument, seed: u16) {
   for tour in erratic_tours(monument, seed) {
     layout = layout_of(tour)
+    expect layout.figures.size == layout.labels.size == monument.party_size
     expect_all_in_picture(layout)
+    expect_nothing_covered(layout, tour)
+    expect_plain_owners(layout)
   }
 }
