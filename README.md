@@ -36,7 +36,9 @@ There are three monuments and sixteen species. The browser remembers your best t
 
 **A study shows what its tourist was following when the tour ended.** It's proved that each tourist in the plate's list has the leader that the tour gives it. The climber and the queue crane only for show, and that never changes their leaders. The miniatures have only been checked by eye.
 
-It's also proved that the statue can't be seen until the whole party is aloft, and that recording a tour never loses or worsens a best time. Tests show that a computer guide can finish each monument, with the four parties that they try, and they play the first tour through the page to a fall and to a win. They read a plate's words from its text alternative, and its engraving has only been checked by eye. Nobody has listened to the sound.
+**Each number plainly belongs to its own tourist.** It's proved that the picture is laid out with the tourists of the studies, in the same order, with one number each. It's also proved that no number overlaps another, or the outline of a tourist or a thing. That those outlines cover the drawings has only been checked by eye. Tests on generated tours show that the whole party and its numbers are inside the picture, that every yellow thing is avoided, and that each number's pointer ends on its own tourist and crosses no other face, number or pointer. In a crowd, a pointer may pass over a limb or a yellow thing.
+
+It's also proved that the statue can't be seen until the whole party is aloft, and that recording a tour never loses or worsens a best time. Tests show that a computer guide can finish each monument, with the four parties that they try, and they play the first tour through the page to a fall and to a win. They read a plate's words from its text alternative, and find its numbers' discs by their pixels. The rest of its engraving, including the digits and the names, has only been checked by eye. Nobody has listened to the sound.
 
 ## Where the brief was silent
 
@@ -44,11 +46,12 @@ It's also proved that the statue can't be seen until the whole party is aloft, a
 - A distraction is drawn white until it can lure, so that yellow always means the same thing. The rival furls his parasol when he leaves the stage.
 - The tower goes over as a whole, and never snaps in the middle. A climber's weight counts.
 - A tour that's called off gets a plate too. On a plate, each species has a yellow miniature of what it was following.
+- A plate's picture stands back as far as it must to show everyone. A climber whose face would be hidden is drawn a step to one side, so that its number has someone to point at.
 
 ## The code
 
 - `site/src/rules/` is the game, with no vars or views. Start at `tour.stet`.
-- `site/src/art/` draws it. There are no image files.
+- `site/src/art/` draws it. There are no image files. `layout.stet` arranges a plate's picture, by the sizes in `outline.stet`, so change those if a drawing grows.
 - The files in `site/src/` have the page's state, its controls and its views.
 
 It uses Stet's look, dialog, icons and zoomable. It leaves out widgets/shortcuts, because steering needs keys that are held down, and the only command is Pause. It leaves out toasts too, since one could cover a distraction.

@@ -1,5 +1,7 @@
 import test_tabs { BrowserTab, css, open_blank_tab, open_tab, wait }
-import ./helpers { begin_first_tour, play_until, text_of, topple }
+import ./art/layout { Layout }
+import ./helpers { begin_first_tour, play_until, text_of, topple, white }
+import ./rules/tour { Tour }
 
 with test_tabs
 
@@ -55,6 +57,24 @@ test "Minerva's plate names all twelve, though only three are aloft" {
   expect names.size == 12 and inscription(tab).contains("A column of 3 tourists")
   expect names[3] == "Bearded Explainer (climbing), following the umbrella"
   expect names[11] == "Sticky Fidget (waiting), following the umbrella"
+}
+
+test "all twelve numbers are engraved where they were laid out, on either sheet" {
+  set_time_limit(120s)
+  (width, height, sheet) = each((1366, 768, landscape), (390, 800, portrait))
+  tab = call_off_minerva(width, height, 0s)
+  area = sheet.view
+  layout = Layout(Plate { number: 1, tour: Tour(:minerva, 3) }, area.width, area.height)
+  corner = Point(area.left, sheet.height - area.bottom - area.height)
+  scale = tab.bounding_box(css("#plate")).width / sheet.width
+  expect layout.labels.size == 12
+  for label in layout.labels {
+    // Its disc is blank just above the digits, and just below them.
+    for rise in [-12.0, 12.0] {
+      pixel = (corner + layout.camera.to_picture(label.spot + Point(0.0, rise))) * scale
+      expect tab.color_at(css("#plate"), pixel.x, pixel.y) == white
+    }
+  }
 }
 
 test "a tower that's led too far falls, can't be paused in the air, and can be tried again" {

@@ -94,7 +94,9 @@ fn draw_view(pen: Pen, plate: Plate, area: Area) {
 }
 
 fn draw_number(pen: Pen, number: Int, label: Label) {
-  pen.line(segment(label.spot, label.tip))
+  pointer = segment(label.spot, label.tip)
+  pen.line(pointer, width: 5.0, ink: :white)
+  pen.line(pointer, width: 2.2)
   pen.shape(circle(label.spot.x, label.spot.y, label_radius), :white)
   pen.write("{number}", label.spot - Point(0.0, 8.0), 24.0)
 }

@@ -32,8 +32,8 @@ test "no number lies on the Bearded Explainer as he climbs Minerva's tower" {
   explainer = layout.figures[3].pose
   expect explainer.species == :explainer
 
-  // He's 140 tall in his hat, and 50 wide.
-  part = explainer.above_feet(each(20.0, 60.0, 100.0, 140.0))
+  // He's 50 wide, and these discs reach from his feet to the top of his hat.
+  part = explainer.above_feet(each(20.0, 60.0, 100.0, 120.0))
   for label in layout.labels {
     expect label.spot.distance_to(part) > 25.0 + label.disc().radius
   }
@@ -112,12 +112,27 @@ fn expect_plain_owners(layout: Layout) {
   }
 }
 
-test "however a tour ends, its picture is clear" (monument: Monument, seed: u16) {
-  for tour in erratic_tours(monument, seed) {
+fn expect_clear_pictures(tours: [Tour]) {
+  for tour in tours {
     layout = layout_of(tour)
-    expect layout.figures.size == layout.labels.size == monument.party_size
+    expect layout.figures.size == layout.labels.size == tour.monument.party_size
     expect_all_in_picture(layout)
     expect_nothing_covered(layout, tour)
     expect_plain_owners(layout)
   }
+}
+
+test "however a tour ends, its picture is clear" (monument: Monument, seed: u16) {
+  set_time_limit(120s)
+  expect_clear_pictures(erratic_tours(monument, seed))
+}
+
+test "the picture is clear at once, and all through the first two climbs" {
+  set_time_limit(120s)
+  monument = each(Monument.all)
+  expect_clear_pictures(List.filled_by(60, i => left_alone(monument, 20 * i)))
+}
+
+test "in a crowd, a pointer keeps away from the end of another" {
+  expect_clear_pictures(erratic_tours(:head, 5536))
 }

@@ -25,6 +25,11 @@ pub fn Figure.facing(self) -> F64 {
   if @gaze().x < 0.0 { -1.0 } else { 1.0 }
 }
 
+// The same tourist with the same leader, drawn a little to one side.
+pub fn Figure.shifted(self, across: F64) -> Figure {
+  Figure { ..self, pose: Pose { ..@pose, feet: @pose.feet + Point(across, 0.0) } }
+}
+
 // The party's order is the tower from the bottom up, then the climber, and then the queue.
 pub spec fn Figure.is_member(self, i: Int, tour: Tour) -> Bool {
   aloft = tour.tower.floors.size
