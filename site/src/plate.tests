@@ -77,6 +77,14 @@ test "all twelve numbers are engraved where they were laid out, on either sheet"
   }
 }
 
+test "the zoom buttons are clear of the plate" {
+  set_time_limit(120s)
+  tab = call_off_minerva(1366, 768, 0s)
+  for name in ["Zoom in", "Zoom out", "Show all"] {
+    expect not tab.bounding_box(name).overlaps(tab.bounding_box(css("#plate")))
+  }
+}
+
 test "a tower that's led too far falls, can't be paused in the air, and can be tried again" {
   set_time_limit(5m)
   tab = begin_first_tour()
