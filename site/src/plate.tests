@@ -1,4 +1,4 @@
-import test_tabs { BrowserTab, css, open_blank_tab, open_tab, wait }
+import test_tabs { BrowserTab, becomes_true, css, open_blank_tab, open_tab, wait }
 import ./art/layout { Layout }
 import ./helpers { begin_first_tour, play_until, text_of, topple, white }
 import ./rules/tour { Tour }
@@ -77,12 +77,30 @@ test "all twelve numbers are engraved where they were laid out, on either sheet"
   }
 }
 
-test "the zoom buttons are clear of the plate" {
-  set_time_limit(120s)
+test "the zoom buttons are clear of the plate and the choices, in a window of any shape" {
+  set_time_limit(3m)
   tab = call_off_minerva(1366, 768, 0s)
-  for name in ["Zoom in", "Zoom out", "Show all"] {
-    expect not tab.bounding_box(name).overlaps(tab.bounding_box(css("#plate")))
+  for (width, height) in [
+    (1366, 768), (2400, 700), (801, 800), (800, 390), (568, 320), (800, 800), (390, 800),
+    (320, 1000),
+  ] {
+    tab.resize(width, height)
+    wait(100ms)
+    expect not tab.overflows_horizontally(css(".folio"))
+    for name in ["Zoom in", "Zoom out", "Show all"] {
+      button = tab.bounding_box(name)
+      expect not tab.bounding_box(css("#plate")).overlaps(button)
+
+      // A tall window scrolls, and its choices float over whatever is passing.
+      if width > height {
+        expect not tab.bounding_box(css("nav")).overlaps(button)
+        expect 0.0 <= button.y <= F64(height) - button.height
+      }
+    }
   }
+
+  tab.click("Zoom in")
+  expect becomes_true(2s, () => tab.bounding_box(css("#plate")).width > 600.0)
 }
 
 test "a tower that's led too far falls, can't be paused in the air, and can be tried again" {
