@@ -54,4 +54,4 @@ It's also proved that the statue can't be seen until the whole party is aloft, a
 - `site/src/art/` draws it. There are no image files. `layout.stet` arranges a plate's picture, by the sizes in `outline.stet`, so change those if a drawing grows.
 - The files in `site/src/` have the page's state, its controls and its views.
 
-It uses Stet's look, dialog, icons and zoomable. It leaves out widgets/shortcuts, because steering needs keys that are held down, and the only command is Pause. It leaves out toasts too, since one could cover a distraction.
+It uses Stet's look, dialog, icons and zoomable, whose buttons `plate.css` moves beside the plate, or below it in a tall window. It leaves out widgets/shortcuts, because steering needs keys that are held down, and the only command is Pause. It leaves out toasts too, since one could cover a distraction.

@@ -8,16 +8,28 @@
   background: rgb(206 214 216);
 }
 
-/* This is as large as the landscape sheet can be without scrolling. */
+/* This is as large as the landscape sheet can be without scrolling, with its buttons beside it. */
 .print {
-  flex: 0 1 calc((100dvh - 2rem) * 1600 / 1060);
+  flex: 0 1 calc((100dvh - 2rem) * 1600 / 1060 + 2.5rem);
   min-width: 0;
+}
+
+.print :global(.zoomable) {
+  display: grid;
+  grid-template-columns: minmax(0, 1fr) auto;
+  gap: 0.5rem;
+}
+
+.print :global(.zoomable-frame) {
   box-shadow: 0 4px 18px rgb(38 34 44 / 0.35);
 }
 
-/* The buttons for zooming would spoil the border, so they wait until they're wanted. */
-.print:not(:hover, :focus-within) :global(button) {
-  opacity: 0;
+/* The buttons for zooming are kept off the plate. */
+.print :global(.zoomable-buttons) {
+  position: static;
+  display: flex;
+  flex-direction: column;
+  place-self: end;
 }
 
 canvas {
@@ -36,6 +48,15 @@ nav {
     display: block;
     padding: 0;
     overflow-y: auto;
+  }
+
+  .print :global(.zoomable) {
+    grid-template-columns: minmax(0, 1fr);
+  }
+
+  .print :global(.zoomable-buttons) {
+    flex-direction: row;
+    justify-self: center;
   }
 
   nav {
