@@ -36,7 +36,7 @@ There are three monuments and sixteen species. The browser remembers your best t
 
 **A study shows what its tourist was following when the tour ended.** It's proved that each tourist in the plate's list has the leader that the tour gives it. The climber and the queue crane only for show, and that never changes their leaders. The miniatures have only been checked by eye.
 
-**Each number plainly belongs to its own tourist.** It's proved that the picture is laid out with the tourists of the studies, in the same order, with one number each. It's also proved that no number overlaps another, or the outline of a tourist or a thing. That those outlines cover the drawings has only been checked by eye. Tests on generated tours show that the whole party and its numbers are inside the picture, that every yellow thing is avoided, and that each number's pointer ends on its own tourist and crosses no other face, number or pointer. In a crowd, a pointer may pass over a limb or a yellow thing.
+**Each number plainly belongs to its own tourist.** It's proved that the picture is laid out with the tourists of the studies, in the same order, with one number each. It's also proved that the search for places never lets a number overlap another, or the outline of a tourist or a thing. Measuring an overlap is only tested, and that the outlines cover the drawings has only been checked by eye. Tests on generated tours show that the whole party and its numbers are inside the picture, that every yellow thing is avoided, and that each number's pointer ends on its own tourist and crosses no other face, number or pointer. In a crowd, a pointer may pass over a limb or a yellow thing.
 
 It's also proved that the statue can't be seen until the whole party is aloft, and that recording a tour never loses or worsens a best time. Tests show that a computer guide can finish each monument, with the four parties that they try, and they play the first tour through the page to a fall and to a win. They read a plate's words from its text alternative, and find its numbers' discs by their pixels. The rest of its engraving, including the digits and the names, has only been checked by eye. Nobody has listened to the sound.
 

@@ -7,6 +7,9 @@ import ./outline { Disc, coat_of, face_of, outline_of, outline_of_things }
 
 pub const label_radius = 17.0
 
+// Two numbers that touched might be read as one.
+const gap = 8.0
+
 // A number is tried in this many directions from its tourist.
 const directions = 36
 
@@ -23,20 +26,21 @@ pub fn Label.disc(self) -> Disc { Disc(@spot, label_radius) }
 pub fn labels_for(figures: [Figure], sights: Sights) -> List<Label> {
   claim result.size == figures.size
 
-  // No number covers a tourist, a thing or another number.
+  // No number covers a tourist or a thing, or comes close to another number.
   spec drawn = figures.flat_map(outline_of) + outline_of_things(sights)
   claim every label in result {
     every disc in drawn { not label.disc().overlaps(disc) }
   }
 
   claim every i, label in result {
-    every j in 0..i { not label.disc().overlaps(result[j].disc()) }
+    every j in 0..i { not label.disc().overlaps(result[j].disc().grown(gap)) }
   }
 
   things = outline_of_things(sights)
   var taken = figures.flat_map(outline_of) + things, labels = List<Label>()
   for i, figure in figures {
-    invariant labels.size == i and identical(taken, drawn + labels.map(label => label.disc()))
+    invariant labels.size == i
+      and identical(taken, drawn + labels.map(label => label.disc().grown(gap)))
     invariant every later, label in labels {
       every j in 0..later { not label.disc().overlaps(taken[drawn.size + j]) }
     }
@@ -45,7 +49,7 @@ pub fn labels_for(figures: [Figure], sights: Sights) -> List<Label> {
     places = clear_places(figure, taken)
     plainest = places.min_by(place => place.doubt(figure, others, things, labels))
       else panic("there's a place in every direction")
-    taken.push(plainest.disc())
+    taken.push(plainest.disc().grown(gap))
     labels.push(plainest)
   }
 
@@ -88,10 +92,10 @@ fn Label.doubt(self, owner: Figure, others: [Figure], things: [Disc], labels: [L
   doubt
 }
 
-// The queue is numbered along the pavement, and the rest behind their heads, clear of their
-// sightlines.
+// Those on the ground are numbered along the pavement, and the rest behind their heads, clear of
+// their sightlines.
 fn usual_spot(figure: Figure) -> Point {
-  if figure.role == :queueing { return coat_of(figure).center - Point(0.0, 88.0) }
+  if figure.pose.feet.y == 0.0 { return coat_of(figure).center - Point(0.0, 88.0) }
   figure.pose.eye() - Point(figure.facing() * 78.0, 0.0)
 }
 

@@ -103,6 +103,7 @@ fn expect_plain_owners(layout: Layout) {
     for j, other in layout.figures {
       if j == i { continue }
       expect eye.distance_to(other.pose.eye()) > 36.0
+      expect label.spot.distance_to(layout.labels[j].spot) > 2.0 * label.disc().radius + 6.0
       for point in pointers[i] {
         expect point.distance_to(other.pose.eye()) > 19.0
         expect point.distance_to(layout.labels[j].spot) > label.disc().radius
