@@ -1,7 +1,6 @@
-import random
-import ../rules/figure { all_figures }
 import ../rules/monument { Monument }
 import ../rules/point { Point }
+import ../rules/samples { erratic_tours }
 import ../rules/ticks { ticks_per_second }
 import ../rules/tour { Tour }
 import ./engraving { landscape, portrait }
@@ -42,21 +41,6 @@ test "no number lies on the Bearded Explainer as he climbs Minerva's tower" {
 test "a climber who is just behind the tower has a face for its number to point at" {
   layout = layout_of(left_alone(:head, ticks_per_second))
   expect layout.figures[2].pose.eye().distance_to(layout.figures[0].pose.eye()) > 36.0
-}
-
-// A tour at several instants. Its guide darts about the stage, and often right up to a tourist.
-fn erratic_tours(monument: Monument, seed: u16) -> List<Tour> {
-  var rng = random.new(seed), tours = List<Tour>()
-  var tour = Tour(monument, seed, aloft: 2 + rng.below(monument.party_size - 1))
-  while tours.size < 8 and tour.ending() is none {
-    someone = all_figures(tour)[rng.below(monument.party_size)]
-    spread = if rng.chance(0.5) { 200.0 } else { 1200.0 }
-    aim = someone.pose.eye() + Point(rng.float() - 0.5, rng.float() - 0.5) * spread
-    for _ in 0..rng.below(360) { tour.advance(aim) }
-    tours.push(tour)
-  }
-
-  tours
 }
 
 fn expect_all_in_picture(layout: Layout) {

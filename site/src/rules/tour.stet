@@ -42,6 +42,7 @@ pub type Tour {
 // The seed picks the party and the distractions' pace. Nothing after that is left to chance.
 pub fn Tour.new(monument: Monument, seed: Int, aloft: Size = 2) -> Tour {
   claim every lure in result.sights.lures { lure.ticks_in_view == 0 }
+  claim every floor in result.tower.floors { floor.lean == 0.0 and floor.swing == 0.0 }
 
   var rng = random.new(seed), lures = List<Lure>()
   party = party_of(monument.party_size, edit rng)
@@ -120,6 +121,19 @@ pub fn Tour.advance(edit self, aim: Point) {
   claim @sights.lures.size == old @sights.lures.size
   claim every i, lure in old @sights.lures {
     @sights.lures[i].ticks_in_view <= lure.ticks_in_view + 1
+  }
+
+  // Nothing changes a lean but the tourist's own leader, and a climber arrives upright and at rest.
+  spec before = old @tower
+  claim before.floors.size <= @tower.floors.size
+  claim if old @ending() is none {
+    every i in 0..before.floors.size {
+      identical(@tower.floors[i], before.led_floor(i, @sights, tick_seconds))
+    }
+  }
+
+  claim every floor in @tower.floors[before.floors.size..] {
+    floor.lean == 0.0 and floor.swing == 0.0
   }
 
   if @ending() is not none { return }

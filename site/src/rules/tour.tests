@@ -1,3 +1,4 @@
+import ./samples { erratic_aim, half_built }
 import ./veteran { Veteran }
 
 fn hold(edit tour: Tour, aim: Point, seconds: Int) {
@@ -86,4 +87,29 @@ test "the look doesn't count while the top tourist is watching the weathercock" 
   expect tour.ending() is none and tour.sights.umbrella.distance_to(Point(190.0, 724.0)) < 56.0
   expect tour.sights.leader_for(tour.tower.poses()[7].eye()).thing == :weathercock
   expect tour.ticks_looking == 0
+}
+
+// The proof about one tick has limits on leans, swings and distances, which tours have to stay in.
+test "on every tick of a tour, everyone is drawn toward the nearest yellow thing" (
+  monument: Monument,
+  seed: u16,
+) {
+  set_time_limit(120s)
+  var rng = random.new(seed), tour = half_built(monument, seed, edit rng), aim = Point {}
+  while tour.ending() is none and tour.ticks < 10 * ticks_per_second {
+    if tour.ticks % 90 == 0 { aim = erratic_aim(tour, edit rng) }
+    before = tour.tower
+    tour.advance(aim)
+    yellow = tour.sights.lures.filter(lure => lure.ticks_in_view >= 360).map(lure => lure.position)
+    spots = [tour.sights.umbrella] + yellow
+    for i, pose in before.poses() {
+      (was, now, eye) = (before.floors[i], tour.tower.floors[i], pose.eye())
+      offset = spots.sorted_by(spot => eye.distance_to(spot))[0] - eye
+      expect now.lean.abs() < 1.0 and now.swing.abs() < 2.0 and offset.length() < 2000.0
+      side = offset.x.sign()
+      if offset.x.abs() >= 0.001 and was.lean * side <= 0.0 {
+        expect now.swing * side > min(was.swing * side, 0.0)
+      }
+    }
+  }
 }

@@ -60,10 +60,30 @@ pub fn wanted_lean(species: Species, offset: Point, burden: F64) -> F64 {
 pub data Floor { species: Species, lean: F64 = 0.0, swing: F64 = 0.0 }
 
 // A lean follows its wish as a spring would, overshooting a little.
+spec fn Floor.sprung(self, wanted: F64, seconds: F64) -> Floor {
+  pull = @species.briskness * @species.briskness * (wanted - @lean)
+  drag = 1.4 * @species.briskness * @swing
+  swing = @swing + (pull - drag) * seconds
+  Floor { species: @species, lean: @lean + swing * seconds, swing }
+}
+
 fn Floor.lean_toward(edit self, wanted: F64, seconds: F64) {
+  claim identical(self, (old self).sprung(wanted, seconds))
+
   briskness = @species.briskness
   @swing += (briskness * briskness * (wanted - @lean) - 1.4 * briskness * @swing) * seconds
   @lean += @swing * seconds
+}
+
+// Whoever isn't yet leaning toward its leader is, a tick later, either swinging toward it or
+// swinging away more slowly than it was.
+pub proof fn nobody_ignores_a_leader(floor: Floor, offset: Point, burden: F64) {
+  require offset.x.abs() <= 1e4 and offset.y.abs() <= 1e4 and 0.0 <= burden <= 1e3
+  require floor.lean.abs() <= 10.0 and floor.swing.abs() <= 10.0
+
+  spec next = floor.sprung(wanted_lean(floor.species, offset, burden), tick_seconds)
+  claim if offset.x >= 0.001 and floor.lean <= 0.0 { next.swing > min(floor.swing, 0.0) }
+  claim if offset.x <= -0.001 and floor.lean >= 0.0 { next.swing < max(floor.swing, 0.0) }
 }
 
 // The floors go from the bottom up.
@@ -85,8 +105,19 @@ pub fn Tower.poses(self) -> List<Pose> {
   poses
 }
 
+// What becomes of a floor, given its own leader and the weight of those above it.
+pub spec fn Tower.led_floor(self, i: Int, sights: Sights, seconds: F64) -> Floor {
+  require 0 <= i < @floors.size
+
+  eye = @poses()[i].eye()
+  offset = sights.leader_for(eye).position - eye
+  burden = @poses()[i + 1..].sum(above => above.species.weight)
+  @floors[i].sprung(wanted_lean(@floors[i].species, offset, burden), seconds)
+}
+
 pub fn Tower.sway(edit self, sights: Sights, seconds: F64 = tick_seconds) {
   claim @floors.size == old @floors.size
+  claim every i, floor in @floors { identical(floor, (old self).led_floor(i, sights, seconds)) }
 
   poses = @poses()
   for i, pose in poses {
