@@ -7,7 +7,7 @@ import ./point { Point }
 import ./sight { Sights }
 import ./species { Species, party_of }
 import ./ticks { tick_seconds, ticks_per_second }
-import ./tower { Floor, Load, Pose, Tower, center_of, trunk_half_width }
+import ./tower { Floor, Load, Pose, Tower, center_of, storey, trunk_half_width }
 
 const climb_seconds = 5.0
 const umbrella_speed = 1600.0
@@ -70,14 +70,34 @@ pub fn Tour.is_climbing(self) -> Bool {
   @sights.leader_for(climber.eye()).thing == :umbrella
 }
 
-pub fn Tour.center_of_weight(self) -> Point {
+// All that the trunk bears: everyone aloft, and the climber as far as it has boarded.
+fn Tour.loads(self) -> List<Load> {
+  spec aloft = @tower.floors.size
+  claim result.size == aloft + min(@queue.size, 1)
+  claim every i, pose in @tower.poses() {
+    result[i].weight == @tower.floors[i].species.weight
+      and identical(result[i].position, pose.above_feet(0.7 * storey))
+  }
+
+  claim if @climber() is some(climber) {
+    identical(result[aloft].weight, @queue[0].weight * climb.boarded(@progress))
+      and identical(result[aloft].position, climber.above_feet(0.7 * storey))
+  }
+
   var loads = @tower.poses().map(pose => pose.load())
   if @climber() is some(climber) {
     load = climber.load()
     loads.push(Load { ..load, weight: load.weight * climb.boarded(@progress) })
   }
 
-  center_of(loads)
+  loads
+}
+
+pub fn Tour.center_of_weight(self) -> Point {
+  spec moment = @loads().sum(load => load.position.x * load.weight)
+  claim identical(result.x, moment / @loads().sum(load => load.weight))
+
+  center_of(@loads())
 }
 
 // Where the weight is, from -1 at the trunk's left end to 1 at its right.

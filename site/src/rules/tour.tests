@@ -1,4 +1,4 @@
-import ./samples { erratic_aim, half_built }
+import ./samples { erratic_aim, erratic_tours, half_built }
 import ./veteran { Veteran }
 
 fn hold(edit tour: Tour, aim: Point, seconds: Int) {
@@ -58,6 +58,27 @@ fn weight_offset(tour: Tour) -> F64 {
   }
 
   moment / weight
+}
+
+test "the center of weight agrees with a second calculation, in any tour" (
+  monument: Monument,
+  seed: u16,
+) {
+  set_time_limit(120s)
+  for tour in erratic_tours(monument, seed) {
+    expect tour.center_of_weight().x.is_near(weight_offset(tour), 1e-9)
+  }
+}
+
+test "a tower that doesn't lean doesn't fall, even when the heaviest climbs the lightest" {
+  for aloft in 2..12 {
+    tower = Tower { floors: List.filled(aloft, Floor { species: :fidget }) }
+    queue = List.filled(12 - aloft, Species.luncher)
+    for percent in 0..100 {
+      tour = Tour { ..Tour(:minerva, 1), tower, queue, progress: F64(percent) / 100.0 }
+      expect tour.ending() is none and not tour.is_in_danger()
+    }
+  }
 }
 
 test "the tower falls on the very tick that its weight passes the end of the trunk" {

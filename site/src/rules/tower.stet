@@ -35,6 +35,11 @@ pub fn Pose.load(self) -> Load {
 }
 
 pub fn center_of(loads: [Load]) -> Point {
+  claim identical(
+    result.x,
+    loads.sum(load => load.position.x * load.weight) / loads.sum(load => load.weight),
+  )
+
   var moment = Point {}, weight = 0.0
   for load in loads {
     moment += load.position * load.weight
@@ -89,16 +94,39 @@ pub proof fn nobody_ignores_a_leader(floor: Floor, offset: Point, burden: F64) {
 // The floors go from the bottom up.
 pub data Tower { floors: List<Floor> }
 
+spec fn Pose.bears(self, feet: Point, foothold_tilt: F64) -> Bool {
+  opaque
+
+  identical(feet, @shoulders()) and identical(foothold_tilt, @tilt)
+}
+
+// Each stands on the trunk or on the shoulders below, and is tilted by nothing but the leans.
+spec fn Tower.is_stacked_as(self, poses: [Pose]) -> Bool {
+  require poses.size <= @floors.size
+
+  every i, pose in poses {
+    is_on_trunk = pose.feet == Point(0.0, trunk_height) and pose.foothold_tilt == 0.0
+    is_borne = if i == 0 { is_on_trunk } else { poses[i - 1].bears(pose.feet, pose.foothold_tilt) }
+    is_borne and identical(pose.tilt, @floors[i].lean + inherited_tilt * pose.foothold_tilt)
+  }
+}
+
 pub fn Tower.poses(self) -> List<Pose> {
   claim result.size == @floors.size
   claim every i, pose in result { pose.species == @floors[i].species }
+  claim @is_stacked_as(result)
 
   var poses = List<Pose>(), feet = Point(0.0, trunk_height), foothold_tilt = 0.0
-  for floor in @floors {
+  for i, floor in @floors {
+    invariant poses.size == i and @is_stacked_as(poses)
+    invariant if i == 0 { feet == Point(0.0, trunk_height) and foothold_tilt == 0.0 }
+    invariant if i > 0 { poses[i - 1].bears(feet, foothold_tilt) }
+
     tilt = floor.lean + inherited_tilt * foothold_tilt
     pose = Pose { species: floor.species, feet, tilt, foothold_tilt }
     feet = pose.shoulders()
     foothold_tilt = tilt
+    prove pose.bears(feet, foothold_tilt)
     poses.push(pose)
   }
 
