@@ -8,6 +8,15 @@ pub data Leader { thing: Thing, position: Point }
 // All that there is to look at.
 pub data Sights { umbrella: Point, lures: List<Lure> = [] }
 
+// Something yellow is nearer to an eye than the umbrella is.
+pub spec fn Sights.distract(self, eye: Point) -> Bool {
+  opaque
+
+  any lure in @lures {
+    lure.is_yellow() and eye.distance_to(lure.position) < eye.distance_to(@umbrella)
+  }
+}
+
 // The nearest yellow thing to an eye. The umbrella wins a tie.
 pub fn Sights.leader_for(self, eye: Point) -> Leader {
   spec distance = eye.distance_to(result.position)
@@ -20,6 +29,10 @@ pub fn Sights.leader_for(self, eye: Point) -> Leader {
   claim identical(result, Leader { thing: :umbrella, position: @umbrella }) or any lure in @lures {
     lure.is_yellow()
       and identical(result, Leader { thing: lure.route.thing, position: lure.position })
+  }
+
+  claim if every lure in @lures { lure.route.thing != :umbrella } {
+    (result.thing == :umbrella) == not @distract(eye)
   }
 
   var leader = Leader { thing: :umbrella, position: @umbrella }

@@ -36,13 +36,21 @@ pub type Tour {
   // Nobody is lost on the way up, and the statue can't be seen until they're all there.
   claim @tower.floors.size + @queue.size == @monument.party_size
   claim @ticks_looking == 0 or @queue.is_empty()
-  // Nothing lures from off the stage.
+  // A look takes the tour's own time.
+  claim 0 <= @ticks_looking <= @ticks
+  // No distraction can pass for the umbrella.
+  claim every lure in @sights.lures { lure.route.thing != :umbrella }
+  // Nothing gives its warning or lures from off the stage.
+  claim every lure in @sights.lures {
+    lure.ticks_in_view == 0 or @monument.stage().has(lure.position)
+  }
   claim every lure in @sights.lures { not lure.is_yellow() or @monument.stage().has(lure.position) }
 
 // The seed picks the party and the distractions' pace. Nothing after that is left to chance.
 pub fn Tour.new(monument: Monument, seed: Int, aloft: Size = 2) -> Tour {
   claim every lure in result.sights.lures { lure.ticks_in_view == 0 }
   claim every floor in result.tower.floors { floor.lean == 0.0 and floor.swing == 0.0 }
+  claim result.ticks == 0 and result.ticks_looking == 0
 
   var rng = random.new(seed), lures = List<Lure>()
   party = party_of(monument.party_size, edit rng)
@@ -111,17 +119,37 @@ pub fn Tour.share_seen(self) -> F64 { F64(@ticks_looking) / F64(look_ticks) }
 pub fn Tour.ending(self) -> Ending? {
   claim (result == some(Ending.fell)) == (@center_of_weight().x.abs() > trunk_half_width)
   claim if result == some(Ending.saw) { @tower.floors.size == @monument.party_size }
+  claim if result != some(Ending.fell) {
+    (result == some(Ending.saw)) == (@ticks_looking >= 3 * ticks_per_second)
+  }
 
   if @center_of_weight().x.abs() > trunk_half_width { return :fell }
   if @ticks_looking >= look_ticks { :saw } else { none }
 }
 
+// The umbrella is in the ring, and an eye is level with the statue's and is led toward it. The
+// sizes are written out, so that a slip in a constant can't change this too.
+spec fn lines_up(eye: Point, umbrella: Point, statue: Point) -> Bool {
+  opaque
+
+  umbrella.distance_to(statue - Point(70.0, 0.0)) <= 56.0
+    and eye.x < umbrella.x
+    and (eye.y - statue.y).abs() <= 90.0
+}
+
+spec fn Tour.is_having_a_look(self) -> Bool {
+  eye = @tower.top_eye() else return false
+  @tower.floors.size == @monument.party_size
+    and not @sights.distract(eye)
+    and lines_up(eye, @sights.umbrella, @monument.eye())
+}
+
 // The top tourist looks only at what's yellow, so the umbrella has to lead its gaze to the eye.
 pub fn Tour.is_eye_to_eye(self) -> Bool {
   claim if result { @queue.is_empty() }
+  claim result == @is_having_a_look()
 
-  poses = @tower.poses()
-  eye = (poses.last() else return false).eye()
+  eye = @tower.top_eye() else return false
   @queue.is_empty()
     and @sights.leader_for(eye).thing == :umbrella
     and @sights.umbrella.distance_to(@monument.viewpoint()) <= viewpoint_radius
@@ -136,6 +164,15 @@ pub fn Tour.is_at_eye_level(self, eye: Point) -> Bool {
 // Moves on by one tick, in which the umbrella flies toward `aim`.
 pub fn Tour.advance(edit self, aim: Point) {
   claim if old @ending() is not none { identical(self, old self) }
+
+  // A tick counts toward the look exactly when it ends with the top tourist having one.
+  claim if old @ending() is none {
+    @ticks == old @ticks + 1
+      and @ticks_looking == old @ticks_looking + if @is_having_a_look() { 1 } else { 0 }
+  }
+
+  // Nobody wins while looking elsewhere.
+  claim if old @ending() is none and @ending() == some(Ending.saw) { @is_having_a_look() }
 
   // No warning is hurried.
   claim @sights.lures.size == old @sights.lures.size

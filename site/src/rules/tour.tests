@@ -1,5 +1,9 @@
 import ./samples { erratic_aim, erratic_tours, half_built }
+import ./ticks { clock_text }
 import ./veteran { Veteran }
+
+// The middle of the ring before the Head's eye.
+const ring = Point(190.0, 724.0)
 
 fn hold(edit tour: Tour, aim: Point, seconds: Int) {
   for _ in 0..seconds * ticks_per_second { tour.advance(aim) }
@@ -108,6 +112,48 @@ test "the look doesn't count while the top tourist is watching the weathercock" 
   expect tour.ending() is none and tour.sights.umbrella.distance_to(Point(190.0, 724.0)) < 56.0
   expect tour.sights.leader_for(tour.tower.poses()[7].eye()).thing == :weathercock
   expect tour.ticks_looking == 0
+}
+
+// The Head's whole party is aloft with these leans, and the umbrella is in the middle of the ring.
+fn at_the_ring(leans: [F64]) -> Tour {
+  var tour = Tour(:head, 1, aloft: 8)
+  tour.sights.umbrella = ring
+  for i, lean in leans { tour.tower.floors[i].lean = lean }
+  tour
+}
+
+// Left to itself, the tower would follow the umbrella past the ring, and fall.
+fn hold_propped_up(edit tour: Tour, aim: Point, ticks: Int) {
+  upright = tour.tower
+  for _ in 0..ticks {
+    tour.advance(aim)
+    tour.tower = upright
+  }
+}
+
+test "the statue is seen after three seconds in the ring, and not a tick sooner" {
+  var tour = at_the_ring([])
+  hold_propped_up(edit tour, ring, 359)
+  expect tour.ending() is none
+  tour.advance(ring)
+  expect tour.ending() == :saw and clock_text(tour.ticks) == "0:03"
+}
+
+test "the look so far is kept while the umbrella darts away" {
+  var tour = at_the_ring([])
+  hold_propped_up(edit tour, ring, 120)
+  hold_propped_up(edit tour, Point(0.0, 300.0), 240)
+
+  // It takes the umbrella five ticks to leave the ring.
+  expect tour.ticks_looking == 124
+}
+
+test "the look doesn't count while the tower is too bent to reach the statue's eye" {
+  var tour = at_the_ring([1.0, -1.48, 1.48, -1.48, 0.48])
+  tour.advance(ring)
+  eye = tour.tower.poses()[7].eye()
+  expect tour.ending() is none and eye.x.abs() < 1.0 and eye.y < 724.0 - 90.0
+  expect tour.sights.leader_for(eye).thing == :umbrella and tour.ticks_looking == 0
 }
 
 // The proof about one tick has limits on leans, swings and distances, which tours have to stay in.

@@ -133,6 +133,12 @@ pub fn Tower.poses(self) -> List<Pose> {
   poses
 }
 
+pub fn Tower.top_eye(self) -> Point? {
+  claim identical(result, @poses().last()?.eye())
+
+  @poses().last()?.eye()
+}
+
 // What becomes of a floor, given its own leader and the weight of those above it.
 pub spec fn Tower.led_floor(self, i: Int, sights: Sights, seconds: F64) -> Floor {
   require 0 <= i < @floors.size
