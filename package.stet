@@ -5,5 +5,7 @@ limits site
   may connect to self
   // Yellow appears only on things that can lure.
   only site/src/art/things may use site/src/art/yellow.stet
+  only site/src/art/yellow may use site/src/art/paper.Paper.gild
+  only site/src/art/canvas, site/src/easel may use Canvas
 
 ui site/

@@ -1,11 +1,16 @@
 // Gets a canvas ready to be drawn on.
 import browser
 import ./art/camera { Camera }
-import ./art/pen { Pen }
+import ./art/canvas { CanvasPaper }
 import ./rules/point { Point }
 
-// Wipes a canvas and gives it `size` pixels. The pen's origin is at the pixel `origin`.
-pub fn blank_sheet(canvas: HTMLCanvasElement, size: Point, origin: Point, scale: F64) -> Pen? {
+// Wipes a canvas and gives it `size` pixels. The paper's origin is at the pixel `origin`.
+pub fn blank_sheet(
+  canvas: HTMLCanvasElement,
+  size: Point,
+  origin: Point,
+  scale: F64,
+) -> CanvasPaper? {
   (width, height) = (size.x.round().to_int_clamped(), size.y.round().to_int_clamped())
   if canvas.width != width or canvas.height != height {
     canvas.width = width
@@ -18,11 +23,13 @@ pub fn blank_sheet(canvas: HTMLCanvasElement, size: Point, origin: Point, scale:
   context.set_transform(scale, 0, 0, -scale, origin.x, origin.y)
   context.line_cap = :round
   context.line_join = :round
-  Pen { context }
+  CanvasPaper(context)
 }
 
-// The same, with a pen that draws in the square's own units.
-pub fn blank_square(canvas: HTMLCanvasElement, camera: Camera, density: F64) -> Pen? {
+// The same, for drawing in the square's own units.
+pub fn blank_square(canvas: HTMLCanvasElement, camera: Camera, density: F64) -> CanvasPaper? {
   size = Point(camera.width, camera.height) * density
   blank_sheet(canvas, size, camera.to_picture(Point {}) * density, camera.scale * density)
 }
+
+pub fn png_of(canvas: HTMLCanvasElement) -> Blob? { await canvas.blob("image/png") }

@@ -3,7 +3,9 @@ import browser
 import icons { Icon }
 import extra/zoomable { Zoomable }
 import ./art/engraving { Sheet, draw_plate, landscape, portrait }
-import ./easel { blank_sheet }
+import ./art/paper { Paper }
+import ./art/pen { Pen }
+import ./easel { blank_sheet, png_of }
 import ./rules/legend { Plate, describe }
 import ./rules/point { Point }
 import ./session
@@ -13,12 +15,13 @@ fn engrave(canvas: HTMLCanvasElement, plate: Plate, sheet: Sheet) {
   // jagged.
   density = window.device_pixel_ratio.clamp(1.5, 2.0)
   size = Point(sheet.width, sheet.height) * density
-  draw_plate(blank_sheet(canvas, size, Point(0.0, size.y), density) else return, plate, sheet)
+  paper = blank_sheet(canvas, size, Point(0.0, size.y), density) else return
+  with Paper = paper.with_tones() { draw_plate(Pen {}, plate, sheet) }
 }
 
 fn save(number: Int) {
   canvas = document.element("canvas#plate")
-  picture = await canvas.blob("image/png") else return
+  picture = await png_of(canvas) else return
   Files.download(File([picture], "yellow-umbrella-plate-{number}.png", type: "image/png"))
 }
 

@@ -2,6 +2,8 @@
 import browser
 import ./art/backdrop { draw_backdrop }
 import ./art/camera { Camera }
+import ./art/paper { Paper }
+import ./art/pen { Pen }
 import ./art/scene { Purpose, draw_scene }
 import ./controls
 import ./easel { blank_square }
@@ -22,11 +24,8 @@ fn keep_backdrop(canvas: HTMLCanvasElement) {
     _ = await Window.next_frame()
     camera = camera_for(canvas) else continue
     if drawn == some((session.current.monument, camera)) { continue }
-    draw_backdrop(
-      blank_square(canvas, camera, backdrop_density) else return,
-      session.current.monument,
-      camera,
-    )
+    paper = blank_square(canvas, camera, backdrop_density) else return
+    with Paper = paper { draw_backdrop(Pen {}, session.current.monument, camera) }
     drawn = (session.current.monument, camera)
   }
 }
@@ -35,9 +34,11 @@ fn animate(canvas: HTMLCanvasElement) {
   loop {
     _ = await Window.next_frame()
     camera = camera_for(canvas) else continue
-    pen = blank_square(canvas, camera, window.device_pixel_ratio) else return
+    paper = blank_square(canvas, camera, window.device_pixel_ratio) else return
     purpose = if session.phase == :title { Purpose.title } else { Purpose.play }
-    draw_scene(pen, session.current, session.figures(), purpose)
+    with Paper = paper {
+      draw_scene(Pen {}, session.current, session.figures(), purpose)
+    }
   }
 }
 

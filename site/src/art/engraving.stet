@@ -5,10 +5,10 @@ import ../rules/point { Point }
 import ../rules/sight { Sights }
 import ../rules/tower { Pose }
 import ./backdrop { draw_backdrop }
-import ./burin { bleach, burin_for }
 import ./labels { Label, label_radius }
 import ./layout { Layout }
-import ./pen { Pen, box, circle, oval, segment }
+import ./paper { Paper }
+import ./pen { Pen, box, burin, circle, oval, segment }
 import ./scene { draw_scene }
 import ./things { draw_likeness }
 import ./tourist { draw_body, draw_face, draw_pointing_arm }
@@ -47,7 +47,7 @@ pub fn draw_plate(pen: Pen, plate: Plate, sheet: Sheet) {
   draw_frame(pen, paper, -32.0)
   draw_lettering(pen, plate, sheet)
   draw_view(pen, plate, sheet.view)
-  draw_studies(burin_for(pen), plate.specimens(), sheet.studies)
+  draw_studies(burin, plate.specimens(), sheet.studies)
 }
 
 fn draw_frame(pen: Pen, area: Area, outset: F64) {
@@ -83,9 +83,9 @@ fn draw_view(pen: Pen, plate: Plate, area: Area) {
   origin = Point(area.left + area.width / 2.0, area.bottom + area.height - camera.ground)
   pen.inside(area.grown(0.0), () => {
     pen.placed(origin, size: camera.scale, () => draw_backdrop(pen, tour.monument, camera))
-    bleach(pen, area.grown(0.0))
+    Paper.bleach(area.grown(0.0))
     pen.placed(origin, size: camera.scale, () => {
-      draw_scene(burin_for(pen), tour, figures, :plate)
+      draw_scene(burin, tour, figures, :plate)
       for i, label in labels { draw_number(pen, i + 1, label) }
     })
   })
