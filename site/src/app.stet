@@ -1,9 +1,15 @@
+import ./art/engraving { draw_plate }
+import ./art/scene { draw_scene }
+import ./art/yellow { gild }
 import ./caption { Caption }
 import ./controls
 import ./plate { PlatePage }
 import ./session
 import ./square { Square }
 import ./title { Title }
+
+// No other picture on the page has any yellow.
+claim never uses gild except [draw_scene, draw_plate]
 
 fn press_key(event: KeyEvent) {
   if session.phase != :playing { return }

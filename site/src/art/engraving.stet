@@ -42,6 +42,8 @@ pub const portrait = Sheet {
 const cell = Point(244.0, 232.0)
 
 pub fn draw_plate(pen: Pen, plate: Plate, sheet: Sheet) {
+  claim never uses Paper.gild except [draw_scene, draw_likeness]
+
   paper = Area { left: 0.0, bottom: 0.0, width: sheet.width, height: sheet.height }
   pen.fill(paper.grown(0.0), :paper)
   draw_frame(pen, paper, -32.0)

@@ -2,6 +2,7 @@
 import ../rules/figure { Figure }
 import ../rules/tour { Tour }
 import ./marks { draw_glory, draw_goal, draw_ooh, draw_plumb_line, draw_trunk, draw_warning }
+import ./paper { Paper }
 import ./pen { Pen }
 import ./statue { draw_statue_eyes }
 import ./things { draw_lure, draw_rival, draw_umbrella }
@@ -11,6 +12,18 @@ import ./tourist { draw_body, draw_face, draw_halo, draw_pointing_arm, draw_sigh
 pub type Purpose = play | title | plate
 
 pub fn draw_scene(pen: Pen, tour: Tour, figures: [Figure], purpose: Purpose) {
+  // Only the umbrella and the tour's own distractions can be yellow.
+  claim never uses Paper.gild except [draw_lure, draw_umbrella]
+  claim before draw_lure(_, drawn) {
+    any lure in tour.sights.lures { identical(lure, drawn) }
+  }
+
+  // None is left out, and while a tour goes on, each that's about to turn yellow has its ring.
+  claim every lure in tour.sights.lures { draw_lure(lure: lure) called }
+  claim if purpose != :plate and tour.ending() is none {
+    every lure in tour.sights.lures { not lure.is_warning() or draw_warning(lure: lure) called }
+  }
+
   draw_statue_eyes(pen, tour.monument, tour.share_seen())
   for lure in tour.sights.lures {
     if lure.route.thing == :rival { draw_rival(pen, lure) }

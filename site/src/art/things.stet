@@ -5,11 +5,14 @@ import ../rules/point { Point }
 import ../rules/sight { Leader }
 import ../rules/ticks { to_seconds }
 import ./hotel { pulley_of }
+import ./paper { Paper }
 import ./pen { Pen, box, circle, oval }
 import ./yellow { gild }
 
 // The player's own has a blue ribbon, to match the sightlines of those who follow it.
 pub fn draw_umbrella(pen: Pen) {
+  claim Paper.gild called
+
   pen.limb("M 0 32 V -50 a 7 7 0 0 0 -14 0", 2.4, :navy)
   gild(
     pen,
@@ -25,6 +28,9 @@ pub fn draw_umbrella(pen: Pen) {
 }
 
 pub fn draw_lure(pen: Pen, lure: Lure) {
+  proved require lure.route.thing != :umbrella
+  claim (Paper.gild called) == lure.is_yellow()
+
   if lure.route.thing == :cheese {
     pulley = pulley_of(lure.route)
     pen.line("M {pulley.x} {pulley.y - 12.0} V {lure.position.y + 38.0}")

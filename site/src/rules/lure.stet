@@ -53,7 +53,11 @@ pub fn Lure.is_yellow(self) -> Bool {
   @ticks_in_view >= warning_ticks
 }
 
-pub fn Lure.is_warning(self) -> Bool { 0 < @ticks_in_view < warning_ticks }
+pub fn Lure.is_warning(self) -> Bool {
+  claim result == (@ticks_in_view > 0 and not @is_yellow())
+
+  0 < @ticks_in_view < warning_ticks
+}
 
 // This is -1 if it's heading left, and otherwise 1.
 pub fn Lure.facing(self) -> F64 {
