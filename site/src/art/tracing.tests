@@ -43,6 +43,21 @@ pub fn Mark.half_width(self) -> F64 {
   if @form is :line(width, _) { width / 2.0 } else { 0.0 }
 }
 
+// Points all along its contours, no more than four units apart.
+pub fn Mark.points(self) -> List<Point> {
+  var points = List<Point>()
+  for contour in @contours {
+    for i in 1..contour.size {
+      steps = (contour[i - 1].distance_to(contour[i]) / 4.0).ceil().to_int_clamped(1)
+      for step in 0..steps { points.push(contour[i - 1].toward(contour[i], F64(step) / F64(steps))) }
+    }
+
+    if contour.size > 1 { points.push(contour[contour.size - 1]) }
+  }
+
+  points
+}
+
 // Whether it comes within `margin` of a point, or with a negative margin, reaches that far past it.
 // The gaps between dashes count as covered.
 pub fn Mark.covers(self, point: Point, margin: F64 = 0.0) -> Bool {
