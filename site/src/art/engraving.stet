@@ -141,7 +141,7 @@ fn draw_study(pen: Pen, number: Int, specimen: Figure) {
     face: :capitals,
     room: cell.x - 12.0,
   )
-  pen.write(species.latin, Point(0.0, -85.0), 19.0, face: :italic)
+  pen.write(species.latin, Point(0.0, -85.0), 19.0, face: :italic, room: cell.x - 12.0)
   pen.write(habit_of(species), Point(0.0, -105.0), 17.0, ink: :slate, room: cell.x - 12.0)
 }
 

@@ -9,7 +9,7 @@ import ../rules/tower { Pose }
 import ../rules/tumble { Tumble }
 import ./paper { Paper }
 import ./scene { Purpose, draw_scene }
-import ./tracing { Mark, Paint, Tracing, paint_at, traced }
+import ./tracing { Mark, Paint, Tracing, hinged_at, paint_at, traced }
 
 with Paper = Tracing()
 
@@ -20,11 +20,6 @@ fn is_along(direction: Point, other: Point) -> Bool {
 fn farthest(marks: [Mark], from: Point) -> Point {
   points = marks.flat_map(mark => mark.contours[0])
   points.max_by(point => point.distance_to(from)) else panic("nothing was drawn")
-}
-
-// The marks of a face or an arm, which are drawn about the point that they turn on.
-fn hinged_at(marks: [Mark], hinge: Point) -> List<Mark> {
-  marks.filter(mark => mark.frame.origin.distance_to(hinge) < 1e-6)
 }
 
 // The middles of each eyeball and its pupil, which is a black spot inside a white one.

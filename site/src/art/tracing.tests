@@ -23,7 +23,8 @@ pub type Form = fill | line(width: F64, dashes: List<F64>) | words(text: Text, s
 // Marks show only inside it, or only outside.
 pub data Stencil { contours: List<Contour>, shows_inside: Bool }
 
-// Its contours and sizes are in the paper's units. Words have a generous box for a contour.
+// Its contours and sizes are in the paper's units. Words have for a contour a box that they would
+// fit in, even if every letter were an M.
 pub data Mark {
   form: Form,
   paint: Paint,
@@ -39,6 +40,10 @@ pub data Mark {
 pub fn Mark.center(self) -> Point { @low.toward(@high, 0.5) }
 pub fn Mark.fills_with(self, ink: Ink) -> Bool { @form == :fill and @paint == :ink(ink) }
 
+pub fn Mark.text(self) -> Text? {
+  if @form is :words(text, _) { text } else { none }
+}
+
 pub fn Mark.half_width(self) -> F64 {
   if @form is :line(width, _) { width / 2.0 } else { 0.0 }
 }
@@ -49,7 +54,9 @@ pub fn Mark.points(self) -> List<Point> {
   for contour in @contours {
     for i in 1..contour.size {
       steps = (contour[i - 1].distance_to(contour[i]) / 4.0).ceil().to_int_clamped(1)
-      for step in 0..steps { points.push(contour[i - 1].toward(contour[i], F64(step) / F64(steps))) }
+      for step in 0..steps {
+        points.push(contour[i - 1].toward(contour[i], F64(step) / F64(steps)))
+      }
     }
 
     if contour.size > 1 { points.push(contour[contour.size - 1]) }
@@ -76,6 +83,11 @@ pub fn Mark.can_show_at(self, point: Point, margin: F64 = 0.0) -> Bool {
 fn Stencil.shows(self, point: Point, margin: F64) -> Bool {
   if margin != 0.0 and passes_near(@contours, point, margin.abs()) { return margin > 0.0 }
   encloses(@contours, point) == @shows_inside
+}
+
+// The marks of a face or an arm, which are drawn about the point that they turn on.
+pub fn hinged_at(marks: [Mark], hinge: Point) -> List<Mark> {
+  marks.filter(mark => mark.frame.origin.distance_to(hinge) < 1e-6)
 }
 
 // What's on top at a point.
@@ -140,7 +152,7 @@ pub Tracing is Paper {
   fn write(edit self, text: Str, size: F64, _face: Face, ink: Ink, room: F64) {
     width = min(room, size * F64(text.char_count()))
     form = Form.words(text, size * @scale())
-    @add(box(-width / 2.0, -0.3 * size, width, 1.2 * size), form, :ink(ink), :flat)
+    @add(box(-width / 2.0, -0.25 * size, width, size), form, :ink(ink), :flat)
   }
 
   fn gild(edit self, path: Str) { @add(path, :fill, :yellow, :flat) }
