@@ -1,6 +1,6 @@
 import ../rules/monument { Monument }
 import ../rules/point { Point }
-import ../rules/samples { erratic_tours }
+import ../rules/samples { erratic_tours, left_alone }
 import ../rules/ticks { ticks_per_second }
 import ../rules/tour { Tour }
 import ./engraving { landscape, portrait }
@@ -10,14 +10,6 @@ expect landscape.view.width == portrait.view.width and landscape.view.height == 
 
 fn layout_of(tour: Tour) -> Layout {
   Layout(Plate { number: 1, tour }, landscape.view.width, landscape.view.height)
-}
-
-// A first tour, in which the umbrella is left alone.
-fn left_alone(monument: Monument, ticks: Int) -> Tour {
-  var tour = Tour(monument, 3)
-  aim = tour.sights.umbrella
-  for _ in 0..ticks { tour.advance(aim) }
-  tour
 }
 
 test "the back of Minerva's queue is in the picture, with what it carries" {

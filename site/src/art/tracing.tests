@@ -116,7 +116,7 @@ pub shared type Tracing {
 
 pub fn Tracing.new() -> Tracing { Tracing {} }
 
-fn Tracing.take_marks(edit self) -> List<Mark> {
+pub fn Tracing.take_marks(edit self) -> List<Mark> {
   if not @saved.is_empty() { panic("a drawing didn't restore the paper") }
   replace(edit @marks, [])
 }

@@ -5,6 +5,14 @@ import ./monument { Monument }
 import ./point { Point }
 import ./tour { Tour }
 
+// A first tour, in which the umbrella is left alone.
+pub fn left_alone(monument: Monument, ticks: Int) -> Tour {
+  var tour = Tour(monument, 3)
+  aim = tour.sights.umbrella
+  for _ in 0..ticks { tour.advance(aim) }
+  tour
+}
+
 // A new tour with anything from two of its party aloft to all of them.
 pub fn half_built(monument: Monument, seed: u16, edit rng: random.Rng) -> Tour {
   Tour(monument, seed, aloft: 2 + rng.below(monument.party_size - 1))

@@ -1,0 +1,129 @@
+// These hold the browser's own pixels against a tracing, which is what most tests of the art read.
+import test_tabs { BrowserTab, TestColor, css, open_tab, wait }
+import ./art/engraving { Sheet, draw_plate, landscape, portrait }
+import ./art/paper { Paper }
+import ./art/pen { Pen }
+import ./art/tracing { Mark, Tracing }
+import ./helpers { yellow }
+import ./picture { Picture }
+import ./rules/legend { Plate }
+import ./rules/monument { Monument }
+import ./rules/samples { left_alone }
+import ./rules/ticks { ticks_per_second }
+import ./rules/tour { Tour }
+
+with test_tabs
+
+// Leaves the page's first tour alone until the rival has unfurled, and returns a twin of it.
+fn watch_first_tour(tab: BrowserTab, monument: Monument) -> Tour {
+  tab.set_frame_rate(4)
+  wait(1s)
+  tab.click(monument.title)
+  wait(13s)
+  left_alone(monument, 13 * ticks_per_second)
+}
+
+fn tracing_of_plate(plate: Plate, sheet: Sheet) -> List<Mark> {
+  var tracing = Tracing()
+  with Paper = edit tracing { draw_plate(Pen {}, plate, sheet) }
+  tracing.take_marks()
+}
+
+fn color_of(mark: Mark) -> TestColor {
+  match mark.paint {
+    :yellow => yellow
+    :ink(ink) => TestColor { r: ink.r, g: ink.g, b: ink.b, a: 255 }
+  }
+}
+
+// The color at a point, unless that's a blend, a tone or a dash, or is within `blur` of an edge.
+fn solid_color_at(marks: [Mark], point: Point, blur: F64) -> TestColor? {
+  top = marks.last_where(mark => mark.covers(point, margin: blur)) else return TestColor {}
+  is_solid = top.form is :fill | :line(_, [])
+    and top.opacity == 1.0
+    and (top.finish == :flat or top.paint is :ink(:black | :white))
+  if is_solid and top.covers(point, margin: -blur) { color_of(top) } else { none }
+}
+
+// A plate has this many pixels to the unit, on a screen that has one to the point.
+const density = 1.5
+
+fn spot_of(x: Int, y: Int, sheet: Sheet) -> Point {
+  Point((F64(x) + 0.5) / density, sheet.height - (F64(y) + 0.5) / density)
+}
+
+fn pixel_of(spot: Point, sheet: Sheet) -> (Int, Int) {
+  ((spot.x * density).to_int_clamped(), ((sheet.height - spot.y) * density).to_int_clamped())
+}
+
+fn expect_same_colors(picture: Picture, marks: [Mark], sheet: Sheet) {
+  var pixels = marks.map(mark => pixel_of(mark.center(), sheet)), compared = 0
+  for y in 0..picture.height by 23 {
+    for x in 0..picture.width by 23 { pixels.push((x, y)) }
+  }
+
+  for (x, y) in pixels {
+    if not (0 <= x < picture.width and 0 <= y < picture.height) { continue }
+    expected = solid_color_at(marks, spot_of(x, y, sheet), 1.0) else continue
+    expect picture.color_at(x, y) == expected
+    compared += 1
+  }
+
+  expect compared > 3000
+}
+
+fn expect_no_stray_yellow(picture: Picture, marks: [Mark], sheet: Sheet) {
+  (gilded, pixels) = (marks.filter(mark => mark.paint == :yellow), picture.yellow_pixels())
+  expect pixels.size > 5000
+  for (x, y) in pixels {
+    expect gilded.any(mark => mark.covers(spot_of(x, y, sheet), margin: 1.0))
+  }
+}
+
+// Words stand on their line, the right way up, and are centered and about as wide as their letters.
+fn expect_written(words: Mark, picture: Picture, sheet: Sheet) {
+  :words(text, size) = words.form else return
+
+  // The corners of a number's box are outside its disc.
+  reach = if text.to_int() is none { sheet.width } else { 0.55 * size }
+  ((left, bottom), (right, top)) = (pixel_of(words.low, sheet), pixel_of(words.high, sheet))
+  var low = Point(1e9, 1e9), high = Point(-1e9, -1e9)
+  for y in top..=bottom {
+    for x in left..=right {
+      if picture.color_at(x, y).r > 150 { continue }
+      if spot_of(x, y, sheet).distance_to(words.center()) > reach { continue }
+      spot = spot_of(x, y, sheet) - words.frame.origin
+      low = Point(min(low.x, spot.x), min(low.y, spot.y))
+      high = Point(max(high.x, spot.x), max(high.y, spot.y))
+    }
+  }
+
+  expect low.y < 0.1 * size and high.y > 0.4 * size and (low.x + high.x).abs() < 0.5 * size
+  expect 0.2 < (high.x - low.x) / (size * F64(text.char_count())) < 0.9
+}
+
+test "the picture that's kept is the whole plate, even after zooming, with no stray yellow" {
+  set_time_limit(5m)
+  (monument, width, height, sheet) = each(
+    (Monument.head, 1366, 768, landscape),
+    (Monument.cat, 390, 800, portrait),
+    (Monument.minerva, 1366, 768, landscape),
+  )
+  tab = open_tab("/")
+  tab.resize(width, height)
+  plate = Plate { number: 1, tour: watch_first_tour(tab, monument) }
+  for button in ["Pause", "Call off the tour", "Zoom in", "Keep this plate"] { tab.click(button) }
+  while tab.downloads().is_empty() { wait(10ms) }
+  picture = Picture(tab.downloads()[0].body)
+  expect (picture.width, picture.height) == pixel_of(Point(sheet.width, 0.0), sheet)
+
+  marks = tracing_of_plate(plate, sheet)
+  expect_same_colors(picture, marks, sheet)
+  expect_no_stray_yellow(picture, marks, sheet)
+  for mark in marks {
+    // The signs in the town are too faint to measure.
+    if mark.stencils.is_empty() or mark.text()?.to_int() is not none {
+      expect_written(mark, picture, sheet)
+    }
+  }
+}
