@@ -1,11 +1,15 @@
 // These hold the browser's own pixels against a tracing, which is what most tests of the art read.
 import test_tabs { BrowserTab, TestColor, css, open_tab, wait }
+import ./art/backdrop { draw_backdrop }
+import ./art/camera { Camera }
 import ./art/engraving { Sheet, draw_plate, landscape, portrait }
 import ./art/paper { Paper }
 import ./art/pen { Pen }
+import ./art/scene { draw_scene }
 import ./art/tracing { Mark, Tracing }
 import ./helpers { yellow }
-import ./picture { Picture }
+import ./picture { Picture, is_yellowish }
+import ./rules/figure { all_figures }
 import ./rules/legend { Plate }
 import ./rules/monument { Monument }
 import ./rules/samples { left_alone }
@@ -27,6 +31,14 @@ fn tracing_of_plate(plate: Plate, sheet: Sheet) -> List<Mark> {
   var tracing = Tracing()
   with Paper = edit tracing { draw_plate(Pen {}, plate, sheet) }
   tracing.take_marks()
+}
+
+// The backdrop and the scene.
+fn tracings_of_square(tour: Tour, camera: Camera) -> (List<Mark>, List<Mark>) {
+  var backdrop = Tracing(), scene = Tracing()
+  with Paper = edit backdrop { draw_backdrop(Pen {}, tour.monument, camera) }
+  with Paper = edit scene { draw_scene(Pen {}, tour, all_figures(tour), :play) }
+  (backdrop.take_marks(), scene.take_marks())
 }
 
 fn color_of(mark: Mark) -> TestColor {
@@ -125,5 +137,57 @@ test "the picture that's kept is the whole plate, even after zooming, with no st
     if mark.stencils.is_empty() or mark.text()?.to_int() is not none {
       expect_written(mark, picture, sheet)
     }
+  }
+}
+
+fn color_in_square(tab: BrowserTab, canvas: Str, camera: Camera, spot: Point) -> TestColor {
+  pixel = camera.to_picture(spot)
+  tab.color_at(css(canvas), pixel.x, pixel.y)
+}
+
+// Looks at the middle of each shape and at a grid, and returns how many had a color to compare.
+fn compare_canvas(tab: BrowserTab, canvas: Str, camera: Camera, marks: [Mark]) -> Int {
+  var pixels =
+    marks.filter(mark => mark.form == :fill).map(mark => camera.to_picture(mark.center()))
+  for i in 0..225 {
+    pixels.push(Point(F64(i % 15 + 1) * camera.width, F64(i / 15 + 1) * camera.height) / 16.0)
+  }
+
+  var compared = 0
+  for pixel in pixels {
+    if not (0.0 <= pixel.x < camera.width and 0.0 <= pixel.y < camera.height) { continue }
+    spot = camera.to_square(Point(pixel.x.floor() + 0.5, pixel.y.floor() + 0.5))
+    (color, blur) = (color_in_square(tab, canvas, camera, spot), 1.0 / camera.scale)
+    if color.a > 100 and is_yellowish(color) {
+      expect marks.any(mark => mark.paint == :yellow and mark.covers(spot, margin: blur))
+    }
+
+    expected = solid_color_at(marks, spot, blur) else continue
+    expect color == expected
+    compared += 1
+  }
+
+  compared
+}
+
+test "each monument's square is painted as it's traced, with no stray yellow" {
+  set_time_limit(5m)
+  tab = open_tab("/")
+  tab.resize(1000, 1100)
+  tour = watch_first_tour(tab, each(Monument.all))
+  canvas = tab.bounding_box(css("#scene"))
+  camera = Camera(tour.monument.stage(), canvas.width.round(), canvas.height.round())
+  (backdrop, scene) = tracings_of_square(tour, camera)
+  expect compare_canvas(tab, "#backdrop", camera, backdrop) > 50
+  expect compare_canvas(tab, "#scene", camera, scene) > 200
+
+  // Each halo is translucent blue, where nothing else is over or under it.
+  halos = scene.filter(mark => mark.fills_with(:blue) and mark.opacity < 1.0)
+  expect not halos.is_empty()
+  for halo in halos {
+    rim = halo.points().map(point => point.toward(halo.center(), 0.08))
+    clear = rim.first_where(spot => scene.count(mark => mark.covers(spot, margin: 2.0)) == 1)
+    color = color_in_square(tab, "#scene", camera, clear else panic("a halo is hidden"))
+    expect color.a is 127 | 128 and color.b is 195..=197
   }
 }

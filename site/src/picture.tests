@@ -36,12 +36,15 @@ pub fn Picture.color_at(self, x: Int, y: Int) -> TestColor {
   TestColor { r: @bytes[at], g: @bytes[at + 1], b: @bytes[at + 2], a }
 }
 
-// Every pixel that has more green over blue than any ink or blend of inks has.
+// It has more green over blue than any blend of inks has, even after rounding.
+pub fn is_yellowish(color: TestColor) -> Bool { color.g - color.b > 28 }
+
 pub fn Picture.yellow_pixels(self) -> List<(Int, Int)> {
   var found = List<(Int, Int)>()
-  for i in 0..@width * @height {
-    at = i * @channels
-    if Int(@bytes[at + 1]) - Int(@bytes[at + 2]) > 28 { found.push((i % @width, i / @width)) }
+  for y in 0..@height {
+    for x in 0..@width {
+      if is_yellowish(@color_at(x, y)) { found.push((x, y)) }
+    }
   }
 
   found
