@@ -67,6 +67,14 @@ test "the marigolds are white, then ringed, and only then yellow" {
   expect color_at(tab, -175.0, 423.0) == yellow
 }
 
+test "a stutter slows the tour down, so that it can't swallow a warning" {
+  set_time_limit(120s)
+  tab = begin_first_tour()
+  tab.set_frame_rate(1)
+  wait(10s)
+  expect text_of(tab, "#time") == "0:02"
+}
+
 test "a pause stops the clock, and forgets a key that was held" {
   set_time_limit(120s)
   tab = begin_first_tour()

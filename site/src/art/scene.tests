@@ -91,3 +91,29 @@ test "in any scene, yellow is on all that lures and nothing else, and no warning
 fn is_at(mark: Mark, spot: Point) -> Bool {
   mark.contours.all(contour => contour.all(point => point.distance_to(spot) < 50.0))
 }
+
+test "the plumb line hangs from the center of weight, over a trunk of the true width" (
+  monument: Monument,
+  seed: u16,
+) {
+  set_time_limit(120s)
+  tour = erratic_tours(monument, seed).last() else panic("a tour has an instant")
+  (marks, center) = (scene_of(tour, :play), tour.center_of_weight())
+  cord = marks.last_where(mark => mark.contours == [[center, Point(center.x, 30.0)]])
+  expect cord?.paint == Paint.ink(if center.x.abs() > 65.0 { :scarlet } else { :black })
+  expect marks.any(mark => (mark.low, mark.high) == (Point(-100.0, 0.0), Point(100.0, 52.0)))
+}
+
+test "once all are aloft, a ring is drawn before the statue's eye, just where the look counts" {
+  (monument, height) =
+    each((Monument.head, 724.0), (Monument.cat, 892.0), (Monument.minerva, 1060.0))
+  climbers = each(0, 1)
+  marks = scene_of(Tour(monument, 1, aloft: monument.party_size - climbers), :play)
+  has_ring = marks.any(mark => {
+    mark.paint == :ink(:navy)
+      and mark.contours[0].all(point => point.distance_to(Point(190.0, height)).is_near(56.0, 0.01))
+  })
+
+  expect has_ring == (climbers == 0) and monument.viewpoint() == Point(190.0, height)
+  expect paint_at(marks, Point(268.0, height - 3.0)) == Paint.ink(:black)
+}
