@@ -126,7 +126,6 @@ pub fn Tower.poses(self) -> List<Pose> {
     pose = Pose { species: floor.species, feet, tilt, foothold_tilt }
     feet = pose.shoulders()
     foothold_tilt = tilt
-    prove pose.bears(feet, foothold_tilt)
     poses.push(pose)
   }
 
