@@ -22,23 +22,43 @@ There are three monuments and sixteen species. The browser remembers your best t
 
 ## The rules that it keeps
 
-**Each tourist leans toward the nearest yellow thing.** It's proved that a tourist's leader is the umbrella or a yellow distraction, and that no yellow thing is nearer. It's also proved that the lean which a tourist wants is toward its leader's side, at any distance and load that the game has. That the tower then bends that way is only tested.
+Most tests of the pictures read a *tracing*, which is a list of the marks that a drawing makes. Page tests compare tracings with a sample of Chromium's own pixels, at one instant of each monument's tour: on the backdrop, the scene and the saved plate. No proof covers what the browser does with a mark.
 
-**The tower falls through weight and lean alone.** It's proved that a tour counts as fallen exactly when its center of weight is beyond an end of the trunk, and that a tour which has ended doesn't move on. Finding that center is only tested, against a second calculation.
+**Each tourist leans toward the nearest yellow thing.**
+- Proved: a tourist's leader is the umbrella or a yellow distraction, and no yellow thing is nearer. Everyone joins the tower with no lean. Each tick moves its lean as a spring would, toward the lean that it wants for its own leader, and does nothing else to it. That wish is on the leader's side, and whoever isn't yet leaning that way either swings toward it or swings away more slowly. Those last two hold within generous limits on distance, load, lean and swing.
+- Only tested: that tours keep within those limits, and that the tower settles into the bend, or the S, that you'd expect.
 
-**Every distraction is visible before it takes hold.** It's proved that none is yellow at the start, or off the stage, or until it has been on the stage for three seconds without a break. That the picture shows the whole stage on any screen, and draws the warning, is only tested.
+**The tower falls through weight and lean alone.**
+- Proved: a tour counts as fallen exactly when its center of weight is beyond an end of the trunk, and a tour that has ended doesn't move on. From side to side, that center is the mean, by weight, of everyone aloft and the climber. Each of those aloft stands on the trunk or the shoulders below, tilted only by its own lean and those beneath it.
+- Only tested: the sines and cosines that turn a tilt into a place, and how much of a climber's weight is on the trunk, both against a second calculation. So are the two ends of the climber's path, that an upright tower doesn't fall, and that the plumb line hangs from the center.
 
-**Yellow appears only on things that can lure.** It's proved that no ordinary ink is yellow, and the compiler lets only `art/things.stet` use the yellow in `art/yellow.stet`. That a thing is painted yellow only while it lures is tested, for the marigolds and the rival, by reading pixels. The style sheets have only been checked by eye.
+**A win takes three seconds of looking the statue in the eye.**
+- Proved: a tour that hasn't fallen is won exactly when three seconds' worth of ticks have counted, starting from none. A tick counts exactly when all are aloft, the umbrella is in the ring, and the top tourist's eye is to its left, is within 90 units of the level of the statue's, and has no yellow thing nearer. (A tourist's shoulders are 84 units high.) The winning tick is itself such a tick.
+- Only tested: that the ring and the eye are drawn there, that ticks keep time with the clock, and that a computer guide can win each monument, with the four parties that the tests try.
 
-**Everyone's gaze shows what they're following.** It's proved that the figure to be drawn gets its leader by the same rule as the leaning does. Sightlines are tested by reading pixels. Eyes, noses, pointing arms and halos have only been checked by eye.
+**Every distraction is visible before it takes hold.**
+- Proved: none is yellow at the start, or off the stage, or until it has been on the stage for three seconds without a break. Every scene calls for the drawing of every distraction, and while a tour goes on, for the ring of each that's giving its warning.
+- Only tested: that each distraction of each monument then looks white, ringed and yellow in turn, that at least half of a ring stays in view, that the whole stage shows on any screen, and that a stutter can't swallow a warning.
 
-**A plate numbers and names the whole party.** It's proved that its list has everyone once: the tower from the bottom up, then the climber, and then the queue from front to back. The picture, the studies and the text alternative are all numbered from that list. The climber is marked "climbing", even if it had stopped, and the queue "waiting". The caption's column counts only those aloft.
+**Yellow appears only on things that can lure.**
+- Proved: no ordinary ink is yellow, and a distraction's drawing uses yellow exactly while it lures. The compiler checks that nothing else uses it but the umbrella and a plate's miniatures, and that only `art/canvas.stet` and `easel.stet` touch a canvas.
+- Only tested: that the yellow lands on the thing itself, and that those two files add none, for which every pixel of three saved plates is read. A test also reads the colors in the project's own style sheets, and refuses any that's yellow or that it doesn't understand. The colors that Stet's look adds have only been checked by eye.
 
-**A study shows what its tourist was following when the tour ended.** It's proved that each tourist in the plate's list has the leader that the tour gives it. The climber and the queue crane only for show, and that never changes their leaders. The miniatures have only been checked by eye.
+**Everyone's gaze shows what they're following.**
+- Proved: the figure to be drawn gets its leader by the same rule as the leaning does.
+- Only tested: everyone's pupils, nose, pointing arm, sightline and halo, in generated tours and during a fall, and each species' face and arm in 24 directions. Its own hat or whiskers never hide its pupils, but a yellow thing or another tourist may pass in front of them.
 
-**Each number plainly belongs to its own tourist.** It's proved that the picture is laid out with the tourists of the studies, in the same order, with one number each. It's also proved that the search for places never lets a number overlap another, or the outline of a tourist or a thing. Measuring an overlap is only tested, and that the outlines cover the drawings has only been checked by eye. Tests on generated tours show that the whole party and its numbers are inside the picture, that every yellow thing is avoided, and that each number's pointer ends on its own tourist and crosses no other face, number or pointer. In a crowd, a pointer may pass over a limb or a yellow thing.
+**A plate numbers and names the whole party, and each study shows what its tourist was following.**
+- Proved: the plate's list has everyone once: the tower from the bottom up, then the climber, and then the queue from front to back. Each has the leader that the tour gives it. The climber and the queue crane only for show, and that never changes their leaders.
+- Only tested: that each digit in the picture points at the right tourist, that each study has the right number, names, face, mark and miniature, that the lettering round the picture doesn't overlap, and that the text alternative agrees. The climber is marked "climbing", even if it had stopped, and the queue "waiting". The caption's column counts only those aloft.
+- The picture that "Keep this plate" saves is opened and compared with a tracing. Its words are checked there for place and size, but their letters are read only from the tracing.
 
-It's also proved that the statue can't be seen until the whole party is aloft, and that recording a tour never loses or worsens a best time. Tests show that a computer guide can finish each monument, with the four parties that they try, and they play the first tour through the page to a fall and to a win. They read a plate's words from its text alternative, and find its numbers' discs by their pixels. The rest of its engraving, including the digits and the names, has only been checked by eye. Nobody has listened to the sound.
+**Each number plainly belongs to its own tourist.**
+- Proved: the picture is laid out with the tourists of the studies, in the same order, with one number each. The search for places never lets a number overlap another, or the outline of a tourist or a thing.
+- Only tested: measuring an overlap, and that the outlines cover the drawings, for every species and every distraction. Tests on generated tours show that the whole party and its numbers are inside the picture, and that each number's pointer ends on its own tourist and crosses no other face, number or pointer.
+- A number may cover the backdrop, the statue's eye, a sightline or the plumb line. In a crowd, a pointer may pass over a limb or a yellow thing.
+
+It's also proved that recording a tour never loses or worsens a best time. Tests play the first tour through the page to a fall and to a win. Whether a drawing is a good likeness has only been checked by eye, and nobody has listened to the sound.
 
 ## Where the brief was silent
 
@@ -51,7 +71,7 @@ It's also proved that the statue can't be seen until the whole party is aloft, a
 ## The code
 
 - `site/src/rules/` is the game, with no vars or views. Start at `tour.stet`.
-- `site/src/art/` draws it. There are no image files. `layout.stet` arranges a plate's picture, by the sizes in `outline.stet`, so change those if a drawing grows.
+- `site/src/art/` draws it. There are no image files. The pen draws on the port in `paper.stet`, which is `canvas.stet` on the page and `tracing.tests` in a test. `layout.stet` arranges a plate's picture, by the sizes in `outline.stet`, whose tests fail if a drawing outgrows them.
 - The files in `site/src/` have the page's state, its controls and its views.
 
 It uses Stet's look, dialog, icons and zoomable, whose buttons `plate.css` moves beside the plate, or below it in a tall window. It leaves out widgets/shortcuts, because steering needs keys that are held down, and the only command is Pause. It leaves out toasts too, since one could cover a distraction.

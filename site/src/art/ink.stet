@@ -1,4 +1,4 @@
-// Every color that the pen can use. Yellow isn't one of them, and is kept in yellow.stet.
+// Every color that the pen can use. Yellow isn't one of them, and only yellow.stet can ask for it.
 pub table Ink | r: Int | g: Int | b: Int {
   black       | 38     | 34     | 44
   gray        | 128    | 126    | 134
