@@ -41,7 +41,7 @@ Most tests of the pictures read a *tracing*, which is a list of the marks that a
 - Only tested: that each distraction of each monument then looks white, ringed and yellow in turn, that at least half of a ring stays in view, that the whole stage shows on any screen, and that a stutter can't swallow a warning.
 
 **Yellow appears only on things that can lure.**
-- Proved: no ordinary ink is yellow, and a distraction's drawing uses yellow exactly while it lures. The compiler checks that nothing else uses it but the umbrella and a plate's miniatures, and that only `art/canvas.stet` and `easel.stet` touch a canvas.
+- Proved: no ordinary ink is yellow, and a distraction's drawing uses yellow exactly while it lures. The compiler checks that nothing else uses it but the umbrella and a plate's miniatures, and that only `art/canvas.stet` and `easel.stet` draw on a canvas.
 - Only tested: that the yellow lands on the thing itself, and that those two files add none, for which every pixel of three saved plates is read. A test also reads the colors in the project's own style sheets, and refuses any that's yellow or that it doesn't understand. The colors that Stet's look adds have only been checked by eye.
 
 **Everyone's gaze shows what they're following.**
