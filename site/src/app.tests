@@ -88,6 +88,16 @@ test "a pause stops the clock, and forgets a key that was held" {
   expect text_of(tab, "#time") == "0:03" and color_at(tab, 70.0, 330.0) == yellow
 }
 
+test "the tour stays paused when Space is held a moment too long" {
+  set_time_limit(120s)
+  tab = begin_first_tour()
+  tab.key_down("space")
+  tab.key_repeat("space")
+  tab.key_up("space")
+  wait(5s)
+  expect text_of(tab, "#time") == "0:00"
+}
+
 test "leaving the tab pauses the tour, and Space carries on" {
   set_time_limit(120s)
   tab = begin_first_tour()
