@@ -98,6 +98,20 @@ test "the tour stays paused when Space is held a moment too long" {
   expect text_of(tab, "#time") == "0:00"
 }
 
+test "each press of Space or Escape pauses or carries on just once, however long it's held" {
+  set_time_limit(120s)
+  (pausing, resuming) = (each("escape", "space"), each("escape", "space"))
+  tab = begin_first_tour()
+  for repeats in 0..4 {
+    for (key, is_paused) in [(pausing, true), (resuming, false)] {
+      tab.key_down(key)
+      for _ in 0..repeats { tab.key_repeat(key) }
+      tab.key_up(key)
+      expect tab.is_visible("Carry on") == is_paused
+    }
+  }
+}
+
 test "leaving the tab pauses the tour, and Space carries on" {
   set_time_limit(120s)
   tab = begin_first_tour()
