@@ -13,7 +13,7 @@ claim never uses gild except [draw_scene, draw_plate]
 
 fn press_key(event: KeyEvent) {
   if session.phase != :playing { return }
-  if event.key is " " | "Escape" {
+  if controls.is_pause_key(event) {
     event.prevent_default()
     if not event.repeat { session.pause() }
   } else {

@@ -1,6 +1,7 @@
 // The strip under the picture. It's kept off the picture, where it might hide a distraction.
 import icons { Icon }
 import widgets/dialog { Dialog }
+import ./controls
 import ./rules/commentary { commentary }
 import ./rules/ticks { clock_text }
 import ./session
@@ -34,8 +35,13 @@ pub view Caption() {
   if session.phase == :paused { <Pause/> }
 }
 
+// The key that paused the tour may still be down, and its repeats mustn't carry on.
+fn ignore_repeat(event: KeyEvent) {
+  if event.repeat and controls.is_pause_key(event) { event.prevent_default() }
+}
+
 view Pause() {
-  <Dialog aria-label="Paused" on.close={session.resume()}>
+  <Dialog aria-label="Paused" on.close={session.resume()} on.keydown={ignore_repeat(event)}>
     <h2>"A short stop for refreshments"</h2>
     <p>"Nobody will move until you do."</p>
     <div class="row">

@@ -21,6 +21,8 @@ table direction_of(code: Str) -> Point? {
   else                   => none
 }
 
+pub fn is_pause_key(event: KeyEvent) -> Bool { event.key is " " | "Escape" }
+
 pub fn aim_from(umbrella: Point) -> Point {
   if @held_keys.is_empty() { return @pointer else umbrella }
   var heading = Point {}
