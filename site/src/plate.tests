@@ -139,6 +139,16 @@ test "a good guide gets the Lesser Straggler its look, and goes on to the Cat" {
   ]
 }
 
+test "a win is remembered even if the player leaves before its plate appears" {
+  set_time_limit(5m)
+  tab = begin_first_tour()
+  play_until(tab, _ => false)
+  wait(500ms)
+  expect text_of(tab, "#commentary") == "Eye to eye at last!"
+  tab.reload()
+  expect tab.texts(css(".ticket small"))[0] == "8 tourists, 4 distractions. Seen in 1:11"
+}
+
 test "plates are numbered on after a reload, and their species are counted" {
   set_time_limit(120s)
   tab = begin_first_tour()
