@@ -27,6 +27,9 @@ live saved = storage.slot("journal", Journal {})
 pub live notes = @saved.value
 pub live plate = Plate { number: @plate_number, tour: @current }
 
+// The player can leave as soon as a tour is over, and lose nothing from the journal.
+tested claim if @phase is :closing | :engraved { @notes.remembers(@current) }
+
 pub fn figures() -> List<Figure> { @fall?.figures() else all_figures(@current) }
 
 pub fn begin(monument: Monument) {

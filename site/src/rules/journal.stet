@@ -13,7 +13,16 @@ pub data Journal {
 
 pub Journal is Json
 
+// Everyone in its tower is described, and if it was won, the best time is at least as good.
+pub fn Journal.remembers(self, tour: Tour) -> Bool {
+  is_timed = @best_ticks.get(tour.monument) is some(best) and best <= tour.ticks
+  (is_timed or tour.ending() != some(Ending.saw))
+    and tour.tower.floors.all(floor => @described.has(floor.species))
+}
+
 pub fn Journal.record(edit self, tour: Tour) {
+  claim @remembers(tour)
+
   // A best time is never lost or worsened, and only a tour that saw the statue can set one.
   claim every monument, ticks in old @best_ticks {
     @best_ticks.get(monument) is some(best) and best <= ticks
