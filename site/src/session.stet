@@ -49,14 +49,15 @@ pub fn resume() {
 }
 
 pub fn call_off() {
-  if @phase == :paused { engrave() }
+  if @phase != :paused { return }
+  record_tour()
+  @phase = :engraved
 }
 
-fn engrave() {
+fn record_tour() {
   finished = @current
   @plate_number = Int(@notes.plates) + 1
   @saved.change(journal => journal.record(finished))
-  @phase = :engraved
 }
 
 pub fn show_title() {
@@ -87,6 +88,7 @@ fn play_tick() {
 action close(ending: Ending) {
   skip if running
 
+  record_tour()
   @phase = :closing
   match ending {
     :saw => sound.triumph()
@@ -98,7 +100,7 @@ action close(ending: Ending) {
 
   await sleep(3s)
   @fall = none
-  engrave()
+  @phase = :engraved
 }
 
 task keep_time {
