@@ -2,7 +2,7 @@
 import math { tau }
 import ../rules/figure { all_figures }
 import ../rules/monument { Monument }
-import ../rules/samples { erratic_tours }
+import ../rules/samples { erratic_tours, left_alone }
 import ../rules/sight { Sights }
 import ../rules/tour { Tour }
 import ../rules/tower { Pose }
@@ -98,6 +98,18 @@ test "everyone's eyes, nose, arm, sightline and halo show what it follows" (
 ) {
   set_time_limit(120s)
   for tour in erratic_tours(monument, seed) { expect_plain_gazes(tour, all_figures(tour), purpose) }
+}
+
+// How many of a tourist's pupils have nothing drawn over their middles.
+fn pupils_in_view(figure: Figure, marks: [Mark]) -> Int {
+  pupils = eyes_in(hinged_at(marks, figure.pose.eye())).map(eye => eye.1)
+  pupils.count(pupil => marks.last_where(mark => mark.covers(pupil))?.center() == pupil)
+}
+
+test "a climber's eyes show as it steps onto the trunk behind the lowest tourist" {
+  tour = left_alone(:head, 120)
+  figures = all_figures(tour)
+  expect pupils_in_view(figures[2], traced(pen => draw_scene(pen, tour, figures, :play))) == 2
 }
 
 test "they go on gazing at the nearest yellow thing as they fall" {
