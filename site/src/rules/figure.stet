@@ -3,7 +3,10 @@ import ./climb { boarded, queue_spot }
 import ./point { Point }
 import ./sight { Leader, Sights }
 import ./tour { Tour }
-import ./tower { Pose, wanted_lean }
+import ./tower { Pose, storey, wanted_lean }
+
+// The tower's faces are at least a storey apart, so a climber can always keep this far from them.
+const face_clearance = storey / 2.0
 
 pub type Role = standing | climbing | queueing | falling
 
@@ -23,11 +26,6 @@ pub fn Figure.gaze(self) -> Point { @leader.position - @pose.eye() }
 // This is -1 for left, and 1 for right.
 pub fn Figure.facing(self) -> F64 {
   if @gaze().x < 0.0 { -1.0 } else { 1.0 }
-}
-
-// The same tourist with the same leader, drawn a little to one side.
-pub fn Figure.shifted(self, across: F64) -> Figure {
-  Figure { ..self, pose: Pose { ..@pose, feet: @pose.feet + Point(across, 0.0) } }
 }
 
 // The party's order is the tower from the bottom up, then the climber, and then the queue.
@@ -60,7 +58,7 @@ pub fn all_figures(tour: Tour) -> List<Figure> {
 
   var figures = tour.tower.poses().map(pose => Figure(pose, :standing, tour.sights))
   climber = tour.climber() else return figures
-  figures.push(Figure(climber, :climbing, tour.sights).craning())
+  figures.push(Figure(climber, :climbing, tour.sights).craning().peeping(tour.tower.poses()))
   for i, species in tour.queue[1..] {
     invariant figures.size == tour.tower.floors.size + 1 + i
     invariant every j, figure in figures { figure.is_member(j, tour) }
@@ -76,6 +74,16 @@ pub fn all_figures(tour: Tour) -> List<Figure> {
 // Those who aren't in the tower yet lean too, though only for show, so it never changes a leader.
 fn Figure.craning(self) -> Figure {
   Figure { ..self, pose: Pose { ..@pose, tilt: 0.25 * wanted_lean(@pose.species, @gaze(), 0.0) } }
+}
+
+// A climber passes behind the tower, so it's drawn peeping round any face that would hide its own.
+// That's only for show too.
+fn Figure.peeping(self, tower: [Pose]) -> Figure {
+  eye = @pose.eye()
+  hider = tower.first_where(pose => pose.eye().distance_to(eye) < face_clearance) else return self
+  gap = eye - hider.eye()
+  step = Point(0.0, face_clearance).tipped(gap.x.atan2(gap.y)) - gap
+  Figure { ..self, pose: Pose { ..@pose, feet: @pose.feet + step } }
 }
 
 test "the whole party is there, and at first they all watch the umbrella" {
