@@ -112,6 +112,13 @@ test "a climber's eyes show as it steps onto the trunk behind the lowest tourist
   expect pupils_in_view(figures[2], traced(pen => draw_scene(pen, tour, figures, :play))) == 2
 }
 
+test "a tourist's eyes show when the umbrella is held right up to them" {
+  var tour = Tour(:head, 3)
+  for _ in 0..60 { tour.advance(Point(0.0, 235.0)) }
+  (figures, purpose) = (all_figures(tour), each(Purpose.all))
+  expect pupils_in_view(figures[1], traced(pen => draw_scene(pen, tour, figures, purpose))) == 2
+}
+
 test "they go on gazing at the nearest yellow thing as they fall" {
   set_time_limit(120s)
   var tour = Tour(:minerva, 1, aloft: 9)
