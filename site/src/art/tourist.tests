@@ -33,6 +33,12 @@ fn eyes_in(face: [Mark]) -> List<(Point, Point)> {
   })
 }
 
+// How many of a tourist's pupils have nothing drawn over their middles.
+fn pupils_in_view(figure: Figure, marks: [Mark]) -> Int {
+  pupils = eyes_in(hinged_at(marks, figure.pose.eye())).map(eye => eye.1)
+  pupils.count(pupil => marks.last_where(mark => mark.covers(pupil))?.center() == pupil)
+}
+
 fn expect_face_toward(leader: Point, pose: Pose, marks: [Mark]) {
   gaze = leader - pose.eye()
   face = hinged_at(marks, pose.eye())
@@ -83,6 +89,9 @@ fn expect_plain_gazes(tour: Tour, figures: [Figure], purpose: Purpose) {
     expect_face_toward(leader, figure.pose, marks)
     expect_arm_toward(leader, figure, marks)
     expect_sightline_to(leader, eye, is_loyal, marks)
+
+    // Those who fall land in a heap.
+    expect figure.role == :falling or pupils_in_view(figure, marks) == 2
     if is_loyal and purpose != :plate and figure.role is :standing | :climbing { haloed.push(eye) }
   }
 
@@ -98,12 +107,6 @@ test "everyone's eyes, nose, arm, sightline and halo show what it follows" (
 ) {
   set_time_limit(120s)
   for tour in erratic_tours(monument, seed) { expect_plain_gazes(tour, all_figures(tour), purpose) }
-}
-
-// How many of a tourist's pupils have nothing drawn over their middles.
-fn pupils_in_view(figure: Figure, marks: [Mark]) -> Int {
-  pupils = eyes_in(hinged_at(marks, figure.pose.eye())).map(eye => eye.1)
-  pupils.count(pupil => marks.last_where(mark => mark.covers(pupil))?.center() == pupil)
 }
 
 test "a climber's eyes show as it steps onto the trunk behind the lowest tourist" {
