@@ -6,7 +6,7 @@ import ./paper { Paper }
 import ./pen { Pen }
 import ./statue { draw_statue_eyes }
 import ./things { draw_lure, draw_rival, draw_umbrella }
-import ./tourist { draw_body, draw_face, draw_halo, draw_pointing_arm, draw_sightline }
+import ./tourist { draw_body, draw_eyes, draw_halo, draw_head, draw_pointing_arm, draw_sightline }
 
 // The title's tour has no goal to aim for, and a plate has no prompts at all.
 pub type Purpose = play | title | plate
@@ -38,6 +38,9 @@ pub fn draw_scene(pen: Pen, tour: Tour, figures: [Figure], purpose: Purpose) {
   // Nothing may hide a lure, so they go in front.
   for lure in tour.sights.lures { draw_lure(pen, lure) }
   pen.placed(tour.sights.umbrella, () => draw_umbrella(pen))
+
+  // Eyes are too small to hide a lure, and go over everything so that every gaze can be read.
+  for figure in figures { draw_eyes(pen, figure) }
 }
 
 fn draw_halos(pen: Pen, figures: [Figure]) {
@@ -58,7 +61,7 @@ fn draw_prompts(pen: Pen, tour: Tour, purpose: Purpose) {
   }
 }
 
-// Sightlines cross the bodies, and faces go on last, so that every gaze can be read.
+// Sightlines cross the bodies, and heads go on last.
 fn draw_party(pen: Pen, tour: Tour, figures: [Figure]) {
   for figure in reverse figures {
     stride = if figure.role == :climbing { (tour.progress * 50.0).sin() } else { 0.0 }
@@ -77,5 +80,9 @@ fn draw_party(pen: Pen, tour: Tour, figures: [Figure]) {
 
   if figures.any(figure => figure.role == :standing) { draw_plumb_line(pen, tour) }
   is_alarmed = tour.is_in_danger()
-  for figure in reverse figures { draw_face(pen, figure, is_alarmed: is_alarmed) }
+
+  // Heads go on from the back of the queue, and then upward, so that no hat hides the face above.
+  upward = figures.reversed()
+    .sorted_by(figure => if figure.role == :queueing { 0.0 } else { figure.pose.eye().y })
+  for figure in upward { draw_head(pen, figure, is_alarmed) }
 }

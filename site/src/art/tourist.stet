@@ -86,13 +86,23 @@ pub fn draw_pointing_arm(pen: Pen, figure: Figure) {
 }
 
 pub fn draw_face(pen: Pen, figure: Figure, is_alarmed: Bool = false) {
+  draw_head(pen, figure, is_alarmed)
+  draw_eyes(pen, figure)
+}
+
+// The neck turns half of the way up or down to a leader, and the eyes do the rest.
+fn half_elevation(figure: Figure) -> F64 { figure.gaze().y.atan2(figure.gaze().x.abs()) / 2.0 }
+
+fn on_head(pen: Pen, figure: Figure, draw: fn()) {
+  nod = -figure.facing() * half_elevation(figure)
+  pen.placed(figure.pose.eye(), tilt: nod, size: 1.08, facing: figure.facing(), draw)
+}
+
+// All of a face but its eyes.
+pub fn draw_head(pen: Pen, figure: Figure, is_alarmed: Bool) {
   species = figure.pose.species
   plumage = plumage_of(species)
-  elevation = figure.gaze().y.atan2(figure.gaze().x.abs())
-
-  // The neck turns half of the way, and the eyes do the rest.
-  nod = -figure.facing() * elevation / 2.0
-  pen.placed(figure.pose.eye(), tilt: nod, size: 1.08, facing: figure.facing(), () => {
+  on_head(pen, figure, () => {
     pen.shape(oval(0.0, -1.0, 16.5, 17.5), plumage.skin, outline: 1.4)
     pen.shape("M -4 16 C -20 14 -21 -4 -13 -11 Q -12 4 -4 16 Z", plumage.hair, outline: 0.9)
     pen.line("M -12 -4 q 1 -7 6 -12 M -10 -3 q 1 -8 7 -14 M -8 -4 q 2 -8 8 -13", width: 0.4)
@@ -102,18 +112,20 @@ pub fn draw_face(pen: Pen, figure: Figure, is_alarmed: Bool = false) {
       pen.line("M 2 -9 q 4 -4 9 -2")
     }
 
-    draw_eyes(pen, elevation / 2.0)
     draw_whiskers(pen, species)
     pen.shape("M 9 -1 Q 15 -1 22 1 C 27 -3 20 -8 10 -6", plumage.skin)
     draw_hat(pen, species)
   })
 }
 
-fn draw_eyes(pen: Pen, elevation: F64) {
-  for x in [11.0, 0.0] {
-    pen.shape(circle(x, 4.0, 6.0), :white, outline: 1.0)
-    pen.fill(circle(x + 3.1 * elevation.cos(), 4.0 + 3.1 * elevation.sin(), 2.9), :black)
-  }
+pub fn draw_eyes(pen: Pen, figure: Figure) {
+  elevation = half_elevation(figure)
+  on_head(pen, figure, () => {
+    for x in [11.0, 0.0] {
+      pen.shape(circle(x, 4.0, 6.0), :white, outline: 1.0)
+      pen.fill(circle(x + 3.1 * elevation.cos(), 4.0 + 3.1 * elevation.sin(), 2.9), :black)
+    }
+  })
 }
 
 // A line from the eye to the leader. It's dotted blue for the umbrella, and dashed red for anything
