@@ -32,7 +32,7 @@ pub fn draw_scene(pen: Pen, tour: Tour, figures: [Figure], purpose: Purpose) {
   if purpose != :plate { draw_halos(pen, figures) }
   draw_trunk(pen)
   draw_party(pen, tour, figures)
-  if purpose != :plate and tour.ending() is none { draw_prompts(pen, tour, purpose) }
+  if purpose != :plate and tour.ending() is none { draw_prompts(pen, tour, figures, purpose) }
   if tour.ending() == :saw { draw_glory(pen, tour.monument.eye()) }
 
   // Nothing may hide a lure, so they go in front.
@@ -49,9 +49,9 @@ fn draw_halos(pen: Pen, figures: [Figure]) {
   }
 }
 
-fn draw_prompts(pen: Pen, tour: Tour, purpose: Purpose) {
-  if tour.climber() is some(climber) {
-    if not tour.is_climbing() { draw_ooh(pen, climber.eye()) }
+fn draw_prompts(pen: Pen, tour: Tour, figures: [Figure], purpose: Purpose) {
+  if figures.first_where(figure => figure.role == :climbing) is some(climber) {
+    if not climber.is_loyal() { draw_ooh(pen, climber.pose.eye()) }
   } else if purpose == :play {
     draw_goal(pen, tour)
   }

@@ -92,6 +92,15 @@ fn is_at(mark: Mark, spot: Point) -> Bool {
   mark.contours.all(contour => contour.all(point => point.distance_to(spot) < 50.0))
 }
 
+test "a stopped climber's speech bubble goes with it when it peeps round a face" {
+  var tour = Tour(:head, 3)
+  for _ in 0..4200 { tour.advance(Point(-200.0, 200.0)) }
+  climber = all_figures(tour)[tour.tower.floors.size].pose
+  expect tour.climber() is some(on_path) and on_path.feet.distance_to(climber.feet) > 20.0
+  marks = scene_of(tour, :play)
+  expect traced(pen => draw_ooh(pen, climber.eye())).all(mark => marks.has(mark))
+}
+
 test "the plumb line hangs from the center of weight, over a trunk of the true width" (
   monument: Monument,
   seed: u16,
