@@ -4,6 +4,11 @@ import ../rules/samples { erratic_tours, left_alone }
 import ../rules/ticks { ticks_per_second }
 import ../rules/tour { Tour }
 import ./engraving { landscape, portrait }
+import ./paper { Paper }
+import ./scene { draw_scene }
+import ./tracing { Paint, Tracing, paint_at, traced }
+
+with Paper = Tracing()
 
 // So one layout stands for both sheets.
 expect landscape.view.width == portrait.view.width and landscape.view.height == portrait.view.height
@@ -33,6 +38,14 @@ test "no number lies on the Bearded Explainer as he climbs Minerva's tower" {
 test "a climber who is just behind the tower has a face for its number to point at" {
   layout = layout_of(left_alone(:head, ticks_per_second))
   expect layout.figures[2].pose.eye().distance_to(layout.figures[0].pose.eye()) > 36.0
+}
+
+test "a number doesn't point at the umbrella that's held in front of its tourist" {
+  var tour = Tour(:head, 3)
+  for _ in 0..60 { tour.advance(Point(0.0, 225.0)) }
+  layout = layout_of(tour)
+  marks = traced(pen => draw_scene(pen, tour, layout.figures, :plate))
+  expect paint_at(marks, layout.labels[1].tip) != Paint.yellow
 }
 
 fn expect_all_in_picture(layout: Layout) {
