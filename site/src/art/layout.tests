@@ -6,6 +6,7 @@ import ../rules/tour { Tour }
 import ./engraving { landscape, portrait }
 import ./paper { Paper }
 import ./scene { draw_scene }
+import ./things { draw_lure, draw_umbrella }
 import ./tracing { Paint, Tracing, paint_at, traced }
 
 with Paper = Tracing()
@@ -115,6 +116,30 @@ fn expect_clear_pictures(tours: [Tour]) {
 test "however a tour ends, its picture is clear" (monument: Monument, seed: u16) {
   set_time_limit(120s)
   expect_clear_pictures(erratic_tours(monument, seed))
+}
+
+test "however a tour ends, no thing is in front of a face or of a pointer's end" (
+  monument: Monument,
+  seed: u16,
+) {
+  set_time_limit(120s)
+  tour = erratic_tours(monument, seed).last() else panic("a tour has an instant")
+  Layout { figures, labels, .. } = layout_of(tour)
+  marks = traced(pen => draw_scene(pen, tour, figures, :plate))
+  things = traced(pen => {
+    for lure in tour.sights.lures { draw_lure(pen, lure) }
+    pen.placed(tour.sights.umbrella, () => draw_umbrella(pen))
+  })
+
+  for spot in labels.map(label => label.tip) + figures.map(figure => figure.pose.above_feet(93.0)) {
+    expect marks.last_where(mark => mark.covers(spot)) is some(top) and not things.has(top)
+  }
+
+  // And yet the heads leave some of each yellow thing in view.
+  grid = List.filled_by(361, i => Point(F64(i % 19 - 9), F64(i / 19 - 9)) * 5.0)
+  for spot in yellow_spots(tour) {
+    expect grid.any(offset => paint_at(marks, spot + offset) == Paint.yellow)
+  }
 }
 
 test "the picture is clear at once, and all through the first two climbs" {
