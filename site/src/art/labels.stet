@@ -3,7 +3,7 @@ import math { tau }
 import ../rules/figure { Figure }
 import ../rules/point { Point }
 import ../rules/sight { Sights }
-import ./outline { Disc, coat_of, face_of, outline_of, outline_of_things }
+import ./outline { Disc, coat_of, face_of, outline_of, outline_of_thing, outline_of_things }
 
 pub const label_radius = 17.0
 
@@ -46,7 +46,7 @@ pub fn labels_for(figures: [Figure], sights: Sights) -> List<Label> {
     }
 
     others = figures[..i] + figures[i + 1..]
-    places = clear_places(figure, taken)
+    places = clear_places(parts_in_view(figure, sights), taken)
     plainest = places.min_by(place => place.doubt(figure, others, things, labels))
       else panic("there's a place in every direction")
     taken.push(plainest.disc().grown(gap))
@@ -56,12 +56,19 @@ pub fn labels_for(figures: [Figure], sights: Sights) -> List<Label> {
   labels
 }
 
-// The nearest clear place in each direction, from a tourist's face and from its coat.
-fn clear_places(figure: Figure, taken: [Disc]) -> List<Label> {
+// What a pointer may end on. A thing may be in front of a coat, and would then seem to be numbered.
+fn parts_in_view(figure: Figure, sights: Sights) -> List<Disc> {
+  (face, coat) = (face_of(figure), coat_of(figure))
+  spots = sights.lures.map(lure => lure.position) + [sights.umbrella]
+  if spots.any(spot => outline_of_thing(spot).overlaps(coat)) { [face] } else { [face, coat] }
+}
+
+// The nearest clear place in each direction from each part.
+fn clear_places(parts: [Disc], taken: [Disc]) -> List<Label> {
   claim every place in result { not taken.any(disc => place.disc().overlaps(disc)) }
 
   var places = List<Label>()
-  for part in [face_of(figure), coat_of(figure)] {
+  for part in parts {
     for turn in 0..directions {
       outward = Point(0.0, 1.0).tipped(tau * F64(turn) / F64(directions))
       tip = part.center + outward * part.radius

@@ -39,13 +39,15 @@ pub fn outline_of(figure: Figure) -> List<Disc> {
   ]
 }
 
+pub fn outline_of_thing(position: Point) -> Disc { Disc(position, 60.0) }
+
 // The umbrella, the trunk, each distraction whether or not it's yellow, the rival himself, and the
 // cheese's hoist.
 pub fn outline_of_things(sights: Sights) -> List<Disc> {
-  var discs: List<Disc> = [Disc(sights.umbrella, 60.0)]
+  var discs: List<Disc> = [outline_of_thing(sights.umbrella)]
   for x in [-75.0, -25.0, 25.0, 75.0] { discs.push(Disc(Point(x, 26.0), 37.5)) }
   for lure in sights.lures {
-    discs.push(Disc(lure.position, 60.0))
+    discs.push(outline_of_thing(lure.position))
     if lure.route.thing == :rival {
       x = lure.position.x - 30.0 * lure.facing()
       discs.extend([Disc(Point(x, 45.0), 52.0), Disc(Point(x, 125.0), 50.0)])

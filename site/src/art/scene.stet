@@ -31,13 +31,15 @@ pub fn draw_scene(pen: Pen, tour: Tour, figures: [Figure], purpose: Purpose) {
 
   if purpose != :plate { draw_halos(pen, figures) }
   draw_trunk(pen)
-  draw_party(pen, tour, figures)
+  draw_bodies(pen, tour, figures)
+  if purpose != :plate { draw_heads(pen, tour, figures) }
   if purpose != :plate and tour.ending() is none { draw_prompts(pen, tour, figures, purpose) }
   if tour.ending() == :saw { draw_glory(pen, tour.monument.eye()) }
 
-  // Nothing may hide a lure, so they go in front.
+  // In play, nothing may hide a lure. A plate is a portrait, so there the heads go in front.
   for lure in tour.sights.lures { draw_lure(pen, lure) }
   pen.placed(tour.sights.umbrella, () => draw_umbrella(pen))
+  if purpose == :plate { draw_heads(pen, tour, figures) }
 
   // Eyes are too small to hide a lure, and go over everything so that every gaze can be read.
   for figure in figures { draw_eyes(pen, figure) }
@@ -61,8 +63,8 @@ fn draw_prompts(pen: Pen, tour: Tour, figures: [Figure], purpose: Purpose) {
   }
 }
 
-// Sightlines cross the bodies, and heads go on last.
-fn draw_party(pen: Pen, tour: Tour, figures: [Figure]) {
+// The sightlines and the plumb line cross the bodies.
+fn draw_bodies(pen: Pen, tour: Tour, figures: [Figure]) {
   for figure in reverse figures {
     stride = if figure.role == :climbing { (tour.progress * 50.0).sin() } else { 0.0 }
     if figure.role != :standing { draw_body(pen, figure, stride: stride) }
@@ -79,9 +81,11 @@ fn draw_party(pen: Pen, tour: Tour, figures: [Figure]) {
   }
 
   if figures.any(figure => figure.role == :standing) { draw_plumb_line(pen, tour) }
-  is_alarmed = tour.is_in_danger()
+}
 
-  // Heads go on from the back of the queue, and then upward, so that no hat hides the face above.
+// Heads go on from the back of the queue, and then upward, so that no hat hides the face above.
+fn draw_heads(pen: Pen, tour: Tour, figures: [Figure]) {
+  is_alarmed = tour.is_in_danger()
   upward = figures.reversed()
     .sorted_by(figure => if figure.role == :queueing { 0.0 } else { figure.pose.eye().y })
   for figure in upward { draw_head(pen, figure, is_alarmed) }
