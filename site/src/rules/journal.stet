@@ -30,6 +30,17 @@ pub fn Journal.record(edit self, tour: Tour) {
 
   claim tour.ending() == some(Ending.saw) or identical(@best_ticks, old @best_ticks)
 
+  // No time is made up or given to the wrong monument, and no species is lost or made up.
+  claim every monument, ticks in @best_ticks {
+    (old @best_ticks).get(monument) == some(ticks)
+      or (monument == tour.monument and ticks == tour.ticks)
+  }
+
+  claim every species: Species {
+    has_stood = tour.tower.floors.any(floor => floor.species == species)
+    @described.has(species) == ((old @described).has(species) or has_stood)
+  }
+
   @plates = @plates.checked_add(1) else @plates
   for floor in tour.tower.floors {
     if not @described.has(floor.species) { @described.push(floor.species) }
