@@ -193,6 +193,11 @@ pub fn Tour.advance(edit self, aim: Point) {
     floor.lean == 0.0 and floor.swing == 0.0
   }
 
+  // Only the head of the queue can join the tower, and the rest keep their order.
+  claim @queue == old @queue
+    or (@tower.floors.size == before.floors.size + 1
+      and [@tower.floors[before.floors.size].species] + @queue == old @queue)
+
   if @ending() is not none { return }
   @ticks += 1
   @fly_umbrella(aim)
