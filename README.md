@@ -8,9 +8,16 @@ A game in a web page. Your tour group stands on each other's shoulders to see a 
 
 It's written in Stet, whose pages are experimental. It has only been tried in Chromium.
 
+## Questions for the owner
+
+1. **How squarely must the top tourist look at the statue's eye?** It looks at the umbrella, which may be anywhere in the ring, so a winning gaze can miss the eye by 50 degrees. A limit on that angle would make every monument harder.
+2. **Should a tourist's body answer a new leader sooner?** Its gaze turns at once, but its lean takes time, and it inherits some of the tilt below it. So it can be tilted away from its leader for two seconds or more. Quicker leaning would leave the player less time.
+3. **Should a phone show the whole queue?** Held upright, it cuts off the last two at the Cat and the last four at Minerva, until the queue moves up. Showing them would make everything up to a third smaller.
+4. **Should the browser keep old plates?** One that isn't saved with "Keep this plate" is gone once the player leaves it or reloads.
+
 ## How to play
 
-Fly the umbrella with the mouse, a finger, the arrow keys or W, A, S and D. Space or Escape pauses.
+Fly the umbrella with the mouse, a finger, the arrow keys or W, A, S and D. Space or Escape pauses, and a second press carries on.
 
 - Tourists with a blue halo and a dotted line are following you. A red dashed line means that someone has strayed.
 - A climber only climbs while it's following you, so go and fetch it.
@@ -32,7 +39,7 @@ Most tests of the pictures read a *tracing*, which is a list of the marks that a
 - Proved: a tour counts as fallen exactly when its center of weight is beyond an end of the trunk, and a tour that has ended doesn't move on. From side to side, that center is the mean, by weight, of everyone aloft and the climber. Each of those aloft stands on the trunk or the shoulders below, tilted only by its own lean and those beneath it.
 - Only tested: the sines and cosines that turn a tilt into a place, and how much of a climber's weight is on the trunk, both against a second calculation. So are the two ends of the climber's path, that an upright tower doesn't fall, and that the plumb line hangs from the center.
 
-**A win takes three seconds of looking the statue in the eye.**
+**A win takes three seconds of looking into the ring before the statue's eye.**
 - Proved: a tour that hasn't fallen is won exactly when three seconds' worth of ticks have counted, starting from none. A tick counts exactly when all are aloft, the umbrella is in the ring, and the top tourist's eye is to its left, is within 90 units of the level of the statue's, and has no yellow thing nearer. (A tourist's shoulders are 84 units high.) The winning tick is itself such a tick.
 - Only tested: that the ring and the eye are drawn there, that ticks keep time with the clock, and that a computer guide can win each monument, with the four parties that the tests try.
 
@@ -46,19 +53,23 @@ Most tests of the pictures read a *tracing*, which is a list of the marks that a
 
 **Everyone's gaze shows what they're following.**
 - Proved: the figure to be drawn gets its leader by the same rule as the leaning does.
-- Only tested: everyone's pupils, nose, pointing arm, sightline and halo, in generated tours and during a fall, and each species' face and arm in 24 directions. Its own hat or whiskers never hide its pupils, but a yellow thing or another tourist may pass in front of them.
+- Only tested: everyone's pupils, nose, pointing arm, sightline and halo, in generated tours and during a fall, and each species' face and arm in 24 directions. Except among those who are falling, no two faces overlap and nothing in the scene covers a pupil. In play, a thing, a ring or a speech bubble may cover the rest of a face, and the eyes show through it.
 
 **A plate numbers and names the whole party, and each study shows what its tourist was following.**
-- Proved: the plate's list has everyone once: the tower from the bottom up, then the climber, and then the queue from front to back. Each has the leader that the tour gives it. The climber and the queue crane only for show, and that never changes their leaders.
+- Proved: the plate's list has everyone once: the tower from the bottom up, then the climber, and then the queue from front to back. Only the head of the queue ever joins the tower. Each has the leader that the tour gives it. The climber and the queue crane or peep only for show, and that never changes their leaders.
 - Only tested: that each digit in the picture points at the right tourist, that each study has the right number, names, face, mark and miniature, that the lettering round the picture doesn't overlap, and that the text alternative agrees. The climber is marked "climbing", even if it had stopped, and the queue "waiting". The caption's column counts only those aloft.
 - The picture that "Keep this plate" saves is opened and compared with a tracing. Its words are checked there for place and size, but their letters are read only from the tracing.
 
 **Each number plainly belongs to its own tourist.**
 - Proved: the picture is laid out with the tourists of the studies, in the same order, with one number each. The search for places never lets a number overlap another, or the outline of a tourist or a thing.
-- Only tested: measuring an overlap, and that the outlines cover the drawings, for every species and every distraction. Tests on generated tours show that the whole party and its numbers are inside the picture, and that each number's pointer ends on its own tourist and crosses no other face, number or pointer.
-- A number may cover the backdrop, the statue's eye, a sightline or the plumb line. In a crowd, a pointer may pass over a limb or a yellow thing.
+- Only tested: measuring an overlap, and that the outlines cover the drawings, for every species and every distraction. Tests on generated tours show that the whole party and its numbers are inside the picture, and that each number's pointer ends at its own tourist's face or coat and crosses no other face, number or pointer. Neither the umbrella nor a distraction is in front of a face or of a pointer's end, and some of each yellow thing shows.
+- A number may cover the backdrop, the statue's eye, a sightline or the plumb line. In a crowd, a pointer may pass over a limb or a yellow thing, and a neighbor's hat, coat or belongings may be in front of its end.
 
-It's also proved that recording a tour never loses or worsens a best time. Tests play the first tour through the page to a fall and to a win. Whether a drawing is a good likeness has only been checked by eye, and nobody has listened to the sound.
+**The journal has a tour as soon as it's over.**
+- Proved: recording a tour adds exactly the species in its tower. A win leaves that monument with the better of the two times, and no other time changes.
+- Only tested: that the page records a tour the moment that it ends, and counts its plates.
+
+Tests play the first tour through the page to a fall and to a win. Whether a drawing is a good likeness has only been checked by eye, and nobody has listened to the sound.
 
 ## Where the brief was silent
 
@@ -66,7 +77,8 @@ It's also proved that recording a tour never loses or worsens a best time. Tests
 - A distraction is drawn white until it can lure, so that yellow always means the same thing. The rival furls his parasol when he leaves the stage.
 - The tower goes over as a whole, and never snaps in the middle. A climber's weight counts.
 - A tour that's called off gets a plate too. On a plate, each species has a yellow miniature of what it was following.
-- A plate's picture stands back as far as it must to show everyone. A climber whose face would be hidden is drawn a step to one side, so that its number has someone to point at.
+- A plate's picture stands back as far as it must to show everyone, and has their heads in front of the yellow things.
+- A climber whose face would be hidden is drawn peeping round the other's, up to 42 units off its path. Its weight and its leader are found from the path, so where two things are about equally near, it can seem to follow the farther one.
 
 ## The code
 
