@@ -41,6 +41,10 @@ pub fn labels_for(figures: [Figure], sights: Sights) -> List<Label> {
   for i, figure in figures {
     invariant labels.size == i
       and identical(taken, drawn + labels.map(label => label.disc().grown(gap)))
+    invariant every label in labels {
+      every disc in drawn { not label.disc().overlaps(disc) }
+    }
+
     invariant every later, label in labels {
       every j in 0..later { not label.disc().overlaps(taken[drawn.size + j]) }
     }
