@@ -1,3 +1,4 @@
+import ./commentary { commentary }
 import ./samples { erratic_aim, erratic_tours, half_built }
 import ./ticks { clock_text }
 import ./veteran { Veteran }
@@ -154,6 +155,46 @@ test "the look doesn't count while the tower is too bent to reach the statue's e
   eye = tour.tower.poses()[7].eye()
   expect tour.ending() is none and eye.x.abs() < 1.0 and eye.y < 724.0 - 90.0
   expect tour.sights.leader_for(eye).thing == :umbrella and tour.ticks_looking == 0
+}
+
+// The Head's whole party is aloft and undistracted, and bends in the middle to put its top eye
+// here.
+fn gazing(from: Point, at: Point) -> Tour {
+  (lower, upper, reach) = (4.0 * 84.0, 4.0 * 84.0 + 19.0, from - Point(0.0, 52.0))
+  span = reach.length()
+  bend = ((lower * lower + span * span - upper * upper) / (2.0 * lower * span)).acos()
+  low_tilt = reach.x.atan2(reach.y) - bend
+  rest = reach - Point(0.0, lower).tipped(low_tilt)
+  tilts = List.filled(4, low_tilt) + List.filled(4, rest.x.atan2(rest.y))
+  var tour = at_the_ring([low_tilt] + List.filled_by(7, i => tilts[i + 1] - 0.48 * tilts[i]))
+  tour.sights = Sights { umbrella: at }
+  expect tour.tower.poses()[7].eye().distance_to(from) < 1e-6 and not tour.is_in_danger()
+  tour
+}
+
+test "a tick counts with the gaze 18 degrees off the statue's eye, and not with it 22 off" {
+  (height, counted, remark) = each(
+    (754.0, 1, "Hold it there. The statue is stirring…"),
+    (694.0, 1, "Hold it there. The statue is stirring…"),
+    (760.0, 0, "Lower the umbrella a little."),
+    (688.0, 0, "Raise the umbrella a little."),
+  )
+  var tour = gazing(Point(100.0, 724.0), Point(190.0, height))
+  tour.advance(tour.sights.umbrella)
+  expect tour.ticks_looking == counted
+  expect commentary(tour) == remark
+}
+
+test "the look so far is kept while the gaze is too high, even at the ring's very center" {
+  var tour = Tour { ..gazing(Point(160.0, 664.0), ring), ticks: 240, ticks_looking: 240 }
+  hold_propped_up(edit tour, ring, 60)
+  expect tour.ticks_looking == 240
+  expect commentary(tour) == "Lower the umbrella a little."
+  tour.sights.umbrella = Point(220.0, 704.0)
+  hold_propped_up(edit tour, Point(220.0, 704.0), 119)
+  expect tour.ending() is none
+  tour.advance(Point(220.0, 704.0))
+  expect tour.ending() == :saw
 }
 
 // The proof about one tick has limits on leans, swings and distances, which tours have to stay in.
