@@ -22,6 +22,12 @@ pub fn Point.tipped(self, angle: F64) -> Point {
   Point(@x * angle.cos() + @y * angle.sin(), @y * angle.cos() - @x * angle.sin())
 }
 
+// How far this direction is turned counterclockwise from another, from -180 to 180.
+pub fn Point.degrees_from(self, other: Point) -> F64 {
+  (other.x * @y - other.y * @x).atan2(other.x * @x + other.y * @y).to_degrees()
+}
+
+expect Point(2.0, 2.0).degrees_from(Point(5.0, 0.0)).is_near(45.0, 1e-9)
 expect Point(1.0, 1.0).distance_to(Point(4.0, 5.0)) == 5.0
 expect Point {}.with_length(3.0) == Point {}
 expect Point(0.0, 1.0).tipped(0.5).x > 0.0

@@ -135,6 +135,7 @@ spec fn lines_up(eye: Point, umbrella: Point, statue: Point) -> Bool {
   umbrella.distance_to(statue - Point(70.0, 0.0)) <= 56.0
     and eye.x < umbrella.x
     and (eye.y - statue.y).abs() <= 90.0
+    and (umbrella - eye).degrees_from(statue - eye).abs() <= 20.0
 }
 
 spec fn Tour.is_having_a_look(self) -> Bool {

@@ -197,6 +197,56 @@ test "the look so far is kept while the gaze is too high, even at the ring's ver
   expect tour.ending() == :saw
 }
 
+// This works the angle out again from three distances, and shares no code with the rule.
+fn degrees_off(eye: Point, umbrella: Point, statue: Point) -> F64 {
+  (a, b, c) = (eye.distance_to(umbrella), eye.distance_to(statue), umbrella.distance_to(statue))
+  ((a * a + b * b - c * c) / (2.0 * a * b)).clamp(-1.0, 1.0).acos().to_degrees()
+}
+
+test "all over the ring, a gaze counts within 20 degrees, and the advice brings any other nearer" (
+  across: u8,
+  up: u8,
+) {
+  set_time_limit(120s)
+  (eye, statue) = (Point(60.0 + F64(across % 100), 640.0 + F64(up % 85)), Point(260.0, 724.0))
+  var tour = gazing(eye, ring)
+  for i in 0..225 {
+    umbrella = ring + Point(F64(i % 15 - 7), F64(i / 15 - 7)) * 7.9
+    tour.sights.umbrella = umbrella
+    is_placed = umbrella.distance_to(ring) <= 56.0 and eye.x < umbrella.x
+    miss = degrees_off(eye, umbrella, statue)
+    expect tour.is_eye_to_eye() == (is_placed and miss <= 20.0)
+    nudge = match commentary(tour) {
+      "Raise the umbrella a little." => 0.1
+      "Lower the umbrella a little." => -0.1
+      else => 0.0
+    }
+
+    expect (nudge != 0.0) == (is_placed and miss > 20.0)
+    expect nudge == 0.0 or degrees_off(eye, umbrella + Point(0.0, nudge), statue) < miss
+  }
+}
+
+test "the limit is 20 degrees on either side" {
+  (degrees, side) = (each(19.999999, 20.000001), each(-1.0, 1.0))
+  eye = Point(100.0, 724.0)
+  tour = gazing(eye, eye + Point(90.0, 0.0).tipped(side * degrees.to_radians()))
+  expect tour.is_eye_to_eye() == (degrees < 20.0)
+}
+
+test "a warning of a distraction or of danger comes before advice on the gaze" {
+  var tour = gazing(Point(100.0, 724.0), Point(190.0, 760.0))
+  tour.sights.lures = Tour(:head, 1).sights.lures
+  tour.advance(Point(190.0, 760.0))
+  expect commentary(tour) == "The sun is about to catch the weathercock."
+
+  tour = at_the_ring([0.25, 0.13, 0.13, 0.13, 0.13, 0.13, 0.13, 0.13])
+  tour.sights.umbrella = Point(190.0, 770.0)
+  eye = tour.tower.poses()[7].eye()
+  expect eye.x < 190.0 and tour.is_at_eye_level(eye) and tour.ending() is none
+  expect commentary(tour) == "Too much weight on the right! Lead the lower floors left."
+}
+
 // The proof about one tick has limits on leans, swings and distances, which tours have to stay in.
 test "on every tick of a tour, everyone is drawn toward the nearest yellow thing" (
   monument: Monument,
