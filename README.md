@@ -8,13 +8,6 @@ A game in a web page. Your tour group stands on each other's shoulders to see a 
 
 It's written in Stet, whose pages are experimental. It has only been tried in Chromium.
 
-## Questions for the owner
-
-1. **How squarely must the top tourist look at the statue's eye?** It looks at the umbrella, which may be anywhere in the ring, so a winning gaze can miss the eye by 50 degrees. A limit on that angle would make every monument harder.
-2. **Should a tourist's body answer a new leader sooner?** Its gaze turns at once, but its lean takes time, and it inherits some of the tilt below it. So it can be tilted away from its leader for two seconds or more. Quicker leaning would leave the player less time.
-3. **Should a phone show the whole queue?** Held upright, it cuts off the last two at the Cat and the last four at Minerva, until the queue moves up. Showing them would make everything up to a third smaller.
-4. **Should the browser keep old plates?** One that isn't saved with "Keep this plate" is gone once the player leaves it or reloads.
-
 ## How to play
 
 Fly the umbrella with the mouse, a finger, the arrow keys or W, A, S and D. Space or Escape pauses, and a second press carries on.
@@ -23,7 +16,7 @@ Fly the umbrella with the mouse, a finger, the arrow keys or W, A, S and D. Spac
 - A climber only climbs while it's following you, so go and fetch it.
 - Keep the plumb line over the trunk. Leading a low floor moves everyone above it.
 - A white thing with a red ring closing round it is about to turn yellow.
-- When all are aloft, win the top tourist, and hold the umbrella in the ring before the statue's eye. That takes three seconds in all, so you can dart away and come back.
+- When all are aloft, win the top tourist, and hold the umbrella in the ring, in line with the statue's eye. The commentary says whether to raise or lower it. That takes three seconds in all, so you can dart away and come back.
 
 There are three monuments and sixteen species. The browser remembers your best times, how many plates you've made and which species have stood in a tower. The title page counts only those, and not one that a plate shows climbing or waiting.
 
@@ -32,6 +25,7 @@ There are three monuments and sixteen species. The browser remembers your best t
 Most tests of the pictures read a *tracing*, which is a list of the marks that a drawing makes. Page tests compare tracings with a sample of Chromium's own pixels, at one instant of each monument's tour: on the backdrop, the scene and the saved plate. No proof covers what the browser does with a mark.
 
 **Each tourist leans toward the nearest yellow thing.**
+- Its gaze turns at once, but its lean lags, which is what gives the player time. It also inherits some of the tilt below it, so it can be tilted away from its leader for two seconds or more.
 - Proved: a tourist's leader is the umbrella or a yellow distraction, and no yellow thing is nearer. Everyone joins the tower with no lean. Each tick moves its lean as a spring would, toward the lean that it wants for its own leader, and does nothing else to it. That wish is on the leader's side, and whoever isn't yet leaning that way either swings toward it or swings away more slowly. Those last two hold within generous limits on distance, load, lean and swing.
 - Only tested: that tours keep within those limits, and that the tower settles into the bend, or the S, that you'd expect.
 
@@ -39,9 +33,9 @@ Most tests of the pictures read a *tracing*, which is a list of the marks that a
 - Proved: a tour counts as fallen exactly when its center of weight is beyond an end of the trunk, and a tour that has ended doesn't move on. From side to side, that center is the mean, by weight, of everyone aloft and the climber. Each of those aloft stands on the trunk or the shoulders below, tilted only by its own lean and those beneath it.
 - Only tested: the sines and cosines that turn a tilt into a place, and how much of a climber's weight is on the trunk, both against a second calculation. So are the two ends of the climber's path, that an upright tower doesn't fall, and that the plumb line hangs from the center.
 
-**A win takes three seconds of looking into the ring before the statue's eye.**
-- Proved: a tour that hasn't fallen is won exactly when three seconds' worth of ticks have counted, starting from none. A tick counts exactly when all are aloft, the umbrella is in the ring, and the top tourist's eye is to its left, is within 90 units of the level of the statue's, and has no yellow thing nearer. (A tourist's shoulders are 84 units high.) The winning tick is itself such a tick.
-- Only tested: that the ring and the eye are drawn there, that ticks keep time with the clock, and that a computer guide can win each monument, with the four parties that the tests try.
+**A win takes three seconds of looking within 20 degrees of the statue's eye.**
+- Proved: a tour that hasn't fallen is won exactly when three seconds' worth of ticks have counted, starting from none. A tick counts exactly when all are aloft, the umbrella is in the ring, and the top tourist's eye is to its left, is within 90 units of the level of the statue's, has no yellow thing nearer, and sees the umbrella no more than 20 degrees from the statue's eye. (A tourist's shoulders are 84 units high.) Time that's earned is never lost, and the winning tick is itself such a tick.
+- Only tested: measuring that angle, against a second calculation, and that the advice to raise or lower the umbrella comes just when the angle alone is wrong, and after any warning. So is it that the ring and the eye are drawn there, that ticks keep time with the clock, and that a computer guide can win each monument, with the four parties that the tests try.
 
 **Every distraction is visible before it takes hold.**
 - Proved: none is yellow at the start, or off the stage, or until it has been on the stage for three seconds without a break. Every scene calls for the drawing of every distraction, and while a tour goes on, for the ring of each that's giving its warning.

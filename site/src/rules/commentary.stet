@@ -20,6 +20,14 @@ pub fn commentary(tour: Tour) -> Text {
   }
 
   if tour.is_eye_to_eye() { return "Hold it there. The statue is stirring…" }
+  if tour.gaze_error() is some(degrees) {
+    return if degrees > 0.0 {
+      "Lower the umbrella a little."
+    } else {
+      "Raise the umbrella a little."
+    }
+  }
+
   climber = tour.climber() else return advice_at_top(tour)
   leader = tour.sights.leader_for(climber.eye()).thing
   if leader != :umbrella {

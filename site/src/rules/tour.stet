@@ -12,10 +12,11 @@ import ./tower { Floor, Load, Pose, Tower, center_of, storey, trunk_half_width }
 const climb_seconds = 5.0
 const umbrella_speed = 1600.0
 
-// For a good look, the umbrella has to be this near the viewpoint, and the top tourist this near
-// the level of the statue's eye, for this long in all.
+// For a good look, the umbrella has to be this near the viewpoint, the top tourist this near the
+// level of the statue's eye, and its gaze within this many degrees of it, for this long in all.
 pub const viewpoint_radius = 56.0
 const level_tolerance = 90.0
+const gaze_tolerance = 20.0
 pub const look_ticks = 3 * ticks_per_second
 
 // Past this share of the way to the trunk's end, everyone looks alarmed.
@@ -150,12 +151,19 @@ pub fn Tour.is_eye_to_eye(self) -> Bool {
   claim if result { @queue.is_empty() }
   claim result == @is_having_a_look()
 
-  eye = @tower.top_eye() else return false
-  @queue.is_empty()
+  @gaze_error() is some(degrees) and degrees.abs() <= gaze_tolerance
+}
+
+// How many degrees too high the top tourist is gazing, once all else is right for a good look.
+pub fn Tour.gaze_error(self) -> F64? {
+  eye = try @tower.top_eye()
+  is_in_place = @queue.is_empty()
     and @sights.leader_for(eye).thing == :umbrella
     and @sights.umbrella.distance_to(@monument.viewpoint()) <= viewpoint_radius
     and eye.x < @sights.umbrella.x
     and @is_at_eye_level(eye)
+  if not is_in_place { return none }
+  (@sights.umbrella - eye).degrees_from(@monument.eye() - eye)
 }
 
 pub fn Tour.is_at_eye_level(self, eye: Point) -> Bool {
