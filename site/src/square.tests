@@ -1,7 +1,10 @@
 // These read the picture back, a pixel at a time.
-import test_tabs { BrowserTab, TestColor, css, wait }
+import test_tabs { BrowserTab, TestColor, css, open_tab, wait }
+import ./art/plumage { plumage_of }
 import ./helpers { aim_at, begin_first_tour, black, color_at }
+import ./rules/figure { all_figures }
 import ./rules/point { Point }
+import ./rules/samples { left_alone }
 
 with test_tabs
 
@@ -63,4 +66,32 @@ test "the umbrella and the open parasol are the only yellow in the picture" {
   high = found.count(spot => spot.distance_to(overhead) < 50.0)
   low = found.count(spot => spot.distance_to(parasol) < 60.0)
   expect high > 0 and low > 0 and high + low == found.size
+}
+
+test "all twelve of Minerva's faces are in the first frame, and the trunk is drawn no smaller" {
+  set_time_limit(120s)
+  (width, height, trunk_pixels) = each((390, 800, 91.5), (852, 1002, 147.5), (1366, 768, 111.0))
+  tab = open_tab("/")
+  tab.resize(width, height)
+  tab.click("Minerva Awaiting the Omnibus")
+  wait(17ms)
+  (tour, canvas) = (left_alone(:minerva, 2), tab.bounding_box(css("#scene")))
+  camera = Camera(tour.monument.stage(), canvas.width, canvas.height)
+  expect canvas.x == 0.0 and canvas.width == F64(width) and 200.0 * camera.scale >= trunk_pixels
+  for x in [-95.0, 95.0] {
+    end = camera.to_picture(Point(x, 17.0))
+    expect is_scarlet(tab.color_at(css("#scene"), end.x, end.y))
+  }
+
+  for figure in all_figures(tour) {
+    // A nose reaches 28 units from the middle of its face.
+    (eye, reach) = (camera.to_picture(figure.pose.eye()), 28.0 * camera.scale)
+    expect reach <= eye.x <= camera.width - reach and reach <= eye.y <= camera.height - reach
+    skin = plumage_of(figure.pose.species).skin
+    cheek = List.filled_by(16, i => eye + Point(F64(i % 4 - 2), F64(i / 4)) * 4.0 * camera.scale)
+    expect cheek.any(pixel => {
+      tab.color_at(css("#scene"), pixel.x, pixel.y)
+        == TestColor { r: skin.r, g: skin.g, b: skin.b, a: 255 }
+    })
+  }
 }
