@@ -1,12 +1,14 @@
 // These read each gaze back from a tracing of the whole scene.
 import math { tau }
+import random
 import ../rules/figure { all_figures }
 import ../rules/monument { Monument }
-import ../rules/samples { erratic_tours, left_alone }
+import ../rules/samples { erratic_aim, erratic_tours, left_alone }
 import ../rules/sight { Sights }
 import ../rules/tour { Tour }
 import ../rules/tower { Pose }
 import ../rules/tumble { Tumble }
+import ./camera { Camera }
 import ./paper { Paper }
 import ./scene { Purpose, draw_scene }
 import ./tracing { Mark, Paint, Tracing, hinged_at, paint_at, traced }
@@ -107,6 +109,42 @@ test "everyone's eyes, nose, arm, sightline and halo show what it follows" (
 ) {
   set_time_limit(120s)
   for tour in erratic_tours(monument, seed) { expect_plain_gazes(tour, all_figures(tour), purpose) }
+}
+
+// A head and its nose.
+fn skin_of(figure: Figure) -> List<Mark> {
+  skin = plumage_of(figure.pose.species).skin
+  traced(pen => draw_face(pen, figure)).filter(mark => mark.fills_with(skin))
+}
+
+fn expect_whole_faces_waiting(tour: Tour, camera: Camera) {
+  figures = all_figures(tour)
+  faces = figures.map(figure => skin_of(figure))
+  for i, figure in figures {
+    if figure.role != :queueing { continue }
+    others = (faces[..i] + faces[i + 1..]).flat_map(face => face)
+    for point in faces[i].flat_map(mark => mark.points()) {
+      pixel = camera.to_picture(point)
+      expect 0.0 <= pixel.x <= camera.width and 0.0 <= pixel.y <= camera.height
+      expect not others.any(mark => mark.covers(point))
+    }
+  }
+}
+
+test "on any screen, everyone who's waiting has a whole face in the picture, clear of the rest" (
+  monument: Monument,
+  seed: u16,
+  across: u16,
+  down: u16,
+) {
+  set_time_limit(120s)
+  camera = Camera(monument.stage(), F64(across) + 1.0, F64(down) + 1.0)
+  var rng = random.new(seed), tour = Tour(monument, seed)
+  for _ in 0..60 {
+    expect_whole_faces_waiting(tour, camera)
+    aim = erratic_aim(tour, edit rng)
+    for _ in 0..rng.below(60) { tour.advance(aim) }
+  }
 }
 
 test "a climber's eyes show as it steps onto the trunk behind the lowest tourist" {
