@@ -49,6 +49,11 @@ Most tests of the pictures read a *tracing*, which is a list of the marks that a
 - Proved: the figure to be drawn gets its leader by the same rule as the leaning does.
 - Only tested: everyone's pupils, nose, pointing arm, sightline and halo, in generated tours and during a fall, and each species' face and arm in 24 directions. Except among those who are falling, no two faces overlap and nothing in the scene covers a pupil. In play, a thing, a ring or a speech bubble may cover the rest of a face, and the eyes show through it.
 
+**Everyone who's waiting has a gaze that can be read, on any screen.**
+- The queue is a single file that runs left along the pavement, up the hotel's winding stair and back along its balcony. It stands the same way on every screen.
+- Proved: each follows the yellow thing that's nearest to where it stands.
+- Only tested: that each face, nose and all, is in the picture and touches no other, in generated tours and windows. So is it that the queue moves up smoothly, with something under everyone's feet.
+
 **A plate numbers and names the whole party, and each study shows what its tourist was following.**
 - Proved: the plate's list has everyone once: the tower from the bottom up, then the climber, and then the queue from front to back. Only the head of the queue ever joins the tower. Each has the leader that the tour gives it. The climber and the queue crane or peep only for show, and that never changes their leaders.
 - Only tested: that each digit in the picture points at the right tourist, that each study has the right number, names, face, mark and miniature, that the lettering round the picture doesn't overlap, and that the text alternative agrees. The climber is marked "climbing", even if it had stopped, and the queue "waiting". The caption's column counts only those aloft.

@@ -1,5 +1,6 @@
 // The hotel and the steeple on the near side of the square. They're built to fit the distractions,
 // so that each has something to stand on.
+import ../rules/climb { queue_spot, stair_center, stair_radius }
 import ../rules/lure { Route }
 import ../rules/point { Point }
 import ./hatching { carve, hatch }
@@ -70,6 +71,24 @@ fn draw_front(pen: Pen, pot: Point) {
   pen.shape(box(left + 14.0, 146.0, width - 36.0, 26.0), :paper)
   pen.write("HOTEL BELLEVUE", Point(left + width / 2.0, 153.0), 17.0, face: :spaced, room: 240.0)
   draw_bracket(pen, pot - Point(0.0, 46.0))
+  draw_balcony(pen)
+}
+
+// The back of the longest queue stands on it, and comes down by a winding stair.
+fn draw_balcony(pen: Pen) {
+  (newel, end) = (stair_center.x, queue_spot(9.0))
+  var edge = "M {newel - 30.0} 0"
+  for step in 1..=8 {
+    rise = stair_radius * (F64(step) / 4.0 - 1.0)
+    reach = 30.0 + (stair_radius * stair_radius - rise * rise).sqrt()
+    pen.shape(box(newel - reach, stair_center.y + rise - 5.0, reach, 5.0), :leather)
+    edge.add(" L {newel - reach} {stair_center.y + rise - 3.0}")
+  }
+
+  pen.line(edge, width: 2.4)
+  pen.shape(box(newel - 3.0, 0.0, 6.0, end.y), :leather)
+  pen.shape(box(newel, end.y - 6.0, wall - newel, 6.0), :leather)
+  draw_bracket(pen, end)
 }
 
 fn draw_window(pen: Pen) {

@@ -118,11 +118,7 @@ test "however a tour ends, its picture is clear" (monument: Monument, seed: u16)
   expect_clear_pictures(erratic_tours(monument, seed))
 }
 
-test "however a tour ends, no thing is in front of a face or of a pointer's end" (
-  monument: Monument,
-  seed: u16,
-) {
-  set_time_limit(120s)
+fn expect_no_thing_in_front(monument: Monument, seed: u16) {
   tour = erratic_tours(monument, seed).last() else panic("a tour has an instant")
   Layout { figures, labels, .. } = layout_of(tour)
   marks = traced(pen => draw_scene(pen, tour, figures, :plate))
@@ -140,6 +136,18 @@ test "however a tour ends, no thing is in front of a face or of a pointer's end"
   for spot in yellow_spots(tour) {
     expect grid.any(offset => paint_at(marks, spot + offset) == Paint.yellow)
   }
+}
+
+test "however a tour ends, no thing is in front of a face or of a pointer's end" (
+  monument: Monument,
+  seed: u16,
+) {
+  set_time_limit(120s)
+  expect_no_thing_in_front(monument, seed)
+}
+
+test "a pointer reaches the Migratory Aunt's waist as she stands on the stair" {
+  expect_no_thing_in_front(:minerva, 11)
 }
 
 test "the picture is clear at once, and all through the first two climbs" {

@@ -17,7 +17,9 @@ pub fn Disc.overlaps(self, other: Disc) -> Bool {
 }
 
 pub fn face_of(figure: Figure) -> Disc { Disc(figure.pose.eye(), 18.0) }
-pub fn coat_of(figure: Figure) -> Disc { Disc(figure.pose.above_feet(62.0), 14.0) }
+
+// It fits inside the narrowest waist.
+pub fn coat_of(figure: Figure) -> Disc { Disc(figure.pose.above_feet(62.0), 12.0) }
 
 // All of a tourist of any species, with its hat, its belongings and its pointing hand.
 pub fn outline_of(figure: Figure) -> List<Disc> {

@@ -86,7 +86,9 @@ fn draw_bodies(pen: Pen, tour: Tour, figures: [Figure]) {
 // Heads go on from the back of the queue, and then upward, so that no hat hides the face above.
 fn draw_heads(pen: Pen, tour: Tour, figures: [Figure]) {
   is_alarmed = tour.is_in_danger()
-  upward = figures.reversed()
-    .sorted_by(figure => if figure.role == :queueing { 0.0 } else { figure.pose.eye().y })
+  upward = figures.reversed().sorted_by(figure => {
+    if figure.role == :queueing { figure.pose.feet.y } else { figure.pose.eye().y }
+  })
+
   for figure in upward { draw_head(pen, figure, is_alarmed) }
 }

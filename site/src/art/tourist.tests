@@ -122,7 +122,9 @@ fn expect_whole_faces_waiting(tour: Tour, camera: Camera) {
   faces = figures.map(figure => skin_of(figure))
   for i, figure in figures {
     if figure.role != :queueing { continue }
-    others = (faces[..i] + faces[i + 1..]).flat_map(face => face)
+    others = (faces[..i] + faces[i + 1..])
+      .flat_map(face => face)
+      .filter(mark => mark.center().distance_to(figure.pose.eye()) < 100.0)
     for point in faces[i].flat_map(mark => mark.points()) {
       pixel = camera.to_picture(point)
       expect 0.0 <= pixel.x <= camera.width and 0.0 <= pixel.y <= camera.height

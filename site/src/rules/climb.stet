@@ -6,7 +6,23 @@ import ./tower { Pose, trunk_half_width, trunk_height }
 // This share of a climb goes on getting from the queue onto the trunk.
 const approach = 0.2
 
-pub fn queue_spot(place: F64) -> Point { Point(-trunk_half_width - 45.0 - 50.0 * place, 0.0) }
+// Two neighbors can crane toward each other without touching noses.
+const queue_spacing = 62.0
+const queue_head = Point(-trunk_half_width - 45.0, 0.0)
+
+// A straight queue would run off the stage. So it turns up the hotel's winding stair, which is a
+// half circle about this point, and doubles back along the balcony.
+pub const stair_center = Point(-320.0, 70.0)
+pub const stair_radius: F64 = stair_center.y
+
+// The head of the queue is at place 0. Those who are moving up are between two places.
+pub fn queue_spot(place: F64) -> Point {
+  past_foot = queue_spacing * place - (queue_head.x - stair_center.x)
+  if past_foot <= 0.0 { return queue_head - Point(queue_spacing * place, 0.0) }
+  past_top = past_foot - pi * stair_radius
+  if past_top >= 0.0 { return stair_center + Point(past_top, stair_radius) }
+  stair_center + Point(0.0, -stair_radius).tipped(past_foot / stair_radius)
+}
 
 // How far the climber has got onto the trunk, from 0 to 1. The trunk bears that much of its weight.
 pub fn boarded(progress: F64) -> F64 { min(progress / approach, 1.0) }
