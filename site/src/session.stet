@@ -79,7 +79,7 @@ fn tick() {
 
 fn play_tick() {
   floors = @current.tower.floors.size
-  @current.advance(controls.aim_from(@current.sights.umbrella))
+  @current.advance(controls.next_aim(@current.sights.umbrella))
   if @current.tower.floors.size > floors { sound.arrival(floors) }
   if @current.sights.lures.any(lure => lure.ticks_in_view == 1) { sound.warning() }
   if @current.ending() is some(ending) { close(ending) }
