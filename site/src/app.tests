@@ -1,4 +1,4 @@
-import test_tabs { css, open_blank_tab, open_tab, wait }
+import test_tabs { BrowserTab, css, open_blank_tab, open_tab, wait }
 import ./helpers { aim_at, begin_first_tour, color_at, text_of, white, yellow }
 
 with test_tabs
@@ -52,6 +52,32 @@ test "the keys fly the umbrella as far as the edge of the stage" {
   tab.key_down("d")
   wait(2s)
   expect color_at(tab, 380.0, 854.0) == yellow
+}
+
+// How far down the picture the top of the umbrella is, if it has only moved up and down.
+fn umbrella_depth(tab: BrowserTab) -> Int {
+  is_yellow = List.filled_by(64, i => tab.color_at(css("#scene"), 504.0, F64(20 * i)) == yellow)
+  var depth = 20 * (is_yellow.find(true) else panic("the umbrella has gone"))
+  while tab.color_at(css("#scene"), 504.0, F64(depth - 1)) == yellow { depth -= 1 }
+  depth
+}
+
+test "a tap of a key is fine, and a longer press gathers speed" {
+  set_time_limit(120s)
+  tab = open_tab("/")
+
+  // Minerva is drawn at one pixel to the unit.
+  tab.resize(852, 1338)
+  tab.click("Minerva Awaiting the Omnibus")
+  wait(100ms)
+  for (key, time, rise) in [("up", 100ms, 50), ("up", 500ms, 494), ("down", 100ms, -50)] {
+    before = umbrella_depth(tab)
+    tab.key_down(key)
+    wait(time)
+    tab.key_up(key)
+    wait(100ms)
+    expect rise - 10 <= before - umbrella_depth(tab) <= rise + 10
+  }
 }
 
 test "the marigolds are white, then ringed, and only then yellow" {
