@@ -10,7 +10,7 @@ It's written in Stet, whose pages are experimental. It has only been tried in Ch
 
 ## How to play
 
-Fly the umbrella with the mouse, a finger, the arrow keys or W, A, S and D. Space or Escape pauses, and a second press carries on.
+Fly the umbrella with the mouse, a finger, the arrow keys or W, A, S and D. Tap a key to nudge it, and hold one to gather speed. Space or Escape pauses, and a second press carries on.
 
 - Tourists with a blue halo and a dotted line are following you. A red dashed line means that someone has strayed.
 - A climber only climbs while it's following you, so go and fetch it.
@@ -36,6 +36,11 @@ Most tests of the pictures read a *tracing*, which is a list of the marks that a
 **A win takes three seconds of looking within 20 degrees of the statue's eye.**
 - Proved: a tour that hasn't fallen is won exactly when three seconds' worth of ticks have counted, starting from none. A tick counts exactly when all are aloft, the umbrella is in the ring, and the top tourist's eye is to its left, is within 90 units of the level of the statue's, has no yellow thing nearer, and sees the umbrella no more than 20 degrees from the statue's eye. (A tourist's shoulders are 84 units high.) Time that's earned is never lost, and the winning tick is itself such a tick.
 - Only tested: measuring that angle, against a second calculation, and that the advice to raise or lower the umbrella comes just when the angle alone is wrong, and after any warning. So is it that the ring and the eye are drawn there, that ticks keep time with the clock, and that a computer guide can win each monument, with the four parties that the tests try.
+
+**Every monument can be won by the keys alone, and none by a parked umbrella.**
+- The keys fly the umbrella at 504 units a second for 0.15 seconds, and gather speed evenly to the mouse's 1,600 at 0.4 seconds. A diagonal is no faster, and the speed is kept for as long as any steering key is down. Letting go of them all, or pausing, stops the umbrella. The pointer is ignored while one is down, and the umbrella eases up to the stage's edge as it does with the mouse.
+- Proved: the steering keeps no gathered speed once the keys are let go, and no place of the pointer's while one is down.
+- Only tested: the speed on every tick of generated presses, and three presses on the page. So is it that a computer guide who presses keys wins at least six of eight parties at each monument, and that an umbrella parked at generated places wins none in two minutes.
 
 **Every distraction is visible before it takes hold.**
 - Proved: none is yellow at the start, or off the stage, or until it has been on the stage for three seconds without a break. Every scene calls for the drawing of every distraction, and while a tour goes on, for the ring of each that's giving its warning.

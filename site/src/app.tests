@@ -54,6 +54,15 @@ test "the keys fly the umbrella as far as the edge of the stage" {
   expect color_at(tab, 380.0, 854.0) == yellow
 }
 
+// At this size it's drawn at one pixel to the unit.
+fn begin_minerva() -> BrowserTab {
+  tab = open_tab("/")
+  tab.resize(852, 1338)
+  tab.click("Minerva Awaiting the Omnibus")
+  wait(100ms)
+  tab
+}
+
 // How far down the picture the top of the umbrella is, if it has only moved up and down.
 fn umbrella_depth(tab: BrowserTab) -> Int {
   is_yellow = List.filled_by(64, i => tab.color_at(css("#scene"), 504.0, F64(20 * i)) == yellow)
@@ -64,12 +73,7 @@ fn umbrella_depth(tab: BrowserTab) -> Int {
 
 test "a tap of a key is fine, and a longer press gathers speed" {
   set_time_limit(120s)
-  tab = open_tab("/")
-
-  // Minerva is drawn at one pixel to the unit.
-  tab.resize(852, 1338)
-  tab.click("Minerva Awaiting the Omnibus")
-  wait(100ms)
+  tab = begin_minerva()
   for (key, time, rise) in [("up", 100ms, 50), ("up", 500ms, 494), ("down", 100ms, -50)] {
     before = umbrella_depth(tab)
     tab.key_down(key)
@@ -78,6 +82,22 @@ test "a tap of a key is fine, and a longer press gathers speed" {
     wait(100ms)
     expect rise - 10 <= before - umbrella_depth(tab) <= rise + 10
   }
+}
+
+test "after a pause, a key that was never let go starts slowly" {
+  set_time_limit(120s)
+  tab = begin_minerva()
+  tab.key_down("up")
+  wait(400ms)
+  tab.press("escape")
+  tab.click("Carry on")
+  wait(100ms)
+  before = umbrella_depth(tab)
+  tab.key_repeat("up")
+  wait(100ms)
+  tab.key_up("up")
+  wait(100ms)
+  expect 40 <= before - umbrella_depth(tab) <= 60
 }
 
 test "the marigolds are white, then ringed, and only then yellow" {

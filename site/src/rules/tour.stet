@@ -10,7 +10,10 @@ import ./ticks { tick_seconds, ticks_per_second }
 import ./tower { Floor, Load, Pose, Tower, center_of, storey, trunk_half_width }
 
 const climb_seconds = 5.0
-const umbrella_speed = 1600.0
+
+// The umbrella's speed is this many times its distance from its aim, up to a top speed.
+pub const umbrella_eagerness = 18.0
+pub const umbrella_speed = 1600.0
 
 // For a good look, the umbrella has to be this near the viewpoint, the top tourist this near the
 // level of the statue's eye, and its gaze within this many degrees of it, for this long in all.
@@ -218,7 +221,8 @@ pub fn Tour.advance(edit self, aim: Point) {
 
 fn Tour.fly_umbrella(edit self, aim: Point) {
   gap = @monument.stage().nearest_to(aim) - @sights.umbrella
-  @sights.umbrella += gap.with_length(min(gap.length() * 18.0, umbrella_speed) * tick_seconds)
+  speed = min(gap.length() * umbrella_eagerness, umbrella_speed)
+  @sights.umbrella += gap.with_length(speed * tick_seconds)
 }
 
 fn Tour.move_lures(edit self) {
