@@ -1,4 +1,4 @@
-import test_tabs { BrowserTab, becomes_true, css, open_blank_tab, open_tab, wait }
+import test_tabs { BrowserTab, becomes_true, css, open_blank_tab, open_tab, role, wait }
 import ./art/layout { Layout }
 import ./helpers { begin_first_tour, play_until, text_of, topple, white }
 import ./rules/tour { Tour }
@@ -172,4 +172,29 @@ test "a journal that can't be read or saved doesn't stop the plates" {
   tab.click("The Cat of Nine Dynasties")
   call_off(tab)
   expect inscription(tab).starts_with("Plate I. The Cat of Nine Dynasties.")
+}
+
+fn open_with_storage_full(width: Int, height: Int) -> BrowserTab {
+  tab = open_tab("/")
+  tab.resize(width, height)
+  tab.set_frame_rate(4)
+  tab.set_storage_full(true)
+  tab
+}
+
+test "with storage full, a phone says so on the plate's page, and not in the next tour" {
+  set_time_limit(120s)
+  tab = open_with_storage_full(390, 800)
+  tab.click("The Great Disapproving Head")
+  call_off(tab)
+  (said, parts) = (tab.texts(role(:alert)), tab.bounding_boxes(css("#plate, button, [role=alert]")))
+  tab.click("Try again")
+  expect tab.count(role(:alert)) == 0
+  expect said == ["This tour couldn’t be saved in your browser."]
+  for boxes in [parts, tab.bounding_boxes(css("#commentary, button"))] {
+    for i, box in boxes {
+      expect 0.0 <= box.x <= 390.0 - box.width and 0.0 <= box.y <= 800.0 - box.height
+      expect not boxes[..i].any(other => other.overlaps(box))
+    }
+  }
 }
