@@ -77,13 +77,15 @@ test "all twelve numbers are engraved where they were laid out, on either sheet"
   }
 }
 
+const window_shapes = [
+  (1366, 768), (2400, 700), (801, 800), (800, 390), (568, 320), (800, 800), (390, 800), (320, 1000),
+  (320, 568),
+]
+
 test "the zoom buttons are clear of the plate and the choices, in a window of any shape" {
   set_time_limit(3m)
   tab = call_off_minerva(1366, 768, 0s)
-  for (width, height) in [
-    (1366, 768), (2400, 700), (801, 800), (800, 390), (568, 320), (800, 800), (390, 800),
-    (320, 1000),
-  ] {
+  for (width, height) in window_shapes {
     tab.resize(width, height)
     wait(100ms)
     expect not tab.overflows_horizontally(css(".folio"))
@@ -196,5 +198,52 @@ test "with storage full, a phone says so on the plate's page, and not in the nex
       expect 0.0 <= box.x <= 390.0 - box.width and 0.0 <= box.y <= 800.0 - box.height
       expect not boxes[..i].any(other => other.overlaps(box))
     }
+  }
+}
+
+test "whatever fails to be saved, only a plate's page looks any different" {
+  set_time_limit(3m)
+  (full, roomy) = (open_with_storage_full(390, 800), open_tab("/", browser: "roomy"))
+  roomy.set_frame_rate(4)
+  for button in [
+    "The Great Disapproving Head", "Mute", "Pause", "Call off the tour", "Try again", "Unmute",
+    "Pause", "Call off the tour", "All tours",
+  ] {
+    for tab in [full, roomy] { tab.click(button) }
+    expect roomy.count(role(:alert)) == 0
+    if button == "Call off the tour" {
+      expect full.count(role(:alert)) == 1
+    } else {
+      expect full.screen() == roomy.screen()
+    }
+  }
+}
+
+test "a fall that can't be saved is watched in peace, and a later plate that's saved has no notice" {
+  set_time_limit(5m)
+  tab = begin_first_tour()
+  tab.set_storage_full(true)
+  topple(tab)
+  expect tab.count(role(:alert)) == 0
+  wait(3500ms)
+  expect tab.count(role(:alert)) == 1
+  tab.set_storage_full(false)
+  tab.click("Try again")
+  call_off(tab)
+  expect tab.count(role(:alert)) == 0
+}
+
+test "the notice that a tour wasn't saved is in view and covers nothing, in a window of any shape" {
+  set_time_limit(3m)
+  tab = open_with_storage_full(1366, 768)
+  tab.click("Minerva Awaiting the Omnibus")
+  call_off(tab)
+  for (width, height) in window_shapes {
+    tab.resize(width, height)
+    wait(100ms)
+    notice = tab.bounding_box(role(:alert))
+    expect not tab.bounding_boxes(css("#plate, main button")).any(part => part.overlaps(notice))
+    expect 0.0 <= notice.x <= F64(width) - notice.width
+    expect 0.0 <= notice.y <= F64(height) - notice.height
   }
 }
