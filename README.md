@@ -72,6 +72,7 @@ Most tests of the pictures read a *tracing*, which is a list of the marks that a
 **The journal has a tour as soon as it's over.**
 - Proved: recording a tour adds exactly the species in its tower. A win leaves that monument with the better of the two times, and no other time changes.
 - Only tested: that the page records a tour the moment that it ends, and counts its plates.
+- If the browser can't save it, the plate's page says so above its choices, and in a tall window the plate shrinks so that nothing is covered. No other screen has a notice, even if Mute can't be saved. That's only tested.
 
 Tests play the first tour through the page to a fall and to a win. Whether a drawing is a good likeness has only been checked by eye, and nobody has listened to the sound.
 

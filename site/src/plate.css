@@ -43,6 +43,16 @@ nav {
   gap: 0.5rem;
 }
 
+/* It takes the width of the choices, and adds none of its own. */
+nav p {
+  width: 0;
+  min-width: 100%;
+  margin: 0;
+  font-style: italic;
+  line-height: 1.2;
+  text-align: center;
+}
+
 @media (orientation: portrait) {
   .folio {
     display: block;
@@ -67,5 +77,22 @@ nav {
     justify-content: center;
     padding: 0.6rem 0;
     background: inherit;
+  }
+
+  /* The notice mustn't float over the plate, so the portrait sheet shrinks to make room for it. */
+  .unsaved {
+    display: grid;
+    grid-template: minmax(0, 1fr) auto / minmax(0, 1fr);
+    align-items: stretch;
+    gap: 0;
+  }
+
+  .unsaved .print {
+    container-type: size;
+  }
+
+  .unsaved .print :global(.zoomable) {
+    max-width: calc((100cqh - 3rem) * 860 / 1860);
+    margin-inline: auto;
   }
 }

@@ -40,7 +40,7 @@ pub view PlatePage(plate: Plate) {
     }
   }
 
-  <section class="folio" aria-label={plate.heading()}>
+  <section class="folio" class.unsaved={session.is_unsaved} aria-label={plate.heading()}>
     <div class="print">
       <Zoomable label="The engraving">
         <canvas
@@ -65,6 +65,9 @@ view Choices(plate: Plate) {
   live next = if plate.tour.ending() == :saw { plate.tour.monument.next() } else { none }
 
   <nav aria-label="What next">
+    if session.is_unsaved {
+      <p role="alert">"This tour couldn’t be saved in your browser."</p>
+    }
     if @next is some(monument) {
       <button class="primary" autofocus on.click={session.begin(monument)}>"Next monument"</button>
     }

@@ -23,8 +23,10 @@ var guide = Veteran { is_ambitious: false }
 var fall: Tumble? = none
 var plate_number = 0
 
-live saved = storage.slot("journal", Journal {})
+// Stet's notice of a failed save would float over the game, so the plate's page has its own.
+live saved = storage.slot("journal", Journal {}, shows_notice: false)
 pub live notes = @saved.value
+pub live is_unsaved = @saved.has_failed
 pub live plate = Plate { number: @plate_number, tour: @current }
 
 // The player can leave as soon as a tour is over, and lose nothing from the journal.

@@ -5,7 +5,9 @@ import storage
 const major_scale = [0, 2, 4, 5, 7, 9, 11]
 
 var audio: AudioContext? = none
-live setting = storage.slot("sound", true)
+
+// A choice that can't be saved still lasts for the visit, and isn't worth a notice over the game.
+live setting = storage.slot("sound", true, shows_notice: false)
 pub live is_on = @setting.value
 
 pub fn toggle() { @setting.set(not @is_on) }
