@@ -4,6 +4,7 @@ A game in a web page. Your tour group stands on each other's shoulders to see a 
 
     stet run --watch    # serves it at http://127.0.0.1:8080
     stet test           # the page tests need Chromium
+    stet test --scripts # also runs test/, which needs Python 3
     stet prove
 
 It's written in Stet, whose pages are experimental. It has only been tried in Chromium.
@@ -48,7 +49,8 @@ Most tests of the pictures read a *tracing*, which is a list of the marks that a
 
 **Yellow appears only on things that can lure.**
 - Proved: no ordinary ink is yellow, and a distraction's drawing uses yellow exactly while it lures. The compiler checks that nothing else uses it but the umbrella and a plate's miniatures, and that only `art/canvas.stet` and `easel.stet` draw on a canvas.
-- Only tested: that the yellow lands on the thing itself, and that those two files add none, for which every pixel of three saved plates is read. A test also reads the colors in the project's own style sheets, and refuses any that's yellow or that it doesn't understand. The colors that Stet's look adds have only been checked by eye.
+- Only tested: that the yellow lands on the thing itself, and that those two files add none, for which every pixel of three saved plates is read. A test also reads the colors in the project's own style sheets, and refuses any that's yellow or that it doesn't understand.
+- test/screens.sh reads every pixel of screenshots of the whole window, which include the colors that Stet's look adds. It covers the title, a tour, the pause and a plate's page, in light mode and dark, on a desk and a phone, with controls hovered and focused and with everything selected. It also follows one tour to a fall. Any yellow has to be where a tracing has a thing that lures, or a miniature.
 
 **Everyone's gaze shows what they're following.**
 - Proved: the figure to be drawn gets its leader by the same rule as the leaning does.

@@ -2,14 +2,12 @@
 import test_tabs { BrowserTab, TestColor, css, open_tab, wait }
 import ./art/backdrop { draw_backdrop }
 import ./art/camera { Camera }
-import ./art/engraving { Sheet, draw_plate, landscape, portrait }
+import ./art/engraving { Sheet, landscape, portrait }
 import ./art/paper { Paper }
 import ./art/pen { Pen }
-import ./art/scene { draw_scene }
 import ./art/tracing { Mark, Tracing }
-import ./helpers { yellow }
+import ./helpers { tracing_of_plate, tracing_of_scene, yellow }
 import ./picture { Picture, is_yellowish }
-import ./rules/figure { all_figures }
 import ./rules/legend { Plate }
 import ./rules/monument { Monument }
 import ./rules/samples { left_alone }
@@ -27,18 +25,10 @@ fn watch_first_tour(tab: BrowserTab, monument: Monument) -> Tour {
   left_alone(monument, 13 * ticks_per_second)
 }
 
-fn tracing_of_plate(plate: Plate, sheet: Sheet) -> List<Mark> {
+fn tracing_of_backdrop(monument: Monument, camera: Camera) -> List<Mark> {
   var tracing = Tracing()
-  with Paper = edit tracing { draw_plate(Pen {}, plate, sheet) }
+  with Paper = edit tracing { draw_backdrop(Pen {}, monument, camera) }
   tracing.take_marks()
-}
-
-// The backdrop and the scene.
-fn tracings_of_square(tour: Tour, camera: Camera) -> (List<Mark>, List<Mark>) {
-  var backdrop = Tracing(), scene = Tracing()
-  with Paper = edit backdrop { draw_backdrop(Pen {}, tour.monument, camera) }
-  with Paper = edit scene { draw_scene(Pen {}, tour, all_figures(tour), :play) }
-  (backdrop.take_marks(), scene.take_marks())
 }
 
 fn color_of(mark: Mark) -> TestColor {
@@ -177,7 +167,7 @@ test "each monument's square is painted as it's traced, with no stray yellow" {
   tour = watch_first_tour(tab, each(Monument.all))
   canvas = tab.bounding_box(css("#scene"))
   camera = Camera(tour.monument.stage(), canvas.width.round(), canvas.height.round())
-  (backdrop, scene) = tracings_of_square(tour, camera)
+  (backdrop, scene) = (tracing_of_backdrop(tour.monument, camera), tracing_of_scene(tour))
   expect compare_canvas(tab, "#backdrop", camera, backdrop) > 50
   expect compare_canvas(tab, "#scene", camera, scene) > 200
 

@@ -1,4 +1,11 @@
 import test_tabs { BrowserTab, TestColor, becomes_true, css, open_tab, wait }
+import ./art/engraving { Sheet, draw_plate }
+import ./art/paper { Paper }
+import ./art/pen { Pen }
+import ./art/scene { draw_scene }
+import ./art/tracing { Mark, Tracing }
+import ./rules/figure { all_figures }
+import ./rules/legend { Plate }
 import ./rules/tour { Tour }
 import ./rules/veteran { Veteran }
 
@@ -41,4 +48,16 @@ pub fn topple(tab: BrowserTab) {
   expect becomes_true(10s, () => text_of(tab, "#commentary").starts_with("Too much weight"))
   expect text_of(tab, "#commentary") == "Too much weight on the right! Lead the lower floors left."
   expect becomes_true(10s, () => text_of(tab, "#commentary") == "Oh dear.")
+}
+
+pub fn tracing_of_plate(plate: Plate, sheet: Sheet) -> List<Mark> {
+  var tracing = Tracing()
+  with Paper = edit tracing { draw_plate(Pen {}, plate, sheet) }
+  tracing.take_marks()
+}
+
+pub fn tracing_of_scene(tour: Tour) -> List<Mark> {
+  var tracing = Tracing()
+  with Paper = edit tracing { draw_scene(Pen {}, tour, all_figures(tour), :play) }
+  tracing.take_marks()
 }

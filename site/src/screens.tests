@@ -1,0 +1,146 @@
+// These read every pixel that the window shows, whoever painted it. test/screens.sh runs them.
+import test_tabs { BrowserTab, browser_only, css, open_blank_tab, wait }
+import ./art/camera { Camera }
+import ./art/engraving { Sheet, landscape, portrait }
+import ./art/tracing { Mark }
+import ./darkroom { Darkroom }
+import ./helpers { text_of, tracing_of_plate, tracing_of_scene }
+import ./picture { Picture }
+import ./rules/legend { Plate }
+import ./rules/monument { Monument }
+import ./rules/point { Point }
+import ./rules/tour { Tour }
+import ./rules/veteran { Veteran, showpiece }
+
+with test_tabs
+with Darkroom = process("../drivers/darkroom.py")
+
+table Device  | width: Int | height: Int | is_dark: Bool {
+  light_desk  | 800        | 500         | false
+  dark_desk   | 800        | 500         | true
+  light_phone | 390        | 800         | false
+  dark_phone  | 390        | 800         | true
+}
+
+// Where a drawing's origin is in the window, how large it's drawn, and its patches of yellow.
+data Shown { origin: Point, scale: F64, gilded: List<Mark> }
+
+fn shown_square(tab: BrowserTab, tour: Tour) -> Shown {
+  canvas = tab.bounding_box(css("#scene"))
+  camera = Camera(tour.monument.stage(), canvas.width.round(), canvas.height.round())
+  Shown {
+    origin: Point(canvas.x, canvas.y) + camera.to_picture(Point {}),
+    scale: camera.scale,
+    gilded: tracing_of_scene(tour).filter(mark => mark.paint == :yellow),
+  }
+}
+
+fn shown_plate(tab: BrowserTab, sheet: Sheet, gilded: [Mark]) -> Shown {
+  canvas = tab.bounding_box(css("#plate"))
+  Shown {
+    origin: Point(canvas.x, canvas.y + canvas.height),
+    scale: canvas.width / sheet.width,
+    gilded,
+  }
+}
+
+// Returns how many yellow pixels there are.
+fn expect_no_stray_yellow(tab: BrowserTab, device: Device, shown: Shown) -> ignorable Int {
+  tab.screenshot(device.name)
+  pixels = Picture(Darkroom.screenshot(device.name)).yellow_pixels()
+  stray = pixels.first_where(((x, y)) => {
+    spot = Point(F64(x) + 0.5 - shown.origin.x, shown.origin.y - F64(y) - 0.5) / shown.scale
+    not shown.gilded.any(mark => mark.covers(spot, margin: 2.0 / shown.scale))
+  })
+
+  expect stray is none
+  pixels.size
+}
+
+// Looks at a screen as it is, with each control hovered and focused, and with all of it selected.
+fn expect_clean_screen(tab: BrowserTab, device: Device, controls: [Str], shown: fn() -> Shown) {
+  // The pause may hide the umbrella. Elsewhere, finding no yellow would mean that the test is
+  // blind.
+  expect expect_no_stray_yellow(tab, device, shown()) > 0 or tab.is_visible("Carry on")
+  for control in controls {
+    // Only the keyboard's focus has a ring.
+    tab.press("tab")
+    tab.focus(control)
+    tab.hover(control)
+    expect_no_stray_yellow(tab, device, shown())
+  }
+
+  tab.press("ctrl+a")
+  expect_no_stray_yellow(tab, device, shown())
+}
+
+fn open_on(device: Device) -> BrowserTab {
+  tab = open_blank_tab()
+  tab.resize(device.width, device.height)
+  tab.set_dark_mode(device.is_dark)
+  tab.set_frame_rate(4)
+  tab.set_storage_full(device.is_dark)
+  tab.visit("/")
+  wait(1s)
+  tab
+}
+
+fn expect_clean_visit(device: Device) {
+  tab = open_on(device)
+
+  // Each twin is kept in step with the page.
+  var twin = showpiece(), veteran = Veteran { is_ambitious: false }
+  for _ in 0..120 { veteran.lead(edit twin) }
+  expect_clean_screen(
+    tab,
+    device,
+    [Monument.head.title, Monument.minerva.title],
+    () => shown_square(tab, twin),
+  )
+
+  tab.click(Monument.head.title)
+  twin = Tour(:head, 3)
+  wait(250ms)
+  for _ in 0..30 { twin.advance(twin.sights.umbrella) }
+  expect_clean_screen(tab, device, ["Mute"], () => shown_square(tab, twin))
+  tab.click("Pause")
+  expect_clean_screen(tab, device, ["Call off the tour"], () => shown_square(tab, twin))
+
+  tab.click("Call off the tour")
+  sheet = if device.width > device.height { landscape } else { portrait }
+  marks = tracing_of_plate(Plate { number: 1, tour: twin }, sheet)
+  gilded = marks.filter(mark => mark.paint == :yellow)
+  controls = ["Try again", "Keep this plate", "Zoom in"]
+  expect_clean_screen(tab, device, controls, () => shown_plate(tab, sheet, gilded))
+}
+
+test "on the title, a tour, the pause and a plate, the window has no stray yellow" {
+  browser_only()
+  set_time_limit(5m)
+  expect_clean_visit(each(Device.all))
+}
+
+test "through warnings, danger and a fall, the window has no stray yellow" {
+  browser_only()
+  set_time_limit(5m)
+  tab = open_on(:light_desk)
+  tab.click(Monument.head.title)
+  var twin = Tour(:head, 3), remarks = Set<Text>()
+  canvas = tab.bounding_box(css("#scene"))
+  aim = Camera(twin.monument.stage(), canvas.width, canvas.height).to_square(Point(550.0, 250.0))
+  tab.point_at(css("#scene"), 550.0, 250.0)
+  while twin.ending() is none {
+    wait(250ms)
+    for _ in 0..30 { twin.advance(aim) }
+    remark = text_of(tab, "#commentary")
+    if not remarks.has(remark) {
+      expect_no_stray_yellow(tab, :light_desk, shown_square(tab, twin))
+    }
+
+    remarks.add(remark)
+  }
+
+  expect remarks.has("A rival guide strolls up, and is about to unfurl.")
+  expect remarks.has("Too much weight on the right! Lead the lower floors left.")
+  expect remarks.has("Oh dear.")
+}
