@@ -36,8 +36,13 @@ pub fn Picture.color_at(self, x: Int, y: Int) -> TestColor {
   TestColor { r: @bytes[at], g: @bytes[at + 1], b: @bytes[at + 2], a }
 }
 
-// It has more green over blue than any blend of inks has, even after rounding.
-pub fn is_yellowish(color: TestColor) -> Bool { color.g - color.b > 28 }
+// It has more green over blue than any blend of inks has, even after rounding. A pale blend is
+// mostly paper, so it has less still.
+pub fn is_yellowish(color: TestColor) -> Bool {
+  color.g - color.b > if color.g >= 230 { 12 } else { 28 }
+}
+
+expect is_yellowish(TestColor { r: 254, g: 243, b: 215, a: 255 })
 
 pub fn Picture.yellow_pixels(self) -> List<(Int, Int)> {
   var found = List<(Int, Int)>()

@@ -57,10 +57,23 @@ fn expect_no_stray_yellow(tab: BrowserTab, device: Device, shown: Shown) -> igno
   pixels.size
 }
 
-// Looks at a screen as it is, with each control hovered and focused, and with all of it selected.
-fn expect_clean_screen(tab: BrowserTab, device: Device, controls: [Str], shown: fn() -> Shown) {
-  // The pause may hide the umbrella. Elsewhere, finding no yellow would mean that the test is
-  // blind.
+// A selection outlasts its screen and hides the color of its text, so it has a visit of its own.
+type Manner = touching_controls | selecting_all
+
+fn expect_clean_screen(
+  tab: BrowserTab,
+  device: Device,
+  manner: Manner,
+  controls: [Str],
+  shown: fn() -> Shown,
+) {
+  if manner == :selecting_all {
+    tab.press("ctrl+a")
+    expect_no_stray_yellow(tab, device, shown())
+    return
+  }
+
+  // The pause may hide the umbrella. Elsewhere, only a blind test would find no yellow.
   expect expect_no_stray_yellow(tab, device, shown()) > 0 or tab.is_visible("Carry on")
   for control in controls {
     // Only the keyboard's focus has a ring.
@@ -69,9 +82,6 @@ fn expect_clean_screen(tab: BrowserTab, device: Device, controls: [Str], shown: 
     tab.hover(control)
     expect_no_stray_yellow(tab, device, shown())
   }
-
-  tab.press("ctrl+a")
-  expect_no_stray_yellow(tab, device, shown())
 }
 
 fn open_on(device: Device) -> BrowserTab {
@@ -79,45 +89,43 @@ fn open_on(device: Device) -> BrowserTab {
   tab.resize(device.width, device.height)
   tab.set_dark_mode(device.is_dark)
   tab.set_frame_rate(4)
+
+  // So the plate's page is seen both with its notice and without.
   tab.set_storage_full(device.is_dark)
   tab.visit("/")
   wait(1s)
   tab
 }
 
-fn expect_clean_visit(device: Device) {
+fn expect_clean_visit(device: Device, manner: Manner) {
   tab = open_on(device)
 
   // Each twin is kept in step with the page.
   var twin = showpiece(), veteran = Veteran { is_ambitious: false }
   for _ in 0..120 { veteran.lead(edit twin) }
-  expect_clean_screen(
-    tab,
-    device,
-    [Monument.head.title, Monument.minerva.title],
-    () => shown_square(tab, twin),
-  )
+  tickets = [Monument.head.title, Monument.minerva.title]
+  expect_clean_screen(tab, device, manner, tickets, () => shown_square(tab, twin))
 
   tab.click(Monument.head.title)
   twin = Tour(:head, 3)
   wait(250ms)
   for _ in 0..30 { twin.advance(twin.sights.umbrella) }
-  expect_clean_screen(tab, device, ["Mute"], () => shown_square(tab, twin))
+  expect_clean_screen(tab, device, manner, ["Mute"], () => shown_square(tab, twin))
   tab.click("Pause")
-  expect_clean_screen(tab, device, ["Call off the tour"], () => shown_square(tab, twin))
+  expect_clean_screen(tab, device, manner, ["Call off the tour"], () => shown_square(tab, twin))
 
   tab.click("Call off the tour")
   sheet = if device.width > device.height { landscape } else { portrait }
   marks = tracing_of_plate(Plate { number: 1, tour: twin }, sheet)
   gilded = marks.filter(mark => mark.paint == :yellow)
   controls = ["Try again", "Keep this plate", "Zoom in"]
-  expect_clean_screen(tab, device, controls, () => shown_plate(tab, sheet, gilded))
+  expect_clean_screen(tab, device, manner, controls, () => shown_plate(tab, sheet, gilded))
 }
 
 test "on the title, a tour, the pause and a plate, the window has no stray yellow" {
   browser_only()
   set_time_limit(5m)
-  expect_clean_visit(each(Device.all))
+  expect_clean_visit(each(Device.all), each(Manner.all))
 }
 
 test "through warnings, danger and a fall, the window has no stray yellow" {
