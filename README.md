@@ -64,7 +64,7 @@ Most tests of the pictures read a *tracing*, which is a list of the marks that a
 **A plate numbers and names the whole party, and each study shows what its tourist was following.**
 - Proved: the plate's list has everyone once: the tower from the bottom up, then the climber, and then the queue from front to back. Only the head of the queue ever joins the tower. Each has the leader that the tour gives it. The climber and the queue crane or peep only for show, and that never changes their leaders.
 - Only tested: that each digit in the picture points at the right tourist, that each study has the right number, names, face, mark and miniature, that the lettering round the picture doesn't overlap, and that the text alternative agrees. The climber is marked "climbing", even if it had stopped, and the queue "waiting". The caption's column counts only those aloft.
-- The picture that "Keep this plate" saves is opened and compared with a tracing. Its words are checked there for place and size, but their letters are read only from the tracing.
+- The picture that "Keep this plate" saves is opened and compared with a tracing. test/lettering.sh has Chromium set the tracing's words afresh, without the page, and compares every pixel of every number and line. It does so on one plate of each monument, which between them have every species. The signs in the town aren't read.
 
 **Each number plainly belongs to its own tourist.**
 - Proved: the picture is laid out with the tourists of the studies, in the same order, with one number each. The search for places never lets a number overlap another, or the outline of a tourist or a thing.
@@ -92,5 +92,6 @@ Tests play the first tour through the page to a fall and to a win. Whether a dra
 - `site/src/rules/` is the game, with no vars or views. Start at `tour.stet`.
 - `site/src/art/` draws it. There are no image files. The pen draws on the port in `paper.stet`, which is `canvas.stet` on the page and `tracing.tests` in a test. `layout.stet` arranges a plate's picture, by the sizes in `outline.stet`, whose tests fail if a drawing outgrows them.
 - The files in `site/src/` have the page's state, its controls and its views.
+- The scripts in `test/` run the tests that need a screenshot or a second Chromium, which `site/drivers/darkroom.py` hands to them. They're marked `browser_only`, so Stet's summary lists them as not run even when the scripts have run them.
 
 It uses Stet's look, dialog, icons and zoomable, whose buttons `plate.css` moves beside the plate, or below it in a tall window. It leaves out widgets/shortcuts, because steering needs keys that are held down, and the only command is Pause. It leaves out toasts too, since one could cover a distraction.

@@ -1,16 +1,18 @@
 // These hold the browser's own pixels against a tracing, which is what most tests of the art read.
-import test_tabs { BrowserTab, TestColor, css, open_tab, wait }
+import test_tabs { BrowserTab, TestColor, browser_only, css, open_tab, wait }
 import ./art/backdrop { draw_backdrop }
 import ./art/camera { Camera }
 import ./art/engraving { Sheet, landscape, portrait }
 import ./art/paper { Paper }
 import ./art/pen { Pen }
 import ./art/tracing { Mark, Tracing }
+import ./darkroom { Darkroom, Line }
 import ./helpers { tracing_of_plate, tracing_of_scene, yellow }
 import ./picture { Picture, is_yellowish }
 import ./rules/legend { Plate }
 import ./rules/monument { Monument }
 import ./rules/samples { left_alone }
+import ./rules/species { Species }
 import ./rules/ticks { ticks_per_second }
 import ./rules/tour { Tour }
 
@@ -84,7 +86,7 @@ fn expect_no_stray_yellow(picture: Picture, marks: [Mark], sheet: Sheet) {
 
 // Words stand on their line, the right way up, and are centered and about as wide as their letters.
 fn expect_written(words: Mark, picture: Picture, sheet: Sheet) {
-  :words(text, size) = words.form else return
+  :words(text, size, _) = words.form else return
 
   // The corners of a number's box are outside its disc.
   reach = if text.to_int() is none { sheet.width } else { 0.55 * size }
@@ -104,6 +106,17 @@ fn expect_written(words: Mark, picture: Picture, sheet: Sheet) {
   expect 0.2 < (high.x - low.x) / (size * F64(text.char_count())) < 0.9
 }
 
+fn keep_plate(tab: BrowserTab) -> Picture {
+  for button in ["Pause", "Call off the tour", "Zoom in", "Keep this plate"] { tab.click(button) }
+  while tab.downloads().is_empty() { wait(10ms) }
+  Picture(tab.downloads()[0].body)
+}
+
+// The signs in the town are too faint to read.
+fn is_lettering(mark: Mark) -> Bool {
+  mark.text() is some(text) and (mark.stencils.is_empty() or text.to_int() is not none)
+}
+
 test "the picture that's kept is the whole plate, even after zooming, with no stray yellow" {
   set_time_limit(5m)
   (monument, width, height, sheet) = each(
@@ -114,20 +127,92 @@ test "the picture that's kept is the whole plate, even after zooming, with no st
   tab = open_tab("/")
   tab.resize(width, height)
   plate = Plate { number: 1, tour: watch_first_tour(tab, monument) }
-  for button in ["Pause", "Call off the tour", "Zoom in", "Keep this plate"] { tab.click(button) }
-  while tab.downloads().is_empty() { wait(10ms) }
-  picture = Picture(tab.downloads()[0].body)
+  picture = keep_plate(tab)
   expect (picture.width, picture.height) == pixel_of(Point(sheet.width, 0.0), sheet)
 
   marks = tracing_of_plate(plate, sheet)
   expect_same_colors(picture, marks, sheet)
   expect_no_stray_yellow(picture, marks, sheet)
-  for mark in marks {
-    // The signs in the town are too faint to measure.
-    if mark.stencils.is_empty() or mark.text()?.to_int() is not none {
-      expect_written(mark, picture, sheet)
+  for words in marks.filter(is_lettering) { expect_written(words, picture, sheet) }
+}
+
+const typefaces =
+  `"Iowan Old Style", "Palatino Linotype", Palatino, Georgia, "Liberation Serif", serif`
+
+fn line_of(words: Mark, sheet: Sheet) -> Line {
+  (:words(text, size, face), :ink(ink)) = (words.form, words.paint) else panic("it isn't words")
+  scale = words.frame.up.y
+  Line {
+    text,
+    font: "{face.css} {size / scale}px {typefaces}",
+    color: ink.css(),
+    spacing: face.spacing * size / scale,
+    room: (words.high.x - words.low.x) / scale,
+    x: words.frame.origin.x * density,
+    y: (sheet.height - words.frame.origin.y) * density,
+    scale: scale * density,
+  }
+}
+
+// Whether each pixel of some words is as dark as in the galley, wherever they have a blank ground.
+fn matches_galley(
+  words: Mark,
+  shapes: [Mark],
+  kept: Picture,
+  galley: Picture,
+  sheet: Sheet,
+) -> Bool {
+  expect is_blank_at(shapes, words.center())
+  ((left, bottom), (right, top)) = (pixel_of(words.low, sheet), pixel_of(words.high, sheet))
+  for y in top..=bottom {
+    for x in left..=right {
+      is_alike = (kept.color_at(x, y).r - galley.color_at(x, y).r).abs() <= 48
+      if not is_alike and is_blank_at(shapes, spot_of(x, y, sheet)) { return false }
     }
   }
+
+  true
+}
+
+fn is_blank_at(shapes: [Mark], spot: Point) -> Bool {
+  solid_color_at(shapes, spot, 1.0) is some(color) and color.b >= 238
+}
+
+// Between them, these parties have every species. A party's seed is 2 more than its plate's number.
+const proofread = [
+  (Monument.head, 1, landscape),
+  (Monument.cat, 4, landscape),
+  (Monument.minerva, 10, portrait),
+]
+
+fn unstarted_plate(monument: Monument, number: Int) -> Plate {
+  Plate { number, tour: Tour(monument, number + 2) }
+}
+
+test "every species is on a plate that's proofread" {
+  specimens =
+    proofread.flat_map(((monument, number, _)) => unstarted_plate(monument, number).specimens())
+  expect Set.of(specimens.map(specimen => specimen.pose.species)).size == Species.all.size
+}
+
+// test/lettering.sh runs this.
+test "a kept plate has the right digits and letters, pixel by pixel"
+    with Darkroom = process("../drivers/darkroom.py") {
+  browser_only()
+  set_time_limit(5m)
+  (monument, number, sheet) = each(proofread)
+  tab = open_tab("/")
+  if sheet == portrait { tab.resize(390, 800) }
+  tab.store(:local, "journal", "\{\"plates\":{number - 1}}")
+  tab.click(monument.title)
+  kept = keep_plate(tab)
+
+  marks = tracing_of_plate(unstarted_plate(monument, number), sheet)
+  (lettering, shapes) = (marks.filter(is_lettering), marks.filter(mark => mark.text() is none))
+  lines = lettering.map(words => line_of(words, sheet))
+  galley = Picture(Darkroom.typeset(kept.width, kept.height, lines))
+  misprints = lettering.filter(words => not matches_galley(words, shapes, kept, galley, sheet))
+  expect misprints.filter_map(words => words.text()) == []
 }
 
 fn color_in_square(tab: BrowserTab, canvas: Str, camera: Camera, spot: Point) -> TestColor {

@@ -18,7 +18,11 @@ pub data Frame {
 pub fn Frame.to_paper(self, point: Point) -> Point { @origin + @right * point.x + @up * point.y }
 
 pub type Paint = ink(Ink) | yellow
-pub type Form = fill | line(width: F64, dashes: List<F64>) | words(text: Text, size: F64)
+
+pub type Form =
+  | fill
+  | line(width: F64, dashes: List<F64>)
+  | words(text: Text, size: F64, face: Face)
 
 // Marks show only inside it, or only outside.
 pub data Stencil { contours: List<Contour>, shows_inside: Bool }
@@ -41,7 +45,7 @@ pub fn Mark.center(self) -> Point { @low.toward(@high, 0.5) }
 pub fn Mark.fills_with(self, ink: Ink) -> Bool { @form == :fill and @paint == :ink(ink) }
 
 pub fn Mark.text(self) -> Text? {
-  if @form is :words(text, _) { text } else { none }
+  if @form is :words(text, _, _) { text } else { none }
 }
 
 pub fn Mark.half_width(self) -> F64 {
@@ -149,9 +153,9 @@ pub Tracing is Paper {
     @add(path, form, :ink(ink), finish)
   }
 
-  fn write(edit self, text: Str, size: F64, _face: Face, ink: Ink, room: F64) {
+  fn write(edit self, text: Str, size: F64, face: Face, ink: Ink, room: F64) {
     width = min(room, size * F64(text.char_count()))
-    form = Form.words(text, size * @scale())
+    form = Form.words(text, size * @scale(), face)
     @add(box(-width / 2.0, -0.25 * size, width, size), form, :ink(ink), :flat)
   }
 
