@@ -168,7 +168,7 @@ fn gazing(from: Point, at: Point) -> Tour {
   tilts = List.filled(4, low_tilt) + List.filled(4, rest.x.atan2(rest.y))
   var tour = at_the_ring([low_tilt] + List.filled_by(7, i => tilts[i + 1] - 0.48 * tilts[i]))
   tour.sights = Sights { umbrella: at }
-  expect tour.tower.poses()[7].eye().distance_to(from) < 1e-6 and not tour.is_in_danger()
+  expect tour.tower.poses()[7].eye().distance_to(from) < 1e-6
   tour
 }
 
@@ -222,7 +222,7 @@ test "all over the ring, a gaze counts within 20 degrees, and the advice brings 
       else => 0.0
     }
 
-    expect (nudge != 0.0) == (is_placed and miss > 20.0)
+    expect (nudge != 0.0) == (is_placed and miss > 20.0 and weight_offset(tour).abs() <= 65.0)
     expect nudge == 0.0 or degrees_off(eye, umbrella + Point(0.0, nudge), statue) < miss
   }
 }
@@ -240,10 +240,8 @@ test "a warning of a distraction or of danger comes before advice on the gaze" {
   tour.advance(Point(190.0, 760.0))
   expect commentary(tour) == "The sun is about to catch the weathercock."
 
-  tour = at_the_ring([0.25, 0.13, 0.13, 0.13, 0.13, 0.13, 0.13, 0.13])
-  tour.sights.umbrella = Point(190.0, 770.0)
-  eye = tour.tower.poses()[7].eye()
-  expect eye.x < 190.0 and tour.is_at_eye_level(eye) and tour.ending() is none
+  tour = gazing(Point(156.0, 724.0), Point(190.0, 760.0))
+  expect tour.gaze_error() is some(degrees) and degrees > 20.0
   expect commentary(tour) == "Too much weight on the right! Lead the lower floors left."
 }
 
