@@ -36,12 +36,12 @@ Most tests of the pictures read a *tracing*, which is a list of the marks that a
 
 **A win takes three seconds of looking within 20 degrees of the statue's eye.**
 - Proved: a tour that hasn't fallen is won exactly when three seconds' worth of ticks have counted, starting from none. A tick counts exactly when all are aloft, the umbrella is in the ring, and the top tourist's eye is to its left, is within 90 units of the level of the statue's, has no yellow thing nearer, and sees the umbrella no more than 20 degrees from the statue's eye. (A tourist's shoulders are 84 units high.) Time that's earned is never lost, and the winning tick is itself such a tick.
-- Only tested: measuring that angle, against a second calculation, and that the advice to raise or lower the umbrella comes just when the angle alone is wrong, and after any warning. So is it that the ring and the eye are drawn there, that ticks keep time with the clock, and that a computer guide can win each monument, with the four parties that the tests try.
+- Only tested: measuring that angle, against a second calculation, and that the advice to raise or lower the umbrella comes just when the angle alone is wrong, and after any warning. Tests also show that the ring and the eye are drawn there, that ticks keep time with the clock, and that a computer guide can win each monument, with the four parties that the tests try.
 
 **Every monument can be won by the keys alone, and none by a parked umbrella.**
 - The keys fly the umbrella at 504 units a second for 0.15 seconds, and gather speed evenly to the mouse's 1,600 at 0.4 seconds. A diagonal is no faster, and the speed is kept for as long as any steering key is down. Letting go of them all, or pausing, stops the umbrella. The pointer is ignored while one is down, and the umbrella eases up to the stage's edge as it does with the mouse.
 - Proved: the steering keeps no gathered speed once the keys are let go, and no place of the pointer's while one is down.
-- Only tested: the speed on every tick of generated presses, and three presses on the page. So is it that a computer guide who presses keys wins at least six of eight parties at each monument, and that an umbrella parked at generated places wins none in two minutes.
+- Only tested: the speed on every tick of generated presses, and three presses on the page. Tests also show that a computer guide who presses keys wins at least six of eight parties at each monument, and that an umbrella parked at generated places wins none in two minutes.
 
 **Every distraction is visible before it takes hold.**
 - Proved: none is yellow at the start, or off the stage, or until it has been on the stage for three seconds without a break. Every scene calls for the drawing of every distraction, and while a tour goes on, for the ring of each that's giving its warning.
@@ -59,7 +59,7 @@ Most tests of the pictures read a *tracing*, which is a list of the marks that a
 **Everyone who's waiting has a gaze that can be read, on any screen.**
 - The queue is a single file that runs left along the pavement, up the hotel's winding stair and back along its balcony. It stands the same way on every screen.
 - Proved: each follows the yellow thing that's nearest to where it stands.
-- Only tested: that each face, nose and all, is in the picture and touches no other, in generated tours and windows. So is it that the queue moves up smoothly, with something under everyone's feet.
+- Only tested: that each face, nose and all, is in the picture and touches no other, in generated tours and windows. Tests also show that the queue moves up smoothly, with something under everyone's feet.
 
 **A plate numbers and names the whole party, and each study shows what its tourist was following.**
 - Proved: the plate's list has everyone once: the tower from the bottom up, then the climber, and then the queue from front to back. Only the head of the queue ever joins the tower. Each has the leader that the tour gives it. The climber and the queue crane or peep only for show, and that never changes their leaders.
