@@ -21,6 +21,19 @@ Fly the umbrella with the mouse, a finger, the arrow keys or W, A, S and D. Tap 
 
 There are three monuments and sixteen species. The browser remembers your best times, how many plates you've made and which species have stood in a tower. The title page counts only those, and not one that a plate shows climbing or waiting.
 
+## The album
+
+"Album" on the title page opens it, and "All tours" leads back.
+
+- **Plates** has the plate of every tour that was won, fell or was called off, newest first. Choose one to zoom in on it, keep it, pin it, remove it or turn the page.
+- It holds 24. When another arrives, the oldest that's neither pinned nor a record goes. Twelve can be pinned.
+- A record is the plate that set its monument's present best time. An equal time sets nothing, and if a record is removed, no other plate inherits the mark.
+- Numbers are never reused, and a plate's going changes no best time, species or later party.
+- **Species** has all sixteen, heaviest first and then by name. One that has stood in a tower has its study, and a button for the newest plate that shows it standing there. The rest are silhouettes.
+- A journal from before the album keeps its times, species and numbering. A saved plate that can't be read is left out. Tours that end in two tabs are both kept.
+- A tour, pin or removal that can't be saved lasts for the visit, and the page says so.
+- At 390 by 800, all of a plate's buttons are in view without scrolling.
+
 ## The rules that it keeps
 
 Most tests of the pictures read a *tracing*, which is a list of the marks that a drawing makes. Page tests compare tracings with a sample of Chromium's own pixels, at one instant of each monument's tour: on the backdrop, the scene and the saved plate. No proof covers what the browser does with a mark.
