@@ -1,0 +1,109 @@
+// The plates that the player still has, and which of them makes room for the next.
+import ./legend { Plate }
+import ./monument { Monument }
+
+const most_plates = 24
+const most_pins = 12
+
+// A record is the plate that set its monument's present best time.
+pub data Leaf { plate: Plate, is_pinned: Bool = false, is_record: Bool = false }
+
+fn Leaf.is_record_at(self, monument: Monument) -> Bool {
+  @is_record and @plate.tour.monument == monument
+}
+
+pub type PinRefusal = too_many | gone
+
+// The newest is first. The limits are written out, so that a slip in a constant can't change them.
+pub type Album { pub readonly leaves: List<Leaf> = [] }
+  claim @leaves.size <= 24
+  claim @leaves.count(leaf => leaf.is_pinned) <= 12
+  claim every monument: Monument { @leaves.count(leaf => leaf.is_record_at(monument)) <= 1 }
+  // So no two have the same number.
+  claim every older in 0..@leaves.size {
+    every newer in 0..older { @leaves[older].plate.number < @leaves[newer].plate.number }
+  }
+
+pub fn Album.new() -> Album { Album {} }
+
+pub fn Album.leaf(self, number: Int) -> Leaf? {
+  @leaves.first_where(leaf => leaf.plate.number == number)
+}
+
+pub fn Album.is_numbered_up_to(self, number: Int) -> Bool {
+  @leaves.all(leaf => leaf.plate.number <= number)
+}
+
+// A faster plate takes the mark.
+fn Leaf.after(self, newest: Leaf) -> Leaf {
+  claim identical(result.plate, @plate) and result.is_pinned == @is_pinned
+  claim result.is_record
+    == (@is_record
+      and not (newest.is_record and newest.plate.tour.monument == @plate.tour.monument))
+
+  Leaf { ..self, is_record: @is_record and not newest.is_record_at(@plate.tour.monument) }
+}
+
+pub fn Album.add(edit self, plate: Plate, is_record: Bool) {
+  require @is_numbered_up_to(plate.number - 1)
+
+  spec earlier = (old @leaves).map(leaf => leaf.after(Leaf { plate, is_record }))
+  claim @leaves.size == min(earlier.size + 1, 24)
+  claim identical(@leaves[0], Leaf { plate, is_pinned: false, is_record })
+
+  // No plate is altered or made up, and no pinned plate or record is lost.
+  claim every leaf in @leaves[1..] {
+    any was in earlier { identical(leaf, was) }
+  }
+
+  claim every was in earlier {
+    not (was.is_pinned or was.is_record) or any leaf in @leaves { identical(leaf, was) }
+  }
+
+  // A plate goes only from a full album, and only if every older one is pinned or a record.
+  claim every i, was in earlier {
+    is_oldest_spare = every older in earlier[i + 1..] { older.is_pinned or older.is_record }
+    (earlier.size == 24 and is_oldest_spare) or any leaf in @leaves { identical(leaf, was) }
+  }
+
+  newest = Leaf { plate, is_record }
+  var rest = @leaves.map(leaf => leaf.after(newest))
+  prove rest.count(leaf => leaf.is_pinned) == @leaves.count(leaf => leaf.is_pinned)
+  if rest.size == most_plates {
+    spare = rest.find_last_where(leaf => not leaf.is_pinned and not leaf.is_record)
+      else panic("twelve pins and three records don't fill an album")
+    _ = rest.remove(spare)
+  }
+
+  rest.insert(0, newest)
+  @leaves = rest
+}
+
+pub fn Album.set_pinned(edit self, number: Int, is_pinned: Bool) {
+  spec other_pins = (old @leaves).count(leaf => leaf.is_pinned and leaf.plate.number != number)
+  spec is_there = (old @leaves).any(leaf => leaf.plate.number == number)
+  claim succeeds == (is_there and (not is_pinned or other_pins < 12))
+  claim if fails { identical(self, old self) }
+
+  // Nothing changes but that plate's pin.
+  claim @leaves.size == old @leaves.size
+  claim if succeeds {
+    every i, was in old @leaves {
+      identical(
+        @leaves[i],
+        if was.plate.number == number { Leaf { ..was, is_pinned } } else { was },
+      )
+    }
+  }
+
+  at = @leaves.find_where(leaf => leaf.plate.number == number) else fail PinRefusal.gone
+  others = @leaves.count(leaf => leaf.is_pinned and leaf.plate.number != number)
+  if is_pinned and others >= most_pins { fail PinRefusal.too_many }
+  @leaves[at].is_pinned = is_pinned
+}
+
+pub fn Album.remove(edit self, number: Int) {
+  claim identical(@leaves, (old @leaves).filter(leaf => leaf.plate.number != number))
+
+  @leaves.retain(leaf => leaf.plate.number != number)
+}

@@ -1,0 +1,55 @@
+import ./tour { Tour }
+
+fn plate_of(number: Int, monument: Monument = :head) -> Plate {
+  Plate { number, tour: Tour(monument, number + 2) }
+}
+
+fn album_of(count: Int) -> Album {
+  var album = Album()
+  for number in 1..=count { album.add(plate_of(number), false) }
+  album
+}
+
+fn numbers_in(album: Album) -> List<Int> { album.leaves.map(leaf => leaf.plate.number) }
+
+test "the twenty-fifth plate pushes out the first" {
+  expect numbers_in(album_of(24)) == List.filled_by(24, i => 24 - i)
+  expect numbers_in(album_of(25)) == List.filled_by(24, i => 25 - i)
+}
+
+test "a thirteenth pin is refused, though one of the twelve can be pinned again" {
+  var album = album_of(24)
+  for number in 1..=12 { album.set_pinned(number, true) }
+  before = album
+  expect album.set_pinned(13, true) fails PinRefusal.too_many
+  expect album.set_pinned(25, true) fails PinRefusal.gone
+  album.set_pinned(12, true)
+  album.set_pinned(13, false)
+  expect album == before
+}
+
+test "twelve pins and three records outlast any number of other plates" {
+  var album = album_of(12)
+  for number in 1..=12 { album.set_pinned(number, true) }
+  for i, monument in Monument.all { album.add(plate_of(13 + i, monument: monument), true) }
+  for number in 16..=60 { album.add(plate_of(number), false) }
+  expect numbers_in(album) == List.filled_by(9, i => 60 - i) + List.filled_by(15, i => 15 - i)
+}
+
+test "a beaten record goes to make room, unless it's pinned" {
+  is_pinned = each(false, true)
+  var album = Album()
+  for number in 1..=24 { album.add(plate_of(number), number == 1) }
+  album.set_pinned(1, is_pinned)
+  album.add(plate_of(25), true)
+  expect album.leaves.filter(leaf => leaf.is_record).map(leaf => leaf.plate.number) == [25]
+  expect numbers_in(album)[22..] == if is_pinned { [3, 1] } else { [3, 2] }
+}
+
+test "a pinned record can be removed, and no other plate inherits its mark" {
+  var album = Album()
+  for number in 1..=3 { album.add(plate_of(number), true) }
+  album.set_pinned(3, true)
+  album.remove(3)
+  expect album.leaves == [Leaf { plate: plate_of(2) }, Leaf { plate: plate_of(1) }]
+}
