@@ -28,8 +28,8 @@ view Page() {
     on.keydown={press_key(event)}
     on.keyup={controls.release_key(event)}
   >
-    if session.phase == :engraved {
-      <PlatePage plate={session.plate}/>
+    if session.phase == :engraved and session.plate is some(plate) {
+      <PlatePage plate={plate}/>
     } else {
       if session.phase == :title { <Title/> }
       <Square/>

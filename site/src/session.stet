@@ -21,13 +21,12 @@ pub var phase = Phase.title
 pub var current = showpiece()
 var guide = Veteran { is_ambitious: false }
 var fall: Tumble? = none
-var plate_number = 0
+pub var plate: Plate? = none
 
 // Stet's notice of a failed save would float over the game, so the plate's page has its own.
-live saved = storage.slot("journal", Journal {}, shows_notice: false)
+live saved = storage.slot("journal", Journal(), from_text: Journal.from_saved, shows_notice: false)
 pub live notes = @saved.value
 pub live is_unsaved = @saved.has_failed
-pub live plate = Plate { number: @plate_number, tour: @current }
 
 // The player can leave as soon as a tour is over, and lose nothing from the journal.
 tested claim if @phase is :closing | :engraved { @notes.remembers(@current) }
@@ -37,7 +36,7 @@ pub fn figures() -> List<Figure> { @fall?.figures() else all_figures(@current) }
 pub fn begin(monument: Monument) {
   sound.wake()
   controls.release_all()
-  @current = Tour(monument, first_seed + Int(@notes.plates))
+  @current = Tour(monument, first_seed + @notes.plates)
   @phase = :playing
 }
 
@@ -58,8 +57,7 @@ pub fn call_off() {
 
 fn record_tour() {
   finished = @current
-  @plate_number = Int(@notes.plates) + 1
-  @saved.change(journal => journal.record(finished))
+  @plate = @saved.change(journal => journal.record(finished))
 }
 
 pub fn show_title() {

@@ -1,4 +1,5 @@
 // The plates that the player still has, and which of them makes room for the next.
+import json { Json }
 import ./legend { Plate }
 import ./monument { Monument }
 
@@ -7,6 +8,7 @@ const most_pins = 12
 
 // A record is the plate that set its monument's present best time.
 pub data Leaf { plate: Plate, is_pinned: Bool = false, is_record: Bool = false }
+pub Leaf is Json
 
 fn Leaf.is_record_at(self, monument: Monument) -> Bool {
   @is_record and @plate.tour.monument == monument
@@ -20,9 +22,12 @@ pub type Album { pub readonly leaves: List<Leaf> = [] }
   claim @leaves.count(leaf => leaf.is_pinned) <= 12
   claim every monument: Monument { @leaves.count(leaf => leaf.is_record_at(monument)) <= 1 }
   // So no two have the same number.
+  // allow(slow-guard): There are at most 24.
   claim every older in 0..@leaves.size {
     every newer in 0..older { @leaves[older].plate.number < @leaves[newer].plate.number }
   }
+
+pub Album is Json
 
 pub fn Album.new() -> Album { Album {} }
 

@@ -1,17 +1,25 @@
 // What the page remembers from one visit to the next.
-import json { Json }
+import json { Json, RawJson }
+import ./album { Album, Leaf }
+import ./legend { Plate }
 import ./monument { Monument }
 import ./species { Species }
 import ./tour { Ending, Tour }
 
-pub data Journal {
-  plates: u32 = 0,
+pub type Journal {
+  // How many there have been, including those that have left the album.
+  pub readonly plates: Size = 0,
   // Every species that has stood in a tower.
-  described: List<Species> = [],
-  best_ticks: Map<Monument, Int> = Map(),
+  pub readonly described: List<Species> = [],
+  pub readonly best_ticks: Map<Monument, Int> = Map(),
+  pub readonly album: Album = Album(),
 }
+  // So the next plate's number has never been used.
+  claim @album.is_numbered_up_to(@plates)
 
 pub Journal is Json
+
+pub fn Journal.new() -> Journal { Journal {} }
 
 // Everyone in its tower is described, and if it was won, the best time is at least as good.
 pub fn Journal.remembers(self, tour: Tour) -> Bool {
@@ -20,8 +28,15 @@ pub fn Journal.remembers(self, tour: Tour) -> Bool {
     and tour.tower.floors.all(floor => @described.has(floor.species))
 }
 
-pub fn Journal.record(edit self, tour: Tour) {
+// Returns the tour's plate, which is now in the album.
+pub fn Journal.record(edit self, tour: Tour) -> ignorable Plate {
   claim @remembers(tour)
+  claim @plates == old @plates + 1 and identical(result, Plate { number: @plates, tour })
+  claim @album.leaves.first() is some(leaf) and identical(leaf.plate, result)
+
+  // It's a record exactly when it changes the best time.
+  claim @album.leaves[0].is_record
+    == (@best_ticks.get(tour.monument) != (old @best_ticks).get(tour.monument))
 
   // A best time is never lost or worsened, and only a tour that saw the statue can set one.
   claim every monument, ticks in old @best_ticks {
@@ -41,12 +56,39 @@ pub fn Journal.record(edit self, tour: Tour) {
     @described.has(species) == ((old @described).has(species) or has_stood)
   }
 
-  @plates = @plates.checked_add(1) else @plates
+  @plates += 1
   for floor in tour.tower.floors {
     if not @described.has(floor.species) { @described.push(floor.species) }
   }
 
-  if tour.ending() == :saw {
-    @best_ticks[tour.monument] = min(tour.ticks, @best_ticks.get(tour.monument) else tour.ticks)
-  }
+  is_record = tour.ending() == :saw
+    and not (@best_ticks.get(tour.monument) is some(best) and best <= tour.ticks)
+  if is_record { @best_ticks[tour.monument] = tour.ticks }
+
+  plate = Plate { number: @plates, tour }
+  @album.add(plate, is_record)
+  plate
+}
+
+// A saved journal, with its album set aside unread, and an album with its leaves unread.
+data SavedJournal is Json { album: RawJson? = none, rest: json.Unknown }
+data SavedAlbum is Json { leaves: List<RawJson> }
+
+// Each plate is read by itself, so that a damaged one costs nothing else.
+pub fn Journal.from_saved(text: Str) -> Journal? {
+  SavedJournal { album, rest } = try json.try_decode<SavedJournal>(text)
+  var journal = try json.try_decode<Journal>(json.encode(SavedJournal { rest }))
+  saved = json.try_decode<SavedAlbum>(album?.text() else "") else return journal
+  leaves = saved.leaves.filter_map(leaf => json.try_decode<Leaf>(leaf.text()))
+  for leaf in leaves.sorted_by(leaf => leaf.plate.number) { journal.restore(leaf) }
+  journal
+}
+
+// It goes in by the album's own rules, so whatever was saved, they hold.
+fn Journal.restore(edit self, leaf: Leaf) {
+  Plate { number, tour } = leaf.plate
+  is_in_turn = 1 <= number <= @plates and @album.is_numbered_up_to(number - 1)
+  if not is_in_turn or not tour.is_plausible() { return }
+  @album.add(leaf.plate, leaf.is_record)
+  @album.set_pinned(number, leaf.is_pinned) catch _ {}
 }

@@ -1,4 +1,5 @@
 // The words on a plate.
+import json { Json }
 import ./figure { Figure, Role, all_figures }
 import ./point { Point }
 import ./species { Species }
@@ -7,6 +8,7 @@ import ./tour { Tour }
 
 // A tour as it stood at its last instant.
 pub data Plate { number: Int, tour: Tour }
+pub Plate is Json
 
 pub fn Plate.heading(self) -> Text { "Plate {roman(@number)}" }
 

@@ -1,5 +1,6 @@
 // The distractions. Each one is drawn in plain ink until it has been on the stage for a full
 // warning, and only then turns yellow.
+import json { Json }
 import ./point { Point }
 import ./stage { Stage }
 import ./ticks { ticks_per_second, to_seconds }
@@ -17,11 +18,14 @@ pub table Thing | title: Str {
   butterfly     | "the butterfly"
 }
 
+pub Thing is Json
+
 pub type Stops = List<Point> where it.size >= 1
 
 // A distraction waits at its first stop until the tower has `cue` tourists. From then on it goes
 // round its stops for ever.
 pub data Route { thing: Thing, cue: Int, stops: Stops, seconds_per_leg: F64 = 1.0 }
+pub Route is Json
 
 pub fn Route.position_at(self, seconds: F64) -> Point {
   legs = seconds / @seconds_per_leg
@@ -40,6 +44,8 @@ pub type Lure {
   pub readonly ticks_in_view: Int = 0,
 }
   claim 0 <= @ticks_in_view <= @age
+
+pub Lure is Json
 
 pub fn Lure.new(route: Route) -> Lure {
   claim result.ticks_in_view == 0

@@ -1,7 +1,10 @@
+import json { Json }
+
 // A place or a direction in the square. The tower stands at x = 0, the ground is at y = 0, and y
 // points up.
 pub data Point { x: F64 = 0.0, y: F64 = 0.0 }
 pub Point is vector
+pub Point is Json
 
 pub fn Point.new(x: F64, y: F64) -> Point { Point { x, y } }
 

@@ -1,9 +1,11 @@
 // Tours for tests to look at.
+import json
 import random
 import ./figure { all_figures }
 import ./monument { Monument }
 import ./point { Point }
 import ./tour { Tour }
+import ./veteran { Veteran }
 
 // A first tour, in which the umbrella is left alone.
 pub fn left_alone(monument: Monument, ticks: Int) -> Tour {
@@ -11,6 +13,19 @@ pub fn left_alone(monument: Monument, ticks: Int) -> Tour {
   aim = tour.sights.umbrella
   for _ in 0..ticks { tour.advance(aim) }
   tour
+}
+
+// The Head's first tour, which the veteran wins in 1:11.
+pub fn first_win() -> Tour {
+  var tour = Tour(:head, 3), veteran = Veteran { is_ambitious: true }
+  while tour.ending() is none { veteran.lead(edit tour) }
+  tour
+}
+
+// The same last instant, at another time.
+pub fn retimed(tour: Tour, ticks: Int) -> Tour {
+  text = json.encode(tour).replace("\"ticks\":{tour.ticks},", "\"ticks\":{ticks},")
+  json.try_decode<Tour>(text) else panic("a look takes longer than that")
 }
 
 // A new tour with anything from two of its party aloft to all of them.

@@ -1,4 +1,5 @@
 // Who follows what. Both the leaning and the drawing of each gaze ask this file.
+import json { Json }
 import ./lure { Lure, Thing }
 import ./point { Point }
 
@@ -7,6 +8,7 @@ pub data Leader { thing: Thing, position: Point }
 
 // All that there is to look at.
 pub data Sights { umbrella: Point, lures: List<Lure> = [] }
+pub Sights is Json
 
 // Something yellow is nearer to an eye than the umbrella is.
 pub spec fn Sights.distract(self, eye: Point) -> Bool {

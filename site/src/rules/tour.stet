@@ -1,4 +1,5 @@
 // One attempt at a monument, from the first two tourists to a fall or a good look.
+import json { Json }
 import random
 import ./climb
 import ./lure { Lure, Route }
@@ -50,6 +51,8 @@ pub type Tour {
   }
   claim every lure in @sights.lures { not lure.is_yellow() or @monument.stage().has(lure.position) }
 
+pub Tour is Json
+
 // The seed picks the party and the distractions' pace. Nothing after that is left to chance.
 pub fn Tour.new(monument: Monument, seed: Int, aloft: Size = 2) -> Tour {
   claim every lure in result.sights.lures { lure.ticks_in_view == 0 }
@@ -69,6 +72,19 @@ pub fn Tour.new(monument: Monument, seed: Int, aloft: Size = 2) -> Tour {
     sights: Sights { umbrella: Point(70.0, 330.0), lures },
     queue: party[aloft..],
   }
+}
+
+// Every real tour is, by a wide margin. One that was damaged in storage may not be, and then
+// couldn't be drawn.
+pub fn Tour.is_plausible(self) -> Bool {
+  lures = @sights.lures
+  spots = lures.flat_map(lure => lure.route.stops + [lure.position]) + [@sights.umbrella]
+  not @tower.floors.is_empty()
+    and @tower.floors.all(floor => floor.lean.abs() <= 10.0)
+    and 0.0 <= @progress <= 1.0
+    and @ticks_looking <= look_ticks
+    and spots.all(spot => spot.length() <= 1e4)
+    and lures.all(lure => lure.age <= @ticks and lure.route.seconds_per_leg >= tick_seconds)
 }
 
 pub fn Tour.climber(self) -> Pose? {

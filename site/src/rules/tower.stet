@@ -1,4 +1,5 @@
 // How the tower bends, and where its weight is. Nothing here is random, and nothing pushes on it.
+import json { Json }
 import ./point { Point }
 import ./sight { Sights }
 import ./species { Species }
@@ -63,6 +64,7 @@ pub fn wanted_lean(species: Species, offset: Point, burden: F64) -> F64 {
 
 // One tourist in the tower. `swing` is how fast the lean is changing.
 pub data Floor { species: Species, lean: F64 = 0.0, swing: F64 = 0.0 }
+pub Floor is Json
 
 // A lean follows its wish as a spring would, overshooting a little.
 spec fn Floor.sprung(self, wanted: F64, seconds: F64) -> Floor {
@@ -93,6 +95,7 @@ pub proof fn nobody_ignores_a_leader(floor: Floor, offset: Point, burden: F64) {
 
 // The floors go from the bottom up.
 pub data Tower { floors: List<Floor> }
+pub Tower is Json
 
 spec fn Pose.bears(self, feet: Point, foothold_tilt: F64) -> Bool {
   opaque
