@@ -16,6 +16,12 @@ pub type Journal {
 }
   // So the next plate's number has never been used.
   claim @album.is_numbered_up_to(@plates)
+  // Nothing but a tour changes a best time, the species described or the next plate's number.
+  claim every method except [record] {
+    @plates == old @plates
+      and identical(@described, old @described)
+      and identical(@best_ticks, old @best_ticks)
+  }
 
 pub Journal is Json
 
@@ -69,6 +75,12 @@ pub fn Journal.record(edit self, tour: Tour) -> ignorable Plate {
   @album.add(plate, is_record)
   plate
 }
+
+pub fn Journal.set_pinned(edit self, number: Int, is_pinned: Bool) {
+  @album.set_pinned(number, is_pinned)
+}
+
+pub fn Journal.remove_plate(edit self, number: Int) { @album.remove(number) }
 
 // A saved journal, with its album set aside unread, and an album with its leaves unread.
 data SavedJournal is Json { album: RawJson? = none, rest: json.Unknown }

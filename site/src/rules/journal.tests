@@ -1,4 +1,6 @@
-import ./samples { erratic_tours, first_win, retimed }
+import random
+import ./album { PinRefusal }
+import ./samples { erratic_tours, won_in }
 import ./veteran { Veteran }
 
 test "only the species that got aloft are described, and each only once" {
@@ -29,7 +31,7 @@ fn records_in(journal: Journal) -> List<Int> {
 
 test "an equal time sets nothing, and a faster plate takes the mark before room is made" {
   var journal = Journal()
-  win = first_win()
+  win = won_in(:head, 8520)
   for number in 1..=24 {
     journal.record(if number == 2 { win } else { Tour(:cat, number) })
   }
@@ -39,7 +41,7 @@ test "an equal time sets nothing, and a faster plate takes the mark before room 
   expect numbers_in(journal)[0] == 25 and numbers_in(journal)[21..] == [4, 2, 1]
   journal.record(win)
   expect records_in(journal) == [2] and numbers_in(journal)[21..] == [5, 2, 1]
-  journal.record(retimed(win, win.ticks - 1))
+  journal.record(won_in(:head, 8519))
   expect records_in(journal) == [27] and numbers_in(journal)[21..] == [6, 5, 1]
 }
 
@@ -58,14 +60,14 @@ test "a journal from before the album keeps its times, species and numbering" {
   text = `{"plates":7,"described":["basker","packer"],"best_ticks":[["head",8520]]}`
   var journal = Journal.from_saved(text) else panic("it can't be read")
   expect journal.described == [:basker, :packer] and numbers_in(journal) == []
-  expect journal.record(retimed(first_win(), 9600)).number == 8
+  expect journal.record(won_in(:head, 9600)).number == 8
   expect records_in(journal) == [] and journal.best_ticks.get(:head) == 8520
 }
 
 // Plate I is a pinned record, and Plate II is the Cat.
 fn three_plates() -> Journal {
   var journal = Journal()
-  for tour in [first_win(), Tour(:cat, 4), Tour(:minerva, 5)] { journal.record(tour) }
+  for tour in [won_in(:head, 8520), Tour(:cat, 4), Tour(:minerva, 5)] { journal.record(tour) }
   journal.album.set_pinned(1, true)
   journal
 }
@@ -110,4 +112,72 @@ test "an album that was overfilled by hand is read within its limits" {
   journal = Journal.from_saved(text) else panic("it can't be read")
   expect numbers_in(journal) == List.filled_by(12, i => 30 - i) + List.filled_by(12, i => 12 - i)
   expect records_in(journal) == [30]
+}
+
+// The album as the ticket words it. It keeps every plate there has ever been, oldest first, and
+// works out the rest from those.
+data Entry { tour: Tour, is_won: Bool, is_pinned: Bool = false, is_gone: Bool = false }
+
+fn is_record(history: [Entry], at: Int) -> Bool {
+  entry = history[at]
+  for i, other in history {
+    if not other.is_won or other.tour.monument != entry.tour.monument { continue }
+    if (other.tour.ticks, i) < (entry.tour.ticks, at) { return false }
+  }
+
+  entry.is_won
+}
+
+fn kept(history: [Entry]) -> List<Int> {
+  List.filled_by(history.size, i => i).filter(i => not history[i].is_gone)
+}
+
+fn arrive(edit history: List<Entry>, entry: Entry) {
+  history.push(entry)
+  if kept(history).size <= 24 { return }
+  spares = kept(history).filter(i => not history[i].is_pinned and not is_record(history, i))
+  history[spares[0]].is_gone = true
+}
+
+test "through a long run of tours, pins, removals and visits, the album agrees with a model" (
+  seed: u16,
+) {
+  set_time_limit(120s)
+  var rng = random.new(seed), journal = Journal(), history = List<Entry>()
+  for _ in 0..120 {
+    at = rng.below(history.size + 1)
+    is_there = kept(history).has(at)
+    match rng.below(20) {
+      0..=9 => {
+        (monument, is_won) = (Monument.all[rng.below(3)], rng.chance(0.3))
+        tour = if is_won { won_in(monument, 9000 + rng.below(4)) } else { Tour(monument, at) }
+        journal.record(tour)
+        arrive(edit history, Entry { tour, is_won })
+      }
+      10..=17 => {
+        is_pinned = rng.chance(0.9)
+        pins = kept(history).count(i => history[i].is_pinned)
+        if not is_there {
+          expect journal.set_pinned(at + 1, is_pinned) fails PinRefusal.gone
+        } else if is_pinned and not history[at].is_pinned and pins == 12 {
+          expect journal.set_pinned(at + 1, true) fails PinRefusal.too_many
+        } else {
+          journal.set_pinned(at + 1, is_pinned)
+          history[at].is_pinned = is_pinned
+        }
+      }
+      18 => {
+        journal.remove_plate(at + 1)
+        if is_there { history[at].is_gone = true }
+      }
+      else => journal = Journal.from_saved(json.encode(journal)) else panic("it can't be read")
+    }
+
+    expect journal.plates == history.size
+    expect journal.album.leaves == kept(history).reversed().map(i => Leaf {
+      plate: Plate { number: i + 1, tour: history[i].tour },
+      is_pinned: history[i].is_pinned,
+      is_record: is_record(history, i),
+    })
+  }
 }

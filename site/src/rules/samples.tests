@@ -5,7 +5,6 @@ import ./figure { all_figures }
 import ./monument { Monument }
 import ./point { Point }
 import ./tour { Tour }
-import ./veteran { Veteran }
 
 // A first tour, in which the umbrella is left alone.
 pub fn left_alone(monument: Monument, ticks: Int) -> Tour {
@@ -15,16 +14,10 @@ pub fn left_alone(monument: Monument, ticks: Int) -> Tour {
   tour
 }
 
-// The Head's first tour, which the veteran wins in 1:11.
-pub fn first_win() -> Tour {
-  var tour = Tour(:head, 3), veteran = Veteran { is_ambitious: true }
-  while tour.ending() is none { veteran.lead(edit tour) }
-  tour
-}
-
-// The same last instant, at another time.
-pub fn retimed(tour: Tour, ticks: Int) -> Tour {
-  text = json.encode(tour).replace("\"ticks\":{tour.ticks},", "\"ticks\":{ticks},")
+// An upright tower that has had its look after exactly this long, without the trouble of playing.
+pub fn won_in(monument: Monument, ticks: Int) -> Tour {
+  text = json.encode(Tour(monument, 3, aloft: monument.party_size))
+    .replace(`"ticks":0,"ticks_looking":0`, "\"ticks\":{ticks},\"ticks_looking\":360")
   json.try_decode<Tour>(text) else panic("a look takes longer than that")
 }
 
