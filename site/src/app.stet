@@ -1,4 +1,5 @@
-import ./art/engraving { draw_plate }
+import ./album { AlbumPage }
+import ./art/engraving { draw_plate, draw_vignette }
 import ./art/scene { draw_scene }
 import ./art/yellow { gild }
 import ./caption { Caption }
@@ -9,7 +10,7 @@ import ./square { Square }
 import ./title { Title }
 
 // No other picture on the page has any yellow.
-claim never uses gild except [draw_scene, draw_plate]
+claim never uses gild except [draw_scene, draw_plate, draw_vignette]
 
 fn press_key(event: KeyEvent) {
   if session.phase != :playing { return }
@@ -30,6 +31,8 @@ view Page() {
   >
     if session.phase == :engraved and session.plate is some(plate) {
       <PlatePage plate={plate}/>
+    } else if session.phase == :album {
+      <AlbumPage/>
     } else {
       if session.phase == :title { <Title/> }
       <Square/>

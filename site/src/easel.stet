@@ -26,6 +26,13 @@ pub fn blank_sheet(
   CanvasPaper(context)
 }
 
+// The same, for an engraving of this size. There are pixels to spare for zooming in, but not so many
+// that a coarse screen makes them jagged.
+pub fn blank_print(canvas: HTMLCanvasElement, size: Point) -> CanvasPaper? {
+  density = window.device_pixel_ratio.clamp(1.5, 2.0)
+  blank_sheet(canvas, size * density, Point(0.0, size.y * density), density)
+}
+
 // The same, for drawing in the square's own units.
 pub fn blank_square(canvas: HTMLCanvasElement, camera: Camera, density: F64) -> CanvasPaper? {
   size = Point(camera.width, camera.height) * density

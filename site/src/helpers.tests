@@ -1,11 +1,14 @@
-import test_tabs { BrowserTab, TestColor, becomes_true, css, open_tab, wait }
-import ./art/engraving { Sheet, draw_plate }
+import json
+import test_tabs { BrowserTab, TestColor, becomes_true, css, open_blank_tab, open_tab, wait }
+import ./art/engraving { Sheet, draw_plate, draw_vignette }
 import ./art/paper { Paper }
 import ./art/pen { Pen }
 import ./art/scene { draw_scene }
 import ./art/tracing { Mark, Tracing }
 import ./rules/figure { all_figures }
+import ./rules/journal { Journal }
 import ./rules/legend { Plate }
+import ./rules/monument { Monument }
 import ./rules/tour { Tour }
 import ./rules/veteran { Veteran }
 
@@ -31,6 +34,33 @@ pub fn color_at(tab: BrowserTab, x: F64, y: F64) -> TestColor {
 
 pub fn text_of(tab: BrowserTab, selector: Str) -> Text { tab.texts(css(selector)).join("|") }
 
+pub fn call_off(tab: BrowserTab) {
+  tab.click("Pause")
+  tab.click("Call off the tour")
+}
+
+// It leaves the title page showing.
+pub fn call_off_at_once(tab: BrowserTab, monument: Monument) {
+  tab.click(monument.title)
+  call_off(tab)
+  tab.click("All tours")
+}
+
+// Each of these tours was called off at once, at the three monuments in turn.
+pub fn journal_of(plates: Int) -> Journal {
+  var journal = Journal()
+  for i in 0..plates { journal.record(Tour(Monument.all[i % 3], i + 3)) }
+  journal
+}
+
+pub fn open_with(journal: Journal) -> BrowserTab {
+  tab = open_blank_tab()
+  tab.store(:local, "journal", json.encode(journal))
+  tab.set_frame_rate(4)
+  tab.visit("/")
+  tab
+}
+
 // The veteran plays a twin of the page's first tour, and the mouse copies each of its moves.
 pub fn play_until(tab: BrowserTab, is_done: fn(Tour) -> Bool) {
   var twin = Tour(:head, 3), veteran = Veteran { is_ambitious: true }
@@ -53,6 +83,12 @@ pub fn topple(tab: BrowserTab) {
 pub fn tracing_of_plate(plate: Plate, sheet: Sheet) -> List<Mark> {
   var tracing = Tracing()
   with Paper = edit tracing { draw_plate(Pen {}, plate, sheet) }
+  tracing.take_marks()
+}
+
+pub fn tracing_of_vignette(plate: Plate) -> List<Mark> {
+  var tracing = Tracing()
+  with Paper = edit tracing { draw_vignette(Pen {}, plate) }
   tracing.take_marks()
 }
 

@@ -5,17 +5,13 @@ import extra/zoomable { Zoomable }
 import ./art/engraving { Sheet, draw_plate, landscape, portrait }
 import ./art/paper { Paper }
 import ./art/pen { Pen }
-import ./easel { blank_sheet, png_of }
+import ./easel { blank_print, png_of }
 import ./rules/legend { Plate, describe }
 import ./rules/point { Point }
 import ./session
 
 fn engrave(canvas: HTMLCanvasElement, plate: Plate, sheet: Sheet) {
-  // There are pixels to spare for zooming in, but not so many that a coarse screen makes them
-  // jagged.
-  density = window.device_pixel_ratio.clamp(1.5, 2.0)
-  size = Point(sheet.width, sheet.height) * density
-  paper = blank_sheet(canvas, size, Point(0.0, size.y), density) else return
+  paper = blank_print(canvas, Point(sheet.width, sheet.height)) else return
   with Paper = paper.with_tones() { draw_plate(Pen {}, plate, sheet) }
 }
 

@@ -12,7 +12,7 @@ import ./rules/veteran { Veteran, showpiece }
 import ./sound
 
 // A tour that has ended is `closing` for a few seconds, so that the player sees how it did.
-pub type Phase = title | playing | paused | closing | engraved
+pub type Phase = title | playing | paused | closing | engraved | album
 
 // Each attempt has a new party, and the very first has the Lesser Straggler on top.
 const first_seed = 3
@@ -65,6 +65,8 @@ pub fn show_title() {
   @phase = :title
 }
 
+pub fn open_album() { @phase = :album }
+
 fn tick() {
   match @phase {
     :title => {
@@ -73,7 +75,7 @@ fn tick() {
     }
     :playing => play_tick()
     :closing => if edit @fall is some(fall) { fall.advance() }
-    :paused | :engraved => {}
+    :paused | :engraved | :album => {}
   }
 }
 

@@ -25,6 +25,7 @@ pub view Title() {
       <h2>"Choose a tour"</h2>
       for monument in Monument.all { <Ticket monument={monument}/> }
     </nav>
+    <button class="plain ticket" on.click={session.open_album()}><strong>"Album"</strong></button>
     <p class="hint">"Steer with the mouse, a finger or the arrow keys. Space pauses."</p>
   </section>
 }

@@ -5,8 +5,10 @@ import ../rules/point { Point }
 import ../rules/sight { Sights }
 import ../rules/tower { Pose }
 import ./backdrop { draw_backdrop }
+import ./camera { Camera }
 import ./labels { Label, label_radius }
 import ./layout { Layout }
+import ./outline { outline_of }
 import ./paper { Paper }
 import ./pen { Pen, box, burin, circle, oval, segment }
 import ./scene { draw_scene }
@@ -93,6 +95,21 @@ fn draw_view(pen: Pen, plate: Plate, area: Area) {
   })
 
   draw_frame(pen, area, 0.0)
+}
+
+// The size of a plate's small picture in the album.
+pub const vignette = Point(128.0, 136.0)
+
+// It's the plate's view without its numbers or its tones, which would be too fine to see.
+pub fn draw_vignette(pen: Pen, plate: Plate) {
+  claim never uses Paper.gild except [draw_scene]
+
+  (tour, figures) = (plate.tour, plate.specimens())
+  camera = Camera.showing(figures.flat_map(outline_of), tour.monument.stage(), vignette.x, vignette.y)
+  origin = Point(vignette.x / 2.0, vignette.y - camera.ground)
+  pen.placed(origin, size: camera.scale, () => draw_backdrop(pen, tour.monument, camera))
+  Paper.bleach(box(0.0, 0.0, vignette.x, vignette.y))
+  pen.placed(origin, size: camera.scale, () => draw_scene(pen, tour, figures, :plate))
 }
 
 fn draw_number(pen: Pen, number: Int, label: Label) {

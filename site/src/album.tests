@@ -1,0 +1,84 @@
+import test_tabs { BrowserTab, css, open_tab, wait }
+import ./art/engraving { vignette }
+import ./helpers { call_off_at_once, journal_of, open_with, text_of, tracing_of_vignette }
+import ./picture { is_yellowish }
+import ./rules/journal { Journal }
+import ./rules/legend { Plate }
+import ./rules/monument { Monument }
+import ./rules/point { Point }
+import ./rules/samples { won_in }
+import ./rules/tour { Tour }
+
+with test_tabs
+
+fn listed(tab: BrowserTab) -> List<Text> { tab.texts(css(".entry .heading")) }
+
+test "a first visit has no plates, and three tours that are called off are there on the next" {
+  set_time_limit(120s)
+  tab = open_tab("/")
+  tab.click("Album")
+  expect tab.is_visible("No plates yet.")
+  tab.click("All tours")
+  for monument in Monument.all { call_off_at_once(tab, monument) }
+  tab.reload()
+  tab.click("Album")
+  expect listed(tab) == ["Plate III", "Plate II", "Plate I"]
+    and not tab.is_visible("No plates yet.")
+  expect tab.texts(css(".entry strong")) == Monument.all.reversed().map(it => Text(it.title))
+  expect tab.texts(css(".entry em"))[0]
+    == "A column of 2 tourists, abandoned by its guide after 0 seconds."
+}
+
+test "a full album lets go of the oldest plate that's neither pinned nor a record" {
+  set_time_limit(120s)
+  var journal = journal_of(1)
+  journal.set_pinned(1, true)
+  for _ in 2..=24 { journal.record(won_in(:head, 8520)) }
+  tab = open_with(journal)
+  call_off_at_once(tab, :cat)
+  tab.click("Album")
+  expect listed(tab).size == 24 and listed(tab)[0] == "Plate XXV"
+  expect listed(tab)[21..] == ["Plate IV", "Plate II", "Plate I"]
+  expect tab.texts(css(".marks > span")) == ["Record", "Pinned"]
+  expect text_of(tab, ".entry:has(.record) .heading") == "Plate II"
+  expect text_of(tab, ".entry:has(.pinned) .heading") == "Plate I"
+}
+
+// It's measured from the corner of a small picture's frame, which is 4 pixels wide.
+fn umbrella_in_vignette(plate: Plate) -> Point {
+  canopy = tracing_of_vignette(plate).last_where(mark => mark.paint == :yellow)
+    else panic("there's no umbrella")
+  Point(4.0 + canopy.center().x, 4.0 + vignette.y - canopy.center().y)
+}
+
+test "each small picture is of its own plate" {
+  set_time_limit(120s)
+  var journal = Journal()
+  for x in [-300.0, 0.0, 300.0] {
+    var tour = Tour(:head, 3)
+    for _ in 0..120 { tour.advance(Point(x, 600.0)) }
+    journal.record(tour)
+  }
+
+  spots = journal.album.leaves.map(leaf => umbrella_in_vignette(leaf.plate))
+  tab = open_with(journal)
+  tab.click("Album")
+  wait(1s)
+  for i in 0..3 {
+    for j, spot in spots {
+      color = tab.color_at(css("li:nth-child({i + 1}) canvas"), spot.x, spot.y)
+      expect is_yellowish(color) == (i == j)
+    }
+  }
+}
+
+test "a full album is listed at once, and its pictures fill in afterward" {
+  set_time_limit(120s)
+  tab = open_with(journal_of(24))
+  tab.click("Album")
+
+  // A canvas gets its width as it's drawn.
+  expect listed(tab).size == 24 and tab.count(css("canvas[width]")) < 4
+  wait(7s)
+  expect tab.count(css("canvas[width]")) == 24
+}

@@ -1,0 +1,47 @@
+// The album's list of plates.
+import browser
+import ./art/engraving { draw_vignette, vignette }
+import ./art/paper { Paper }
+import ./art/pen { Pen }
+import ./easel { blank_print }
+import ./rules/album { Leaf }
+import ./rules/legend { Plate }
+import ./session
+
+// The pictures take turns, a frame apart, so that a press never has to wait for them all.
+fn engrave_in_turn(canvas: HTMLCanvasElement, plate: Plate, turn: Int) {
+  for _ in 0..turn + 2 { _ = await Window.next_frame() }
+  paper = blank_print(canvas, vignette) else return
+  with Paper = paper { draw_vignette(Pen {}, plate) }
+}
+
+pub view Contents() {
+  live leaves = session.notes.album.leaves
+
+  if @leaves.is_empty() {
+    <p class="blank">"No plates yet."</p>
+  } else {
+    <ol class="plates">
+      for i, leaf in @leaves key leaf.plate.number {
+        <li><Entry leaf={leaf} turn={i}/></li>
+      }
+    </ol>
+  }
+}
+
+view Entry(leaf: Leaf, turn: Int) {
+  live plate = leaf.plate
+
+  <button class="plain entry">
+    <canvas aria-hidden="true" on.mount={await engrave_in_turn(element, @plate, turn)}></canvas>
+    <span class="caption">
+      <span class="heading">{@plate.heading()}</span>
+      <strong>{@plate.tour.monument.title}</strong>
+      <em>{@plate.verdict()}</em>
+      <span class="marks">
+        if leaf.is_record { <span class="record">"Record"</span> }
+        if leaf.is_pinned { <span class="pinned">"Pinned"</span> }
+      </span>
+    </span>
+  </button>
+}
