@@ -63,6 +63,12 @@ h1 small {
   scroll-padding: 1rem;
 }
 
+.pair {
+  display: grid;
+  grid-template-columns: 1fr 1fr;
+  gap: 0.5rem;
+}
+
 @media (max-width: 600px), (max-height: 500px) {
   .desk {
     padding: 0;

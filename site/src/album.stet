@@ -1,15 +1,59 @@
 // The book of plates.
 import ./contents { Contents }
+import ./plate { KeepButton, PlatePage }
+import ./rules/legend { Plate }
 import ./session
 
 pub view AlbumPage() {
-  <section class="desk" aria-label="Album">
-    <div class="book">
-      <header>
-        <h1><small>"The Natural History of the Tourist "</small>"Album"</h1>
-        <button autofocus on.click={session.show_title()}>"All tours"</button>
-      </header>
-      <div class="pages"><Contents/></div>
+  // The number of the plate that's open, or that last was.
+  var bookmark: Int? = none
+  var is_open = false
+
+  // Another tab may take the open plate away, which leaves the list showing.
+  live open_leaf = if @is_open and @bookmark is some(number) {
+    session.album.leaf(number)
+  } else {
+    none
+  }
+
+  fn turn_to(number: Int) {
+    @bookmark = number
+    @is_open = true
+  }
+
+  if @open_leaf is some(leaf) {
+    <BoundPlate plate={leaf.plate} on.turn={turn_to(value)} on.close={@is_open = false}/>
+  } else {
+    <section class="desk" aria-label="Album">
+      <div class="book">
+        <header>
+          <h1><small>"The Natural History of the Tourist "</small>"Album"</h1>
+          <button on.click={session.show_title()}>"All tours"</button>
+        </header>
+        <div class="pages"><Contents bookmark={@bookmark} on.choose={turn_to(value)}/></div>
+      </div>
+    </section>
+  }
+}
+
+view BoundPlate(plate: Plate, on.turn: Int, on.close) {
+  live newer = session.album.newer_than(plate.number)
+  live older = session.album.older_than(plate.number)
+
+  // A button that's disabled can't keep the focus, so at either end it passes to the other.
+  fn turn(to: Int?) {
+    number = to else return
+    on.turn(number)
+    if session.album.newer_than(number) is none { Window.focus("older") }
+    if session.album.older_than(number) is none { Window.focus("newer") }
+  }
+
+  <PlatePage plate={plate}>
+    <div class="pair">
+      <button id="newer" disabled={@newer is none} on.click={turn(@newer)}>"Newer"</button>
+      <button id="older" disabled={@older is none} on.click={turn(@older)}>"Older"</button>
     </div>
-  </section>
+    <KeepButton plate={plate}/>
+    <button class="primary" autofocus on.click={on.close()}>"Back to the album"</button>
+  </PlatePage>
 }

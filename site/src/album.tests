@@ -1,7 +1,10 @@
-import test_tabs { BrowserTab, css, open_tab, wait }
+import test_tabs { BrowserTab, becomes_true, css, open_tab, wait }
 import ./art/engraving { vignette }
-import ./helpers { call_off_at_once, journal_of, open_with, text_of, tracing_of_vignette }
-import ./picture { is_yellowish }
+import ./helpers {
+  begin_first_tour, call_off_at_once, inscription, journal_of, topple, open_with, text_of,
+  tracing_of_vignette,
+}
+import ./picture { Picture, is_yellowish }
 import ./rules/journal { Journal }
 import ./rules/legend { Plate }
 import ./rules/monument { Monument }
@@ -81,4 +84,76 @@ test "a full album is listed at once, and its pictures fill in afterward" {
   expect listed(tab).size == 24 and tab.count(css("canvas[width]")) < 4
   wait(7s)
   expect tab.count(css("canvas[width]")) == 24
+}
+
+fn entry(heading: Str) -> Text { css(".entry .heading", text: heading) }
+
+fn is_open_at(tab: BrowserTab, heading: Str) -> Bool { inscription(tab).starts_with("{heading}. ") }
+
+test "the page turns to the newer or the older plate, and stops at the ends" {
+  set_time_limit(120s)
+  tab = open_with(journal_of(3))
+  tab.click("Album")
+  tab.click(entry("Plate III"))
+  expect is_open_at(tab, "Plate III") and tab.is_disabled("Newer")
+  width = tab.bounding_box(css("#plate")).width
+  tab.click("Zoom in")
+  expect becomes_true(2s, () => tab.bounding_box(css("#plate")).width > 1.9 * width)
+  tab.click("Older")
+  expect inscription(tab).starts_with("Plate II. The Cat of Nine Dynasties.")
+  expect tab.count(css("li")) == 10 and tab.bounding_box(css("#plate")).width == width
+  expect tab.is_enabled("Newer") and tab.is_enabled("Older")
+  tab.click("Older")
+  expect is_open_at(tab, "Plate I") and tab.is_disabled("Older") and tab.is_focused("Newer")
+  tab.press("enter")
+  tab.press("enter")
+  expect is_open_at(tab, "Plate III") and tab.is_focused("Older")
+}
+
+test "going back returns to the place of the plate that was showing" {
+  set_time_limit(120s)
+  (width, height) = each((1280, 800), (390, 800))
+  tab = open_with(journal_of(24))
+  tab.resize(width, height)
+  tab.click("Album")
+  tab.click(entry("Plate V"))
+  tab.click("Older")
+  tab.click("Back to the album")
+  expect text_of(tab, ".entry:focus .heading") == "Plate IV"
+  (focused, pages) = (tab.bounding_box(css(".entry:focus")), tab.bounding_box(css(".pages")))
+  expect pages.y <= focused.y and focused.y + focused.height <= pages.y + pages.height
+  expect tab.count(css(".entry:focus canvas[width]")) == 1
+}
+
+// The picture that's kept, and the words of the text alternative.
+fn keep(tab: BrowserTab) -> (Picture, List<Text>) {
+  earlier = tab.downloads().size
+  tab.click("Keep this plate")
+  while tab.downloads().size == earlier { wait(10ms) }
+  expect tab.downloads()[earlier].name == "yellow-umbrella-plate-1.png"
+  (Picture(tab.downloads()[earlier].body), [inscription(tab)] + tab.texts(css("li")))
+}
+
+test "a toppled tour's plate is the same in the album, pixel for pixel, even if left in mid-air" {
+  set_time_limit(5m)
+  tab = begin_first_tour()
+  topple(tab)
+  in_mid_air = tab.stored(:local, "journal")
+  wait(3500ms)
+  (picture, words) = keep(tab)
+  expect words[0].contains("about to fall to the right")
+  tab.click("All tours")
+  call_off_at_once(tab, :cat)
+  for journal in [tab.stored(:local, "journal"), in_mid_air] {
+    tab.store(:local, "journal", journal, is_heard: false)
+    tab.reload()
+    tab.click("Album")
+    tab.click(entry("Plate I"))
+    (picture_again, words_again) = keep(tab)
+    expect words_again == words
+
+    // A failure would otherwise print every pixel.
+    is_same_picture = picture_again == picture
+    expect is_same_picture
+  }
 }

@@ -4,7 +4,7 @@ import ./art/scene { draw_scene }
 import ./art/yellow { gild }
 import ./caption { Caption }
 import ./controls
-import ./plate { PlatePage }
+import ./plate { FreshPlate }
 import ./session
 import ./square { Square }
 import ./title { Title }
@@ -30,7 +30,7 @@ view Page() {
     on.keyup={controls.release_key(event)}
   >
     if session.phase == :engraved and session.plate is some(plate) {
-      <PlatePage plate={plate}/>
+      <FreshPlate plate={plate}/>
     } else if session.phase == :album {
       <AlbumPage/>
     } else {

@@ -15,24 +15,38 @@ fn engrave_in_turn(canvas: HTMLCanvasElement, plate: Plate, turn: Int) {
   with Paper = paper { draw_vignette(Pen {}, plate) }
 }
 
-pub view Contents() {
-  live leaves = session.notes.album.leaves
+// Those nearest to where the list opens go first, from each side in turn.
+fn turn_of(i: Int, place: Int) -> Int {
+  if i > place { min(2 * (i - place) - 1, i) } else { 2 * (place - i) }
+}
 
-  if @leaves.is_empty() {
+expect [0, 1, 2, 3, 4].map(i => turn_of(i, 1)) == [2, 0, 1, 3, 4]
+
+// The list opens at the bookmark, or next to it if that plate has gone.
+pub view Contents(bookmark: Int?, on.choose: Int) {
+  place = bookmark.map(number => session.album.place_of(number))
+  if session.album.leaves.is_empty() {
     <p class="blank">"No plates yet."</p>
   } else {
     <ol class="plates">
-      for i, leaf in @leaves key leaf.plate.number {
-        <li><Entry leaf={leaf} turn={i}/></li>
+      for i, leaf in session.album.leaves key leaf.plate.number {
+        <li>
+          <Entry
+            leaf={leaf}
+            turn={turn_of(i, place else 0)}
+            autofocus={place == i}
+            on.click={on.choose(leaf.plate.number)}
+          />
+        </li>
       }
     </ol>
   }
 }
 
-view Entry(leaf: Leaf, turn: Int) {
+view Entry(leaf: Leaf, turn: Int, ...button) {
   live plate = leaf.plate
 
-  <button class="plain entry">
+  <button class="plain entry" ...>
     <canvas aria-hidden="true" on.mount={await engrave_in_turn(element, @plate, turn)}></canvas>
     <span class="caption">
       <span class="heading">{@plate.heading()}</span>

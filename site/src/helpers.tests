@@ -34,6 +34,8 @@ pub fn color_at(tab: BrowserTab, x: F64, y: F64) -> TestColor {
 
 pub fn text_of(tab: BrowserTab, selector: Str) -> Text { tab.texts(css(selector)).join("|") }
 
+pub fn inscription(tab: BrowserTab) -> Text { tab.name_of(css("#plate")) }
+
 pub fn call_off(tab: BrowserTab) {
   tab.click("Pause")
   tab.click("Call off the tour")

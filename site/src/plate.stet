@@ -1,4 +1,4 @@
-// The plate that ends each attempt, and what the player can do next.
+// A plate's page, at the end of its tour or in the album.
 import browser
 import icons { Icon }
 import extra/zoomable { Zoomable }
@@ -26,7 +26,8 @@ fn is_window_tall() -> Bool {
   height >= width
 }
 
-pub view PlatePage(plate: Plate) {
+// Its children are the buttons.
+pub view PlatePage(plate: Plate, children: view()) {
   var is_tall = is_window_tall()
 
   task follow_window {
@@ -37,7 +38,7 @@ pub view PlatePage(plate: Plate) {
   }
 
   <section class="folio" class.unsaved={session.is_unsaved} aria-label={plate.heading()}>
-    <div class="print">
+    <div class="print" key={plate.number}>
       <Zoomable label="The engraving">
         <canvas
           id="plate"
@@ -53,17 +54,25 @@ pub view PlatePage(plate: Plate) {
         <li>{describe(figure)}</li>
       }
     </ol>
-    <Choices plate={plate}/>
+    <nav aria-label="What next">
+      if session.is_unsaved {
+        <p role="alert">"This tour couldn’t be saved in your browser."</p>
+      }
+      children()
+    </nav>
   </section>
 }
 
-view Choices(plate: Plate) {
+pub view KeepButton(plate: Plate) {
+  <button on.click={await save(plate.number)}>
+    <Icon name={icons.download}/>"Keep this plate"
+  </button>
+}
+
+pub view FreshPlate(plate: Plate) {
   live next = if plate.tour.ending() == :saw { plate.tour.monument.next() } else { none }
 
-  <nav aria-label="What next">
-    if session.is_unsaved {
-      <p role="alert">"This tour couldn’t be saved in your browser."</p>
-    }
+  <PlatePage plate={plate}>
     if @next is some(monument) {
       <button class="primary" autofocus on.click={session.begin(monument)}>"Next monument"</button>
     }
@@ -74,9 +83,7 @@ view Choices(plate: Plate) {
     >
       "Try again"
     </button>
-    <button on.click={await save(plate.number)}>
-      <Icon name={icons.download}/>"Keep this plate"
-    </button>
+    <KeepButton plate={plate}/>
     <button on.click={session.show_title()}>"All tours"</button>
-  </nav>
+  </PlatePage>
 }

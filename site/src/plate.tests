@@ -1,11 +1,9 @@
 import test_tabs { BrowserTab, becomes_true, css, open_blank_tab, open_tab, role, wait }
 import ./art/layout { Layout }
-import ./helpers { begin_first_tour, call_off, play_until, text_of, topple, white }
+import ./helpers { begin_first_tour, call_off, inscription, play_until, text_of, topple, white }
 import ./rules/tour { Tour }
 
 with test_tabs
-
-fn inscription(tab: BrowserTab) -> Text { tab.name_of(css("#plate")) }
 
 fn call_off_minerva(width: Int, height: Int, time: Duration) -> BrowserTab {
   tab = open_tab("/")

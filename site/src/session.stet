@@ -26,6 +26,7 @@ pub var plate: Plate? = none
 // Stet's notice of a failed save would float over the game, so the plate's page has its own.
 live saved = storage.slot("journal", Journal(), from_text: Journal.from_saved, shows_notice: false)
 pub live notes = @saved.value
+pub live album = @notes.album
 pub live is_unsaved = @saved.has_failed
 
 // The player can leave as soon as a tour is over, and lose nothing from the journal.

@@ -35,6 +35,20 @@ pub fn Album.leaf(self, number: Int) -> Leaf? {
   @leaves.first_where(leaf => leaf.plate.number == number)
 }
 
+// Where a plate is in the list. If it has gone, that's the next older one's place, or the last.
+pub fn Album.place_of(self, number: Int) -> Int {
+  @leaves.find_where(leaf => leaf.plate.number <= number) else @leaves.size - 1
+}
+
+// The numbers of the plates on either side of this one.
+pub fn Album.newer_than(self, number: Int) -> Int? {
+  @leaves.last_where(leaf => leaf.plate.number > number)?.plate.number
+}
+
+pub fn Album.older_than(self, number: Int) -> Int? {
+  @leaves.first_where(leaf => leaf.plate.number < number)?.plate.number
+}
+
 pub fn Album.is_numbered_up_to(self, number: Int) -> Bool {
   @leaves.all(leaf => leaf.plate.number <= number)
 }

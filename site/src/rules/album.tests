@@ -53,3 +53,10 @@ test "a pinned record can be removed, and no other plate inherits its mark" {
   album.remove(3)
   expect album.leaves == [Leaf { plate: plate_of(2) }, Leaf { plate: plate_of(1) }]
 }
+
+test "turning the page skips a plate that has gone, and stops at the ends" {
+  var album = album_of(5)
+  album.remove(3)
+  expect [1, 2, 3, 4, 5].map(number => album.newer_than(number)) == [2, 4, 4, 5, none]
+  expect [1, 2, 3, 4, 5].map(number => album.older_than(number)) == [none, 1, 2, 2, 4]
+}
