@@ -39,6 +39,14 @@ header > button {
   grid-area: exit;
 }
 
+header > p {
+  grid-column: 1 / -1;
+  margin: 0;
+  font-style: italic;
+  line-height: 1.2;
+  text-align: center;
+}
+
 h1 {
   grid-area: heading;
   margin: 0;

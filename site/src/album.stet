@@ -1,15 +1,27 @@
 // The book of plates.
+import widgets/dialog
 import ./contents { Contents }
-import ./plate { KeepButton, PlatePage }
+import ./plate { PlatePage }
 import ./rules/legend { Plate }
 import ./session
+
+fn ask_to_remove(plate: Plate) {
+  is_sure = await dialog.confirm(
+    "Remove {plate.heading()} from the album?",
+    detail: "It can’t be put back. Your best times and species will stay as they are.",
+    accept: "Remove it",
+    decline: "Leave it in",
+    is_destructive: true,
+  )
+  if is_sure { session.remove_plate(plate.number) }
+}
 
 pub view AlbumPage() {
   // The number of the plate that's open, or that last was.
   var bookmark: Int? = none
   var is_open = false
 
-  // Another tab may take the open plate away, which leaves the list showing.
+  // If the open plate goes, whether from this tab or another, the list shows again.
   live open_leaf = if @is_open and @bookmark is some(number) {
     session.album.leaf(number)
   } else {
@@ -29,11 +41,15 @@ pub view AlbumPage() {
         <header>
           <h1><small>"The Natural History of the Tourist "</small>"Album"</h1>
           <button on.click={session.show_title()}>"All tours"</button>
+          if session.unsaved.has(:removal) {
+            <p role="alert">"A plate’s removal couldn’t be saved in your browser."</p>
+          }
         </header>
         <div class="pages"><Contents bookmark={@bookmark} on.choose={turn_to(value)}/></div>
       </div>
     </section>
   }
+  <dialog.ConfirmDialog/>
 }
 
 view BoundPlate(plate: Plate, on.turn: Int, on.close) {
@@ -49,11 +65,15 @@ view BoundPlate(plate: Plate, on.turn: Int, on.close) {
   }
 
   <PlatePage plate={plate}>
-    <div class="pair">
-      <button id="newer" disabled={@newer is none} on.click={turn(@newer)}>"Newer"</button>
-      <button id="older" disabled={@older is none} on.click={turn(@older)}>"Older"</button>
-    </div>
-    <KeepButton plate={plate}/>
-    <button class="primary" autofocus on.click={on.close()}>"Back to the album"</button>
+    view onward() {
+      <div class="pair">
+        <button id="newer" disabled={@newer is none} on.click={turn(@newer)}>"Newer"</button>
+        <button id="older" disabled={@older is none} on.click={turn(@older)}>"Older"</button>
+      </div>
+    }
+    view away() {
+      <button on.click={await ask_to_remove(plate)}>"Remove"</button>
+      <button class="primary" autofocus on.click={on.close()}>"Back to the album"</button>
+    }
   </PlatePage>
 }

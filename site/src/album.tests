@@ -1,8 +1,8 @@
-import test_tabs { BrowserTab, becomes_true, css, open_tab, wait }
+import test_tabs { BrowserTab, becomes_true, css, open_tab, role, wait }
 import ./art/engraving { vignette }
 import ./helpers {
-  begin_first_tour, call_off_at_once, inscription, journal_of, topple, open_with, text_of,
-  tracing_of_vignette,
+  begin_first_tour, call_off, call_off_at_once, entry, listed, inscription, journal_of, topple,
+  open_with, text_of, tracing_of_vignette,
 }
 import ./picture { Picture, is_yellowish }
 import ./rules/journal { Journal }
@@ -13,8 +13,6 @@ import ./rules/samples { won_in }
 import ./rules/tour { Tour }
 
 with test_tabs
-
-fn listed(tab: BrowserTab) -> List<Text> { tab.texts(css(".entry .heading")) }
 
 test "a first visit has no plates, and three tours that are called off are there on the next" {
   set_time_limit(120s)
@@ -86,8 +84,6 @@ test "a full album is listed at once, and its pictures fill in afterward" {
   expect tab.count(css("canvas[width]")) == 24
 }
 
-fn entry(heading: Str) -> Text { css(".entry .heading", text: heading) }
-
 fn is_open_at(tab: BrowserTab, heading: Str) -> Bool { inscription(tab).starts_with("{heading}. ") }
 
 test "the page turns to the newer or the older plate, and stops at the ends" {
@@ -156,4 +152,62 @@ test "a toppled tour's plate is the same in the album, pixel for pixel, even if 
     is_same_picture = picture_again == picture
     expect is_same_picture
   }
+}
+
+test "a plate is removed only on a yes, and takes no species or number with it" {
+  set_time_limit(3m)
+  tab = open_with(journal_of(3))
+  tab.click("Album")
+  tab.click(entry("Plate II"))
+  before = tab.stored(:local, "journal")
+  tab.click("Remove")
+  tab.click("Leave it in")
+  expect is_open_at(tab, "Plate II") and tab.stored(:local, "journal") == before
+  tab.click("Remove")
+  tab.click("Remove it")
+  expect listed(tab) == ["Plate III", "Plate I"]
+    and text_of(tab, ".entry:focus .heading") == "Plate I"
+  tab.click(entry("Plate III"))
+  tab.click("Older")
+  expect is_open_at(tab, "Plate I")
+  tab.click("Newer")
+  tab.click("Remove")
+  tab.click("Remove it")
+  tab.reload()
+  expect text_of(tab, ".subtitle").ends_with("in which 5 of 16 species have stood in a tower")
+  tab.click(Monument.head.title)
+  call_off(tab)
+  expect is_open_at(tab, "Plate IV") and not tab.is_visible("Remove")
+  tab.click("Pin")
+  tab.click("All tours")
+  tab.click("Album")
+  expect listed(tab) == ["Plate IV", "Plate I"]
+  expect text_of(tab, ".entry:has(.pinned) .heading") == "Plate IV"
+}
+
+test "a thirteenth pin is refused until one is unpinned, and that one is the next to go" {
+  set_time_limit(3m)
+  var journal = journal_of(24)
+  for number in 1..=12 { journal.set_pinned(number, true) }
+  tab = open_with(journal)
+  tab.click("Album")
+  tab.click(entry("Plate XIII"))
+  place = tab.bounding_box("Pin")
+  tab.click("Pin")
+  expect tab.texts(role(:alert)) == ["Twelve plates are pinned already. Unpin one first."]
+  expect tab.bounding_box("Pin") == place
+  tab.click("Older")
+  expect tab.count(role(:alert)) == 0 and tab.is_visible("Unpin")
+  for (heading, button) in [("Plate V", "Unpin"), ("Plate XIII", "Pin")] {
+    tab.click("Back to the album")
+    tab.click(entry(heading))
+    tab.click(button)
+    expect tab.count(role(:alert)) == 0 and not tab.is_visible(button)
+  }
+
+  tab.reload()
+  call_off_at_once(tab, :head)
+  tab.click("Album")
+  expect listed(tab).size == 24 and not listed(tab).has("Plate V")
+  expect tab.texts(css(".entry:has(.pinned) .heading"))[..2] == ["Plate XIII", "Plate XII"]
 }

@@ -1,3 +1,4 @@
+import widgets/dialog
 import ./album { AlbumPage }
 import ./art/engraving { draw_plate, draw_vignette }
 import ./art/scene { draw_scene }
@@ -11,6 +12,9 @@ import ./title { Title }
 
 // No other picture on the page has any yellow.
 claim never uses gild except [draw_scene, draw_plate, draw_vignette]
+
+// No plate is removed without a yes.
+claim before session.remove_plate(_) { dialog.confirm returned true }
 
 fn press_key(event: KeyEvent) {
   if session.phase != :playing { return }

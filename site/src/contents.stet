@@ -25,6 +25,7 @@ expect [0, 1, 2, 3, 4].map(i => turn_of(i, 1)) == [2, 0, 1, 3, 4]
 // The list opens at the bookmark, or next to it if that plate has gone.
 pub view Contents(bookmark: Int?, on.choose: Int) {
   place = bookmark.map(number => session.album.place_of(number))
+
   if session.album.leaves.is_empty() {
     <p class="blank">"No plates yet."</p>
   } else {

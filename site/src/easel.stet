@@ -26,8 +26,8 @@ pub fn blank_sheet(
   CanvasPaper(context)
 }
 
-// The same, for an engraving of this size. There are pixels to spare for zooming in, but not so many
-// that a coarse screen makes them jagged.
+// The same, for an engraving of this size. There are pixels to spare for zooming in, but not so
+// many that a coarse screen makes them jagged.
 pub fn blank_print(canvas: HTMLCanvasElement, size: Point) -> CanvasPaper? {
   density = window.device_pixel_ratio.clamp(1.5, 2.0)
   blank_sheet(canvas, size * density, Point(0.0, size.y * density), density)

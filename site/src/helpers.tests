@@ -99,3 +99,7 @@ pub fn tracing_of_scene(tour: Tour) -> List<Mark> {
   with Paper = edit tracing { draw_scene(Pen {}, tour, all_figures(tour), :play) }
   tracing.take_marks()
 }
+
+pub fn listed(tab: BrowserTab) -> List<Text> { tab.texts(css(".entry .heading")) }
+
+pub fn entry(heading: Str) -> Text { css(".entry .heading", text: heading) }

@@ -37,17 +37,33 @@ canvas {
   width: 100%;
 }
 
-nav {
+/* The choices stay in the middle while there's room, so that a notice doesn't move them. */
+.margin {
   display: grid;
   flex: none;
+  grid-template-rows: 1fr auto 1fr;
+  align-self: stretch;
+}
+
+nav {
+  display: grid;
   gap: 0.5rem;
 }
 
+/* It's as wide whichever it says. */
+.pin {
+  min-width: 4.75rem;
+}
+
+.notices {
+  align-self: end;
+}
+
 /* It takes the width of the choices, and adds none of its own. */
-nav p {
+.notices p {
   width: 0;
   min-width: 100%;
-  margin: 0;
+  margin: 0 0 0.5rem;
   font-style: italic;
   line-height: 1.2;
   text-align: center;
@@ -69,29 +85,33 @@ nav p {
     justify-self: center;
   }
 
-  nav {
+  .margin {
     position: sticky;
     bottom: 0;
-    display: flex;
-    flex-wrap: wrap;
-    justify-content: center;
+    display: block;
     padding: 0.6rem 0;
     background: inherit;
   }
 
-  /* The notice mustn't float over the plate, so the portrait sheet shrinks to make room for it. */
-  .unsaved {
+  nav {
+    display: flex;
+    flex-wrap: wrap;
+    justify-content: center;
+  }
+
+  /* A notice mustn't float over the plate, so the portrait sheet shrinks to make room for it. */
+  .has-notice {
     display: grid;
     grid-template: minmax(0, 1fr) auto / minmax(0, 1fr);
     align-items: stretch;
     gap: 0;
   }
 
-  .unsaved .print {
+  .has-notice .print {
     container-type: size;
   }
 
-  .unsaved .print :global(.zoomable) {
+  .has-notice .print :global(.zoomable) {
     max-width: calc((100cqh - 3rem) * 860 / 1860);
     margin-inline: auto;
   }

@@ -6,9 +6,10 @@ import ./art/engraving { Sheet, draw_plate, landscape, portrait }
 import ./art/paper { Paper }
 import ./art/pen { Pen }
 import ./easel { blank_print, png_of }
+import ./rules/album { PinRefusal }
 import ./rules/legend { Plate, describe }
 import ./rules/point { Point }
-import ./session
+import ./session { Change }
 
 fn engrave(canvas: HTMLCanvasElement, plate: Plate, sheet: Sheet) {
   paper = blank_print(canvas, Point(sheet.width, sheet.height)) else return
@@ -26,9 +27,36 @@ fn is_window_tall() -> Bool {
   height >= width
 }
 
-// Its children are the buttons.
-pub view PlatePage(plate: Plate, children: view()) {
+table reason_for(refusal: PinRefusal) -> Str {
+  :too_many => "Twelve plates are pinned already. Unpin one first."
+  :gone     => "This plate is no longer in the album."
+}
+
+fn notices_for(number: Int, unsaved: [Change], refusal: PinRefusal?) -> List<Text> {
+  var notices = List<Text>()
+  if unsaved.has(:tour(number)) { notices.push("This tour couldn’t be saved in your browser.") }
+  if unsaved.has(:pin(number)) { notices.push("This plate’s pin couldn’t be saved.") }
+  if refusal is some(reason) { notices.push(reason_for(reason)) }
+  notices
+}
+
+// The buttons that lead `onward` come before the plate's own, and those that lead `away` after.
+pub view PlatePage(plate: Plate, onward: view(), away: view()) {
   var is_tall = is_window_tall()
+  var refusal: PinRefusal? = none
+  live is_pinned = session.album.leaf(plate.number)?.is_pinned else false
+  live notices = notices_for(plate.number, session.unsaved, @refusal)
+
+  fn set_pinned(is_wanted: Bool) {
+    @refusal = none
+    session.set_pinned(plate.number, is_wanted) catch reason { @refusal = reason }
+  }
+
+  task forget_refusal {
+    restart on plate.number
+
+    @refusal = none
+  }
 
   task follow_window {
     loop {
@@ -37,7 +65,7 @@ pub view PlatePage(plate: Plate, children: view()) {
     }
   }
 
-  <section class="folio" class.unsaved={session.is_unsaved} aria-label={plate.heading()}>
+  <section class="folio" class.has-notice={not @notices.is_empty()} aria-label={plate.heading()}>
     <div class="print" key={plate.number}>
       <Zoomable label="The engraving">
         <canvas
@@ -54,36 +82,44 @@ pub view PlatePage(plate: Plate, children: view()) {
         <li>{describe(figure)}</li>
       }
     </ol>
-    <nav aria-label="What next">
-      if session.is_unsaved {
-        <p role="alert">"This tour couldn’t be saved in your browser."</p>
-      }
-      children()
-    </nav>
+    <div class="margin">
+      <div class="notices">
+        for notice in @notices { <p role="alert">{notice}</p> }
+      </div>
+      <nav aria-label="What next">
+        onward()
+        <button on.click={await save(plate.number)}>
+          <Icon name={icons.download}/>"Keep this plate"
+        </button>
+        <button class="pin" on.click={set_pinned(not @is_pinned)}>
+          if @is_pinned { "Unpin" } else { "Pin" }
+        </button>
+        away()
+      </nav>
+    </div>
   </section>
-}
-
-pub view KeepButton(plate: Plate) {
-  <button on.click={await save(plate.number)}>
-    <Icon name={icons.download}/>"Keep this plate"
-  </button>
 }
 
 pub view FreshPlate(plate: Plate) {
   live next = if plate.tour.ending() == :saw { plate.tour.monument.next() } else { none }
 
   <PlatePage plate={plate}>
-    if @next is some(monument) {
-      <button class="primary" autofocus on.click={session.begin(monument)}>"Next monument"</button>
+    view onward() {
+      if @next is some(monument) {
+        <button class="primary" autofocus on.click={session.begin(monument)}>
+          "Next monument"
+        </button>
+      }
+      <button
+        class.primary={@next is none}
+        autofocus={@next is none}
+        on.click={session.begin(plate.tour.monument)}
+      >
+        "Try again"
+      </button>
     }
-    <button
-      class.primary={@next is none}
-      autofocus={@next is none}
-      on.click={session.begin(plate.tour.monument)}
-    >
-      "Try again"
-    </button>
-    <KeepButton plate={plate}/>
-    <button on.click={session.show_title()}>"All tours"</button>
+    view away() {
+      <button on.click={session.show_title()}>"All tours"</button>
+    }
   </PlatePage>
 }

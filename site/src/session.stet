@@ -14,6 +14,9 @@ import ./sound
 // A tour that has ended is `closing` for a few seconds, so that the player sees how it did.
 pub type Phase = title | playing | paused | closing | engraved | album
 
+// A tour and a pin have their plate's number.
+pub type Change = tour(Int) | pin(Int) | removal
+
 // Each attempt has a new party, and the very first has the Lesser Straggler on top.
 const first_seed = 3
 
@@ -27,7 +30,9 @@ pub var plate: Plate? = none
 live saved = storage.slot("journal", Journal(), from_text: Journal.from_saved, shows_notice: false)
 pub live notes = @saved.value
 pub live album = @notes.album
-pub live is_unsaved = @saved.has_failed
+
+// What has been done since the last save that worked, which had everything before it.
+pub var unsaved: List<Change> = []
 
 // The player can leave as soon as a tour is over, and lose nothing from the journal.
 tested claim if @phase is :closing | :engraved { @notes.remembers(@current) }
@@ -58,7 +63,23 @@ pub fn call_off() {
 
 fn record_tour() {
   finished = @current
-  @plate = @saved.change(journal => journal.record(finished))
+  newest = @saved.change(journal => journal.record(finished))
+  @plate = newest
+  note_save(:tour(newest.number))
+}
+
+pub fn set_pinned(number: Int, is_pinned: Bool) {
+  @saved.change(journal => journal.set_pinned(number, is_pinned))
+  note_save(:pin(number))
+}
+
+pub fn remove_plate(number: Int) {
+  @saved.change(journal => journal.remove_plate(number))
+  note_save(:removal)
+}
+
+fn note_save(change: Change) {
+  if @saved.has_failed { @unsaved.push(change) } else { @unsaved.clear() }
 }
 
 pub fn show_title() {

@@ -105,7 +105,8 @@ pub fn draw_vignette(pen: Pen, plate: Plate) {
   claim never uses Paper.gild except [draw_scene]
 
   (tour, figures) = (plate.tour, plate.specimens())
-  camera = Camera.showing(figures.flat_map(outline_of), tour.monument.stage(), vignette.x, vignette.y)
+  camera =
+    Camera.showing(figures.flat_map(outline_of), tour.monument.stage(), vignette.x, vignette.y)
   origin = Point(vignette.x / 2.0, vignette.y - camera.ground)
   pen.placed(origin, size: camera.scale, () => draw_backdrop(pen, tour.monument, camera))
   Paper.bleach(box(0.0, 0.0, vignette.x, vignette.y))

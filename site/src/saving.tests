@@ -1,0 +1,119 @@
+// How the album fares in the browser's storage.
+import json
+import test_tabs { BrowserTab, becomes_true, css, open_blank_tab, open_tab, role, wait }
+import ./helpers { call_off, call_off_at_once, entry, inscription, journal_of, listed, open_with }
+import ./rules/monument { Monument }
+
+with test_tabs
+
+const unsaved_tour = "This tour couldn’t be saved in your browser."
+
+fn listed_after_reload(tab: BrowserTab) -> List<Text> {
+  tab.reload()
+  tab.click("Album")
+  listed(tab)
+}
+
+test "a tour that can't be saved lasts for the visit, and only its own plate says so" {
+  set_time_limit(3m)
+  tab = open_with(journal_of(24))
+  tab.set_storage_full(true)
+  tab.click(Monument.head.title)
+  call_off(tab)
+  expect inscription(tab).starts_with("Plate XXV.") and tab.texts(role(:alert)) == [unsaved_tour]
+  tab.click("All tours")
+  tab.click("Album")
+  expect listed(tab) is ["Plate XXV", .., "Plate II"] and listed(tab).size == 24
+  for (heading, notices) in [("Plate II", 0), ("Plate XXV", 1)] {
+    tab.click(entry(heading))
+    expect tab.count(role(:alert)) == notices
+    tab.click("Back to the album")
+  }
+
+  expect listed_after_reload(tab) is ["Plate XXIV", .., "Plate I"] and listed(tab).size == 24
+}
+
+test "a pin or a removal that can't be saved says so, until a later save takes it along" {
+  set_time_limit(3m)
+  is_saved_later = each(false, true)
+  tab = open_with(journal_of(3))
+  tab.resize(390, 800)
+  tab.set_storage_full(true)
+  tab.click("Album")
+  tab.click(entry("Plate III"))
+  tab.click("Pin")
+  expect tab.texts(role(:alert)) == ["This plate’s pin couldn’t be saved."]
+  tab.click("Older")
+  expect tab.count(role(:alert)) == 0
+  tab.click("Remove")
+  tab.click("Remove it")
+  expect tab.texts(role(:alert)) == ["A plate’s removal couldn’t be saved in your browser."]
+  notice = tab.bounding_box(role(:alert))
+  expect not tab.bounding_boxes(css("h1, .pages, header button")).any(part => part.overlaps(notice))
+  expect listed(tab) == ["Plate III", "Plate I"] and tab.count(css(".pinned")) == 1
+  if is_saved_later {
+    tab.set_storage_full(false)
+    tab.click(entry("Plate I"))
+    tab.click("Pin")
+    for button in ["Newer", "Back to the album"] {
+      tab.click(button)
+      expect tab.count(role(:alert)) == 0
+    }
+
+    expect listed_after_reload(tab) == ["Plate III", "Plate I"] and tab.count(css(".pinned")) == 2
+  } else {
+    expect listed_after_reload(tab).size == 3 and tab.count(css(".pinned")) == 0
+  }
+}
+
+test "a damaged plate is left out, and the rest can still be saved" {
+  set_time_limit(3m)
+  is_damaged_while_open = each(false, true)
+  tab = open_with(journal_of(3))
+  tab.store(:local, "journal", json.encode(journal_of(3)).replace(`"cat"`, `"sphinx"`))
+  if not is_damaged_while_open { tab.reload() }
+  tab.click(Monument.head.title)
+  call_off(tab)
+  expect tab.count(role(:alert)) == 0
+  expect listed_after_reload(tab) == ["Plate IV", "Plate III", "Plate I"]
+}
+
+fn open_two_tabs() -> (BrowserTab, BrowserTab) {
+  (first, second) = (open_tab("/"), open_tab("/"))
+  for tab in [first, second] { tab.set_frame_rate(4) }
+  (first, second)
+}
+
+test "tours that were begun in two tabs are both kept, under different numbers" {
+  set_time_limit(3m)
+  (first, second) = open_two_tabs()
+  first.click(Monument.head.title)
+  second.click(Monument.cat.title)
+  for tab in [second, first] { call_off(tab) }
+  expect inscription(second).starts_with("Plate I. The Cat")
+  expect inscription(first).starts_with("Plate II. The Great")
+  second.click("Pin")
+  expect listed_after_reload(first) == ["Plate II", "Plate I"]
+  expect first.texts(css(".entry:has(.pinned) strong")) == [Monument.cat.title]
+
+  // The second tab is still showing the plate that the first removes.
+  first.click(entry("Plate I"))
+  first.click("Remove")
+  first.click("Remove it")
+  expect becomes_true(1s, () => second.is_visible("Pin"))
+  second.click("Pin")
+  expect second.texts(role(:alert)) == ["This plate is no longer in the album."]
+  expect inscription(second).starts_with("Plate I. The Cat")
+  expect listed_after_reload(second) == ["Plate II"]
+}
+
+test "towers that fall in two tabs at the same instant are both kept" {
+  set_time_limit(5m)
+  (first, second) = open_two_tabs()
+  for tab in [first, second] { tab.click(Monument.head.title) }
+  for tab in [first, second] { tab.point_at(css("#scene"), 900.0, 500.0) }
+  expect becomes_true(60s, () => [first, second].all(tab => tab.count(css("#plate")) == 1))
+  expect [first, second].map(tab => Text(inscription(tab).cut('.').0)).sorted()
+    == ["Plate I", "Plate II"]
+  expect listed_after_reload(first) == ["Plate II", "Plate I"]
+}
