@@ -37,6 +37,19 @@ header {
 
 header > button {
   grid-area: exit;
+  border: 1px solid var(--ink);
+}
+
+header :global([role="tablist"]) {
+  gap: 0;
+  box-shadow: none;
+}
+
+header :global([role="tab"]) {
+  padding-inline: 0.75rem;
+  font-size: 1.15rem;
+  font-variant: small-caps;
+  font-weight: 400;
 }
 
 header > p {

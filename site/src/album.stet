@@ -1,22 +1,20 @@
 // The book of plates.
 import widgets/dialog
+import widgets/tabs
+import ./bestiary { Bestiary }
 import ./contents { Contents }
 import ./plate { PlatePage }
 import ./rules/legend { Plate }
 import ./session
 
-fn ask_to_remove(plate: Plate) {
-  is_sure = await dialog.confirm(
-    "Remove {plate.heading()} from the album?",
-    detail: "It can’t be put back. Your best times and species will stay as they are.",
-    accept: "Remove it",
-    decline: "Leave it in",
-    is_destructive: true,
-  )
-  if is_sure { session.remove_plate(plate.number) }
+table Part | title: Str {
+  plates   | "Plates"
+  species  | "Species"
 }
 
 pub view AlbumPage() {
+  var part = Part.plates
+
   // The number of the plate that's open, or that last was.
   var bookmark: Int? = none
   var is_open = false
@@ -29,8 +27,15 @@ pub view AlbumPage() {
   }
 
   fn turn_to(number: Int) {
+    @part = :plates
     @bookmark = number
     @is_open = true
+  }
+
+  // Without a bookmark, the list leaves the focus on the tabs.
+  fn show_part(chosen: Part) {
+    @part = chosen
+    @bookmark = none
   }
 
   if @open_leaf is some(leaf) {
@@ -40,12 +45,28 @@ pub view AlbumPage() {
       <div class="book">
         <header>
           <h1><small>"The Natural History of the Tourist "</small>"Album"</h1>
+          <tabs.Tabs
+            id="parts"
+            aria-label="Parts of the album"
+            items={Part.all}
+            selected={@part}
+            on.select={show_part(value)}
+          >
+            view label(tab) { {tab.title} }
+          </tabs.Tabs>
           <button on.click={session.show_title()}>"All tours"</button>
           if session.unsaved.has(:removal) {
             <p role="alert">"A plate’s removal couldn’t be saved in your browser."</p>
           }
         </header>
-        <div class="pages"><Contents bookmark={@bookmark} on.choose={turn_to(value)}/></div>
+        <div class="pages" key={@part}>
+          <tabs.Panel id="parts">
+            match @part {
+              :plates => <Contents bookmark={@bookmark} on.choose={turn_to(value)}/>
+              :species => <Bestiary on.choose={turn_to(value)}/>
+            }
+          </tabs.Panel>
+        </div>
       </div>
     </section>
   }
@@ -64,6 +85,20 @@ view BoundPlate(plate: Plate, on.turn: Int, on.close) {
     if session.album.older_than(number) is none { Window.focus("newer") }
   }
 
+  action ask_to_remove() {
+    skip if running
+
+    number = plate.number
+    is_sure = await dialog.confirm(
+      "Remove {plate.heading()} from the album?",
+      detail: "It can’t be put back. Your best times and species will stay as they are.",
+      accept: "Remove it",
+      decline: "Leave it in",
+      is_destructive: true,
+    )
+    if is_sure { session.remove_plate(number) }
+  }
+
   <PlatePage plate={plate}>
     view onward() {
       <div class="pair">
@@ -72,7 +107,7 @@ view BoundPlate(plate: Plate, on.turn: Int, on.close) {
       </div>
     }
     view away() {
-      <button on.click={await ask_to_remove(plate)}>"Remove"</button>
+      <button on.click={ask_to_remove()}>"Remove"</button>
       <button class="primary" autofocus on.click={on.close()}>"Back to the album"</button>
     }
   </PlatePage>

@@ -211,3 +211,41 @@ test "a thirteenth pin is refused until one is unpinned, and that one is the nex
   expect listed(tab).size == 24 and not listed(tab).has("Plate V")
   expect tab.texts(css(".entry:has(.pinned) .heading"))[..2] == ["Plate XIII", "Plate XII"]
 }
+
+fn tab_to(tab: BrowserTab, target: Str) {
+  for _ in 0..12 {
+    if tab.is_focused(target) { return }
+    tab.press("tab")
+  }
+
+  panic("Tab doesn't reach {target}")
+}
+
+test "the keys alone reach every part of the album" {
+  set_time_limit(3m)
+  tab = open_with(journal_of(3))
+  tab_to(tab, "Album")
+  tab.press("enter")
+  tab_to(tab, "Plates")
+  tab.press("right")
+  tab_to(tab, "Plate I")
+  tab.press("space")
+  expect is_open_at(tab, "Plate I") and tab.is_focused("Back to the album")
+  tab.press("shift+tab")
+  tab.press("enter")
+  tab.press("escape")
+  expect is_open_at(tab, "Plate I") and tab.is_focused("Remove")
+  tab.press("shift+tab")
+  tab.press("space")
+  expect tab.is_focused("Unpin")
+  for button in ["Remove", "Remove it"] {
+    tab_to(tab, button)
+    tab.press("enter")
+  }
+
+  expect listed(tab) == ["Plate III", "Plate II"]
+  expect text_of(tab, ".entry:focus .heading") == "Plate II"
+  tab_to(tab, "All tours")
+  tab.press("enter")
+  expect tab.is_visible("Choose a tour")
+}

@@ -1,6 +1,6 @@
 import widgets/dialog
 import ./album { AlbumPage }
-import ./art/engraving { draw_plate, draw_vignette }
+import ./art/engraving { draw_plate, draw_species, draw_vignette }
 import ./art/scene { draw_scene }
 import ./art/yellow { gild }
 import ./caption { Caption }
@@ -11,7 +11,7 @@ import ./square { Square }
 import ./title { Title }
 
 // No other picture on the page has any yellow.
-claim never uses gild except [draw_scene, draw_plate, draw_vignette]
+claim never uses gild except [draw_scene, draw_plate, draw_vignette, draw_species]
 
 // No plate is removed without a yes.
 claim before session.remove_plate(_) { dialog.confirm returned true }

@@ -2,7 +2,8 @@
 import ../rules/figure { Figure }
 import ../rules/legend { Plate, habit_of, mark_of }
 import ../rules/point { Point }
-import ../rules/sight { Sights }
+import ../rules/sight { Leader, Sights }
+import ../rules/species { Species }
 import ../rules/tower { Pose }
 import ./backdrop { draw_backdrop }
 import ./camera { Camera }
@@ -136,18 +137,51 @@ fn draw_studies(pen: Pen, specimens: [Figure], area: Area) {
   }
 }
 
-// A tourist stands by itself, still gazing at a miniature of whatever it was following.
-fn draw_study(pen: Pen, number: Int, specimen: Figure) {
-  species = specimen.pose.species
-  feet = Point(-16.0 * specimen.facing(), -34.0)
-  miniature = Point(78.0 * specimen.facing(), 82.0)
-  figure = Figure(Pose { species, feet }, :standing, Sights { umbrella: miniature })
-  pen.placed(feet, () => draw_turf(pen))
-  pen.dashes(segment(figure.pose.eye(), miniature), 0.1, 5.0, 1.6, :black)
+// A tourist as it stands in a study, gazing at the spot where the miniature goes.
+fn sitter(species: Species, facing: F64) -> Figure {
+  (feet, miniature) = (Point(-16.0 * facing, -34.0), Point(78.0 * facing, 82.0))
+  Figure(Pose { species, feet }, :standing, Sights { umbrella: miniature })
+}
+
+fn draw_sitter(pen: Pen, figure: Figure) {
   draw_body(pen, figure)
   draw_pointing_arm(pen, figure)
   draw_face(pen, figure)
-  pen.placed(miniature, size: 0.55, () => draw_likeness(pen, specimen.leader))
+}
+
+fn draw_following(pen: Pen, figure: Figure, leader: Leader) {
+  miniature = figure.leader.position
+  pen.placed(figure.pose.feet, () => draw_turf(pen))
+  pen.dashes(segment(figure.pose.eye(), miniature), 0.1, 5.0, 1.6, :black)
+  draw_sitter(pen, figure)
+  pen.placed(miniature, size: 0.55, () => draw_likeness(pen, leader))
+}
+
+// The size of a species' picture in the album, and where a study's origin is in it.
+pub const species_card = Point(220.0, 170.0)
+const card_origin = Point(112.0, 48.0)
+
+pub fn draw_species(pen: Pen, species: Species) {
+  claim never uses Paper.gild except [draw_likeness]
+
+  figure = sitter(species, 1.0)
+  pen.placed(card_origin, () => draw_following(pen, figure, figure.leader))
+}
+
+pub fn draw_silhouette(species: Species) {
+  claim never uses Paper.gild
+
+  (pen, figure) = (Pen { only_ink: :slate }, sitter(species, 1.0))
+  pen.placed(card_origin, () => {
+    pen.placed(figure.pose.feet, () => draw_turf(pen))
+    draw_sitter(pen, figure)
+  })
+}
+
+// A tourist stands by itself, still gazing at a miniature of whatever it was following.
+fn draw_study(pen: Pen, number: Int, specimen: Figure) {
+  species = specimen.pose.species
+  draw_following(pen, sitter(species, specimen.facing()), specimen.leader)
   if mark_of(specimen.role) is some(mark) {
     pen.write(mark, Point(66.0 * specimen.facing(), -4.0), 21.0, face: :italic, room: 84.0)
   }

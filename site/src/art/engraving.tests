@@ -2,7 +2,6 @@
 import ../rules/lure { Lure, Route, Thing }
 import ../rules/monument { Monument }
 import ../rules/samples { erratic_tours }
-import ../rules/species { Species }
 import ../rules/tour { Tour }
 import ./ink { Ink }
 import ./things { draw_lure }
@@ -152,4 +151,30 @@ test "each distraction looks the same in a study as it did in the square" {
   specimen = Figure(Pose { species: each(Species.all), feet: Point {} }, :queueing, sights)
   expect specimen.leader.thing == thing
   expect_true_study(7, specimen, traced(pen => draw_study(pen, 7, specimen)))
+}
+
+fn is_on_card(mark: Mark) -> Bool {
+  card = Area { left: 2.0, bottom: 2.0, width: species_card.x - 4.0, height: species_card.y - 4.0 }
+  is_inside(mark, card) or not mark.stencils.is_empty()
+}
+
+test "a species' study in the album has its own face, following the umbrella" {
+  species = each(Species.all)
+  marks = traced(pen => draw_species(pen, species))
+  sightline = marks.first_where(mark => mark.form is :line(_, [_, _])) else panic("no sightline")
+  [[eye, miniature]] = sightline.contours else panic("a sightline is a straight line")
+  expect paints_of(hinged_at(marks, eye)) == face_paints(species)
+  likeness = hinged_at(marks, miniature)
+  expect thing_drawn(likeness) == Thing.umbrella
+  expect marks.all(mark => is_on_card(mark) and (mark.paint != :yellow or likeness.has(mark)))
+}
+
+test "each silhouette has a shape of its own, in one ink and with no words" {
+  silhouettes = Species.all.map(species => traced(_ => draw_silhouette(species)))
+  for i, marks in silhouettes {
+    expect marks.all(
+      mark => mark.paint == :ink(:slate) and mark.text() is none and is_on_card(mark)
+    )
+    expect not silhouettes[..i].has(marks)
+  }
 }

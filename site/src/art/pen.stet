@@ -3,16 +3,16 @@ import ../rules/point { Point }
 import ./ink { Ink }
 import ./paper { Face, Finish, Paper }
 
-// Its finish is for shapes and limbs. Lines are always flat.
-pub data Pen { finish: Finish = :flat }
+// Its finish is for shapes and limbs. Lines are always flat. With `only_ink`, it draws silhouettes.
+pub data Pen { finish: Finish = :flat, only_ink: Ink? = none }
 
 // The pen for the tourists on a plate.
 pub const burin = Pen { finish: :engraved }
 
-pub fn Pen.fill(self, path: Str, ink: Ink) { Paper.fill(path, ink, @finish) }
+pub fn Pen.fill(self, path: Str, ink: Ink) { Paper.fill(path, @only_ink else ink, @finish) }
 
 pub fn Pen.line(self, path: Str, width: F64 = 1.2, ink: Ink = :black) {
-  Paper.stroke(path, width, ink, :flat)
+  Paper.stroke(path, width, @only_ink else ink, :flat)
 }
 
 pub fn Pen.dashes(self, path: Str, dash: F64, gap: F64, width: F64, ink: Ink) {
@@ -30,7 +30,7 @@ pub fn Pen.shape(self, path: Str, ink: Ink, outline: F64 = 1.2) {
 // A thick line with a black outline, such as an arm.
 pub fn Pen.limb(self, path: Str, width: F64, ink: Ink) {
   @line(path, width: width + 2.4)
-  Paper.stroke(path, width, ink, @finish)
+  Paper.stroke(path, width, @only_ink else ink, @finish)
 }
 
 // Writes a line of text that's centered on `point`, and narrowed if it's wider than `room`.

@@ -2,6 +2,7 @@
 import json { Json }
 import ./legend { Plate }
 import ./monument { Monument }
+import ./species { Species }
 
 const most_plates = 24
 const most_pins = 12
@@ -47,6 +48,21 @@ pub fn Album.newer_than(self, number: Int) -> Int? {
 
 pub fn Album.older_than(self, number: Int) -> Int? {
   @leaves.first_where(leaf => leaf.plate.number < number)?.plate.number
+}
+
+// The newest plate on which a species stands in the tower. Climbing or waiting doesn't count.
+pub fn Album.newest_showing(self, species: Species) -> Plate? {
+  claim if result is some(plate) {
+    (any leaf in @leaves { identical(leaf.plate, plate) })
+      and any floor in plate.tour.tower.floors { floor.species == species }
+  }
+
+  claim every leaf in @leaves {
+    is_standing = any floor in leaf.plate.tour.tower.floors { floor.species == species }
+    not is_standing or (result is some(plate) and leaf.plate.number <= plate.number)
+  }
+
+  @leaves.first_where(leaf => leaf.plate.tour.tower.floors.any(it => it.species == species))?.plate
 }
 
 pub fn Album.is_numbered_up_to(self, number: Int) -> Bool {

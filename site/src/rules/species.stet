@@ -24,6 +24,16 @@ pub table Species | title: Str                | latin: Str              | weight
 
 pub Species is Json
 
+// Ties are in alphabetical order.
+pub fn heaviest_first() -> List<Species> {
+  Species.all.sorted_by(species => (-species.weight, species.title))
+}
+
+expect heaviest_first() == [
+  :luncher, :grumbler, :dowager, :packer, :basker, :explainer, :rambler, :snapper, :mapper, :dozer,
+  :magpie, :dauber, :aunt, :straggler, :gawper, :fidget,
+]
+
 // A party with no species twice, in the order in which it climbs. The heaviest go underneath.
 pub fn party_of(size: Size, edit rng: random.Rng) -> List<Species> {
   rng.sample(Species.all, size).sorted_by(species => -species.weight)

@@ -1,0 +1,49 @@
+// The album's list of species.
+import browser
+import ./art/engraving { draw_silhouette, draw_species, species_card }
+import ./art/paper { Paper }
+import ./art/pen { burin }
+import ./easel { blank_print }
+import ./rules/legend { habit_of }
+import ./rules/species { Species, heaviest_first }
+import ./session
+
+fn engrave(canvas: HTMLCanvasElement, species: Species) {
+  paper = blank_print(canvas, species_card) else return
+  with Paper = paper.with_tones() { draw_species(burin, species) }
+}
+
+fn black_in(canvas: HTMLCanvasElement, species: Species) {
+  paper = blank_print(canvas, species_card) else return
+  with Paper = paper { draw_silhouette(species) }
+}
+
+pub view Bestiary(on.choose: Int) {
+  <ol class="species">
+    for i, species in heaviest_first() key i {
+      <li>
+        if session.notes.described.has(species) {
+          <Study species={species} on.choose={on.choose(value)}/>
+        } else {
+          <canvas aria-hidden="true" on.mount={black_in(element, species)}></canvas>
+          <em>"Not yet described"</em>
+        }
+      </li>
+    }
+  </ol>
+}
+
+view Study(species: Species, on.choose: Int) {
+  <canvas
+    role="img"
+    aria-label="{species.title}, following the umbrella"
+    on.mount={engrave(element, species)}
+  ></canvas>
+  <h2>{species.title}</h2>
+  <em lang="la">{species.latin}</em>
+  <p class="habit">{habit_of(species)}</p>
+  <p>"{species.weight} stone"</p>
+  if session.album.newest_showing(species) is some(plate) {
+    <button on.click={on.choose(plate.number)}>{plate.heading()}</button>
+  }
+}
