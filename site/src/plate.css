@@ -69,28 +69,51 @@ nav {
   text-align: center;
 }
 
+/* In a low window, the pin shares its row with the next button. */
+@media (max-height: 420px) {
+  nav > :global(*) {
+    grid-column: span 2;
+  }
+
+  nav > .pin,
+  nav > .pin + :global(*) {
+    grid-column: auto;
+  }
+}
+
+/* The choices go below the plate, which scrolls past its zoom buttons if it's too tall. */
 @media (orientation: portrait) {
   .folio {
-    display: block;
+    display: grid;
+    grid-template: minmax(0, 1fr) auto / minmax(0, 1fr);
+    align-items: stretch;
+    gap: 0;
     padding: 0;
+  }
+
+  .print {
+    container-type: size;
     overflow-y: auto;
   }
 
   .print :global(.zoomable) {
-    grid-template-columns: minmax(0, 1fr);
+    justify-content: center;
+    gap: 0.25rem;
+    padding: 0 0.25rem;
   }
 
   .print :global(.zoomable-buttons) {
-    flex-direction: row;
-    justify-self: center;
+    position: sticky;
+    inset: auto auto 0;
   }
 
   .margin {
-    position: sticky;
-    bottom: 0;
     display: block;
-    padding: 0.6rem 0;
-    background: inherit;
+    padding: 0.5rem 0;
+  }
+
+  .notices p {
+    padding: 0 0.5rem;
   }
 
   nav {
@@ -99,20 +122,15 @@ nav {
     justify-content: center;
   }
 
-  /* A notice mustn't float over the plate, so the portrait sheet shrinks to make room for it. */
-  .has-notice {
-    display: grid;
-    grid-template: minmax(0, 1fr) auto / minmax(0, 1fr);
-    align-items: stretch;
-    gap: 0;
-  }
-
-  .has-notice .print {
-    container-type: size;
-  }
-
+  /* The portrait sheet shrinks to make room for a notice, so that none of it is cut off. */
   .has-notice .print :global(.zoomable) {
-    max-width: calc((100cqh - 3rem) * 860 / 1860);
-    margin-inline: auto;
+    grid-template-columns: minmax(0, calc(100cqh * 860 / 1860)) auto;
+  }
+}
+
+/* A window this slender has nearly enough room for the whole sheet, so there it always fits. */
+@media (max-aspect-ratio: 1/2) {
+  .print :global(.zoomable) {
+    grid-template-columns: minmax(0, calc(100cqh * 860 / 1860)) auto;
   }
 }

@@ -85,17 +85,50 @@ test "the zoom buttons are clear of the plate and the choices, in a window of an
     for name in ["Zoom in", "Zoom out", "Show all"] {
       button = tab.bounding_box(name)
       expect not tab.bounding_box(css("#plate")).overlaps(button)
-
-      // A tall window scrolls, and its choices float over whatever is passing.
-      if width > height {
-        expect not tab.bounding_box(css("nav")).overlaps(button)
-        expect 0.0 <= button.y <= F64(height) - button.height
-      }
+      expect not tab.bounding_box(css("nav")).overlaps(button)
+      expect 0.0 <= button.y <= F64(height) - button.height
     }
   }
 
+  whole = tab.bounding_box(css("#plate")).width
   tab.click("Zoom in")
-  expect becomes_true(2s, () => tab.bounding_box(css("#plate")).width > 600.0)
+  expect becomes_true(2s, () => tab.bounding_box(css("#plate")).width > 1.99 * whole)
+}
+
+fn expect_all_in_view(tab: BrowserTab, buttons: Int, width: F64, height: F64) {
+  expect tab.count(css("button")) == buttons
+  boxes = tab.bounding_boxes(css("#plate, button, [role=alert]"))
+  for i, box in boxes {
+    expect 0.0 <= box.x <= width - box.width and 0.0 <= box.y <= height - box.height
+    expect not boxes[..i].any(other => other.overlaps(box))
+  }
+}
+
+// A quick second tap in the same place would be taken for a slip, and ignored.
+fn tap_each(tab: BrowserTab, targets: [Str]) {
+  for target in targets {
+    tab.tap(target)
+    wait(600ms)
+  }
+}
+
+test "on a phone, the whole plate and all of its buttons are in view, with or without notices" {
+  set_time_limit(3m)
+  (width, height) = each((390, 800), (568, 320))
+  tab = open_blank_tab()
+  tab.add_touch_screen()
+  tab.resize(width, height)
+  tab.set_frame_rate(4)
+  tab.visit("/")
+  for is_full in [false, true] {
+    tab.set_storage_full(is_full)
+    tap_each(tab, ["Minerva Awaiting the Omnibus", "Pause", "Call off the tour", "Pin"])
+    expect tab.count(role(:alert)) == if is_full { 2 } else { 0 }
+    expect_all_in_view(tab, 7, F64(width), F64(height))
+    tap_each(tab, ["All tours", "Album", css("li:first-child .entry")])
+    expect_all_in_view(tab, 9, F64(width), F64(height))
+    tap_each(tab, ["Back to the album", "All tours"])
+  }
 }
 
 test "a tower that's led too far falls, can't be paused in the air, and can be tried again" {
@@ -124,6 +157,8 @@ test "a good guide gets the Lesser Straggler its look, and goes on to the Cat" {
   expect names.size == 8 and not names.any(name => name.contains("("))
   expect names[0].starts_with("Scarlet Basker, following")
   expect names[7] == "Lesser Straggler, following the umbrella"
+  tab.resize(390, 800)
+  expect_all_in_view(tab, 8, 390.0, 800.0)
   tab.click("Next monument")
   expect text_of(tab, "#aloft") == "2 of 10 aloft"
   tab.reload()
@@ -142,6 +177,8 @@ test "a win is remembered even if the player leaves before its plate appears" {
   expect text_of(tab, "#commentary") == "Eye to eye at last!"
   tab.reload()
   expect tab.texts(css(".ticket small"))[0] == "8 tourists, 4 distractions. Seen in 1:11"
+  tab.click("Album")
+  expect text_of(tab, ".entry").ends_with("looked it in the eye after 71 seconds. Record")
 }
 
 test "plates are numbered on after a reload, and their species are counted" {
