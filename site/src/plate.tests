@@ -57,13 +57,18 @@ test "all twelve numbers are engraved where they were laid out, on either sheet"
   (width, height, sheet) = each((1366, 768, landscape), (390, 800, portrait))
   tab = call_off_minerva(width, height, 0s)
   area = sheet.view
-  layout = Layout(Plate { number: 1, tour: Tour(:minerva, 3) }, area.width, area.height)
+  layout = Layout(
+    Plate { number: 1, tour: Tour(:minerva, 3) },
+    area.width,
+    area.height,
+    sheet.label_radius,
+  )
   corner = Point(area.left, sheet.height - area.bottom - area.height)
   scale = tab.bounding_box(css("#plate")).width / sheet.width
   expect layout.labels.size == 12
   for label in layout.labels {
     // Its disc is blank just above the digits, and just below them.
-    for rise in [-12.0, 12.0] {
+    for rise in [-0.7 * label.radius, 0.7 * label.radius] {
       pixel = (corner + layout.camera.to_picture(label.spot + Point(0.0, rise))) * scale
       expect tab.color_at(css("#plate"), pixel.x, pixel.y) == white
     }
@@ -129,6 +134,15 @@ test "on a phone, the whole plate and all of its buttons are in view, with or wi
     expect_all_in_view(tab, 9, F64(width), F64(height))
     tap_each(tab, ["Back to the album", "All tours"])
   }
+}
+
+test "on a phone, Minerva's numbers are in discs that are at least 10 pixels across" {
+  set_time_limit(120s)
+  tab = call_off_minerva(390, 800, 0s)
+  (plate, area) = (Plate { number: 1, tour: Tour(:minerva, 3) }, portrait.view)
+  layout = Layout(plate, area.width, area.height, portrait.label_radius)
+  scale = layout.camera.scale * tab.bounding_box(css("#plate")).width / portrait.width
+  expect layout.labels.all(label => 2.0 * label.radius * scale >= 10.0)
 }
 
 test "a tower that's led too far falls, can't be paused in the air, and can be tried again" {

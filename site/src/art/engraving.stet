@@ -7,7 +7,7 @@ import ../rules/species { Species }
 import ../rules/tower { Pose }
 import ./backdrop { draw_backdrop }
 import ./camera { Camera }
-import ./labels { Label, label_radius }
+import ./labels { Label }
 import ./layout { Layout }
 import ./outline { outline_of }
 import ./paper { Paper }
@@ -23,20 +23,30 @@ fn Area.grown(self, by: F64) -> Text {
 }
 
 // The origin of a sheet is at its bottom left.
-pub data Sheet { width: F64, height: F64, view: Area, title_line: F64, studies: Area }
+pub data Sheet {
+  width: F64,
+  height: F64,
+  view: Area,
+  label_radius: F64,
+  title_line: F64,
+  studies: Area,
+}
 
 pub const landscape = Sheet {
   width: 1600.0,
   height: 1060.0,
   view: Area { left: 70.0, bottom: 176.0, width: 720.0, height: 770.0 },
+  label_radius: 17.0,
   title_line: 118.0,
   studies: Area { left: 812.0, bottom: 166.0, width: 732.0, height: 790.0 },
 }
 
+// It's mostly seen on a phone, so its numbers are larger.
 pub const portrait = Sheet {
   width: 860.0,
   height: 1860.0,
   view: Area { left: 70.0, bottom: 976.0, width: 720.0, height: 770.0 },
+  label_radius: 23.0,
   title_line: 918.0,
   studies: Area { left: 64.0, bottom: 68.0, width: 732.0, height: 790.0 },
 }
@@ -51,7 +61,7 @@ pub fn draw_plate(pen: Pen, plate: Plate, sheet: Sheet) {
   pen.fill(paper.grown(0.0), :paper)
   draw_frame(pen, paper, -32.0)
   draw_lettering(pen, plate, sheet)
-  draw_view(pen, plate, sheet.view)
+  draw_view(pen, plate, sheet)
   draw_studies(burin, plate.specimens(), sheet.studies)
 }
 
@@ -82,9 +92,9 @@ fn draw_lettering(pen: Pen, plate: Plate, sheet: Sheet) {
   pen.write(credit, Point(222.0, 44.0), 15.0, face: :italic, room: 340.0)
 }
 
-fn draw_view(pen: Pen, plate: Plate, area: Area) {
-  tour = plate.tour
-  Layout { figures, labels, camera } = Layout(plate, area.width, area.height)
+fn draw_view(pen: Pen, plate: Plate, sheet: Sheet) {
+  (tour, area) = (plate.tour, sheet.view)
+  Layout { figures, labels, camera } = Layout(plate, area.width, area.height, sheet.label_radius)
   origin = Point(area.left + area.width / 2.0, area.bottom + area.height - camera.ground)
   pen.inside(area.grown(0.0), () => {
     pen.placed(origin, size: camera.scale, () => draw_backdrop(pen, tour.monument, camera))
@@ -118,8 +128,9 @@ fn draw_number(pen: Pen, number: Int, label: Label) {
   pointer = segment(label.spot, label.tip)
   pen.line(pointer, width: 5.0, ink: :white)
   pen.line(pointer, width: 2.2)
-  pen.shape(circle(label.spot.x, label.spot.y, label_radius), :white)
-  pen.write("{number}", label.spot - Point(0.0, 8.0), 24.0)
+  pen.shape(circle(label.spot.x, label.spot.y, label.radius), :white)
+  size = 24.0 * (label.radius / 17.0)
+  pen.write("{number}", label.spot - Point(0.0, size / 3.0), size)
 }
 
 fn draw_studies(pen: Pen, specimens: [Figure], area: Area) {

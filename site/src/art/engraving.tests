@@ -54,7 +54,7 @@ fn expect_true_numbers(plate: Plate, sheet: Sheet, marks: [Mark]) {
   (area, tour) = (sheet.view, plate.tour)
   party = tour.tower.floors.map(floor => floor.species) + tour.queue
   expect marks.count(mark => mark.text()?.to_int() is not none) == party.size
-  Layout { figures, camera, .. } = Layout(plate, area.width, area.height)
+  Layout { figures, camera, .. } = Layout(plate, area.width, area.height, sheet.label_radius)
   origin = Point(area.left + area.width / 2.0, area.bottom + area.height - camera.ground)
   for i, species in party {
     digits = find_words(marks, "{i + 1}")

@@ -5,8 +5,6 @@ import ../rules/point { Point }
 import ../rules/sight { Sights }
 import ./outline { Disc, coat_of, face_of, outline_of, outline_of_thing, outline_of_things }
 
-pub const label_radius = 17.0
-
 // Two numbers that touched might be read as one.
 const gap = 8.0
 
@@ -17,13 +15,13 @@ const directions = 36
 const misleading = 60.0
 const untidy = 4.0
 
-// A number is written at `spot`, and has a pointer that ends at `tip`, on its tourist.
-pub data Label { spot: Point, tip: Point }
+// A number is written in a disc at `spot`, and has a pointer that ends at `tip`, on its tourist.
+pub data Label { spot: Point, radius: F64, tip: Point }
 
-pub fn Label.disc(self) -> Disc { Disc(@spot, label_radius) }
+pub fn Label.disc(self) -> Disc { Disc(@spot, @radius) }
 
 // Each number in turn takes the plainest place that's still clear.
-pub fn labels_for(figures: [Figure], sights: Sights) -> List<Label> {
+pub fn labels_for(figures: [Figure], sights: Sights, radius: F64) -> List<Label> {
   claim result.size == figures.size
 
   // No number covers a tourist or a thing, or comes close to another number.
@@ -50,7 +48,7 @@ pub fn labels_for(figures: [Figure], sights: Sights) -> List<Label> {
     }
 
     others = figures[..i] + figures[i + 1..]
-    places = clear_places(parts_in_view(figure, sights), taken)
+    places = clear_places(parts_in_view(figure, sights), taken, radius)
     plainest = places.min_by(place => place.doubt(figure, others, things, labels))
       else panic("there's a place in every direction")
     taken.push(plainest.disc().grown(gap))
@@ -68,7 +66,7 @@ fn parts_in_view(figure: Figure, sights: Sights) -> List<Disc> {
 }
 
 // The nearest clear place in each direction from each part.
-fn clear_places(parts: [Disc], taken: [Disc]) -> List<Label> {
+fn clear_places(parts: [Disc], taken: [Disc], radius: F64) -> List<Label> {
   claim every place in result { not taken.any(disc => place.disc().overlaps(disc)) }
 
   var places = List<Label>()
@@ -76,7 +74,7 @@ fn clear_places(parts: [Disc], taken: [Disc]) -> List<Label> {
     for turn in 0..directions {
       outward = Point(0.0, 1.0).tipped(tau * F64(turn) / F64(directions))
       tip = part.center + outward * part.radius
-      var place = Label { spot: tip + outward * 60.0, tip }
+      var place = Label { spot: tip + outward * 60.0, radius, tip }
       while taken.any(disc => place.disc().overlaps(disc)) { place.spot += outward * 6.0 }
       places.push(place)
     }

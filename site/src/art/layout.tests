@@ -3,7 +3,7 @@ import ../rules/point { Point }
 import ../rules/samples { erratic_tours, left_alone }
 import ../rules/ticks { ticks_per_second }
 import ../rules/tour { Tour }
-import ./engraving { landscape, portrait }
+import ./engraving { Sheet, landscape, portrait }
 import ./paper { Paper }
 import ./scene { draw_scene }
 import ./things { draw_lure, draw_umbrella }
@@ -11,21 +11,20 @@ import ./tracing { Paint, Tracing, paint_at, traced }
 
 with Paper = Tracing()
 
-// So one layout stands for both sheets.
-expect landscape.view.width == portrait.view.width and landscape.view.height == portrait.view.height
-
-fn layout_of(tour: Tour) -> Layout {
-  Layout(Plate { number: 1, tour }, landscape.view.width, landscape.view.height)
+fn layout_of(tour: Tour, sheet: Sheet) -> Layout {
+  Layout(Plate { number: 1, tour }, sheet.view.width, sheet.view.height, sheet.label_radius)
 }
 
+fn either_sheet() -> Sheet { each(landscape, portrait) }
+
 test "the back of Minerva's queue is in the picture, with what it carries" {
-  layout = layout_of(left_alone(:minerva, 0))
+  layout = layout_of(left_alone(:minerva, 0), either_sheet())
   spare_hand = layout.figures[11].pose.above_feet(54.0) - Point(32.0, 0.0)
   expect layout.camera.to_picture(spare_hand).x > 0.0
 }
 
 test "no number lies on the Bearded Explainer as he climbs Minerva's tower" {
-  layout = layout_of(left_alone(:minerva, 8 * ticks_per_second))
+  layout = layout_of(left_alone(:minerva, 8 * ticks_per_second), either_sheet())
   explainer = layout.figures[3].pose
   expect explainer.species == :explainer
 
@@ -37,14 +36,14 @@ test "no number lies on the Bearded Explainer as he climbs Minerva's tower" {
 }
 
 test "a climber who is just behind the tower has a face for its number to point at" {
-  layout = layout_of(left_alone(:head, ticks_per_second))
+  layout = layout_of(left_alone(:head, ticks_per_second), either_sheet())
   expect layout.figures[2].pose.eye().distance_to(layout.figures[0].pose.eye()) > 36.0
 }
 
 test "a number doesn't point at the umbrella that's held in front of its tourist" {
   var tour = Tour(:head, 3)
   for _ in 0..60 { tour.advance(Point(0.0, 225.0)) }
-  layout = layout_of(tour)
+  layout = layout_of(tour, either_sheet())
   marks = traced(pen => draw_scene(pen, tour, layout.figures, :plate))
   expect paint_at(marks, layout.labels[1].tip) != Paint.yellow
 }
@@ -104,8 +103,9 @@ fn expect_plain_owners(layout: Layout) {
 }
 
 fn expect_clear_pictures(tours: [Tour]) {
+  sheet = either_sheet()
   for tour in tours {
-    layout = layout_of(tour)
+    layout = layout_of(tour, sheet)
     expect layout.figures.size == layout.labels.size == tour.monument.party_size
     expect_all_in_picture(layout)
     expect_nothing_covered(layout, tour)
@@ -120,7 +120,7 @@ test "however a tour ends, its picture is clear" (monument: Monument, seed: u16)
 
 fn expect_no_thing_in_front(monument: Monument, seed: u16) {
   tour = erratic_tours(monument, seed).last() else panic("a tour has an instant")
-  Layout { figures, labels, .. } = layout_of(tour)
+  Layout { figures, labels, .. } = layout_of(tour, either_sheet())
   marks = traced(pen => draw_scene(pen, tour, figures, :plate))
   things = traced(pen => {
     for lure in tour.sights.lures { draw_lure(pen, lure) }
