@@ -1,6 +1,6 @@
 import json
 import test_tabs { BrowserTab, TestColor, becomes_true, css, open_blank_tab, open_tab, wait }
-import ./art/engraving { Sheet, draw_plate, draw_vignette }
+import ./art/engraving { Sheet, draw_plate, draw_species, draw_vignette }
 import ./art/paper { Paper }
 import ./art/pen { Pen }
 import ./art/scene { draw_scene }
@@ -9,6 +9,7 @@ import ./rules/figure { all_figures }
 import ./rules/journal { Journal }
 import ./rules/legend { Plate }
 import ./rules/monument { Monument }
+import ./rules/species { Species }
 import ./rules/tour { Tour }
 import ./rules/veteran { Veteran }
 
@@ -91,6 +92,12 @@ pub fn tracing_of_plate(plate: Plate, sheet: Sheet) -> List<Mark> {
 pub fn tracing_of_vignette(plate: Plate) -> List<Mark> {
   var tracing = Tracing()
   with Paper = edit tracing { draw_vignette(Pen {}, plate) }
+  tracing.take_marks()
+}
+
+pub fn tracing_of_species(species: Species) -> List<Mark> {
+  var tracing = Tracing()
+  with Paper = edit tracing { draw_species(Pen {}, species) }
   tracing.take_marks()
 }
 

@@ -1,14 +1,21 @@
-// These read every pixel that the window shows, whoever painted it. test/screens.sh runs them.
+// These read every pixel that the window shows, whoever painted it. Scripts in test/ run them.
+import json
 import test_tabs { BrowserTab, browser_only, css, open_blank_tab, wait }
 import ./art/camera { Camera }
-import ./art/engraving { Sheet, landscape, portrait }
+import ./art/engraving { landscape, portrait, species_card, vignette }
 import ./art/tracing { Mark }
 import ./darkroom { Darkroom }
-import ./helpers { text_of, tracing_of_plate, tracing_of_scene }
+import ./helpers {
+  text_of, tracing_of_plate, tracing_of_scene, tracing_of_species, tracing_of_vignette,
+}
 import ./picture { Picture }
+import ./rules/journal { Journal }
 import ./rules/legend { Plate }
 import ./rules/monument { Monument }
 import ./rules/point { Point }
+import ./rules/samples { left_alone, won_in }
+import ./rules/species { heaviest_first }
+import ./rules/ticks { ticks_per_second }
 import ./rules/tour { Tour }
 import ./rules/veteran { Veteran, showpiece }
 
@@ -25,34 +32,42 @@ table Device  | width: Int | height: Int | is_dark: Bool {
 // Where a drawing's origin is in the window, how large it's drawn, and its patches of yellow.
 data Shown { origin: Point, scale: F64, gilded: List<Mark> }
 
-fn shown_square(tab: BrowserTab, tour: Tour) -> Shown {
+fn shown_square(tab: BrowserTab, tour: Tour) -> List<Shown> {
   canvas = tab.bounding_box(css("#scene"))
   camera = Camera(tour.monument.stage(), canvas.width.round(), canvas.height.round())
-  Shown {
-    origin: Point(canvas.x, canvas.y) + camera.to_picture(Point {}),
-    scale: camera.scale,
-    gilded: tracing_of_scene(tour).filter(mark => mark.paint == :yellow),
-  }
+  origin = Point(canvas.x, canvas.y) + camera.to_picture(Point {})
+  [Shown { origin, scale: camera.scale, gilded: gilded_in(tracing_of_scene(tour)) }]
 }
 
-fn shown_plate(tab: BrowserTab, sheet: Sheet, gilded: [Mark]) -> Shown {
-  canvas = tab.bounding_box(css("#plate"))
-  Shown {
-    origin: Point(canvas.x, canvas.y + canvas.height),
-    scale: canvas.width / sheet.width,
-    gilded,
-  }
+fn gilded_in(marks: [Mark]) -> List<Mark> { marks.filter(mark => mark.paint == :yellow) }
+
+// Each of the canvases is `width` units across, inside a frame that's so many pixels thick.
+fn shown_prints(
+  tab: BrowserTab,
+  canvases: Str,
+  width: F64,
+  gilded: [List<Mark>],
+  frame: F64 = 0.0,
+) -> List<Shown> {
+  boxes = tab.bounding_boxes(css(canvases))
+  expect boxes.size == gilded.size
+  List.filled_by(boxes.size, i => Shown {
+    origin: Point(boxes[i].x + frame, boxes[i].y + boxes[i].height - frame),
+    scale: (boxes[i].width - 2.0 * frame) / width,
+    gilded: gilded[i],
+  })
+}
+
+fn Shown.allows_yellow_at(self, x: Int, y: Int) -> Bool {
+  spot = Point(F64(x) + 0.5 - @origin.x, @origin.y - F64(y) - 0.5) / @scale
+  @gilded.any(mark => mark.covers(spot, margin: 2.0 / @scale))
 }
 
 // Returns how many yellow pixels there are.
-fn expect_no_stray_yellow(tab: BrowserTab, device: Device, shown: Shown) -> ignorable Int {
+fn expect_no_stray_yellow(tab: BrowserTab, device: Device, shown: [Shown]) -> ignorable Int {
   tab.screenshot(device.name)
   pixels = Picture(Darkroom.screenshot(device.name)).yellow_pixels()
-  stray = pixels.first_where(((x, y)) => {
-    spot = Point(F64(x) + 0.5 - shown.origin.x, shown.origin.y - F64(y) - 0.5) / shown.scale
-    not shown.gilded.any(mark => mark.covers(spot, margin: 2.0 / shown.scale))
-  })
-
+  stray = pixels.first_where(((x, y)) => not shown.any(it => it.allows_yellow_at(x, y)))
   expect stray is none
   pixels.size
 }
@@ -65,7 +80,7 @@ fn expect_clean_screen(
   device: Device,
   manner: Manner,
   controls: [Str],
-  shown: fn() -> Shown,
+  shown: fn() -> List<Shown>,
 ) {
   if manner == :selecting_all {
     tab.press("ctrl+a")
@@ -73,8 +88,8 @@ fn expect_clean_screen(
     return
   }
 
-  // The pause may hide the umbrella. Elsewhere, only a blind test would find no yellow.
-  expect expect_no_stray_yellow(tab, device, shown()) > 0 or tab.is_visible("Carry on")
+  // A dialog may hide the umbrella. Elsewhere, only a blind test would find no yellow.
+  expect expect_no_stray_yellow(tab, device, shown()) > 0 or tab.count(css("dialog")) == 1
   for control in controls {
     // Only the keyboard's focus has a ring.
     tab.press("tab")
@@ -116,10 +131,15 @@ fn expect_clean_visit(device: Device, manner: Manner) {
 
   tab.click("Call off the tour")
   sheet = if device.width > device.height { landscape } else { portrait }
-  marks = tracing_of_plate(Plate { number: 1, tour: twin }, sheet)
-  gilded = marks.filter(mark => mark.paint == :yellow)
+  gilded = gilded_in(tracing_of_plate(Plate { number: 1, tour: twin }, sheet))
   controls = ["Try again", "Keep this plate", "Zoom in"]
-  expect_clean_screen(tab, device, manner, controls, () => shown_plate(tab, sheet, gilded))
+  expect_clean_screen(
+    tab,
+    device,
+    manner,
+    controls,
+    () => shown_prints(tab, "#plate", sheet.width, [gilded]),
+  )
 }
 
 test "on the title, a tour, the pause and a plate, the window has no stray yellow" {
@@ -151,4 +171,55 @@ test "through warnings, danger and a fall, the window has no stray yellow" {
   expect remarks.has("A rival guide strolls up, and is about to unfurl.")
   expect remarks.has("Too much weight on the right! Lead the lower floors left.")
   expect remarks.has("Oh dear.")
+}
+
+// Plate I is a record, and on Plate II the rival has unfurled, but the marigolds are still white.
+fn expect_clean_album(device: Device, manner: Manner) {
+  var journal = Journal()
+  for tour in [won_in(:head, 8520), left_alone(:head, 13 * ticks_per_second)] {
+    journal.record(tour)
+  }
+
+  journal.set_pinned(1, true)
+  plates = journal.album.leaves.map(leaf => leaf.plate)
+  tab = open_on(device)
+  tab.set_storage_full(false)
+  tab.store(:local, "journal", json.encode(journal))
+  tab.set_storage_full(device.is_dark)
+
+  tab.click("Album")
+  tab.click("Species")
+  studies = heaviest_first().map(species => {
+    if journal.described.has(species) { gilded_in(tracing_of_species(species)) } else { [] }
+  })
+
+  tab.focus(css("li:nth-child(5) button"))
+  expect_clean_screen(tab, device, manner, [css("li:nth-child(5) button")], () => {
+    shown_prints(tab, "canvas", species_card.x, studies)
+  })
+
+  tab.click(css("li:nth-child(5) button"))
+  tab.click("Pin")
+  sheet = if device.width > device.height { landscape } else { portrait }
+  gilded = gilded_in(tracing_of_plate(plates[0], sheet))
+  for (control, next) in [("Unpin", "Remove"), ("Remove it", "Leave it in")] {
+    expect_clean_screen(tab, device, manner, [control], () => {
+      shown_prints(tab, "#plate", sheet.width, [gilded])
+    })
+
+    tab.click(next)
+  }
+
+  tab.click("Back to the album")
+  wait(1s)
+  pictures = plates.map(plate => gilded_in(tracing_of_vignette(plate)))
+  expect_clean_screen(tab, device, manner, [css("li:first-child .entry"), "Plates"], () => {
+    shown_prints(tab, "canvas", vignette.x, pictures, frame: 4.0)
+  })
+}
+
+test "the album has yellow only on things that lure, and their miniatures" {
+  browser_only()
+  set_time_limit(5m)
+  expect_clean_album(each(Device.all), each(Manner.all))
 }

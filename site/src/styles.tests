@@ -83,7 +83,16 @@ test "no screen has markup that's yellow without a style of ours" with test_tabs
   colored = css(`mark, img, .warning, [class*="hue-"], [style*="color"], [style*="background"]`)
   tab = open_tab("/")
   expect tab.count(colored) == 0
-  for button in ["The Cat of Nine Dynasties", "Pause", "Call off the tour"] {
+  for button in [
+    "The Cat of Nine Dynasties",
+    "Pause",
+    "Call off the tour",
+    "All tours",
+    "Album",
+    "Species",
+    css("li:nth-child(2) button"),
+    "Remove",
+  ] {
     tab.click(button)
     expect tab.count(colored) == 0
   }
