@@ -21,7 +21,8 @@ pub type PinRefusal = too_many | gone
 pub type Album { pub readonly leaves: List<Leaf> = [] }
   claim @leaves.size <= 24
   claim @leaves.count(leaf => leaf.is_pinned) <= 12
-  claim every monument: Monument { @leaves.count(leaf => leaf.is_record_at(monument)) <= 1 }
+  // A monument has at most one record.
+  claim every monument in Monument.all { @leaves.count(leaf => leaf.is_record_at(monument)) <= 1 }
   // So no two have the same number.
   // allow(slow-guard): There are at most 24.
   claim every older in 0..@leaves.size {
@@ -104,7 +105,19 @@ pub fn Album.add(edit self, plate: Plate, is_record: Bool) {
   newest = Leaf { plate, is_record }
   var rest = @leaves.map(leaf => leaf.after(newest))
   prove rest.count(leaf => leaf.is_pinned) == @leaves.count(leaf => leaf.is_pinned)
+  prove every monument in Monument.all {
+    rest.count(leaf => leaf.is_record_at(monument))
+      <= if newest.is_record_at(monument) { 0 } else { 1 }
+  }
+
   if rest.size == most_plates {
+    prove rest.count(leaf => leaf.is_record)
+      == rest.count(leaf => leaf.is_record_at(:head))
+        + rest.count(leaf => leaf.is_record_at(:cat))
+        + rest.count(leaf => leaf.is_record_at(:minerva))
+    prove rest.count(leaf => not leaf.is_pinned and not leaf.is_record)
+      >= rest.size - rest.count(leaf => leaf.is_pinned) - rest.count(leaf => leaf.is_record)
+    prove rest.any(leaf => not leaf.is_pinned and not leaf.is_record)
     spare = rest.find_last_where(leaf => not leaf.is_pinned and not leaf.is_record)
       else panic("twelve pins and three records don't fill an album")
     _ = rest.remove(spare)

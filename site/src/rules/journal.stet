@@ -22,6 +22,15 @@ pub type Journal {
       and identical(@described, old @described)
       and identical(@best_ticks, old @best_ticks)
   }
+  // A pinned plate leaves only when it's removed, and so does a record whose time still stands.
+  claim every method except [remove_plate, restore] {
+    every was in old @album.leaves {
+      monument = was.plate.tour.monument
+      is_unbeaten = @best_ticks.get(monument) == (old @best_ticks).get(monument)
+      not (was.is_pinned or (was.is_record and is_unbeaten))
+        or any leaf in @album.leaves { identical(leaf.plate, was.plate) }
+    }
+  }
 
 pub Journal is Json
 
