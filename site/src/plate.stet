@@ -32,10 +32,20 @@ table reason_for(refusal: PinRefusal) -> Str {
   :gone     => "This plate is no longer in the album."
 }
 
-fn notices_for(number: Int, unsaved: [Change], refusal: PinRefusal?) -> List<Text> {
+fn notices_for(
+  number: Int,
+  is_pinned: Bool,
+  unsaved: [Change],
+  refusal: PinRefusal?,
+) -> List<Text> {
   var notices = List<Text>()
   if unsaved.has(:tour(number)) { notices.push("This tour couldn’t be saved in your browser.") }
-  if unsaved.has(:pin(number)) { notices.push("This plate’s pin couldn’t be saved.") }
+  if unsaved.has(:pin(number)) {
+    notices.push(
+      "{if is_pinned { "This pin" } else { "Unpinning" }} couldn’t be saved in your browser."
+    )
+  }
+
   if refusal is some(reason) { notices.push(reason_for(reason)) }
   notices
 }
@@ -45,7 +55,7 @@ pub view PlatePage(plate: Plate, onward: view(), away: view()) {
   var is_tall = is_window_tall()
   var refusal: PinRefusal? = none
   live is_pinned = session.album.leaf(plate.number)?.is_pinned else false
-  live notices = notices_for(plate.number, session.unsaved, @refusal)
+  live notices = notices_for(plate.number, @is_pinned, session.unsaved, @refusal)
 
   fn set_pinned(is_wanted: Bool) {
     @refusal = none

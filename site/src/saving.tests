@@ -42,9 +42,11 @@ test "a pin or a removal that can't be saved says so, until a later save takes i
   tab.click("Album")
   tab.click(entry("Plate III"))
   tab.click("Pin")
-  expect tab.texts(role(:alert)) == ["This plate’s pin couldn’t be saved."]
+  expect tab.texts(role(:alert)) == ["This pin couldn’t be saved in your browser."]
   tab.click("Older")
   expect tab.count(role(:alert)) == 0
+  for button in ["Pin", "Unpin"] { tab.click(button) }
+  expect tab.texts(role(:alert)) == ["Unpinning couldn’t be saved in your browser."]
   tab.click("Remove")
   tab.click("Remove it")
   expect tab.texts(role(:alert)) == ["A plate’s removal couldn’t be saved in your browser."]

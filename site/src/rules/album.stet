@@ -111,6 +111,7 @@ pub fn Album.add(edit self, plate: Plate, is_record: Bool) {
   }
 
   if rest.size == most_plates {
+    // There's always a plate to spare, since at most twelve are pinned and three are records.
     prove rest.count(leaf => leaf.is_record)
       == rest.count(leaf => leaf.is_record_at(:head))
         + rest.count(leaf => leaf.is_record_at(:cat))
