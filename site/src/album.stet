@@ -74,6 +74,7 @@ pub view AlbumPage() {
 }
 
 view BoundPlate(plate: Plate, on.turn: Int, on.close) {
+  var is_asking = false
   live newer = session.album.newer_than(plate.number)
   live older = session.album.older_than(plate.number)
 
@@ -85,10 +86,10 @@ view BoundPlate(plate: Plate, on.turn: Int, on.close) {
     if session.album.older_than(number) is none { Window.focus("newer") }
   }
 
-  action ask_to_remove() {
-    skip if running
+  // As a task, it takes its question away if the plate goes meanwhile.
+  task ask_to_remove {
+    run while @is_asking
 
-    number = plate.number
     is_sure = await dialog.confirm(
       "Remove {plate.heading()} from the album?",
       detail: "It can’t be put back. Your best times and species will stay as they are.",
@@ -96,7 +97,8 @@ view BoundPlate(plate: Plate, on.turn: Int, on.close) {
       decline: "Leave it in",
       is_destructive: true,
     )
-    if is_sure { session.remove_plate(number) }
+    if is_sure { session.remove_plate(plate.number) }
+    @is_asking = false
   }
 
   <PlatePage plate={plate}>
@@ -107,7 +109,7 @@ view BoundPlate(plate: Plate, on.turn: Int, on.close) {
       </div>
     }
     view away() {
-      <button on.click={ask_to_remove()}>"Remove"</button>
+      <button on.click={@is_asking = true}>"Remove"</button>
       <button class="primary" autofocus on.click={on.close()}>"Back to the album"</button>
     }
   </PlatePage>

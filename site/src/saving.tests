@@ -109,6 +109,30 @@ test "tours that were begun in two tabs are both kept, under different numbers" 
   expect listed_after_reload(second) == ["Plate II"]
 }
 
+test "a plate that's open in the album gives way to the list if another tab removes it" {
+  set_time_limit(3m)
+  tab = open_with(journal_of(3))
+  for button in ["Album", entry("Plate II"), "Remove"] { tab.click(button) }
+  var journal = journal_of(3)
+  journal.remove_plate(2)
+  tab.store(:local, "journal", json.encode(journal))
+  expect listed(tab) == ["Plate III", "Plate I"] and tab.count(css("dialog")) == 0
+}
+
+test "a tab that couldn't save erases nothing that another has saved since" {
+  set_time_limit(3m)
+  (first, second) = open_two_tabs()
+  first.set_storage_full(true)
+  call_off_at_once(first, :head)
+  first.set_storage_full(false)
+  call_off_at_once(second, :cat)
+  first.click(Monument.minerva.title)
+  call_off(first)
+  expect first.texts(role(:alert)) == [unsaved_tour]
+  expect listed_after_reload(first) == ["Plate I"]
+  expect first.texts(css(".entry strong")) == [Monument.cat.title]
+}
+
 test "towers that fall in two tabs at the same instant are both kept" {
   set_time_limit(5m)
   (first, second) = open_two_tabs()
