@@ -1,6 +1,6 @@
 # Kindly Follow the Yellow Umbrella
 
-A game in a web page. Your tour group stands on each other's shoulders to see a colossal statue, and each of them leans toward the nearest yellow thing. You're the yellow umbrella. Every attempt ends as an engraved naturalist's plate, which you can zoom in on and keep as a picture.
+A game in a web page. Your tour group stands on each other's shoulders to see a colossal statue, and each of them leans toward the nearest yellow thing. You're the yellow umbrella. Every attempt ends as an engraved naturalist's plate, which goes into an album, and which you can zoom in on and keep as a picture.
 
     stet run --watch    # serves it at http://127.0.0.1:8080
     stet test           # the page tests need Chromium
@@ -19,7 +19,7 @@ Fly the umbrella with the mouse, a finger, the arrow keys or W, A, S and D. Tap 
 - A white thing with a red ring closing round it is about to turn yellow.
 - When all are aloft, win the top tourist, and hold the umbrella in the ring, in line with the statue's eye. The commentary says whether to raise or lower it. That takes three seconds in all, so you can dart away and come back.
 
-There are three monuments and sixteen species. The browser remembers your best times, how many plates you've made and which species have stood in a tower. The title page counts only those, and not one that a plate shows climbing or waiting.
+There are three monuments and sixteen species. The browser remembers your best times, your album, how many plates you've made and which species have stood in a tower. The title page counts only those, and not one that a plate shows climbing or waiting.
 
 ## The album
 
@@ -30,9 +30,8 @@ There are three monuments and sixteen species. The browser remembers your best t
 - A record is the plate that set its monument's present best time. An equal time sets nothing, and if a record is removed, no other plate inherits the mark.
 - Numbers are never reused, and a plate's going changes no best time, species or later party.
 - **Species** has all sixteen, heaviest first and then by name. One that has stood in a tower has its study, and a button for the newest plate that shows it standing there. The rest are silhouettes.
-- A journal from before the album keeps its times, species and numbering. A saved plate that can't be read is left out. Tours that end in two tabs are both kept.
-- A tour, pin or removal that can't be saved lasts for the visit, and the page says so.
-- At 390 by 800, all of a plate's buttons are in view without scrolling.
+- "Back to the album" leads to the place in Plates of the plate that's showing, even if it was opened from Species.
+- A plate is engraved on the sheet that suits the window, upright or wide. The upright one has larger numbers. At 390 by 800, all of it and all of its buttons are in view. In a less slender upright window it scrolls, and the buttons stay in view.
 
 ## The rules that it keeps
 
@@ -61,9 +60,9 @@ Most tests of the pictures read a *tracing*, which is a list of the marks that a
 - Only tested: that each distraction of each monument then looks white, ringed and yellow in turn, that at least half of a ring stays in view, that the whole stage shows on any screen, and that a stutter can't swallow a warning.
 
 **Yellow appears only on things that can lure.**
-- Proved: no ordinary ink is yellow, and a distraction's drawing uses yellow exactly while it lures. The compiler checks that nothing else uses it but the umbrella and a plate's miniatures, and that only `art/canvas.stet` and `easel.stet` draw on a canvas.
+- Proved: no ordinary ink is yellow, and a distraction's drawing uses yellow exactly while it lures. The compiler checks that nothing else uses it but the umbrella and the studies' miniatures, and that only `art/canvas.stet` and `easel.stet` draw on a canvas.
 - Only tested: that the yellow lands on the thing itself, and that those two files add none, for which every pixel of three saved plates is read. A test also reads the colors in the project's own style sheets, and refuses any that's yellow or that it doesn't understand.
-- test/screens.sh reads every pixel of screenshots of the whole window, which include the colors that Stet's look adds. It covers the title, a tour, the pause and a plate's page, in light mode and dark, on a desk and a phone, with controls hovered and focused and with everything selected. It also follows one tour to a fall. Any yellow has to be where a tracing has a thing that lures, or a miniature.
+- test/screens.sh reads every pixel of screenshots of the whole window, which include the colors that Stet's look adds. It covers the title, a tour, the pause and a plate's page, in light mode and dark, on a desk and a phone, with controls hovered and focused and with everything selected. It also follows one tour to a fall. test/album.sh does the same for both parts of the album, a plate that's opened from it, and the question before a removal. Any yellow has to be where a tracing has a thing that lures, or a miniature.
 
 **Everyone's gaze shows what they're following.**
 - Proved: the figure to be drawn gets its leader by the same rule as the leaning does.
@@ -86,8 +85,28 @@ Most tests of the pictures read a *tracing*, which is a list of the marks that a
 
 **The journal has a tour as soon as it's over.**
 - Proved: recording a tour adds exactly the species in its tower. A win leaves that monument with the better of the two times, and no other time changes.
-- Only tested: that the page records a tour the moment that it ends, and counts its plates.
-- If the browser can't save it, the plate's page says so above its choices, and in a tall window the plate shrinks so that nothing is covered. No other screen has a notice, even if Mute can't be saved. That's only tested.
+- Only tested: that the page records a tour the moment that it ends.
+
+**A plate in the album is the plate that its tour ended with.**
+- Proved: recording a tour puts that very tour at the front of the album, under the next number, which no plate in the album has. Adding, pinning and removing alter no plate's tour or number.
+- Only tested: that generated tours are read back from storage exactly, and that a toppled tour's kept picture and words are the same after a reload, pixel for pixel. What's saved is the tour's last instant, so a change to the drawings would change old plates too.
+
+**The album has at most 24 plates, and a pinned plate or a record leaves only when it's removed.**
+- Proved: an album has at most 24 plates, newest first, with at most twelve pins and one record for each monument. A new plate pushes one out only if the album is full, and that's the oldest that's neither pinned nor a record. A plate arrives as a record exactly when it changes the best time, and takes the mark before room is made. A pin is refused only if twelve others are pinned or the plate has gone. A removal takes just that plate, moves no mark, and comes only after a yes.
+- Only tested: that reading the saved album loses no sound plate, pin or mark, for which long generated runs are compared with a model. So are turning the page and what the list shows.
+
+**Nothing done in the album changes a best time, the species described or the next plate's number.**
+- Proved: of the journal's methods, only recording a tour changes any of them. The search for a species' plate finds the newest in which it's aloft, if there is one.
+- Only tested: the order of the species, their words, studies and silhouettes, and that keys alone and taps both work the album.
+
+**Saving loses nothing that was saved before.** All of this is only tested.
+- A journal from before the album keeps its times, species and numbering, and starts with no plates.
+- A saved plate that can't be read is left out and costs nothing else, and so is one whose numbers no tour could have. The album is saved as part of the journal, so if that text is no longer JSON at all, the whole journal starts afresh, as it always has.
+- Tours that end in two tabs are both kept, and each is numbered as it ends. If another tab takes a plate away, a page that was opened from the album goes back to the list, and the page that ends a tour says so if you try to pin it.
+- A tour or a pin that can't be saved lasts for the visit, and that plate's page says so above its choices. In a tall window the plate shrinks so that nothing is covered. For a removal, the album says so under its heading. No other screen has a notice, even if Mute can't be saved.
+- The next save that works takes those along, and the notices go. But if another tab has saved meanwhile, this one saves nothing more until it's reloaded, and goes on saying so, since its plates' numbers may have been taken.
+
+A full album's small pictures fill in a frame apart. Its speed was measured by hand: with no GPU, opening a plate took up to 0.7 seconds, and any other press less.
 
 Tests play the first tour through the page to a fall and to a win. Whether a drawing is a good likeness has only been checked by eye, and nobody has listened to the sound.
 
@@ -102,9 +121,9 @@ Tests play the first tour through the page to a fall and to a win. Whether a dra
 
 ## The code
 
-- `site/src/rules/` is the game, with no vars or views. Start at `tour.stet`.
+- `site/src/rules/` is the game, with no vars or views. Start at `tour.stet`. `journal.stet` is all that's saved but the sound, and `album.stet` has the album's rules.
 - `site/src/art/` draws it. There are no image files. The pen draws on the port in `paper.stet`, which is `canvas.stet` on the page and `tracing.tests` in a test. `layout.stet` arranges a plate's picture, by the sizes in `outline.stet`, whose tests fail if a drawing outgrows them.
 - The files in `site/src/` have the page's state, its controls and its views.
 - The scripts in `test/` run the tests that need a screenshot or a second Chromium, which `site/drivers/darkroom.py` hands to them. They're marked `browser_only`, so Stet's summary lists them as not run even when the scripts have run them.
 
-It uses Stet's look, dialog, icons and zoomable, whose buttons `plate.css` moves beside the plate, or below it in a tall window. It leaves out widgets/shortcuts, because steering needs keys that are held down, and the only command is Pause. It leaves out toasts too, since one could cover a distraction.
+It uses Stet's look, dialog, tabs, icons and zoomable, whose buttons `plate.css` moves beside the plate. It leaves out widgets/shortcuts, because steering needs keys that are held down, and the only command is Pause. It leaves out toasts too, since one could cover a distraction.
