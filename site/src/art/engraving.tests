@@ -58,8 +58,8 @@ fn expect_true_numbers(plate: Plate, sheet: Sheet, marks: [Mark]) {
   origin = Point(area.left + area.width / 2.0, area.bottom + area.height - camera.ground)
   for i, species in party {
     digits = find_words(marks, "{i + 1}")
-    [.., pointer, disc, top] =
-      marks.filter(mark => mark.covers(digits.center())) else panic("no pointer")
+    [.., disc, top] = marks.filter(mark => mark.covers(digits.center())) else panic("no disc")
+    [.., pointer, _, _] = marks.filter(mark => mark.covers(disc.center())) else panic("no pointer")
     expect top == digits and digits.paint == :ink(:black)
     expect disc.fills_with(:white) and is_inside(disc, area)
     [[from, tip]] = pointer.contours else panic("a pointer is a straight line")
@@ -138,6 +138,11 @@ test "however a tour ends, its plate has the right digits, names, marks and mini
   set_time_limit(120s)
   tour = erratic_tours(monument, seed).last() else panic("a tour has an instant")
   expect_true_plate(tour, if is_tall { portrait } else { landscape })
+}
+
+test "a large number has its pointer, though that misses the middle of its digits" {
+  set_time_limit(120s)
+  expect_true_plate(erratic_tours(:minerva, 0).last() else panic("a tour has an instant"), portrait)
 }
 
 test "each distraction looks the same in a study as it did in the square" {
