@@ -93,7 +93,7 @@ Most tests of the pictures read a *tracing*, which is a list of the marks that a
 
 **The album has at most 24 plates, and a pinned plate or a record leaves only when it's removed.**
 - Proved: an album has at most 24 plates, newest first, with at most twelve pins and one record for each monument. A new plate pushes one out only if the album is full, and that's the oldest that's neither pinned nor a record. A plate arrives as a record exactly when it changes the best time, and takes the mark before room is made. A pin is refused only if twelve others are pinned or the plate has gone. A removal takes just that plate, moves no mark, and comes only after a yes.
-- Only tested: that reading the saved album loses no sound plate, pin or mark, for which long generated runs are compared with a model. So are turning the page and what the list shows.
+- Only tested: that the journal passes on just the pin or the removal that was asked for, and that reading it back loses no sound plate, pin or mark. For those, long generated runs are compared with a model. Page tests cover the buttons, turning the page and what the list shows.
 
 **Nothing done in the album changes a best time, the species described or the next plate's number.**
 - Proved: of the journal's methods, only recording a tour changes any of them. The search for a species' plate finds the newest in which it's aloft, if there is one.
