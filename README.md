@@ -29,6 +29,11 @@ There are three monuments and sixteen species. The browser remembers your best t
 - It holds 24. When another arrives, the oldest that's neither pinned nor a record goes. Twelve can be pinned.
 - A record is the plate that set its monument's present best time. An equal time sets nothing, and if a record is removed, no other plate inherits the mark.
 - Numbers are never reused, and a plate's going changes no best time, species or later party.
+- The last plate that you removed in this tab is on offer above the list, until you remove another, reload or close the page. "Put it back" returns it to its place, with its pin and its mark. One that left to make room is never offered. The album's own rules come first:
+  - If the album has filled up meanwhile, the oldest of the other plates that's neither pinned nor a record goes. The offer names it beforehand.
+  - If the plate was pinned and twelve others now are, it's refused until you unpin one, and the offer stays.
+  - If it was a record and its time has been beaten since, it returns without the mark.
+  - The offer ends if another tab has put that plate back, or if the journal has started afresh.
 - **Species** has all sixteen, heaviest first and then by name. One that has stood in a tower has its study, and a button for the newest plate that shows it standing there. The rest are silhouettes.
 - "Back to the album" leads to the place in Plates of the plate that's showing, even if it was opened from Species.
 - A plate is engraved on the sheet that suits the window, upright or wide. The upright one has larger numbers. At 390 by 800, all of it and all of its buttons are in view. In a less slender upright window it scrolls, and the buttons stay in view.
