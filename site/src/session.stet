@@ -74,7 +74,7 @@ pub fn set_pinned(number: Int, is_pinned: Bool) {
 }
 
 pub fn remove_plate(number: Int) {
-  @saved.change(journal => journal.remove_plate(number))
+  _ = @saved.change(journal => journal.remove_plate(number))
   note_save(:removal)
 }
 

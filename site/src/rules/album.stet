@@ -16,6 +16,7 @@ fn Leaf.is_record_at(self, monument: Monument) -> Bool {
 }
 
 pub type PinRefusal = too_many | gone
+pub type ReturnRefusal = too_many_pins | no_place
 
 // The newest is first. The limits are written out, so that a slip in a constant can't change them.
 pub type Album { pub readonly leaves: List<Leaf> = [] }
@@ -80,6 +81,25 @@ fn Leaf.after(self, newest: Leaf) -> Leaf {
   Leaf { ..self, is_record: @is_record and not newest.is_record_at(@plate.tour.monument) }
 }
 
+// Where the plate is that makes room in a full album.
+fn oldest_spare(leaves: [Leaf]) -> Int {
+  proved require leaves.size == 24 and leaves.count(leaf => leaf.is_pinned) <= 12
+  proved require every monument in Monument.all {
+    leaves.count(leaf => leaf.is_record_at(monument)) <= 1
+  }
+
+  // There's always a plate to spare, since at most twelve are pinned and three are records.
+  prove leaves.count(leaf => leaf.is_record)
+    == leaves.count(leaf => leaf.is_record_at(:head))
+      + leaves.count(leaf => leaf.is_record_at(:cat))
+      + leaves.count(leaf => leaf.is_record_at(:minerva))
+  prove leaves.count(leaf => not leaf.is_pinned and not leaf.is_record)
+    >= leaves.size - leaves.count(leaf => leaf.is_pinned) - leaves.count(leaf => leaf.is_record)
+  prove leaves.any(leaf => not leaf.is_pinned and not leaf.is_record)
+  leaves.find_last_where(leaf => not leaf.is_pinned and not leaf.is_record)
+    else panic("twelve pins and three records don't fill an album")
+}
+
 pub fn Album.add(edit self, plate: Plate, is_record: Bool) {
   require @is_numbered_up_to(plate.number - 1)
 
@@ -110,20 +130,7 @@ pub fn Album.add(edit self, plate: Plate, is_record: Bool) {
       <= if newest.is_record_at(monument) { 0 } else { 1 }
   }
 
-  if rest.size == most_plates {
-    // There's always a plate to spare, since at most twelve are pinned and three are records.
-    prove rest.count(leaf => leaf.is_record)
-      == rest.count(leaf => leaf.is_record_at(:head))
-        + rest.count(leaf => leaf.is_record_at(:cat))
-        + rest.count(leaf => leaf.is_record_at(:minerva))
-    prove rest.count(leaf => not leaf.is_pinned and not leaf.is_record)
-      >= rest.size - rest.count(leaf => leaf.is_pinned) - rest.count(leaf => leaf.is_record)
-    prove rest.any(leaf => not leaf.is_pinned and not leaf.is_record)
-    spare = rest.find_last_where(leaf => not leaf.is_pinned and not leaf.is_record)
-      else panic("twelve pins and three records don't fill an album")
-    _ = rest.remove(spare)
-  }
-
+  if rest.size == most_plates { _ = rest.remove(oldest_spare(rest)) }
   rest.insert(0, newest)
   @leaves = rest
 }
@@ -155,4 +162,58 @@ pub fn Album.remove(edit self, number: Int) {
   claim identical(@leaves, (old @leaves).filter(leaf => leaf.plate.number != number))
 
   @leaves.retain(leaf => leaf.plate.number != number)
+}
+
+// The plate that would make room for one that's put back, if the album is full.
+pub fn Album.next_to_go(self) -> Plate? {
+  claim (result is none) == (@leaves.size < 24)
+
+  // It's the oldest that's neither pinned nor a record.
+  claim if result is some(plate) {
+    (any leaf in @leaves {
+      identical(leaf, Leaf { plate, is_pinned: false, is_record: false })
+    })
+      and every leaf in @leaves {
+        leaf.plate.number >= plate.number or leaf.is_pinned or leaf.is_record
+      }
+  }
+
+  if @leaves.size < most_plates { return none }
+  @leaves[oldest_spare(@leaves)].plate
+}
+
+// It never takes a pin or a mark from another plate.
+pub fn Album.put_back(edit self, leaf: Leaf) {
+  spec is_there = (old @leaves).any(was => was.plate.number == leaf.plate.number)
+  spec pins = (old @leaves).count(was => was.is_pinned)
+  spec is_mark_taken = (old @leaves).any(was => was.is_record_at(leaf.plate.tour.monument))
+  spec returned = Leaf { ..leaf, is_record: leaf.is_record and not is_mark_taken }
+  claim succeeds == (not is_there and (not leaf.is_pinned or pins < 12))
+  claim if fails { identical(self, old self) }
+  claim if succeeds {
+    any now in @leaves { identical(now, returned) }
+  }
+
+  claim if succeeds { @leaves.size == min(old @leaves.size + 1, 24) }
+
+  // No other plate is altered or made up, and only the one that was next to go is lost.
+  claim every now in @leaves {
+    identical(now, returned) or any was in old @leaves { identical(now, was) }
+  }
+
+  claim every was in old @leaves {
+    ((old self).next_to_go() is some(plate) and plate.number == was.plate.number)
+      or any now in @leaves { identical(now, was) }
+  }
+
+  Plate { number, tour } = leaf.plate
+  if @leaf(number) is not none { fail ReturnRefusal.no_place }
+  if leaf.is_pinned and @leaves.count(other => other.is_pinned) >= most_pins {
+    fail ReturnRefusal.too_many_pins
+  }
+
+  is_record = leaf.is_record and not @leaves.any(other => other.is_record_at(tour.monument))
+  if @leaves.size == most_plates { _ = @leaves.remove(oldest_spare(@leaves)) }
+  at = @leaves.find_where(other => other.plate.number < number) else @leaves.size
+  @leaves.insert(at, Leaf { ..leaf, is_record })
 }

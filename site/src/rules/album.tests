@@ -60,3 +60,35 @@ test "turning the page skips a plate that has gone, and stops at the ends" {
   expect [1, 2, 3, 4, 5].map(number => album.newer_than(number)) == [2, 4, 4, 5, none]
   expect [1, 2, 3, 4, 5].map(number => album.older_than(number)) == [none, 1, 2, 2, 4]
 }
+
+test "a plate that's put back returns to its place, at either end or between" {
+  (count, number) = each((1, 1), (3, 1), (3, 2), (3, 3), (24, 1))
+  var album = album_of(count)
+  album.remove(number)
+  expect album.next_to_go() is none
+  album.put_back(Leaf { plate: plate_of(number) })
+  expect album == album_of(count)
+  expect album.put_back(Leaf { plate: plate_of(number) }) fails ReturnRefusal.no_place
+}
+
+test "a full album makes room for a plate that's put back, even if that one is the oldest" {
+  var album = Album()
+  for number in 1..=24 { album.add(plate_of(number), number == 3) }
+  album.set_pinned(2, true)
+  album.remove(1)
+  album.add(plate_of(25), false)
+  expect album.next_to_go() == plate_of(4)
+  album.put_back(Leaf { plate: plate_of(1) })
+  expect numbers_in(album) == List.filled_by(21, i => 25 - i) + [3, 2, 1]
+}
+
+test "a plate isn't put back as a thirteenth pin, and no room is made for it" {
+  var album = album_of(25)
+  for number in 2..=13 { album.set_pinned(number, true) }
+  (before, pinned) = (album, Leaf { plate: plate_of(1), is_pinned: true })
+  expect album.put_back(pinned) fails ReturnRefusal.too_many_pins
+  expect album == before
+  album.set_pinned(13, false)
+  album.put_back(pinned)
+  expect album.leaves.last() == pinned
+}

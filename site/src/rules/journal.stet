@@ -1,6 +1,6 @@
 // What the page remembers from one visit to the next.
 import json { Json, RawJson }
-import ./album { Album, Leaf }
+import ./album { Album, Leaf, ReturnRefusal }
 import ./legend { Plate }
 import ./monument { Monument }
 import ./species { Species }
@@ -89,7 +89,51 @@ pub fn Journal.set_pinned(edit self, number: Int, is_pinned: Bool) {
   @album.set_pinned(number, is_pinned)
 }
 
-pub fn Journal.remove_plate(edit self, number: Int) { @album.remove(number) }
+// Returns what was removed, which is what `put_back` takes.
+pub fn Journal.remove_plate(edit self, number: Int) -> ignorable Leaf? {
+  claim if result is some(leaf) {
+    leaf.plate.number == number and any was in old @album.leaves { identical(leaf, was) }
+  } else {
+    every was in old @album.leaves { was.plate.number != number }
+  }
+
+  removed = @album.leaf(number)
+  @album.remove(number)
+  removed
+}
+
+// A removed plate's number stays free, unless another tab has put that plate back or the journal
+// has started afresh.
+pub fn Journal.has_place_for(self, plate: Plate) -> Bool {
+  plate.number <= @plates and @album.leaf(plate.number) is none
+}
+
+pub fn Journal.put_back(edit self, leaf: Leaf) {
+  spec tour = leaf.plate.tour
+  spec is_free = leaf.plate.number <= (old @plates)
+    and every was in old @album.leaves { was.plate.number != leaf.plate.number }
+  spec pins = (old @album.leaves).count(was => was.is_pinned)
+  claim succeeds == (is_free and (not leaf.is_pinned or pins < 12))
+  claim if fails { identical(self, old self) }
+
+  // It's the very plate, with its pin. It keeps its mark if its time is still the best, and no
+  // other plate has the mark.
+  spec is_mark_taken =
+    (old @album.leaves).any(was => { was.is_record and was.plate.tour.monument == tour.monument })
+
+  claim if succeeds {
+    any now in @album.leaves {
+      identical(now.plate, leaf.plate)
+        and now.is_pinned == leaf.is_pinned
+        and now.is_record
+          == (leaf.is_record and @best_ticks.get(tour.monument) == tour.ticks and not is_mark_taken)
+    }
+  }
+
+  if not @has_place_for(leaf.plate) { fail ReturnRefusal.no_place }
+  is_unbeaten = @best_ticks.get(leaf.plate.tour.monument) == leaf.plate.tour.ticks
+  @album.put_back(Leaf { ..leaf, is_record: leaf.is_record and is_unbeaten })
+}
 
 // A saved journal, with its album set aside unread, and an album with its leaves unread.
 data SavedJournal is Json { album: RawJson? = none, rest: json.Unknown }

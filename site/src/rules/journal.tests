@@ -114,6 +114,32 @@ test "an album that was overfilled by hand is read within its limits" {
   expect records_in(journal) == [30]
 }
 
+test "a record that's put back keeps its mark, unless its time has been beaten" {
+  (ticks, records) = each((8521, [1]), (8520, [1]), (8519, [4]))
+  var journal = three_plates()
+  leaf = journal.remove_plate(1) else panic("it wasn't there")
+  journal.record(won_in(:head, ticks))
+  journal.put_back(leaf)
+  expect numbers_in(journal) == [4, 3, 2, 1] and records_in(journal) == records
+}
+
+test "a beaten record doesn't get its mark back, even if the faster plate has gone too" {
+  var journal = three_plates()
+  leaf = journal.remove_plate(1) else panic("it wasn't there")
+  journal.record(won_in(:head, 8519))
+  journal.remove_plate(4)
+  journal.put_back(leaf)
+  expect journal.album.leaf(1) == Leaf { plate: leaf.plate, is_pinned: true, is_record: false }
+}
+
+test "a journal that has started afresh has no place for an earlier one's plate" {
+  leaf = three_plates().album.leaves[2]
+  var journal = Journal()
+  expect journal.put_back(leaf) fails ReturnRefusal.no_place
+  journal.record(Tour(:cat, 3))
+  expect journal.put_back(leaf) fails ReturnRefusal.no_place
+}
+
 // The album as the ticket words it. It keeps every plate there has ever been, oldest first, and
 // works out the rest from those.
 data Entry { tour: Tour, is_won: Bool, is_pinned: Bool = false, is_gone: Bool = false }
@@ -134,20 +160,25 @@ fn kept(history: [Entry]) -> List<Int> {
 
 fn arrive(edit history: List<Entry>, entry: Entry) {
   history.push(entry)
-  if kept(history).size <= 24 { return }
-  spares = kept(history).filter(i => not history[i].is_pinned and not is_record(history, i))
-  history[spares[0]].is_gone = true
+  make_room(edit history, history.size - 1)
 }
 
-test "through a long run of tours, pins, removals and visits, the album agrees with a model" (
+fn make_room(edit history: List<Entry>, arrival: Int) {
+  if kept(history).size <= 24 { return }
+  spares = kept(history).filter(i => not history[i].is_pinned and not is_record(history, i))
+  history[spares.filter(i => i != arrival)[0]].is_gone = true
+}
+
+test "through a long run of tours, pins, removals, returns and visits, the album fits a model" (
   seed: u16,
 ) {
   set_time_limit(120s)
   var rng = random.new(seed), journal = Journal(), history = List<Entry>()
-  for _ in 0..120 {
+  var offer: (Int, Leaf)? = none
+  for _ in 0..150 {
     at = rng.below(history.size + 1)
     is_there = kept(history).has(at)
-    match rng.below(20) {
+    match rng.below(24) {
       0..=9 => {
         (monument, is_won) = (Monument.all[rng.below(3)], rng.chance(0.3))
         tour = if is_won { won_in(monument, 9000 + rng.below(4)) } else { Tour(monument, at) }
@@ -166,9 +197,20 @@ test "through a long run of tours, pins, removals and visits, the album agrees w
           history[at].is_pinned = is_pinned
         }
       }
-      18 => {
-        journal.remove_plate(at + 1)
+      18 | 19 => {
+        if journal.remove_plate(at + 1) is some(leaf) { offer = (at, leaf) }
         if is_there { history[at].is_gone = true }
+      }
+      20..=22 => {
+        (place, leaf) = offer else continue
+        if history[place].is_pinned and kept(history).count(i => history[i].is_pinned) == 12 {
+          expect journal.put_back(leaf) fails ReturnRefusal.too_many_pins
+        } else {
+          journal.put_back(leaf)
+          offer = none
+          history[place].is_gone = false
+          make_room(edit history, place)
+        }
       }
       else => journal = Journal.from_saved(json.encode(journal)) else panic("it can't be read")
     }
