@@ -10,7 +10,7 @@
 .book {
   position: relative;
   display: grid;
-  grid-template: auto minmax(0, 1fr) / minmax(0, 1fr);
+  grid-template: auto auto minmax(0, 1fr) / minmax(0, 1fr);
   margin: 0;
   padding: 1.25rem;
   background: var(--paper);
@@ -78,7 +78,9 @@ h1 small {
   text-transform: uppercase;
 }
 
+/* The row above is the offer's, when there is one. */
 .pages {
+  grid-row: 3;
   padding: 1rem;
   overflow-y: auto;
   scroll-padding: 1rem;

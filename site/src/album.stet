@@ -3,6 +3,7 @@ import widgets/dialog
 import widgets/tabs
 import ./bestiary { Bestiary }
 import ./contents { Contents }
+import ./offer { Offer }
 import ./plate { PlatePage }
 import ./rules/legend { Plate }
 import ./session
@@ -15,7 +16,7 @@ table Part | title: Str {
 pub view AlbumPage() {
   var part = Part.plates
 
-  // The number of the plate that's open, or that last was.
+  // The number of the plate that's open, or that was last open or put back.
   var bookmark: Int? = none
   var is_open = false
 
@@ -24,6 +25,13 @@ pub view AlbumPage() {
     session.album.leaf(number)
   } else {
     none
+  }
+
+  // Otherwise it would open again when it's put back.
+  task close_when_gone {
+    run while @is_open and @open_leaf is none
+
+    @is_open = false
   }
 
   fn turn_to(number: Int) {
@@ -58,7 +66,13 @@ pub view AlbumPage() {
           if session.unsaved.has(:removal) {
             <p role="alert">"A plate’s removal couldn’t be saved in your browser."</p>
           }
+          if session.unsaved.has(:putting_back) {
+            <p role="alert">"Putting a plate back couldn’t be saved in your browser."</p>
+          }
         </header>
+        if @part == :plates and session.offer is some(leaf) {
+          <Offer plate={leaf.plate} on.put_back={@bookmark = value}/>
+        }
         <div class="pages" key={@part}>
           <tabs.Panel id="parts">
             match @part {
@@ -92,7 +106,7 @@ view BoundPlate(plate: Plate, on.turn: Int, on.close) {
 
     is_sure = await dialog.confirm(
       "Remove {plate.heading()} from the album?",
-      detail: "It can’t be put back. Your best times and species will stay as they are.",
+      detail: "Your best times and species will stay as they are.",
       accept: "Remove it",
       decline: "Leave it in",
       is_destructive: true,

@@ -2,9 +2,9 @@ import test_tabs { BrowserTab, becomes_true, css, open_tab, role, wait }
 import ./art/engraving { vignette }
 import ./helpers {
   begin_first_tour, call_off, call_off_at_once, entry, listed, inscription, journal_of, topple,
-  open_with, text_of, tracing_of_vignette,
+  keep, open_with, tab_to, text_of, tracing_of_vignette,
 }
-import ./picture { Picture, is_yellowish }
+import ./picture { is_yellowish }
 import ./rules/journal { Journal }
 import ./rules/legend { Plate }
 import ./rules/monument { Monument }
@@ -121,15 +121,6 @@ test "going back returns to the place of the plate that was showing" {
   expect tab.count(css(".entry:focus canvas[width]")) == 1
 }
 
-// The picture that's kept, and the words of the text alternative.
-fn keep(tab: BrowserTab) -> (Picture, List<Text>) {
-  earlier = tab.downloads().size
-  tab.click("Keep this plate")
-  while tab.downloads().size == earlier { wait(10ms) }
-  expect tab.downloads()[earlier].name == "yellow-umbrella-plate-1.png"
-  (Picture(tab.downloads()[earlier].body), [inscription(tab)] + tab.texts(css("li")))
-}
-
 test "a toppled tour's plate is the same in the album, pixel for pixel, even if left in mid-air" {
   set_time_limit(5m)
   tab = begin_first_tour()
@@ -210,15 +201,6 @@ test "a thirteenth pin is refused until one is unpinned, and that one is the nex
   tab.click("Album")
   expect listed(tab).size == 24 and not listed(tab).has("Plate V")
   expect tab.texts(css(".entry:has(.pinned) .heading"))[..2] == ["Plate XIII", "Plate XII"]
-}
-
-fn tab_to(tab: BrowserTab, target: Str) {
-  for _ in 0..12 {
-    if tab.is_focused(target) { return }
-    tab.press("tab")
-  }
-
-  panic("Tab doesn't reach {target}")
 }
 
 test "the keys alone reach every part of the album" {

@@ -5,6 +5,7 @@ import ./art/paper { Paper }
 import ./art/pen { Pen }
 import ./art/scene { draw_scene }
 import ./art/tracing { Mark, Tracing }
+import ./picture { Picture }
 import ./rules/figure { all_figures }
 import ./rules/journal { Journal }
 import ./rules/legend { Plate }
@@ -110,3 +111,27 @@ pub fn tracing_of_scene(tour: Tour) -> List<Mark> {
 pub fn listed(tab: BrowserTab) -> List<Text> { tab.texts(css(".entry .heading")) }
 
 pub fn entry(heading: Str) -> Text { css(".entry .heading", text: heading) }
+
+pub fn listed_after_reload(tab: BrowserTab) -> List<Text> {
+  tab.reload()
+  tab.click("Album")
+  listed(tab)
+}
+
+// The picture that's kept, and the words of the text alternative.
+pub fn keep(tab: BrowserTab) -> (Picture, List<Text>) {
+  earlier = tab.downloads().size
+  tab.click("Keep this plate")
+  while tab.downloads().size == earlier { wait(10ms) }
+  expect tab.downloads()[earlier].name == "yellow-umbrella-plate-1.png"
+  (Picture(tab.downloads()[earlier].body), [inscription(tab)] + tab.texts(css("li")))
+}
+
+pub fn tab_to(tab: BrowserTab, target: Str) {
+  for _ in 0..12 {
+    if tab.is_focused(target) { return }
+    tab.press("tab")
+  }
+
+  panic("Tab doesn't reach {target}")
+}

@@ -27,7 +27,7 @@ fn is_window_tall() -> Bool {
   height >= width
 }
 
-table reason_for(refusal: PinRefusal) -> Str {
+pub table reason_for(refusal: PinRefusal) -> Str {
   :too_many => "Twelve plates are pinned already. Unpin one first."
   :gone     => "This plate is no longer in the album."
 }

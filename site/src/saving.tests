@@ -1,18 +1,15 @@
 // How the album fares in the browser's storage.
 import json
 import test_tabs { BrowserTab, becomes_true, css, open_blank_tab, open_tab, role, wait }
-import ./helpers { call_off, call_off_at_once, entry, inscription, journal_of, listed, open_with }
+import ./helpers {
+  call_off, call_off_at_once, entry, inscription, journal_of, listed, listed_after_reload,
+  open_with,
+}
 import ./rules/monument { Monument }
 
 with test_tabs
 
 const unsaved_tour = "This tour couldn’t be saved in your browser."
-
-fn listed_after_reload(tab: BrowserTab) -> List<Text> {
-  tab.reload()
-  tab.click("Album")
-  listed(tab)
-}
 
 test "a tour that can't be saved lasts for the visit, and only its own plate says so" {
   set_time_limit(3m)

@@ -1,6 +1,7 @@
 // The tour that's on the screen, and how far the player has got with it.
 import storage
 import ./controls
+import ./rules/album { Leaf }
 import ./rules/figure { Figure, all_figures }
 import ./rules/journal { Journal }
 import ./rules/legend { Plate }
@@ -15,7 +16,7 @@ import ./sound
 pub type Phase = title | playing | paused | closing | engraved | album
 
 // A tour and a pin have their plate's number.
-pub type Change = tour(Int) | pin(Int) | removal
+pub type Change = tour(Int) | pin(Int) | removal | putting_back
 
 // Each attempt has a new party, and the very first has the Lesser Straggler on top.
 const first_seed = 3
@@ -33,6 +34,9 @@ pub live album = @notes.album
 
 // What has been done since the last save that worked, which had everything before it.
 pub var unsaved: List<Change> = []
+
+// The last plate that the player removed in this tab. It's never saved.
+pub var offer: Leaf? = none
 
 // The player can leave as soon as a tour is over, and lose nothing from the journal.
 tested claim if @phase is :closing | :engraved { @notes.remembers(@current) }
@@ -74,8 +78,23 @@ pub fn set_pinned(number: Int, is_pinned: Bool) {
 }
 
 pub fn remove_plate(number: Int) {
-  _ = @saved.change(journal => journal.remove_plate(number))
+  removed = @saved.change(journal => journal.remove_plate(number))
+  if removed is not none { @offer = removed }
   note_save(:removal)
+}
+
+// If it's refused, the offer stays.
+pub fn put_back() {
+  leaf = @offer else return
+  @saved.change(journal => journal.put_back(leaf))
+  @offer = none
+  note_save(:putting_back)
+}
+
+task withdraw_offer {
+  run while @offer is some(leaf) and not @notes.has_place_for(leaf.plate)
+
+  @offer = none
 }
 
 fn note_save(change: Change) {

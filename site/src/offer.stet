@@ -1,0 +1,29 @@
+// The offer to put back the plate that was last removed.
+import ./plate { reason_for }
+import ./rules/legend { Plate }
+import ./session
+
+// It sends the plate's number once that's back in the album.
+pub view Offer(plate: Plate, on.put_back: Int) {
+  var lacks_pin = false
+
+  fn put_back() {
+    number = plate.number
+    session.put_back() catch refusal {
+      @lacks_pin = refusal == :too_many_pins
+      return
+    }
+
+    on.put_back(number)
+  }
+
+  <div class="offer">
+    <p id="removed" role="status">"{plate.heading()} was removed."</p>
+    <button aria-describedby="removed" on.click={put_back()}>"Put it back"</button>
+    if @lacks_pin {
+      <p class="aside" role="alert">{reason_for(:too_many)}</p>
+    } else if session.album.next_to_go() is some(spare) {
+      <p class="aside">"The album is full, so {spare.heading()} would go to make room."</p>
+    }
+  </div>
+}

@@ -1,0 +1,217 @@
+import json
+import test_tabs { BrowserTab, css, open_tab, role, wait }
+import ./helpers {
+  begin_first_tour, call_off, call_off_at_once, entry, inscription, journal_of, keep, listed,
+  listed_after_reload, open_with, text_of, topple,
+}
+import ./rules/journal { Journal }
+import ./rules/monument { Monument }
+import ./rules/samples { won_in }
+import ./rules/tour { Tour }
+
+with test_tabs
+
+fn open_album_of(journal: Journal) -> BrowserTab {
+  tab = open_with(journal)
+  tab.click("Album")
+  tab
+}
+
+fn remove(tab: BrowserTab, heading: Str) {
+  for button in [entry(heading), "Remove", "Remove it"] { tab.click(button) }
+}
+
+fn play_a_tour(tab: BrowserTab) {
+  tab.click("All tours")
+  call_off_at_once(tab, :head)
+  tab.click("Album")
+}
+
+fn offered(tab: BrowserTab) -> List<Text> { tab.texts(css(".offer > *")) }
+
+fn offer_of(heading: Str) -> List<Text> { ["{heading} was removed.", "Put it back"] }
+
+fn focused(tab: BrowserTab) -> Text { text_of(tab, ".entry:focus .heading") }
+
+test "a plate that's put back is in its place, has the focus, and can be found again" {
+  set_time_limit(3m)
+  tab = open_tab("/")
+  tab.set_frame_rate(4)
+  for monument in Monument.all { call_off_at_once(tab, monument) }
+  tab.click("Album")
+  expect offered(tab) == []
+  before = tab.stored(:local, "journal")
+  remove(tab, "Plate II")
+  expect listed(tab) == ["Plate III", "Plate I"] and offered(tab) == offer_of("Plate II")
+  tab.click("Put it back")
+  expect listed(tab) == ["Plate III", "Plate II", "Plate I"] and focused(tab) == "Plate II"
+  expect offered(tab) == [] and tab.stored(:local, "journal") == before
+  for (from, turn) in [("Plate III", "Older"), ("Plate I", "Newer")] {
+    for button in [entry(from), turn] { tab.click(button) }
+    expect inscription(tab).starts_with("Plate II. The Cat")
+    tab.click("Back to the album")
+  }
+
+  tab.click("Species")
+  expect tab.texts(css("li h2"))[2..4] == ["Plumed Dowager", "Humpbacked Overpacker"]
+  expect tab.texts(css("li button"))[2..4] == ["Plate II", "Plate II"]
+  expect listed_after_reload(tab) == ["Plate III", "Plate II", "Plate I"]
+  for button in ["All tours", Monument.head.title] { tab.click(button) }
+  call_off(tab)
+  expect inscription(tab).starts_with("Plate IV.")
+}
+
+test "a toppled tour's plate is the same when it's put back, pixel for pixel" {
+  set_time_limit(5m)
+  tab = begin_first_tour()
+  topple(tab)
+  wait(3500ms)
+  (picture, words) = keep(tab)
+  for button in ["All tours", "Album"] { tab.click(button) }
+  remove(tab, "Plate I")
+  expect tab.is_visible("No plates yet.") and offered(tab) == offer_of("Plate I")
+  tab.click("Put it back")
+  expect focused(tab) == "Plate I"
+  tab.click(entry("Plate I"))
+  (picture_again, words_again) = keep(tab)
+  expect words_again == words
+
+  // A failure would otherwise print every pixel.
+  is_same_picture = picture_again == picture
+  expect is_same_picture
+}
+
+test "a pinned record is put back with its pin and its mark" {
+  set_time_limit(3m)
+  var journal = Journal()
+  for tour in [won_in(:head, 8520), Tour(:cat, 4), Tour(:minerva, 5)] { journal.record(tour) }
+  journal.set_pinned(1, true)
+  tab = open_album_of(journal)
+  remove(tab, "Plate I")
+  tab.click("All tours")
+  expect tab.texts(css(".ticket small"))[0].ends_with("Seen in 1:11")
+  for button in ["Album", "Put it back"] { tab.click(button) }
+  expect listed(tab) == ["Plate III", "Plate II", "Plate I"] and focused(tab) == "Plate I"
+  expect text_of(tab, "li:last-child .marks > span") == "Record|Pinned"
+  expect listed_after_reload(tab) == ["Plate III", "Plate II", "Plate I"]
+  expect text_of(tab, "li:last-child .marks > span") == "Record|Pinned"
+}
+
+test "the offer outlasts a tour and a look at other plates, and isn't among the species" {
+  set_time_limit(3m)
+  tab = open_album_of(journal_of(3))
+  remove(tab, "Plate II")
+  play_a_tour(tab)
+  expect offered(tab) == offer_of("Plate II")
+  tab.click("Species")
+  expect offered(tab) == []
+  for button in ["Plates", entry("Plate I"), "Back to the album", "Put it back"] {
+    tab.click(button)
+  }
+
+  expect listed(tab) == ["Plate IV", "Plate III", "Plate II", "Plate I"]
+  expect focused(tab) == "Plate II"
+}
+
+test "only the last plate that was removed is on offer, and a reload ends that" {
+  set_time_limit(3m)
+  tab = open_album_of(journal_of(3))
+  for heading in ["Plate III", "Plate I"] { remove(tab, heading) }
+  for button in [entry("Plate II"), "Remove"] { tab.click(button) }
+  expect tab.texts(css("dialog p")) == ["Your best times and species will stay as they are."]
+  for button in ["Leave it in", "Back to the album"] { tab.click(button) }
+  expect offered(tab) == offer_of("Plate I")
+  tab.click("Put it back")
+  expect listed(tab) == ["Plate II", "Plate I"] and offered(tab) == []
+  remove(tab, "Plate II")
+  expect listed_after_reload(tab) == ["Plate I"] and offered(tab) == []
+}
+
+test "if putting a plate back can't be saved, it lasts for the visit, and the album says so" {
+  set_time_limit(3m)
+  is_saved_later = each(false, true)
+  tab = open_album_of(journal_of(3))
+  remove(tab, "Plate II")
+  tab.set_storage_full(true)
+  tab.click("Put it back")
+  expect listed(tab) == ["Plate III", "Plate II", "Plate I"] and offered(tab) == []
+  expect text_of(tab, "header [role=alert]")
+    == "Putting a plate back couldn’t be saved in your browser."
+  if is_saved_later {
+    tab.set_storage_full(false)
+    play_a_tour(tab)
+    expect tab.count(role(:alert)) == 0
+    expect listed_after_reload(tab) == ["Plate IV", "Plate III", "Plate II", "Plate I"]
+  } else {
+    expect listed_after_reload(tab) == ["Plate III", "Plate I"]
+  }
+}
+
+// Plate I, which is pinned, has been removed. Twelve others have been pinned since, and one made.
+fn open_crowded_album() -> BrowserTab {
+  var journal = journal_of(24)
+  for number in 1..=12 { journal.set_pinned(number, true) }
+  tab = open_album_of(journal)
+  remove(tab, "Plate I")
+  for button in [entry("Plate XIII"), "Pin", "Back to the album"] { tab.click(button) }
+  play_a_tour(tab)
+  tab
+}
+
+test "a full album says which plate would make room, and a thirteenth pin waits for an unpinning" {
+  set_time_limit(5m)
+  tab = open_crowded_album()
+  expect offered(tab)
+    == offer_of("Plate I") + ["The album is full, so Plate XIV would go to make room."]
+  before = tab.stored(:local, "journal")
+  tab.click("Put it back")
+  expect offered(tab)
+    == offer_of("Plate I") + ["Twelve plates are pinned already. Unpin one first."]
+  expect not listed(tab).has("Plate I") and tab.stored(:local, "journal") == before
+  for button in [entry("Plate III"), "Unpin", "Back to the album"] { tab.click(button) }
+  expect offered(tab)
+    == offer_of("Plate I") + ["The album is full, so Plate III would go to make room."]
+  tab.click("Put it back")
+  expect offered(tab) == [] and focused(tab) == "Plate I"
+  expect listed_after_reload(tab).size == 24
+    and listed(tab)[21..] == ["Plate IV", "Plate II", "Plate I"]
+  expect tab.count(css(".pinned")) == 12 and text_of(tab, "li:last-child .pinned") == "Pinned"
+}
+
+test "a plate that left to make room isn't offered" {
+  set_time_limit(3m)
+  tab = open_album_of(journal_of(24))
+  play_a_tour(tab)
+  expect listed(tab) is ["Plate XXV", .., "Plate II"] and offered(tab) == []
+}
+
+test "each tab has its own offer, and putting a plate back undoes nothing that the other did" {
+  set_time_limit(5m)
+  first = open_album_of(journal_of(3))
+  second = open_tab("/")
+  second.set_frame_rate(4)
+  for button in ["Album", entry("Plate II"), "Pin"] { second.click(button) }
+  remove(first, "Plate II")
+  expect listed(second) == ["Plate III", "Plate I"] and offered(second) == []
+  remove(second, "Plate III")
+  expect offered(first) == offer_of("Plate II") and offered(second) == offer_of("Plate III")
+  for button in [entry("Plate I"), "Pin", "Back to the album"] { second.click(button) }
+  for tab in [first, second] { tab.click("Put it back") }
+  play_a_tour(second)
+  expect listed_after_reload(first) == ["Plate IV", "Plate III", "Plate II", "Plate I"]
+  expect first.texts(css(".entry:has(.pinned) .heading")) == ["Plate II", "Plate I"]
+}
+
+test "the offer ends for good if the plate is back already, or the journal has started afresh" {
+  set_time_limit(3m)
+  (plates, is_heard) = (each(0, 3), each(true, false))
+  tab = open_album_of(journal_of(3))
+  remove(tab, "Plate II")
+  (without, outside) = (tab.stored(:local, "journal"), json.encode(journal_of(plates)))
+  tab.store(:local, "journal", outside, is_heard: is_heard)
+  if not is_heard { tab.click("Put it back") }
+  expect offered(tab) == [] and tab.count(role(:alert)) == 0 and listed(tab).size == plates
+  expect tab.stored(:local, "journal") == outside
+  tab.store(:local, "journal", without)
+  expect listed(tab) == ["Plate III", "Plate I"] and offered(tab) == []
+}
