@@ -23,6 +23,13 @@ button {
   font-style: italic;
 }
 
+/* Where there's room, it has a line to itself, so that it doesn't move the button. */
+@media (min-height: 501px) {
+  .aside {
+    flex-basis: 100%;
+  }
+}
+
 @media (max-width: 600px), (max-height: 500px) {
   .offer {
     margin: 0 0.5rem;

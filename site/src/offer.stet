@@ -20,10 +20,9 @@ pub view Offer(plate: Plate, on.put_back: Int) {
   <div class="offer">
     <p id="removed" role="status">"{plate.heading()} was removed."</p>
     <button aria-describedby="removed" on.click={put_back()}>"Put it back"</button>
-    if @lacks_pin {
-      <p class="aside" role="alert">{reason_for(:too_many)}</p>
-    } else if session.album.next_to_go() is some(spare) {
+    if session.album.next_to_go() is some(spare) {
       <p class="aside">"The album is full, so {spare.heading()} would go to make room."</p>
     }
+    if @lacks_pin { <p class="aside" role="alert">{reason_for(:too_many)}</p> }
   </div>
 }

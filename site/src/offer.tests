@@ -1,8 +1,10 @@
 import json
-import test_tabs { BrowserTab, css, open_tab, role, wait }
+import test_tabs {
+  BoundingBox, BrowserTab, becomes_true, css, open_blank_tab, open_tab, role, wait,
+}
 import ./helpers {
   begin_first_tour, call_off, call_off_at_once, entry, inscription, journal_of, keep, listed,
-  listed_after_reload, open_with, text_of, topple,
+  listed_after_reload, open_with, tab_to, text_of, topple,
 }
 import ./rules/journal { Journal }
 import ./rules/monument { Monument }
@@ -161,12 +163,13 @@ fn open_crowded_album() -> BrowserTab {
 test "a full album says which plate would make room, and a thirteenth pin waits for an unpinning" {
   set_time_limit(5m)
   tab = open_crowded_album()
-  expect offered(tab)
-    == offer_of("Plate I") + ["The album is full, so Plate XIV would go to make room."]
+  warning = offer_of("Plate I") + ["The album is full, so Plate XIV would go to make room."]
+  expect offered(tab) == warning
   before = tab.stored(:local, "journal")
+  place = tab.bounding_box("Put it back")
   tab.click("Put it back")
-  expect offered(tab)
-    == offer_of("Plate I") + ["Twelve plates are pinned already. Unpin one first."]
+  expect tab.texts(role(:alert)) == ["Twelve plates are pinned already. Unpin one first."]
+  expect offered(tab)[..3] == warning and tab.bounding_box("Put it back") == place
   expect not listed(tab).has("Plate I") and tab.stored(:local, "journal") == before
   for button in [entry("Plate III"), "Unpin", "Back to the album"] { tab.click(button) }
   expect offered(tab)
@@ -214,4 +217,84 @@ test "the offer ends for good if the plate is back already, or the journal has s
   expect tab.stored(:local, "journal") == outside
   tab.store(:local, "journal", without)
   expect listed(tab) == ["Plate III", "Plate I"] and offered(tab) == []
+}
+
+fn is_within(inner: BoundingBox, outer: BoundingBox) -> Bool {
+  outer.x <= inner.x
+    and inner.x + inner.width <= outer.x + outer.width
+    and outer.y <= inner.y
+    and inner.y + inner.height <= outer.y + outer.height
+}
+
+fn is_in_view(tab: BrowserTab, heading: Str) -> Bool {
+  place = listed(tab).find(heading) else return false
+  is_within(tab.bounding_boxes(css(".entry"))[place], tab.bounding_box(css(".pages")))
+}
+
+fn expect_clear_offer(tab: BrowserTab, width: Int, height: Int) {
+  offer = tab.bounding_box(css(".offer"))
+  expect is_within(offer, BoundingBox { x: 0.0, y: 0.0, width: F64(width), height: F64(height) })
+  expect tab.bounding_boxes(css(".offer > *")).all(part => is_within(part, offer))
+  expect not tab.bounding_boxes(css("header, .pages")).any(part => part.overlaps(offer))
+}
+
+fn press_until(tab: BrowserTab, key: Str, is_there: fn() -> Bool) {
+  for _ in 0..30 {
+    if not is_there() { tab.press(key) }
+  }
+
+  expect is_there()
+}
+
+test "the keys alone put a plate back, by an offer that's in view at either end of the list" {
+  set_time_limit(5m)
+  (width, height) = each((390, 800), (1280, 800))
+  tab = open_with(journal_of(20))
+  tab.resize(width, height)
+  tab_to(tab, "Album")
+  tab.press("enter")
+  press_until(tab, "tab", () => focused(tab) == "Plate I")
+  tab.press("enter")
+  for button in ["Remove", "Remove it"] {
+    tab_to(tab, button)
+    tab.press("enter")
+  }
+
+  expect is_in_view(tab, "Plate II") and not is_in_view(tab, "Plate XX")
+  expect_clear_offer(tab, width, height)
+  tab.scroll_by(css(".pages"), 0.0, -9000.0)
+  expect becomes_true(2s, () => is_in_view(tab, "Plate XX")) and not is_in_view(tab, "Plate II")
+  expect_clear_offer(tab, width, height)
+  press_until(tab, "shift+tab", () => tab.is_focused("Put it back"))
+  tab.press("enter")
+  expect focused(tab) == "Plate I" and is_in_view(tab, "Plate I") and offered(tab) == []
+}
+
+test "a finger puts a plate back, and the list shows it even if a notice takes some of its room" {
+  set_time_limit(5m)
+  (width, height) = each((390, 800), (800, 390))
+  tab = open_blank_tab()
+  tab.add_touch_screen()
+  tab.resize(width, height)
+  tab.set_frame_rate(4)
+  tab.store(:local, "journal", json.encode(journal_of(24)))
+  tab.visit("/")
+  for button in ["Album", entry("Plate I"), "Remove", "Remove it"] { tab.tap(button) }
+  play_a_tour(tab)
+  expect offered(tab).size == 3 and is_in_view(tab, "Plate XXV")
+  expect_clear_offer(tab, width, height)
+  tab.set_storage_full(true)
+  tab.tap("Put it back")
+  expect tab.count(role(:alert)) == 1 and focused(tab) == "Plate I" and is_in_view(tab, "Plate I")
+}
+
+test "the list moves to show all of a plate that would have been partly in view" {
+  set_time_limit(3m)
+  tab = open_album_of(journal_of(8))
+  tab.resize(390, 800)
+  remove(tab, "Plate V")
+  tab.scroll_by(css(".pages"), 0.0, -9000.0)
+  expect becomes_true(2s, () => is_in_view(tab, "Plate VIII"))
+  tab.click("Put it back")
+  expect is_in_view(tab, "Plate V") and not is_in_view(tab, "Plate VIII")
 }

@@ -216,6 +216,12 @@ fn expect_clean_album(device: Device, manner: Manner) {
   expect_clean_screen(tab, device, manner, [css("li:first-child .entry"), "Plates"], () => {
     shown_prints(tab, "canvas", vignette.x, pictures, frame: 4.0)
   })
+
+  for button in [css("li:first-child .entry"), "Remove", "Remove it"] { tab.click(button) }
+  wait(1s)
+  expect_clean_screen(tab, device, manner, ["Put it back"], () => {
+    shown_prints(tab, "canvas", vignette.x, pictures[1..], frame: 4.0)
+  })
 }
 
 test "the album has yellow only on things that lure, and their miniatures" {
