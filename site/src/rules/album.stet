@@ -88,6 +88,9 @@ fn oldest_spare(leaves: [Leaf]) -> Int {
     leaves.count(leaf => leaf.is_record_at(monument)) <= 1
   }
 
+  claim not leaves[result].is_pinned and not leaves[result].is_record
+  claim every older in leaves[result + 1..] { older.is_pinned or older.is_record }
+
   // There's always a plate to spare, since at most twelve are pinned and three are records.
   prove leaves.count(leaf => leaf.is_record)
     == leaves.count(leaf => leaf.is_record_at(:head))

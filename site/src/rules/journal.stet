@@ -130,6 +130,12 @@ pub fn Journal.put_back(edit self, leaf: Leaf) {
     }
   }
 
+  // Undoing one loss causes no other, but for the plate that makes room in a full album.
+  claim every was in old @album.leaves {
+    ((old @album).next_to_go() is some(plate) and plate.number == was.plate.number)
+      or any now in @album.leaves { identical(now, was) }
+  }
+
   if not @has_place_for(leaf.plate) { fail ReturnRefusal.no_place }
   is_unbeaten = @best_ticks.get(leaf.plate.tour.monument) == leaf.plate.tour.ticks
   @album.put_back(Leaf { ..leaf, is_record: leaf.is_record and is_unbeaten })
