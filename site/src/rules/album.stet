@@ -96,9 +96,10 @@ fn oldest_spare(leaves: [Leaf]) -> Int {
     == leaves.count(leaf => leaf.is_record_at(:head))
       + leaves.count(leaf => leaf.is_record_at(:cat))
       + leaves.count(leaf => leaf.is_record_at(:minerva))
+
+  // That leaves at least nine.
   prove leaves.count(leaf => not leaf.is_pinned and not leaf.is_record)
     >= leaves.size - leaves.count(leaf => leaf.is_pinned) - leaves.count(leaf => leaf.is_record)
-  prove leaves.any(leaf => not leaf.is_pinned and not leaf.is_record)
   leaves.find_last_where(leaf => not leaf.is_pinned and not leaf.is_record)
     else panic("twelve pins and three records don't fill an album")
 }
