@@ -67,7 +67,7 @@ Most tests of the pictures read a *tracing*, which is a list of the marks that a
 **Yellow appears only on things that can lure.**
 - Proved: no ordinary ink is yellow, and a distraction's drawing uses yellow exactly while it lures. The compiler checks that nothing else uses it but the umbrella and the studies' miniatures, and that only `art/canvas.stet` and `easel.stet` draw on a canvas.
 - Only tested: that the yellow lands on the thing itself, and that those two files add none, for which every pixel of three saved plates is read. A test also reads the colors in the project's own style sheets, and refuses any that's yellow or that it doesn't understand.
-- test/screens.sh reads every pixel of screenshots of the whole window, which include the colors that Stet's look adds. It covers the title, a tour, the pause and a plate's page, in light mode and dark, on a desk and a phone, with controls hovered and focused and with everything selected. It also follows one tour to a fall. test/album.sh does the same for both parts of the album, a plate that's opened from it, and the question before a removal. Any yellow has to be where a tracing has a thing that lures, or a miniature.
+- test/screens.sh reads every pixel of screenshots of the whole window, which include the colors that Stet's look adds. It covers the title, a tour, the pause and a plate's page, in light mode and dark, on a desk and a phone, with controls hovered and focused and with everything selected. It also follows one tour to a fall. test/album.sh does the same for both parts of the album, a plate that's opened from it, the question before a removal and the offer after it. Any yellow has to be where a tracing has a thing that lures, or a miniature.
 
 **Everyone's gaze shows what they're following.**
 - Proved: the figure to be drawn gets its leader by the same rule as the leaning does.
@@ -100,6 +100,10 @@ Most tests of the pictures read a *tracing*, which is a list of the marks that a
 - Proved: an album has at most 24 plates, newest first, with at most twelve pins and one record for each monument. A new plate pushes one out only if the album is full, and that's the oldest that's neither pinned nor a record. A plate arrives as a record exactly when it changes the best time, and takes the mark before room is made. A pin is refused only if twelve others are pinned or the plate has gone. A removal takes just that plate, moves no mark, and comes only after a yes.
 - Only tested: that the journal passes on just the pin or the removal that was asked for, and that reading it back loses no sound plate, pin or mark. For those, long generated runs are compared with a model. Page tests cover the buttons, turning the page and what the list shows.
 
+**A plate that's put back is the very plate that was removed, under its own number.**
+- Proved: a removal hands over the plate that had that number, with its pin and mark. Putting it back gives the album that very plate, with the same pin. It keeps its mark exactly when its time is still the best and no other plate has the mark. It's refused only if it would be a thirteenth pin, or its number is in use or hasn't been reached, and then nothing changes. Every other plate stays as it was, except that a full album loses its oldest that's neither pinned nor a record. The limits above and the rule below cover putting back too.
+- Only tested: that the page holds on to the last plate removed and puts back that one, how long the offer lasts, what it says, that it's in view and covers nothing, and where the focus and the list go. A toppled tour's kept picture and words are the same afterward, pixel for pixel. The model's long runs put plates back too.
+
 **Nothing done in the album changes a best time, the species described or the next plate's number.**
 - Proved: of the journal's methods, only recording a tour changes any of them. The search for a species' plate finds the newest in which it's aloft, if there is one.
 - Only tested: the order of the species, their words, studies and silhouettes, and that keys alone and taps both work the album.
@@ -107,8 +111,8 @@ Most tests of the pictures read a *tracing*, which is a list of the marks that a
 **Saving loses nothing that was saved before.** All of this is only tested.
 - A journal from before the album keeps its times, species and numbering, and starts with no plates.
 - A saved plate that can't be read is left out and costs nothing else, and so is one whose numbers no tour could have. The album is saved as part of the journal, so if that text is no longer JSON at all, the whole journal starts afresh, as it always has.
-- Tours that end in two tabs are both kept, and each is numbered as it ends. If another tab takes a plate away, a page that was opened from the album goes back to the list, and the page that ends a tour says so if you try to pin it.
-- A tour or a pin that can't be saved lasts for the visit, and that plate's page says so above its choices. In a tall window the plate shrinks so that nothing is covered. For a removal, the album says so under its heading. No other screen has a notice, even if Mute can't be saved.
+- Tours that end in two tabs are both kept, and each is numbered as it ends. Putting a plate back undoes nothing that another tab has done. If another tab takes a plate away, a page that was opened from the album goes back to the list, and the page that ends a tour says so if you try to pin it.
+- A tour or a pin that can't be saved lasts for the visit, and that plate's page says so above its choices. In a tall window the plate shrinks so that nothing is covered. For a removal, or putting a plate back, the album says so under its heading. No other screen has a notice, even if Mute can't be saved.
 - The next save that works takes those along, and the notices go. But if another tab has saved meanwhile, this one saves nothing more until it's reloaded, and goes on saying so, since its plates' numbers may have been taken.
 
 A full album's small pictures fill in a frame apart. Its speed was measured by hand: with no GPU, opening a plate took up to 0.7 seconds, and any other press less.
@@ -131,4 +135,4 @@ Tests play the first tour through the page to a fall and to a win. Whether a dra
 - The files in `site/src/` have the page's state, its controls and its views.
 - The scripts in `test/` run the tests that need a screenshot or a second Chromium, which `site/drivers/darkroom.py` hands to them. They're marked `browser_only`, so Stet's summary lists them as not run even when the scripts have run them.
 
-It uses Stet's look, dialog, tabs, icons and zoomable, whose buttons `plate.css` moves beside the plate. It leaves out widgets/shortcuts, because steering needs keys that are held down, and the only command is Pause. It leaves out toasts too, since one could cover a distraction.
+It uses Stet's look, dialog, tabs, icons and zoomable, whose buttons `plate.css` moves beside the plate. It leaves out widgets/shortcuts, because steering needs keys that are held down, and the only command is Pause. It leaves out toasts too, since one could cover a distraction, or the album's list if it held the offer to put a plate back.
