@@ -19,7 +19,7 @@ Fly the umbrella with the mouse, a finger, the arrow keys or W, A, S and D. Tap 
 - A white thing with a red ring closing round it is about to turn yellow.
 - When all are aloft, win the top tourist, and hold the umbrella in the ring, in line with the statue's eye. The commentary says whether to raise or lower it. That takes three seconds in all, so you can dart away and come back.
 
-There are three monuments and sixteen species. The browser remembers your best times, your album, how many plates you've made and which species have stood in a tower. The title page counts only those, and not one that a plate shows climbing or waiting.
+There are three monuments and sixteen species. The browser keeps a *journal* of your best times, your album, how many plates you've made and which species have stood in a tower. The title page counts only those, and not one that a plate shows climbing or waiting.
 
 ## The album
 
@@ -40,11 +40,14 @@ There are three monuments and sixteen species. The browser remembers your best t
 
 ## The rules that it keeps
 
-Most tests of the pictures read a *tracing*, which is a list of the marks that a drawing makes. Page tests compare tracings with a sample of Chromium's own pixels, at one instant of each monument's tour: on the backdrop, the scene and the saved plate. No proof covers what the browser does with a mark.
+A tour moves in *ticks*, 120 to the second. Three things that many of these rules rest on are only tested:
+- Measuring. The proofs take each distance, angle and overlap as the code gives it, so "nearest" means nearest by that measure.
+- That ticks keep time with the clock.
+- What the browser draws. Most tests of the pictures read a *tracing*, which is a list of the marks that a drawing makes. Page tests compare tracings with a sample of Chromium's own pixels, at one instant of each monument's tour: on the backdrop, the scene and the saved plate.
 
 **Each tourist leans toward the nearest yellow thing.**
 - Its gaze turns at once, but its lean lags, which is what gives the player time. It also inherits some of the tilt below it, so it can be tilted away from its leader for two seconds or more.
-- Proved: a tourist's leader is the umbrella or a yellow distraction, and no yellow thing is nearer. Everyone joins the tower with no lean. Each tick moves its lean as a spring would, toward the lean that it wants for its own leader, and does nothing else to it. That wish is on the leader's side, and whoever isn't yet leaning that way either swings toward it or swings away more slowly. Those last two hold within generous limits on distance, load, lean and swing.
+- Proved: what a tourist follows, its *leader*, is the umbrella or a yellow distraction, and no yellow thing is nearer. Everyone joins the tower with no lean, and from then on only its own leader pulls on that lean, as a spring would. Within generous limits on distance, load, lean and swing, whoever isn't yet leaning toward its leader is either swinging toward it, or swinging away more and more slowly.
 - Only tested: that tours keep within those limits, and that the tower settles into the bend, or the S, that you'd expect.
 
 **The tower falls through weight and lean alone.**
@@ -52,16 +55,20 @@ Most tests of the pictures read a *tracing*, which is a list of the marks that a
 - Only tested: the sines and cosines that turn a tilt into a place, and how much of a climber's weight is on the trunk, both against a second calculation. So are the two ends of the climber's path, that an upright tower doesn't fall, and that the plumb line hangs from the center.
 
 **A win takes three seconds of looking within 20 degrees of the statue's eye.**
-- Proved: a tour that hasn't fallen is won exactly when three seconds' worth of ticks have counted, starting from none. A tick counts exactly when all are aloft, the umbrella is in the ring, and the top tourist's eye is to its left, is within 90 units of the level of the statue's, has no yellow thing nearer, and sees the umbrella no more than 20 degrees from the statue's eye. (A tourist's shoulders are 84 units high.) Time that's earned is never lost, and the winning tick is itself such a tick.
-- Only tested: measuring that angle, against a second calculation, and that the advice to raise or lower the umbrella comes just when the angle alone is wrong, and after any warning. Tests also show that the ring and the eye are drawn there, that ticks keep time with the clock, and that a computer guide can win each monument, with the four parties that the tests try.
+- Proved: a tour that hasn't fallen is won exactly when three seconds' worth of ticks have counted. Time that's earned is never lost. A tick counts exactly when all of these hold, as they do at the moment of the win:
+  - All are aloft, and the umbrella is in the ring.
+  - The top tourist is to the left of the umbrella, and is following it.
+  - Its eye is level with the statue's, to within 90 units. (A tourist's shoulders are 84 units high.)
+  - It sees the umbrella no more than 20 degrees from the statue's eye.
+- Only tested: that the advice to raise or lower the umbrella comes just when the angle alone is wrong, and after any warning. Tests also show that the ring and the eye are drawn where the rules put them, and that a computer guide can win each monument, with the four parties that the tests try.
 
 **Every monument can be won by the keys alone, and none by a parked umbrella.**
 - The keys fly the umbrella at 504 units a second for 0.15 seconds, and gather speed evenly to the mouse's 1,600 at 0.4 seconds. A diagonal is no faster, and the speed is kept for as long as any steering key is down. Letting go of them all, or pausing, stops the umbrella. The pointer is ignored while one is down, and the umbrella eases up to the stage's edge as it does with the mouse.
-- Proved: the steering keeps no gathered speed once the keys are let go, and no place of the pointer's while one is down.
+- Proved: the steering forgets its gathered speed once the keys are let go, and forgets the pointer while one is down.
 - Only tested: the speed on every tick of generated presses, and three presses on the page. Tests also show that a computer guide who presses keys wins at least six of eight parties at each monument, and that an umbrella parked at generated places wins none in two minutes.
 
 **Every distraction is visible before it takes hold.**
-- Proved: none is yellow at the start, or off the stage, or until it has been on the stage for three seconds without a break. Every scene calls for the drawing of every distraction, and while a tour goes on, for the ring of each that's giving its warning.
+- Proved: none is yellow at the start, or off the stage, or until it has been on the stage for three seconds without a break. No distraction is left out when a scene is drawn. Nor, while a tour goes on, is the ring of one that's about to turn yellow.
 - Only tested: that each distraction of each monument then looks white, ringed and yellow in turn, that at least half of a ring stays in view, that the whole stage shows on any screen, and that a stutter can't swallow a warning.
 
 **Yellow appears only on things that can lure.**
@@ -70,7 +77,7 @@ Most tests of the pictures read a *tracing*, which is a list of the marks that a
 - test/screens.sh reads every pixel of screenshots of the whole window, which include the colors that Stet's look adds. It covers the title, a tour, the pause and a plate's page, in light mode and dark, on a desk and a phone, with controls hovered and focused and with everything selected. It also follows one tour to a fall. test/album.sh does the same for both parts of the album, a plate that's opened from it, the question before a removal and the offer after it. Any yellow has to be where a tracing has a thing that lures, or a miniature.
 
 **Everyone's gaze shows what they're following.**
-- Proved: the figure to be drawn gets its leader by the same rule as the leaning does.
+- Proved: the drawing and the leaning choose a tourist's leader by the same rule.
 - Only tested: everyone's pupils, nose, pointing arm, sightline and halo, in generated tours and during a fall, and each species' face and arm in 24 directions. Except among those who are falling, no two faces overlap and nothing in the scene covers a pupil. In play, a thing, a ring or a speech bubble may cover the rest of a face, and the eyes show through it.
 
 **Everyone who's waiting has a gaze that can be read, on any screen.**
@@ -85,7 +92,7 @@ Most tests of the pictures read a *tracing*, which is a list of the marks that a
 
 **Each number plainly belongs to its own tourist.**
 - Proved: the picture is laid out with the tourists of the studies, in the same order, with one number each. The search for places never lets a number overlap another, or the outline of a tourist or a thing.
-- Only tested: measuring an overlap, and that the outlines cover the drawings, for every species and every distraction. Tests on generated tours show that the whole party and its numbers are inside the picture, and that each number's pointer ends at its own tourist's face or coat and crosses no other face, number or pointer. Neither the umbrella nor a distraction is in front of a face or of a pointer's end, and some of each yellow thing shows.
+- Only tested: that the outlines cover the drawings, for every species and every distraction. Tests on generated tours show that the whole party and its numbers are inside the picture, and that each number's pointer ends at its own tourist's face or coat and crosses no other face, number or pointer. Neither the umbrella nor a distraction is in front of a face or of a pointer's end, and some of each yellow thing shows.
 - A number may cover the backdrop, the statue's eye, a sightline or the plumb line. In a crowd, a pointer may pass over a limb or a yellow thing, and a neighbor's hat, coat or belongings may be in front of its end.
 
 **The journal has a tour as soon as it's over.**
@@ -93,24 +100,26 @@ Most tests of the pictures read a *tracing*, which is a list of the marks that a
 - Only tested: that the page records a tour the moment that it ends.
 
 **A plate in the album is the plate that its tour ended with.**
-- Proved: recording a tour puts that very tour at the front of the album, under the next number, which no plate in the album has. Adding, pinning and removing alter no plate's tour or number.
-- Only tested: that generated tours are read back from storage exactly, and that a toppled tour's kept picture and words are the same after a reload, pixel for pixel. What's saved is the tour's last instant, so a change to the drawings would change old plates too.
+- Proved: recording a tour puts that very tour at the front of the album, under the next number, which no plate in the album has. The album's rules for adding, pinning and removing alter no plate's tour or number.
+- Only tested: that nothing else alters a plate, that generated tours are read back from storage exactly, and that a toppled tour's kept picture and words are the same after a reload, pixel for pixel. What's saved is the tour's last instant, so a change to the drawings would change old plates too.
 
 **The album has at most 24 plates, and a pinned plate or a record leaves only when it's removed.**
-- Proved: an album has at most 24 plates, newest first, with at most twelve pins and one record for each monument. A new plate pushes one out only if the album is full, and that's the oldest that's neither pinned nor a record. A plate arrives as a record exactly when it changes the best time, and takes the mark before room is made. A pin is refused only if twelve others are pinned or the plate has gone. A removal takes just that plate, moves no mark, and comes only after a yes.
-- Only tested: that the journal passes on just the pin or the removal that was asked for, and that reading it back loses no sound plate, pin or mark. For those, long generated runs are compared with a model. Page tests cover the buttons, turning the page and what the list shows.
+- Proved: an album has at most 24 plates, newest first, with at most twelve pins, and at most one record for each monument. No tour pushes out a pinned plate, or a record that it hasn't beaten. A plate arrives as a record exactly when it changes the best time. "Remove" acts only after a yes.
+- Proved of the album's own rules: a new plate pushes one out only if the album is full, and that's the oldest that's neither pinned nor a record. A faster plate takes the mark before room is made. A pin is refused only if twelve others are pinned or the plate has gone. A removal takes just that plate, and moves no mark.
+- Only tested: that the game asks those rules for just what the player did, so that a tour costs no other plate, and a pin or a removal goes to the plate that's showing. So is reading the journal back without losing a sound plate, pin or mark. Long generated runs are compared with a model, and page tests cover the buttons, turning the page and what the list shows.
 
 **A plate that's put back is the very plate that was removed, under its own number.**
-- Proved: a removal hands over the plate that had that number, with its pin and mark. Putting it back gives the album that very plate, with the same pin. It keeps its mark exactly when its time is still the best and no other plate has the mark. It's refused only if it would be a thirteenth pin, or its number is in use or hasn't been reached, and then nothing changes. Every other plate stays as it was, except that a full album loses its oldest that's neither pinned nor a record. The limits above and the rule below cover putting back too.
+- Proved: a removal sets aside the plate as it was, and putting it back returns that very plate, pinned if it was before. A record keeps its mark exactly when its time is still the best and no other plate has the mark. Every other plate stays as it was, except that a full album loses its oldest that's neither pinned nor a record.
+- Proved: it's refused only if it would be a thirteenth pin, if the album already has a plate with its number, or if a fresh journal hasn't yet reached that number. A refusal changes nothing.
 - Only tested: that the page holds on to the last plate removed and puts back that one, how long the offer lasts, what it says, that it's in view and covers nothing, and where the focus and the list go. A toppled tour's kept picture and words are the same afterward, pixel for pixel. The model's long runs put plates back too.
 
 **Nothing done in the album changes a best time, the species described or the next plate's number.**
-- Proved: of the journal's methods, only recording a tour changes any of them. The search for a species' plate finds the newest in which it's aloft, if there is one.
-- Only tested: the order of the species, their words, studies and silhouettes, and that keys alone and taps both work the album.
+- Proved: pinning, removing and putting back change none of them. Only recording a tour does. The search for a species' plate finds the newest in which it's aloft, if there is one.
+- Only tested: that the album's buttons do nothing else to the journal, and that keys alone and taps both work them. So are the order of the species, and their words, studies and silhouettes.
 
 **Saving loses nothing that was saved before.** All of this is only tested.
 - A journal from before the album keeps its times, species and numbering, and starts with no plates.
-- A saved plate that can't be read is left out and costs nothing else, and so is one whose numbers no tour could have. The album is saved as part of the journal, so if that text is no longer JSON at all, the whole journal starts afresh, as it always has.
+- A saved plate that can't be read is left out and costs nothing else, and so is one whose numbers no tour could have. But if the saved text is cut short, or its times, species or count of plates can't be read, the whole journal starts afresh, album and all, with no notice.
 - Tours that end in two tabs are both kept, and each is numbered as it ends. Putting a plate back undoes nothing that another tab has done. If another tab takes a plate away, a page that was opened from the album goes back to the list, and the page that ends a tour says so if you try to pin it.
 - A tour or a pin that can't be saved lasts for the visit, and that plate's page says so above its choices. In a tall window the plate shrinks so that nothing is covered. For a removal, or putting a plate back, the album says so under its heading. No other screen has a notice, even if Mute can't be saved.
 - The next save that works takes those along, and the notices go. But if another tab has saved meanwhile, this one saves nothing more until it's reloaded, and goes on saying so, since its plates' numbers may have been taken.
