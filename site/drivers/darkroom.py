@@ -61,10 +61,11 @@ def typeset(width, height, lines):
 
 OPERATIONS = {"Darkroom.screenshot": screenshot, "Darkroom.typeset": typeset}
 
-for request in sys.stdin:
-    call = json.loads(request)
-    try:
-        reply = {"ok": None if "reset" in call else OPERATIONS[call["op"]](*call["args"])}
-    except Exception as error:
-        reply = {"stop": repr(error)}
-    print(json.dumps(reply), flush=True)
+if __name__ == "__main__":
+    for request in sys.stdin:
+        call = json.loads(request)
+        try:
+            reply = {"ok": None if "reset" in call else OPERATIONS[call["op"]](*call["args"])}
+        except Exception as error:
+            reply = {"stop": repr(error)}
+        print(json.dumps(reply), flush=True)

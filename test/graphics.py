@@ -1,0 +1,90 @@
+#!/usr/bin/env python3
+"""Restarts the browser's graphics, which wipes every canvas, and looks at what the page does."""
+import json
+import struct
+import sys
+import traceback
+
+sys.dont_write_bytecode = True
+sys.path.insert(0, "site/drivers")
+from chromium import Tab, wait_until
+
+HEAD = "The Great Disapproving Head"
+
+
+def expect_pictures_back(tab, count, selector="canvas"):
+    """They're the same after a restart, pixel for pixel, with nothing pressed."""
+    wait_until("all are drawn", lambda: sum(map(bool, tab.pictures(selector))) == count)
+    before = tab.pictures(selector)
+    tab.restart_graphics()
+    wait_until("the pictures are back", lambda: tab.pictures(selector) == before, seconds=20)
+
+
+def keep(tab):
+    """The picture that's saved, or None if the page has a notice instead."""
+    earlier = len(tab.downloads)
+    tab.press("Keep this plate")
+    wait_until("it's kept", lambda: tab.texts("[role=alert]") or tab.downloads[earlier:])
+    return tab.downloads[earlier].read_bytes() if tab.downloads[earlier:] else None
+
+
+def a_tour_pauses_and_gets_its_statue_back(tab):
+    tab.press(HEAD)
+    tab.wait_for("time.textContent != '0:00'")
+    expect_pictures_back(tab, 1, "#backdrop")
+    assert tab.texts("dialog h2") == ["A short stop for refreshments"]
+    stopped = tab.texts("#time")
+    tab.press("Carry on")
+    tab.wait_for(f"time.textContent > {stopped[0]!r}")
+    assert all(tab.pictures()) and not tab.texts("dialog")
+
+
+def a_plate_comes_back_and_is_kept_the_same(tab):
+    tab.press(HEAD, "Pause", "Call off the tour")
+    first = keep(tab)
+    assert struct.unpack(">II", first[16:24]) == (2400, 1590)
+    expect_pictures_back(tab, 1)
+    assert keep(tab) == first
+
+
+def six_small_pictures_come_back(tab):
+    journal = json.loads(tab.ask("localStorage.journal"))
+    leaf = journal["album"]["leaves"][0]
+    leaves = [{**leaf, "plate": {**leaf["plate"], "number": number}} for number in range(6, 0, -1)]
+    journal.update(plates=6, album={"leaves": leaves})
+    tab.ask(f"localStorage.journal = {json.dumps(json.dumps(journal))}")
+    tab.visit()
+    tab.press("Album")
+    expect_pictures_back(tab, 6)
+
+
+def sixteen_species_come_back(tab):
+    tab.press("Album", "Species")
+    expect_pictures_back(tab, 16)
+
+
+def the_title_gets_its_statue_back(tab):
+    expect_pictures_back(tab, 1, "#backdrop")
+    wait_until("its tour is back", lambda: all(tab.pictures()))
+    assert not tab.texts("dialog")
+
+
+# Each begins at the title page. The album's need the plate that an earlier one has made.
+TESTS = [
+    the_title_gets_its_statue_back,
+    a_tour_pauses_and_gets_its_statue_back,
+    a_plate_comes_back_and_is_kept_the_same,
+    six_small_pictures_come_back,
+    sixteen_species_come_back,
+]
+
+has_failed = False
+with Tab() as tab:
+    for test in TESTS:
+        try:
+            tab.visit()
+            test(tab)
+        except AssertionError:
+            traceback.print_exc()
+            has_failed = True
+sys.exit(has_failed)
