@@ -3,6 +3,7 @@
 import json
 import struct
 import sys
+import time
 import traceback
 
 sys.dont_write_bytecode = True
@@ -63,6 +64,34 @@ def sixteen_species_come_back(tab):
     expect_pictures_back(tab, 16)
 
 
+def whenever_a_plate_is_kept_it_is_whole_or_the_page_says_that_it_was_not(tab):
+    tab.press("Album", "Plate I")
+    plate = keep(tab)
+
+    # The canvas is blank a little before the page is told, and for half a second after.
+    for delay in [0, 0.2, 0.5]:
+        tab.crash_graphics()
+        time.sleep(delay)
+        if (kept := keep(tab)) is None:
+            assert tab.texts("[role=alert]") == ["Plate I couldn’t be kept. Try again."]
+        else:
+            assert kept == plate, f"What was kept after {delay} s isn't the plate"
+        tab.wait_for_graphics()
+    assert keep(tab) == plate and not tab.texts("[role=alert]")
+
+
+def pictures_come_back_from_a_restart_that_strikes_as_they_are_drawn(tab):
+    tab.press("Album")
+    tab.wait_for("all('canvas[width]').length == 6")
+    before = tab.pictures()
+    tab.press("Species")
+    tab.press("Plates")
+    for _ in range(2):
+        tab.crash_graphics()
+        time.sleep(0.6)
+    wait_until("the pictures are back", lambda: tab.pictures() == before, seconds=20)
+
+
 def the_title_gets_its_statue_back(tab):
     expect_pictures_back(tab, 1, "#backdrop")
     wait_until("its tour is back", lambda: all(tab.pictures()))
@@ -76,6 +105,8 @@ TESTS = [
     a_plate_comes_back_and_is_kept_the_same,
     six_small_pictures_come_back,
     sixteen_species_come_back,
+    whenever_a_plate_is_kept_it_is_whole_or_the_page_says_that_it_was_not,
+    pictures_come_back_from_a_restart_that_strikes_as_they_are_drawn,
 ]
 
 has_failed = False
