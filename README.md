@@ -6,6 +6,7 @@ A game in a web page. Your tour group stands on each other's shoulders to see a 
     stet test           # the page tests need Chromium
     stet test --scripts # also runs test/, which needs Python 3
     stet prove
+    slow/graphics.sh    # restarts the graphics on a GPU that's drawn in software
 
 It's written in Stet, whose pages are experimental. It has only been tried in Chromium.
 
@@ -124,6 +125,12 @@ A tour moves in *ticks*, 120 to the second. Three things that many of these rule
 - A tour or a pin that can't be saved lasts for the visit, and that plate's page says so above its choices. In a tall window the plate shrinks so that nothing is covered. For a removal, or putting a plate back, the album says so under its heading. No other screen has a notice, even if Mute can't be saved.
 - The next save that works takes those along, and the notices go. But if another tab has saved meanwhile, this one saves nothing more until it's reloaded, and goes on saying so, since its plates' numbers may have been taken.
 
+**A restart of the browser's graphics loses no picture, and a kept picture is never empty.** All of this is only tested.
+- Each picture comes back by itself when the browser says that the graphics have returned.
+- A tour pauses when its picture is lost. Until that's back, it pauses again if you carry on.
+- "Keep this plate" checks the picture each time before saving it. If it's empty, the plate's page says above its choices that it couldn't be kept, until you try again or turn the page.
+- test/graphics.py crashes Chromium's graphics under the title, a tour, a plate and both parts of the album. It compares every pixel before and after, except in the moving scene, which only has to show again.
+
 A full album's small pictures fill in a frame apart. Its speed was measured by hand: with no GPU, opening a plate took up to 0.7 seconds, and any other press less.
 
 Tests play the first tour through the page to a fall and to a win. Whether a drawing is a good likeness has only been checked by eye, and nobody has listened to the sound.
@@ -142,6 +149,6 @@ Tests play the first tour through the page to a fall and to a win. Whether a dra
 - `site/src/rules/` is the game, with no vars or views. Start at `tour.stet`. `journal.stet` is all that's saved but the sound, and `album.stet` has the album's rules.
 - `site/src/art/` draws it. There are no image files. The pen draws on the port in `paper.stet`, which is `canvas.stet` on the page and `tracing.tests` in a test. `layout.stet` arranges a plate's picture, by the sizes in `outline.stet`, whose tests fail if a drawing outgrows them.
 - The files in `site/src/` have the page's state, its controls and its views.
-- The scripts in `test/` run the tests that need a screenshot or a second Chromium, which `site/drivers/darkroom.py` hands to them. They're marked `browser_only`, so Stet's summary lists them as not run even when the scripts have run them.
+- The scripts in `test/` run the tests that need a screenshot or a second Chromium, which `site/drivers/darkroom.py` hands to them. They're marked `browser_only`, so Stet's summary lists them as not run even when the scripts have run them. `graphics.py` is a test in itself, and drives the built site through `site/drivers/chromium.py`.
 
 It uses Stet's look, dialog, tabs, icons and zoomable, whose buttons `plate.css` moves beside the plate. It leaves out widgets/shortcuts, because steering needs keys that are held down, and the only command is Pause. It leaves out toasts too, since one could cover a distraction, or the album's list if it held the offer to put a plate back.

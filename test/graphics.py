@@ -1,5 +1,8 @@
 #!/usr/bin/env python3
-"""Restarts the browser's graphics, which wipes every canvas, and looks at what the page does."""
+"""Restarts the browser's graphics, which wipes its canvases, and looks at what the page does.
+
+Any arguments are flags for Chromium.
+"""
 import json
 import struct
 import sys
@@ -40,6 +43,22 @@ def a_tour_pauses_and_gets_its_statue_back(tab):
     assert all(tab.pictures()) and not tab.texts("dialog")
 
 
+def no_time_passes_in_a_tour_while_either_of_its_pictures_is_lost(tab):
+    # A real restart is over too soon to try this in.
+    for first_back, last_back in [("backdrop", "scene"), ("scene", "backdrop")]:
+        tab.visit()
+        for canvas in [first_back, last_back]:
+            tab.ask(f"{canvas}.dispatchEvent(new Event('contextlost'))")
+        tab.press(HEAD)
+        for canvas in [first_back, last_back]:
+            tab.press("Carry on")
+            time.sleep(1.2)
+            tab.ask(f"{canvas}.dispatchEvent(new Event('contextrestored'))")
+        assert tab.texts("#time") == ["0:00"]
+        tab.press("Carry on")
+        tab.wait_for("time.textContent != '0:00'")
+
+
 def a_plate_comes_back_and_is_kept_the_same(tab):
     tab.press(HEAD, "Pause", "Call off the tour")
     first = keep(tab)
@@ -67,6 +86,9 @@ def sixteen_species_come_back(tab):
 def whenever_a_plate_is_kept_it_is_whole_or_the_page_says_that_it_was_not(tab):
     tab.press("Album", "Plate I")
     plate = keep(tab)
+    tab.ask("plate.getContext('2d').reset()")
+    assert keep(tab) is None
+    tab.ask("plate.dispatchEvent(new Event('contextrestored'))")
 
     # The canvas is blank a little before the page is told, and for half a second after.
     for delay in [0, 0.2, 0.5]:
@@ -102,6 +124,7 @@ def the_title_gets_its_statue_back(tab):
 TESTS = [
     the_title_gets_its_statue_back,
     a_tour_pauses_and_gets_its_statue_back,
+    no_time_passes_in_a_tour_while_either_of_its_pictures_is_lost,
     a_plate_comes_back_and_is_kept_the_same,
     six_small_pictures_come_back,
     sixteen_species_come_back,
@@ -110,7 +133,7 @@ TESTS = [
 ]
 
 has_failed = False
-with Tab() as tab:
+with Tab(sys.argv[1:]) as tab:
     for test in TESTS:
         try:
             tab.visit()

@@ -12,16 +12,12 @@ from pathlib import Path
 
 from darkroom import find_chromium
 
-# These put the canvases on a GPU that's drawn in software, however often it has crashed.
-FLAGS = """--headless --remote-debugging-pipe --use-angle=swiftshader --enable-unsafe-swiftshader
---ignore-gpu-blocklist --enable-gpu --enable-gpu-rasterization --disable-gpu-process-crash-limit"""
+FLAGS = ["--headless", "--remote-debugging-pipe", "--disable-gpu-process-crash-limit"]
 
 # Chromium takes commands on descriptor 3, and answers on 4.
 WITH_PIPES = ["sh", "-c", 'exec "$@" 3<&0 4>&1 </dev/null >/dev/null 2>&1', "sh"]
 
 WATCHER = """
-window.restored = new Set()
-document.addEventListener("contextrestored", event => restored.add(event.target), true)
 window.all = selector => [...document.querySelectorAll(selector)]
 window.named = name => all("button, .heading").find(it => (it.ariaLabel ?? it.textContent) == name)
 """
@@ -40,12 +36,15 @@ def wait_until(what, is_true, seconds=60):
 
 
 class Tab:
+    def __init__(self, flags):
+        self.flags = flags
+
     def __enter__(self):
         handler = functools.partial(QuietHandler, directory=os.environ["SITE"])
         self.server = http.server.ThreadingHTTPServer(("127.0.0.1", 0), handler)
         threading.Thread(target=self.server.serve_forever, daemon=True).start()
         self.folder = tempfile.TemporaryDirectory(ignore_cleanup_errors=True)
-        flags = [*FLAGS.split(), f"--user-data-dir={self.folder.name}/profile"]
+        flags = [*FLAGS, *self.flags, f"--user-data-dir={self.folder.name}/profile"]
         if os.environ.get("STET_NO_BROWSER_SANDBOX") == "1":
             flags.append("--no-sandbox")
         self.process = subprocess.Popen(
@@ -127,11 +126,18 @@ class Tab:
         return [address and base64.b64decode(address.split(",")[1]) for address in addresses]
 
     def crash_graphics(self):
-        self.ask("restored.clear()")
+        # This canvas tells when they're back, and that they really were lost.
+        self.ask("""
+          window.is_restored = false
+          window.witness = Object.assign(document.createElement("canvas"), { width: 800 })
+          witness.oncontextrestored = () => is_restored = true
+          witness.getContext("2d").fillRect(0, 0, 1, 1)
+          witness.toDataURL()
+        """)
         self.send("Browser.crashGpuProcess")
 
     def wait_for_graphics(self):
-        self.wait_for("all('canvas').every(canvas => restored.has(canvas))")
+        self.wait_for("is_restored")
 
     def restart_graphics(self):
         self.crash_graphics()

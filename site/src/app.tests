@@ -168,31 +168,6 @@ test "leaving the tab pauses the tour, and Space carries on" {
   expect not tab.is_visible("Carry on")
 }
 
-// test/graphics.py has real restarts, which are over too soon to try this in.
-test "no time passes in a tour while either of its pictures is lost, whatever is pressed" {
-  set_time_limit(120s)
-  (first_back, last_back) = each(("#backdrop", "#scene"), ("#scene", "#backdrop"))
-  is_lost_in_play = each(true, false)
-  tab = open_tab("/")
-  tab.set_frame_rate(4)
-  if is_lost_in_play { tab.click("The Great Disapproving Head") }
-  for canvas in [first_back, last_back] { tab.fire_event(css(canvas), "contextlost") }
-  if not is_lost_in_play { tab.click("The Great Disapproving Head") }
-  for canvas in [first_back, last_back] {
-    wait(2s)
-    expect text_of(tab, "#time") == "0:00"
-    tab.click("Carry on")
-    wait(2s)
-    tab.fire_event(css(canvas), "contextrestored")
-  }
-
-  wait(2s)
-  expect text_of(tab, "#time") == "0:00"
-  tab.click("Carry on")
-  wait(1500ms)
-  expect text_of(tab, "#time") == "0:01"
-}
-
 test "the sound stays off after a reload" {
   set_time_limit(120s)
   tab = begin_first_tour()

@@ -3,19 +3,21 @@ import browser
 import ./art/engraving { draw_silhouette, draw_species, species_card }
 import ./art/paper { Paper }
 import ./art/pen { burin }
-import ./easel { blank_print }
+import ./easel { keep_printed }
 import ./rules/legend { habit_of }
 import ./rules/species { Species, heaviest_first }
 import ./session
 
 fn engrave(canvas: HTMLCanvasElement, species: Species) {
-  paper = blank_print(canvas, species_card) else return
-  with Paper = paper.with_tones() { draw_species(burin, species) }
+  await keep_printed(canvas, species_card, paper => {
+    with Paper = paper.with_tones() { draw_species(burin, species) }
+  })
 }
 
 fn black_in(canvas: HTMLCanvasElement, species: Species) {
-  paper = blank_print(canvas, species_card) else return
-  with Paper = paper { draw_silhouette(species) }
+  await keep_printed(canvas, species_card, paper => {
+    with Paper = paper { draw_silhouette(species) }
+  })
 }
 
 pub view Bestiary(on.choose: Int) {
@@ -25,7 +27,7 @@ pub view Bestiary(on.choose: Int) {
         if session.notes.described.has(species) {
           <Study species={species} on.choose={on.choose(value)}/>
         } else {
-          <canvas aria-hidden="true" on.mount={black_in(element, species)}></canvas>
+          <canvas aria-hidden="true" on.mount={await black_in(element, species)}></canvas>
           <em>"Not yet described"</em>
         }
       </li>
@@ -37,7 +39,7 @@ view Study(species: Species, on.choose: Int) {
   <canvas
     role="img"
     aria-label="{species.title}, following the umbrella"
-    on.mount={engrave(element, species)}
+    on.mount={await engrave(element, species)}
   ></canvas>
   <h2>{species.title}</h2>
   <em lang="la">{species.latin}</em>

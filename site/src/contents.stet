@@ -3,16 +3,16 @@ import browser
 import ./art/engraving { draw_vignette, vignette }
 import ./art/paper { Paper }
 import ./art/pen { Pen }
-import ./easel { blank_print }
+import ./easel { keep_printed }
 import ./rules/album { Leaf }
 import ./rules/legend { Plate }
 import ./session
 
 // The pictures take turns, a frame apart, so that a press never has to wait for them all.
 fn engrave_in_turn(canvas: HTMLCanvasElement, plate: Plate, turn: Int) {
-  for _ in 0..turn + 2 { _ = await Window.next_frame() }
-  paper = blank_print(canvas, vignette) else return
-  with Paper = paper { draw_vignette(Pen {}, plate) }
+  await keep_printed(canvas, vignette, after_frames: turn + 2, draw: paper => {
+    with Paper = paper { draw_vignette(Pen {}, plate) }
+  })
 }
 
 // Those nearest to where the list opens go first, from each side in turn.

@@ -5,12 +5,7 @@ import ./art/canvas { CanvasPaper }
 import ./rules/point { Point }
 
 // Wipes a canvas and gives it `size` pixels. The paper's origin is at the pixel `origin`.
-pub fn blank_sheet(
-  canvas: HTMLCanvasElement,
-  size: Point,
-  origin: Point,
-  scale: F64,
-) -> CanvasPaper? {
+fn blank_sheet(canvas: HTMLCanvasElement, size: Point, origin: Point, scale: F64) -> CanvasPaper? {
   (width, height) = (size.x.round().to_int_clamped(), size.y.round().to_int_clamped())
   if canvas.width != width or canvas.height != height {
     canvas.width = width
@@ -28,7 +23,10 @@ pub fn blank_sheet(
 
 // The same, for an engraving of this size. There are pixels to spare for zooming in, but not so
 // many that a coarse screen makes them jagged.
-pub fn blank_print(canvas: HTMLCanvasElement, size: Point) -> CanvasPaper? {
+fn blank_print(canvas: HTMLCanvasElement, size: Point) -> CanvasPaper? {
+  // A canvas that's meant for reading is kept off the GPU. A slow one takes seconds over hatching,
+  // and doesn't draw it quite the same way twice.
+  _ = canvas.get_context("2d", will_read_frequently: true)
   density = window.device_pixel_ratio.clamp(1.5, 2.0)
   blank_sheet(canvas, size * density, Point(0.0, size.y * density), density)
 }
@@ -39,4 +37,27 @@ pub fn blank_square(canvas: HTMLCanvasElement, camera: Camera, density: F64) -> 
   blank_sheet(canvas, size, camera.to_picture(Point {}) * density, camera.scale * density)
 }
 
-pub fn png_of(canvas: HTMLCanvasElement) -> Blob? { await canvas.blob("image/png") }
+// Draws an engraving after so many frames. A browser wipes its canvases when it restarts its
+// graphics, so this does it again each time that they return.
+pub fn keep_printed(
+  canvas: HTMLCanvasElement,
+  size: Point,
+  draw: fn(CanvasPaper),
+  after_frames: Int = 0,
+) {
+  loop {
+    for _ in 0..after_frames { _ = await Window.next_frame() }
+    if blank_print(canvas, size) is some(paper) { draw(paper) }
+    _ = await canvas.next_contextrestored()
+  }
+}
+
+// It's none if the canvas has been wiped. That happens a little before the browser says so, so this
+// looks in the PNG itself, at a corner that the picture has to cover.
+pub fn png_of(canvas: HTMLCanvasElement) -> Blob? {
+  png = try await canvas.blob("image/png")
+  corner = await window.create_image_bitmap(png, 0, 0, 1, 1) catch _ { return none }
+  context = try OffscreenCanvas(1, 1).get_context("2d", will_read_frequently: true)
+  context.draw_image(corner, 0, 0)
+  if context.get_image_data(0, 0, 1, 1).data.list() is [_, _, _, 0] { none } else { png }
+}

@@ -5,21 +5,24 @@ import extra/zoomable { Zoomable }
 import ./art/engraving { Sheet, draw_plate, landscape, portrait }
 import ./art/paper { Paper }
 import ./art/pen { Pen }
-import ./easel { blank_print, png_of }
+import ./easel { keep_printed, png_of }
 import ./rules/album { PinRefusal }
 import ./rules/legend { Plate, describe }
 import ./rules/point { Point }
 import ./session { Change }
 
 fn engrave(canvas: HTMLCanvasElement, plate: Plate, sheet: Sheet) {
-  paper = blank_print(canvas, Point(sheet.width, sheet.height)) else return
-  with Paper = paper.with_tones() { draw_plate(Pen {}, plate, sheet) }
+  await keep_printed(canvas, Point(sheet.width, sheet.height), paper => {
+    with Paper = paper.with_tones() { draw_plate(Pen {}, plate, sheet) }
+  })
 }
 
-fn save(number: Int) {
+// Returns false if there was no picture to save.
+fn save(number: Int) -> Bool {
   canvas = document.element("canvas#plate")
-  picture = await png_of(canvas) else return
+  picture = await png_of(canvas) else return false
   Files.download(File([picture], "yellow-umbrella-plate-{number}.png", type: "image/png"))
+  true
 }
 
 fn is_window_tall() -> Bool {
@@ -37,6 +40,7 @@ fn notices_for(
   is_pinned: Bool,
   unsaved: [Change],
   refusal: PinRefusal?,
+  unkept: Text?,
 ) -> List<Text> {
   var notices = List<Text>()
   if unsaved.has(:tour(number)) { notices.push("This tour couldn’t be saved in your browser.") }
@@ -47,6 +51,7 @@ fn notices_for(
   }
 
   if refusal is some(reason) { notices.push(reason_for(reason)) }
+  if unkept is some(heading) { notices.push("{heading} couldn’t be kept. Try again.") }
   notices
 }
 
@@ -54,18 +59,30 @@ fn notices_for(
 pub view PlatePage(plate: Plate, onward: view(), away: view()) {
   var is_tall = is_window_tall()
   var refusal: PinRefusal? = none
+
+  // The heading of the plate that couldn't be kept, since the page may be turned before that's
+  // known.
+  var unkept: Text? = none
   live is_pinned = session.album.leaf(plate.number)?.is_pinned else false
-  live notices = notices_for(plate.number, @is_pinned, session.unsaved, @refusal)
+  live notices = notices_for(plate.number, @is_pinned, session.unsaved, @refusal, @unkept)
 
   fn set_pinned(is_wanted: Bool) {
     @refusal = none
     session.set_pinned(plate.number, is_wanted) catch reason { @refusal = reason }
   }
 
-  task forget_refusal {
+  fn keep() {
+    heading = plate.heading()
+    @unkept = none
+    is_kept = await save(plate.number)
+    if not is_kept { @unkept = heading }
+  }
+
+  task forget_notices {
     restart on plate.number
 
     @refusal = none
+    @unkept = none
   }
 
   task follow_window {
@@ -83,7 +100,7 @@ pub view PlatePage(plate: Plate, onward: view(), away: view()) {
           key={@is_tall}
           role="img"
           aria-label="{plate.heading()}. {plate.tour.monument.title}. {plate.verdict()}"
-          on.mount={engrave(element, plate, if @is_tall { portrait } else { landscape })}
+          on.mount={await engrave(element, plate, if @is_tall { portrait } else { landscape })}
         ></canvas>
       </Zoomable>
     </div>
@@ -98,7 +115,7 @@ pub view PlatePage(plate: Plate, onward: view(), away: view()) {
       </div>
       <nav aria-label="What next">
         onward()
-        <button on.click={await save(plate.number)}>
+        <button on.click={await keep()}>
           <Icon name={icons.download}/>"Keep this plate"
         </button>
         <button class="pin" on.click={set_pinned(not @is_pinned)}>

@@ -18,18 +18,6 @@ fn camera_for(canvas: HTMLCanvasElement) -> Camera? {
   Camera(session.current.monument.stage(), F64(canvas.client_width), F64(canvas.client_height))
 }
 
-fn keep_backdrop(canvas: HTMLCanvasElement) {
-  var drawn: (Monument, Camera)? = none
-  loop {
-    _ = await Window.next_frame()
-    camera = camera_for(canvas) else continue
-    if drawn == some((session.current.monument, camera)) { continue }
-    paper = blank_square(canvas, camera, backdrop_density) else return
-    with Paper = paper { draw_backdrop(Pen {}, session.current.monument, camera) }
-    drawn = (session.current.monument, camera)
-  }
-}
-
 fn animate(canvas: HTMLCanvasElement) {
   loop {
     _ = await Window.next_frame()
@@ -49,18 +37,58 @@ fn steer(event: PointerEvent) {
 }
 
 pub view Square() {
+  var drawn: (Monument, Camera)? = none
+
+  // The ids of the canvases that the browser has wiped, and hasn't yet given back.
+  var lost = Set<Text>()
+
+  fn watch_graphics(canvas: HTMLCanvasElement) {
+    canvas.on_contextlost(_ => @lost.add(canvas.id))
+    canvas.on_contextrestored(_ => {
+      @lost.swap_remove(canvas.id)
+      @drawn = none
+    })
+  }
+
+  fn keep_backdrop(canvas: HTMLCanvasElement) {
+    loop {
+      _ = await Window.next_frame()
+      camera = camera_for(canvas) else continue
+      if @drawn == some((session.current.monument, camera)) { continue }
+      paper = blank_square(canvas, camera, backdrop_density) else return
+      with Paper = paper { draw_backdrop(Pen {}, session.current.monument, camera) }
+      @drawn = (session.current.monument, camera)
+    }
+  }
+
+  task pause_while_unseen {
+    run while session.phase == :playing and not @lost.is_empty()
+
+    session.pause()
+  }
+
   <div
     class="square"
     class.steerable={session.phase == :playing}
     on.pointerdown={steer(event)}
     on.pointermove={steer(event)}
   >
-    <canvas id="backdrop" aria-hidden="true" on.mount={await keep_backdrop(element)}></canvas>
+    <canvas
+      id="backdrop"
+      aria-hidden="true"
+      on.mount={
+        watch_graphics(element)
+        await keep_backdrop(element)
+      }
+    ></canvas>
     <canvas
       id="scene"
       role="img"
       aria-label="A tower of tourists before {session.current.monument.title}"
-      on.mount={await animate(element)}
+      on.mount={
+        watch_graphics(element)
+        await animate(element)
+      }
     ></canvas>
   </div>
 }

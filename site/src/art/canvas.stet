@@ -33,7 +33,9 @@ fn CanvasPaper.tone_of(self, ink: Ink) -> CanvasPattern? {
   if ink is :black | :white { return none }
   darkness = 1.0 - F64(ink.r + ink.g + ink.b) / 765.0
   tile = OffscreenCanvas(tile_pixels, tile_pixels)
-  context = try tile.get_context("2d")
+
+  // Like the engraving, it's kept off the GPU, whose restart would leave a hole for each tone.
+  context = try tile.get_context("2d", will_read_frequently: true)
   for (color, opacity, share) in [
     (Ink.paper, 1.0, 1.0),
     (ink, 0.55, 1.0),

@@ -1,0 +1,5 @@
+#!/bin/sh
+# Runs test/graphics.py with the square on a GPU, which is drawn in software. Start in the project's
+# folder.
+stet build && SITE=site/tmp/site exec test/graphics.py --use-angle=swiftshader \
+  --enable-unsafe-swiftshader --ignore-gpu-blocklist --enable-gpu --enable-gpu-rasterization
