@@ -1,4 +1,6 @@
-import test_tabs { BrowserTab, becomes_true, css, open_blank_tab, open_tab, role, wait }
+import test_tabs {
+  BoundingBox, BrowserTab, becomes_true, css, open_blank_tab, open_tab, role, wait,
+}
 import ./art/layout { Layout }
 import ./helpers { begin_first_tour, call_off, inscription, play_until, text_of, topple, white }
 import ./rules/tour { Tour }
@@ -98,6 +100,68 @@ test "the zoom buttons are clear of the plate and the choices, in a window of an
   whole = tab.bounding_box(css("#plate")).width
   tab.click("Zoom in")
   expect becomes_true(2s, () => tab.bounding_box(css("#plate")).width > 1.99 * whole)
+}
+
+type Hand = finger | mouse
+
+// The part of the window in which the plate shows.
+fn opening(tab: BrowserTab) -> BoundingBox {
+  (frame, print) = (tab.bounding_box(css(".zoomable-frame")), tab.bounding_box(css(".print")))
+  top = max(frame.y, print.y)
+  BoundingBox { ..frame, y: top, height: min(frame.y + frame.height, print.y + print.height) - top }
+}
+
+// It goes from one spot in the opening to another, each given in shares of its width and height.
+fn drag_plate(tab: BrowserTab, hand: Hand, from: Point, to: Point) {
+  area = opening(tab)
+  [start, end] = [from, to].map(
+    share => Point(area.x + share.x * area.width, area.y + share.y * area.height)
+  ) else panic("there are two spots")
+  match hand {
+    :finger => {
+      tab.finger_down(css("main"), start.x, start.y)
+      tab.finger_move(css("main"), end.x, end.y)
+      tab.finger_up()
+    }
+    :mouse => {
+      tab.point_at(css("main"), start.x, start.y)
+      tab.pointer_down()
+      for share in [0.1, 0.5, 1.0] {
+        spot = start.toward(end, share)
+        tab.point_at(css("main"), spot.x, spot.y)
+      }
+
+      tab.pointer_up()
+    }
+  }
+
+  wait(500ms)
+}
+
+fn is_top_in_view(tab: BrowserTab) -> Bool {
+  tab.bounding_box(css("#plate")).y > opening(tab).y - 1.0
+}
+
+fn is_foot_in_view(tab: BrowserTab) -> Bool {
+  (plate, area) = (tab.bounding_box(css("#plate")), opening(tab))
+  plate.y + plate.height < area.y + area.height + 1.0
+}
+
+test "a finger drags a zoomed plate to its foot and its top, wherever it had been scrolled to" {
+  set_time_limit(3m)
+  (width, height) = each((390, 664), (820, 1100))
+  tab = call_off_minerva(width, height, 0s)
+  if each(false, true) {
+    tab.scroll_by(css("#plate"), 0.0, 9000.0)
+    expect becomes_true(2s, () => is_foot_in_view(tab)) and not is_top_in_view(tab)
+  }
+
+  tab.click("Zoom in")
+  wait(500ms)
+  for _ in 0..4 { drag_plate(tab, :finger, Point(0.5, 0.9), Point(0.5, 0.1)) }
+  expect is_foot_in_view(tab) and not opening(tab).overlaps(tab.bounding_box(css("nav")))
+  for _ in 0..4 { drag_plate(tab, :finger, Point(0.5, 0.1), Point(0.5, 0.9)) }
+  expect is_top_in_view(tab)
 }
 
 fn expect_all_in_view(tab: BrowserTab, buttons: Int, width: F64, height: F64) {
