@@ -164,6 +164,59 @@ test "a finger drags a zoomed plate to its foot and its top, wherever it had bee
   expect is_top_in_view(tab)
 }
 
+// Whether the plate's top left corner is in view, or else its bottom right one.
+fn is_corner_in_view(tab: BrowserTab, is_top_left: Bool) -> Bool {
+  (plate, area) = (tab.bounding_box(css("#plate")), opening(tab))
+  if is_top_left { return plate.x > area.x - 1.0 and is_top_in_view(tab) }
+  plate.x + plate.width < area.x + area.width + 1.0 and is_foot_in_view(tab)
+}
+
+test "dragging the plate reaches all four edges, by finger or mouse, at any zoom in any window" {
+  set_time_limit(10m)
+  (hand, doublings) = (each(Hand.all), each(0, 2))
+  tab = call_off_minerva(568, 320, 0s)
+  for (width, height) in [(568, 320), (801, 800), (800, 800), (390, 800), (320, 568)] {
+    tab.resize(width, height)
+    wait(500ms)
+    for _ in 0..doublings { tab.click("Zoom in") }
+    wait(500ms)
+    size = tab.bounding_box(css("#plate")).width
+    for is_top_left in [false, true] {
+      (near, far) = (Point(0.05, 0.05), Point(0.95, 0.95))
+      for _ in 0..12 {
+        if is_corner_in_view(tab, is_top_left) { break }
+        if is_top_left {
+          drag_plate(tab, hand, near, far)
+        } else {
+          drag_plate(tab, hand, far, near)
+        }
+      }
+
+      expect is_corner_in_view(tab, is_top_left)
+    }
+
+    area = opening(tab)
+    expect 0.0 <= area.y and area.y + area.height <= F64(height)
+    expect not tab.bounding_boxes(css("main button")).any(button => button.overlaps(area))
+    expect (tab.bounding_box(css("#plate")).width - size).abs() < 1.0
+    if doublings > 0 { tab.click("Show all") }
+  }
+}
+
+test "a dragged plate keeps pace with the hand, and stays put once that's lifted" {
+  set_time_limit(3m)
+  (hand, is_zoomed) = each((Hand.mouse, false), (Hand.mouse, true), (Hand.finger, true))
+  tab = call_off_minerva(820, 1100, 0s)
+  if is_zoomed { tab.click("Zoom in") }
+  wait(500ms)
+  for share in [-0.4, 0.2, -0.2, 0.4] {
+    before = tab.bounding_box(css("#plate"))
+    drag_plate(tab, hand, Point(0.5, 0.5), Point(0.5, 0.5 + share))
+    tab.point_at(css("main"), 100.0, 100.0)
+    expect (tab.bounding_box(css("#plate")).y - before.y - share * opening(tab).height).abs() < 3.0
+  }
+}
+
 fn expect_all_in_view(tab: BrowserTab, buttons: Int, width: F64, height: F64) {
   expect tab.count(css("button")) == buttons
   boxes = tab.bounding_boxes(css("#plate, button, [role=alert]"))
