@@ -38,6 +38,7 @@ There are three monuments and sixteen species. The browser keeps a *journal* of 
 - **Species** has all sixteen, heaviest first and then by name. One that has stood in a tower has its study, and a button for the newest plate that shows it standing there. The rest are silhouettes.
 - "Back to the album" leads to the place in Plates of the plate that's showing, even if it was opened from Species.
 - A plate is engraved on the sheet that suits the window, upright or wide. The upright one has larger numbers. At 390 by 800, all of it and all of its buttons are in view. In a less slender upright window it scrolls, and the buttons stay in view.
+- Dragging a plate, with a finger or the mouse, reaches all four of its edges at any zoom. That's only tested, in seven windows.
 
 ## The rules that it keeps
 
@@ -151,4 +152,4 @@ Tests play the first tour through the page to a fall and to a win. Whether a dra
 - The files in `site/src/` have the page's state, its controls and its views.
 - The scripts in `test/` run the tests that need a screenshot or a second Chromium, which `site/drivers/darkroom.py` hands to them. They're marked `browser_only`, so Stet's summary lists them as not run even when the scripts have run them. `graphics.py` is a test in itself, and drives the built site through `site/drivers/chromium.py`.
 
-It uses Stet's look, dialog, tabs, icons and zoomable, whose buttons `plate.css` moves beside the plate. It leaves out widgets/shortcuts, because steering needs keys that are held down, and the only command is Pause. It leaves out toasts too, since one could cover a distraction, or the album's list if it held the offer to put a plate back.
+It uses Stet's look, dialog, tabs, icons and zoomable, whose buttons `plate.css` moves beside the plate, and whose frame `print.stet` scrolls during a drag. It leaves out widgets/shortcuts, because steering needs keys that are held down, and the only command is Pause. It leaves out toasts too, since one could cover a distraction, or the album's list if it held the offer to put a plate back.

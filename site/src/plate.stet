@@ -1,11 +1,11 @@
 // A plate's page, at the end of its tour or in the album.
 import browser
 import icons { Icon }
-import extra/zoomable { Zoomable }
 import ./art/engraving { Sheet, draw_plate, landscape, portrait }
 import ./art/paper { Paper }
 import ./art/pen { Pen }
 import ./easel { keep_printed, png_of }
+import ./print { Print }
 import ./rules/album { PinRefusal }
 import ./rules/legend { Plate, describe }
 import ./rules/point { Point }
@@ -93,17 +93,15 @@ pub view PlatePage(plate: Plate, onward: view(), away: view()) {
   }
 
   <section class="folio" class.has-notice={not @notices.is_empty()} aria-label={plate.heading()}>
-    <div class="print" key={plate.number}>
-      <Zoomable label="The engraving">
-        <canvas
-          id="plate"
-          key={@is_tall}
-          role="img"
-          aria-label="{plate.heading()}. {plate.tour.monument.title}. {plate.verdict()}"
-          on.mount={await engrave(element, plate, if @is_tall { portrait } else { landscape })}
-        ></canvas>
-      </Zoomable>
-    </div>
+    <Print class="print" key={plate.number}>
+      <canvas
+        id="plate"
+        key={@is_tall}
+        role="img"
+        aria-label="{plate.heading()}. {plate.tour.monument.title}. {plate.verdict()}"
+        on.mount={await engrave(element, plate, if @is_tall { portrait } else { landscape })}
+      ></canvas>
+    </Print>
     <ol class="sr-only" aria-label="The tower from the bottom up, then the climber and the queue">
       for i, figure in plate.specimens() key i {
         <li>{describe(figure)}</li>

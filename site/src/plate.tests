@@ -134,8 +134,6 @@ fn drag_plate(tab: BrowserTab, hand: Hand, from: Point, to: Point) {
       tab.pointer_up()
     }
   }
-
-  wait(500ms)
 }
 
 fn is_top_in_view(tab: BrowserTab) -> Bool {
@@ -203,18 +201,23 @@ test "dragging the plate reaches all four edges, by finger or mouse, at any zoom
   }
 }
 
-test "a dragged plate keeps pace with the hand, and stays put once that's lifted" {
+test "a plate keeps pace with quick drags, takes none for a tap, and stays put after them" {
   set_time_limit(3m)
   (hand, is_zoomed) = each((Hand.mouse, false), (Hand.mouse, true), (Hand.finger, true))
   tab = call_off_minerva(820, 1100, 0s)
   if is_zoomed { tab.click("Zoom in") }
   wait(500ms)
-  for share in [-0.4, 0.2, -0.2, 0.4] {
+  for share in [-0.4, 0.4, -0.2, 0.2] {
     before = tab.bounding_box(css("#plate"))
-    drag_plate(tab, hand, Point(0.5, 0.5), Point(0.5, 0.5 + share))
+    from = if share < 0.0 { 0.5 } else { 0.5 - share }
+    drag_plate(tab, hand, Point(0.5, from), Point(0.5, from + share))
     tab.point_at(css("main"), 100.0, 100.0)
     expect (tab.bounding_box(css("#plate")).y - before.y - share * opening(tab).height).abs() < 3.0
   }
+
+  size = tab.bounding_box(css("#plate")).width
+  wait(1s)
+  expect tab.bounding_box(css("#plate")).width == size
 }
 
 fn expect_all_in_view(tab: BrowserTab, buttons: Int, width: F64, height: F64) {
