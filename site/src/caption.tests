@@ -46,3 +46,103 @@ test "a second finger mutes and pauses while the first is steering" {
   tab.tap("Unmute")
   expect tab.is_visible("Mute")
 }
+
+// The thumb is on the square, and the finger is on a button.
+type Touching = thumb_down | thumb_up | finger_down | finger_up
+
+const every_order: List<List<Touching>> = [
+  [:finger_down, :finger_up, :thumb_down, :thumb_up],
+  [:finger_down, :thumb_down, :finger_up, :thumb_up],
+  [:finger_down, :thumb_down, :thumb_up, :finger_up],
+  [:thumb_down, :finger_down, :finger_up, :thumb_up],
+  [:thumb_down, :finger_down, :thumb_up, :finger_up],
+  [:thumb_down, :thumb_up, :finger_down, :finger_up],
+]
+
+fn touch_in_order(tab: BrowserTab, button: Str, order: [Touching]) {
+  for step in order {
+    match step {
+      :thumb_down => if not is_paused(tab) {
+        tab.finger_down(css("#scene"), 150.0, 356.0)
+      } else {
+        break
+      }
+      :thumb_up => tab.finger_up()
+      :finger_down => touch(tab, button, 2)
+      :finger_up => tab.finger_up(finger: 2)
+    }
+  }
+
+  wait(600ms)
+}
+
+test "a tap counts just once, however it overlaps with a thumb on the square" {
+  set_time_limit(3m)
+  tab = begin_on_phone()
+  for order in every_order {
+    for (button, next) in [("Mute", "Unmute"), ("Unmute", "Mute")] {
+      touch_in_order(tab, button, order)
+      expect tab.is_visible(next)
+    }
+
+    touch_in_order(tab, "Pause", order)
+    expect is_paused(tab)
+    tab.press("escape")
+  }
+}
+
+test "a second finger that slides off a button presses nothing, and doesn't steer" {
+  set_time_limit(120s)
+  tab = begin_on_phone()
+  tab.finger_down(css("#scene"), 150.0, 356.0)
+  for button in ["Mute", "Pause"] {
+    touch(tab, button, 2)
+    tab.finger_move(css("#scene"), 300.0, 600.0, finger: 2)
+    tab.finger_up(finger: 2)
+  }
+
+  wait(1s)
+  expect tab.is_visible("Mute") and not is_paused(tab)
+  expect tab.color_at(css("#scene"), 150.0, 300.0) == yellow
+}
+
+test "the pause's own buttons answer a second finger too" {
+  set_time_limit(120s)
+  tab = begin_on_phone()
+  tab.finger_down(css("#scene"), 150.0, 156.0)
+  for button in ["Pause", "Carry on", "Pause", "Call off the tour"] {
+    tap_with_second_finger(tab, button)
+  }
+
+  tab.finger_up()
+  expect tab.is_visible("Try again")
+}
+
+test "lifting the steering finger presses nothing, however the pause came and whatever is under it" {
+  set_time_limit(3m)
+  is_paused_by_key = each(false, true)
+  tab = begin_on_phone()
+  tab.press("escape")
+  boxes = tab.bounding_boxes(css("dialog button"))
+  tab.press("escape")
+  for spot in boxes.map(box => Point(box.x + 20.0, box.y + 20.0)) + [Point(150.0, 100.0)] {
+    tab.finger_down(css("#scene"), spot.x, spot.y)
+    if is_paused_by_key { tab.press("escape") } else { tap_with_second_finger(tab, "Pause") }
+    tab.finger_up()
+    wait(600ms)
+    expect is_paused(tab) and tab.stored(:local, "journal") is none
+    tab.press("escape")
+  }
+}
+
+test "a double tap on Pause doesn't carry on, with or without a thumb on the square" {
+  set_time_limit(120s)
+  tab = begin_on_phone()
+  place = tab.bounding_box("Pause")
+  if each(false, true) { tab.finger_down(css("#scene"), 150.0, 156.0) }
+  tap_with_second_finger(tab, "Pause")
+  pause = tab.bounding_box(css("dialog"))
+  tab.finger_down(css("dialog"), place.x + 20.0 - pause.x, place.y + 20.0 - pause.y, finger: 2)
+  tab.finger_up(finger: 2)
+  expect is_paused(tab)
+}
