@@ -6,6 +6,7 @@ import ./rules/commentary { commentary }
 import ./rules/ticks { clock_text }
 import ./session
 import ./sound
+import ./tap_button { TapButton }
 
 pub view Caption() {
   live tour = session.current
@@ -15,21 +16,21 @@ pub view Caption() {
     <p id="time">{clock_text(@tour.ticks)}</p>
     <p id="commentary" role="status">{commentary(@tour)}</p>
     <div>
-      <button
+      <TapButton
         class="ghost icon"
         aria-label={if sound.is_on { "Mute" } else { "Unmute" }}
-        on.click={sound.toggle()}
+        on.press={sound.toggle()}
       >
         <Icon name={if sound.is_on { icons.volume_2 } else { icons.volume_x }}/>
-      </button>
-      <button
+      </TapButton>
+      <TapButton
         class="ghost icon"
         aria-label="Pause"
         disabled={session.phase == :closing}
-        on.click={session.pause()}
+        on.press={session.pause()}
       >
         <Icon name={icons.pause}/>
-      </button>
+      </TapButton>
     </div>
   </footer>
   if session.phase == :paused { <Pause/> }
@@ -45,8 +46,8 @@ view Pause() {
     <h2>"A short stop for refreshments"</h2>
     <p>"Nobody will move until you do."</p>
     <div class="row">
-      <button class="primary" autofocus on.click={session.resume()}>"Carry on"</button>
-      <button on.click={session.call_off()}>"Call off the tour"</button>
+      <TapButton class="primary" autofocus on.press={session.resume()}>"Carry on"</TapButton>
+      <TapButton on.press={session.call_off()}>"Call off the tour"</TapButton>
     </div>
   </Dialog>
 }

@@ -36,6 +36,11 @@ fn steer(event: PointerEvent) {
   }
 }
 
+// A brief touch would otherwise be a tap on whatever the pause has put under it.
+fn ignore_lifts_in_pause(square: HTMLElement) {
+  square.on_touchend(event => if session.phase == :paused { event.prevent_default() })
+}
+
 pub view Square() {
   var drawn: (Monument, Camera)? = none
 
@@ -70,6 +75,7 @@ pub view Square() {
   <div
     class="square"
     class.steerable={session.phase == :playing}
+    on.mount={ignore_lifts_in_pause(element)}
     on.pointerdown={steer(event)}
     on.pointermove={steer(event)}
   >
