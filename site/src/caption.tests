@@ -1,5 +1,5 @@
 // The buttons under the square, and the pause.
-import test_tabs { BrowserTab, css, open_blank_tab, wait }
+import test_tabs { BrowserTab, css, open_blank_tab, open_tab, wait }
 import ./art/camera { Camera }
 import ./helpers { text_of, yellow }
 import ./rules/monument { Monument }
@@ -145,4 +145,27 @@ test "a double tap on Pause doesn't carry on, with or without a thumb on the squ
   tab.finger_down(css("dialog"), place.x + 20.0 - pause.x, place.y + 20.0 - pause.y, finger: 2)
   tab.finger_up(finger: 2)
   expect is_paused(tab)
+}
+
+fn begin_at_desk() -> BrowserTab {
+  tab = open_tab("/")
+  tab.resize(1366, 768)
+  tab.set_frame_rate(4)
+  tab.click(Monument.head.title)
+  tab
+}
+
+test "Space carries on after a click on the pause's words, but still presses “Call off the tour”" {
+  set_time_limit(120s)
+  tab = begin_at_desk()
+  for words in ["Nobody will move until you do.", "A short stop for refreshments"] {
+    tab.press("space")
+    tab.click(css("dialog > *", text: words))
+    expect is_paused(tab)
+    tab.press("space")
+    expect not is_paused(tab)
+  }
+
+  for key in ["space", "tab", "space"] { tab.press(key) }
+  expect tab.is_visible("Try again")
 }
