@@ -169,3 +169,51 @@ test "Space carries on after a click on the pause's words, but still presses “
   for key in ["space", "tab", "space"] { tab.press(key) }
   expect tab.is_visible("Try again")
 }
+
+// It's held a while. Only a fresh press counts, so it carries on just once.
+fn expect_space_to_carry_on(tab: BrowserTab) {
+  expect is_paused(tab)
+  tab.key_down("space")
+  for _ in 0..2 { tab.key_repeat("space") }
+  tab.key_up("space")
+  expect not is_paused(tab) and tab.is_visible("Mute")
+}
+
+test "a fresh press of Space carries on, wherever the pause was clicked or tapped" {
+  set_time_limit(3m)
+  is_tapped = each(false, true)
+  tab = begin_at_desk()
+  for (across, down) in [(0.01, 0.02), (0.3, 0.25), (0.5, 0.45), (0.95, 0.7), (0.5, 0.98)] {
+    tab.key_down("space")
+    pause = tab.bounding_box(css("dialog"))
+    if is_tapped {
+      tab.finger_down(css("dialog"), across * pause.width, down * pause.height)
+      tab.finger_up()
+    } else {
+      tab.point_at(css("dialog"), across * pause.width, down * pause.height)
+      tab.pointer_down()
+      tab.pointer_up()
+    }
+
+    tab.key_repeat("space")
+    tab.key_up("space")
+    expect_space_to_carry_on(tab)
+    wait(600ms)
+  }
+}
+
+test "Space carries on wherever Tab has taken the focus, except to “Call off the tour”" {
+  set_time_limit(3m)
+  tab = begin_at_desk()
+  for key in ["tab", "shift+tab"] {
+    for presses in 0..4 {
+      tab.click("Pause")
+      for _ in 0..presses { tab.press(key) }
+      if tab.is_focused("Call off the tour") {
+        tab.press("escape")
+      } else {
+        expect_space_to_carry_on(tab)
+      }
+    }
+  }
+}
