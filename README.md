@@ -12,7 +12,7 @@ It's written in Stet, whose pages are experimental. It has only been tried in Ch
 
 ## How to play
 
-Fly the umbrella with the mouse, a finger, the arrow keys or W, A, S and D. Tap a key to nudge it, and hold one to gather speed. Space or Escape pauses, and a second press carries on. Mute, Pause and the pause's buttons answer a tap even while another finger is down, and lifting the finger that was steering presses nothing.
+Fly the umbrella with the mouse, a finger, the arrow keys or W, A, S and D. Tap a key to nudge it, and hold one to gather speed. Space or Escape pauses, and a second press carries on, except that Space presses "Call off the tour" if that has the focus. Mute, Pause and the pause's buttons answer a tap even while another finger is down, and lifting the finger that was steering presses nothing.
 
 - Tourists with a blue halo and a dotted line are following you. A red dashed line means that someone has strayed.
 - A climber only climbs while it's following you, so go and fetch it.

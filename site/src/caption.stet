@@ -36,13 +36,19 @@ pub view Caption() {
   if session.phase == :paused { <Pause/> }
 }
 
-// The key that paused the tour may still be down, and its repeats mustn't carry on.
-fn ignore_repeat(event: KeyEvent) {
-  if event.repeat and controls.is_pause_key(event) { event.prevent_default() }
+fn press_key(event: KeyEvent) {
+  if event.repeat and controls.is_pause_key(event) {
+    // The key that paused the tour may still be down, and its repeats mustn't carry on.
+    event.prevent_default()
+  } else if event.key == " " and event.target_is_self {
+    // No button has the focus, or Space would be left to press it.
+    event.prevent_default()
+    session.resume()
+  }
 }
 
 view Pause() {
-  <Dialog aria-label="Paused" on.close={session.resume()} on.keydown={ignore_repeat(event)}>
+  <Dialog aria-label="Paused" on.close={session.resume()} on.keydown={press_key(event)}>
     <h2>"A short stop for refreshments"</h2>
     <p>"Nobody will move until you do."</p>
     <div class="row">
