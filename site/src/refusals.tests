@@ -1,0 +1,54 @@
+// How long a refusal shows, while another tab changes the album.
+import json
+import test_tabs { BrowserTab, css, open_tab, role }
+import ./helpers { call_off, entry, journal_of, listed, open_with, text_of }
+import ./rules/journal { Journal }
+import ./rules/monument { Monument }
+import ./rules/tour { Tour }
+
+with test_tabs
+
+const too_many = "Twelve plates are pinned already. Unpin one first."
+
+// Of its thirteen plates, I to XII are pinned.
+fn crowded_journal() -> Journal {
+  var journal = journal_of(13)
+  for number in 1..=12 { journal.set_pinned(number, true) }
+  journal
+}
+
+fn click_each(tab: BrowserTab, targets: [Str]) {
+  for target in targets { tab.click(target) }
+}
+
+fn open_second_tab() -> BrowserTab {
+  tab = open_tab("/")
+  tab.set_frame_rate(4)
+  tab
+}
+
+test "the offer's refusal goes when another tab unpins a plate, and the offer stays" {
+  set_time_limit(3m)
+  (first, second) = (open_with(crowded_journal()), open_second_tab())
+  click_each(first, ["Album", entry("Plate I"), "Remove", "Remove it"])
+  click_each(second, ["Album", entry("Plate XIII"), "Pin"])
+  first.click("Put it back")
+  expect first.texts(role(:alert)) == [too_many]
+  second.click("Unpin")
+  expect first.count(css(".pinned")) == 11 and not listed(first).has("Plate I")
+  expect first.texts(css(".offer > *")) == ["Plate I was removed.", "Put it back"]
+  first.click("Put it back")
+  expect first.count(css(".pinned")) == 12 and text_of(first, "li:last-child .pinned") == "Pinned"
+  expect listed(first).last() == "Plate I"
+}
+
+test "a plate's refusal goes when another tab unpins one, and it's pinned only by another press" {
+  set_time_limit(3m)
+  (first, second) = (open_with(crowded_journal()), open_second_tab())
+  click_each(first, ["Album", entry("Plate XIII"), "Pin"])
+  expect first.texts(role(:alert)) == [too_many]
+  click_each(second, ["Album", entry("Plate I"), "Unpin"])
+  expect first.count(role(:alert)) == 0 and text_of(first, ".pin") == "Pin"
+  click_each(first, ["Pin", "Back to the album"])
+  expect text_of(first, "li:first-child .pinned") == "Pinned"
+}
