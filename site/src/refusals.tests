@@ -52,3 +52,56 @@ test "a plate's refusal goes when another tab unpins one, and it's pinned only b
   click_each(first, ["Pin", "Back to the album"])
   expect text_of(first, "li:first-child .pinned") == "Pinned"
 }
+
+fn store(tab: BrowserTab, journal: Journal, is_heard: Bool = true) {
+  tab.store(:local, "journal", json.encode(journal), is_heard: is_heard)
+}
+
+type Elsewhere = unpinning | removing_a_pinned_plate | ending_a_tour
+
+fn after(take journal: Journal, change: Elsewhere) -> Journal {
+  match change {
+    :unpinning => journal.set_pinned(5, false)
+    :removing_a_pinned_plate => journal.remove_plate(5)
+    :ending_a_tour => journal.record(Tour(:cat, 3))
+  }
+
+  journal
+}
+
+test "a refusal shows from its press for just as long as twelve are pinned, and presses nothing" {
+  set_time_limit(3m)
+  (button, is_heard) = (each("Put it back", "Pin"), each(true, false))
+  tab = open_with(crowded_journal())
+  click_each(tab, ["Album", entry("Plate I"), "Remove", "Remove it"])
+  var journal = crowded_journal()
+  journal.remove_plate(1)
+  journal.record(Tour(:head, 3))
+  store(tab, journal)
+  if button == "Pin" { tab.click(entry("Plate XIV")) }
+  journal.set_pinned(13, true)
+  for change in Elsewhere.all {
+    // Even if there are twelve pins again, nothing has been refused since.
+    store(tab, journal, is_heard: is_heard)
+    expect tab.count(role(:alert)) == 0
+    tab.click(button)
+    expect tab.texts(role(:alert)) == [too_many]
+    changed = after(journal, change)
+    store(tab, changed)
+    is_crowded = changed.album.leaves.count(leaf => leaf.is_pinned) == 12
+    expect tab.count(role(:alert)) == if is_crowded { 1 } else { 0 }
+    expect tab.stored(:local, "journal") == json.encode(changed) and tab.is_visible(button)
+  }
+}
+
+test "a plate is said to have left the album only until another tab puts it back" {
+  set_time_limit(3m)
+  (first, second) = (open_with(Journal()), open_second_tab())
+  first.click(Monument.head.title)
+  call_off(first)
+  click_each(second, ["Album", entry("Plate I"), "Remove", "Remove it"])
+  first.click("Pin")
+  expect first.texts(role(:alert)) == ["This plate is no longer in the album."]
+  second.click("Put it back")
+  expect first.count(role(:alert)) == 0 and text_of(first, ".pin") == "Pin"
+}
