@@ -28,6 +28,7 @@ There are three monuments and sixteen species. The browser keeps a *journal* of 
 
 - **Plates** has the plate of every tour that was won, fell or was called off, newest first. Choose one to zoom in on it, keep it, pin it, remove it or turn the page.
 - It holds 24. When another arrives, the oldest that's neither pinned nor a record goes. Twelve can be pinned.
+- A refusal to pin a plate or to put one back shows only while its reason holds, even if it's another tab that ends that. Nothing is then done until you press the button again.
 - A record is the plate that set its monument's present best time. An equal time sets nothing, and if a record is removed, no other plate inherits the mark.
 - Numbers are never reused, and a plate's going changes no best time, species or later party.
 - The last plate that you removed in this tab is on offer above the list, until you remove another, reload or close the page. "Put it back" returns it to its place, with its pin and its mark. One that left to make room is never offered. The album's own rules come first:
@@ -108,7 +109,7 @@ A tour moves in *ticks*, 120 to the second. Three things that many of these rule
 **The album has at most 24 plates, and a pinned plate or a record leaves only when it's removed.**
 - Proved: an album has at most 24 plates, newest first, with at most twelve pins, and at most one record for each monument. No tour pushes out a pinned plate, or a record that it hasn't beaten. A plate arrives as a record exactly when it changes the best time. "Remove" acts only after a yes.
 - Proved of the album's own rules: a new plate pushes one out only if the album is full, and that's the oldest that's neither pinned nor a record. A faster plate takes the mark before room is made. A pin is refused only if twelve others are pinned or the plate has gone. A removal takes just that plate, and moves no mark.
-- Only tested: that the game asks those rules for just what the player did, so that a tour costs no other plate, and a pin or a removal goes to the plate that's showing. So is reading the journal back without losing a sound plate, pin or mark. Long generated runs are compared with a model, and page tests cover the buttons, turning the page and what the list shows.
+- Only tested: that the game asks those rules for just what the player did, so that a tour costs no other plate, and a pin or a removal goes to the plate that's showing. So is reading the journal back without losing a sound plate, pin or mark. Long generated runs are compared with a model, and page tests cover the buttons, how long a refusal shows, turning the page and what the list shows.
 
 **A plate that's put back is the very plate that was removed, under its own number.**
 - Proved: a removal sets aside the plate as it was, and putting it back returns that very plate, pinned if it was before. A record keeps its mark exactly when its time is still the best and no other plate has the mark. Every other plate stays as it was, except that a full album loses its oldest that's neither pinned nor a record.

@@ -17,6 +17,12 @@ pub view Offer(plate: Plate, on.put_back: Int) {
     on.put_back(number)
   }
 
+  task withdraw_refusal {
+    run while @lacks_pin and session.album.has_pin_for(plate.number)
+
+    @lacks_pin = false
+  }
+
   <div class="offer">
     <p id="removed" role="status">"{plate.heading()} was removed."</p>
     <button aria-describedby="removed" on.click={put_back()}>"Put it back"</button>

@@ -6,7 +6,7 @@ import ./art/paper { Paper }
 import ./art/pen { Pen }
 import ./easel { keep_printed, png_of }
 import ./print { Print }
-import ./rules/album { PinRefusal }
+import ./rules/album { Album, PinRefusal }
 import ./rules/legend { Plate, describe }
 import ./rules/point { Point }
 import ./session { Change }
@@ -33,6 +33,11 @@ fn is_window_tall() -> Bool {
 pub table reason_for(refusal: PinRefusal) -> Str {
   :too_many => "Twelve plates are pinned already. Unpin one first."
   :gone     => "This plate is no longer in the album."
+}
+
+table still_holds(refusal: PinRefusal, album: Album, number: Int) -> Bool {
+  :too_many | _ | _ => not album.has_pin_for(number)
+  :gone     | _ | _ => album.leaf(number) is none
 }
 
 fn notices_for(
@@ -83,6 +88,12 @@ pub view PlatePage(plate: Plate, onward: view(), away: view()) {
 
     @refusal = none
     @unkept = none
+  }
+
+  task withdraw_refusal {
+    run while @refusal is some(reason) and not still_holds(reason, session.album, plate.number)
+
+    @refusal = none
   }
 
   task follow_window {

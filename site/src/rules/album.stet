@@ -139,6 +139,11 @@ pub fn Album.add(edit self, plate: Plate, is_record: Bool) {
   @leaves = rest
 }
 
+// Whether the other plates leave a pin for this one.
+pub fn Album.has_pin_for(self, number: Int) -> Bool {
+  @leaves.count(leaf => leaf.is_pinned and leaf.plate.number != number) < most_pins
+}
+
 pub fn Album.set_pinned(edit self, number: Int, is_pinned: Bool) {
   spec other_pins = (old @leaves).count(leaf => leaf.is_pinned and leaf.plate.number != number)
   spec is_there = (old @leaves).any(leaf => leaf.plate.number == number)
@@ -157,8 +162,7 @@ pub fn Album.set_pinned(edit self, number: Int, is_pinned: Bool) {
   }
 
   at = @leaves.find_where(leaf => leaf.plate.number == number) else fail PinRefusal.gone
-  others = @leaves.count(leaf => leaf.is_pinned and leaf.plate.number != number)
-  if is_pinned and others >= most_pins { fail PinRefusal.too_many }
+  if is_pinned and not @has_pin_for(number) { fail PinRefusal.too_many }
   @leaves[at].is_pinned = is_pinned
 }
 
