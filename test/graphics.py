@@ -95,7 +95,7 @@ def whenever_a_plate_is_kept_it_is_whole_or_the_page_says_that_it_was_not(tab):
         tab.crash_graphics()
         time.sleep(delay)
         if (kept := keep(tab)) is None:
-            assert tab.texts("[role=alert]") == ["Plate I couldn’t be kept. Try again."]
+            assert tab.texts("[role=alert]") == ["Plate I couldn’t be kept just now."]
         else:
             assert kept == plate, f"What was kept after {delay} s isn't the plate"
         tab.wait_for_graphics()

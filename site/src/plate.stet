@@ -56,7 +56,7 @@ fn notices_for(
   }
 
   if refusal is some(reason) { notices.push(reason_for(reason)) }
-  if unkept is some(heading) { notices.push("{heading} couldn’t be kept. Try again.") }
+  if unkept is some(heading) { notices.push("{heading} couldn’t be kept just now.") }
   notices
 }
 
