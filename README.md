@@ -34,6 +34,7 @@ There are three monuments and sixteen species. The browser keeps a *journal* of 
 - The last plate that you removed in this tab is on offer above the list, until you remove another, reload or close the page. "Put it back" returns it to its place, with its pin and its mark. One that left to make room is never offered. The album's own rules come first:
   - If the album has filled up meanwhile, the oldest of the other plates that's neither pinned nor a record goes. The offer names it beforehand.
   - If the plate was pinned and twelve others now are, it's refused until you unpin one, and the offer stays.
+  - It's as old as its number says, so the next tour may push it out unless it's pinned or a record.
   - If it was a record and its time has been beaten since, it returns without the mark.
   - The offer ends if another tab has put that plate back, or if the journal has started afresh.
 - **Species** has all sixteen, heaviest first and then by name. One that has stood in a tower has its study, and a button for the newest plate that shows it standing there. The rest are silhouettes.
@@ -128,9 +129,9 @@ A tour moves in *ticks*, 120 to the second. Three things that many of these rule
 - The next save that works takes those along, and the notices go. But if another tab has saved meanwhile, this one saves nothing more until it's reloaded, and goes on saying so, since its plates' numbers may have been taken.
 
 **A restart of the browser's graphics loses no picture, and a kept picture is never empty.** All of this is only tested.
-- Each picture comes back by itself when the browser says that the graphics have returned.
+- Each picture comes back by itself when the browser says that the graphics have returned. The engravings are kept off the GPU, so a restart may not wipe them at all.
 - A tour pauses when its picture is lost. Until that's back, it pauses again if you carry on.
-- "Keep this plate" checks the picture each time before saving it. If it's empty, the plate's page says above its choices that it couldn't be kept, until you try again or turn the page.
+- "Keep this plate" checks the picture each time before saving it. If it's empty, the plate's page says above its choices that it couldn't be kept, until you press that again or turn the page.
 - test/graphics.py crashes Chromium's graphics under the title, a tour, a plate and both parts of the album. It compares every pixel before and after, except in the moving scene, which only has to show again.
 
 A full album's small pictures fill in a frame apart. Its speed was measured by hand: with no GPU, opening a plate took up to 0.7 seconds, and any other press less.
