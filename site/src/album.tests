@@ -1,8 +1,8 @@
-import test_tabs { BrowserTab, becomes_true, css, open_tab, role, wait }
+import test_tabs { BrowserTab, becomes_true, css, role, wait }
 import ./art/engraving { vignette }
 import ./helpers {
-  begin_first_tour, call_off, call_off_at_once, entry, listed, inscription, journal_of, topple,
-  keep, open_with, tab_to, text_of, tracing_of_vignette,
+  begin_first_tour, call_off_at_once, entry, inscription, journal_of, keep, listed, make_plate,
+  open_game, phone, tab_to, text_of, topple, tracing_of_vignette,
 }
 import ./picture { is_yellowish }
 import ./rules/journal { Journal }
@@ -16,7 +16,7 @@ with test_tabs
 
 test "a first visit has no plates, and three tours that are called off are there on the next" {
   set_time_limit(120s)
-  tab = open_tab("/")
+  tab = open_game()
   tab.click("Album")
   expect tab.is_visible("No plates yet.")
   tab.click("All tours")
@@ -35,7 +35,7 @@ test "a full album lets go of the oldest plate that's neither pinned nor a recor
   var journal = journal_of(1)
   journal.set_pinned(1, true)
   for _ in 2..=24 { journal.record(won_in(:head, 8520)) }
-  tab = open_with(journal)
+  tab = open_game(journal: journal)
   call_off_at_once(tab, :cat)
   tab.click("Album")
   expect listed(tab).size == 24 and listed(tab)[0] == "Plate XXV"
@@ -62,7 +62,7 @@ test "each small picture is of its own plate" {
   }
 
   spots = journal.album.leaves.map(leaf => umbrella_in_vignette(leaf.plate))
-  tab = open_with(journal)
+  tab = open_game(journal: journal)
   tab.click("Album")
   wait(1s)
   for i in 0..3 {
@@ -75,7 +75,7 @@ test "each small picture is of its own plate" {
 
 test "a full album is listed at once, and its pictures fill in afterward" {
   set_time_limit(120s)
-  tab = open_with(journal_of(24))
+  tab = open_game(journal: journal_of(24))
   tab.click("Album")
 
   // A canvas gets its width as it's drawn.
@@ -88,7 +88,7 @@ fn is_open_at(tab: BrowserTab, heading: Str) -> Bool { inscription(tab).starts_w
 
 test "the page turns to the newer or the older plate, and stops at the ends" {
   set_time_limit(120s)
-  tab = open_with(journal_of(3))
+  tab = open_game(journal: journal_of(3))
   tab.click("Album")
   tab.click(entry("Plate III"))
   expect is_open_at(tab, "Plate III") and tab.is_disabled("Newer")
@@ -108,9 +108,7 @@ test "the page turns to the newer or the older plate, and stops at the ends" {
 
 test "going back returns to the place of the plate that was showing" {
   set_time_limit(120s)
-  (width, height) = each((1280, 800), (390, 800))
-  tab = open_with(journal_of(24))
-  tab.resize(width, height)
+  tab = open_game(window: each((1280, 800), phone), journal: journal_of(24))
   tab.click("Album")
   tab.click(entry("Plate V"))
   tab.click("Older")
@@ -147,7 +145,7 @@ test "a toppled tour's plate is the same in the album, pixel for pixel, even if 
 
 test "a plate is removed only on a yes, and takes no species or number with it" {
   set_time_limit(3m)
-  tab = open_with(journal_of(3))
+  tab = open_game(journal: journal_of(3))
   tab.click("Album")
   tab.click(entry("Plate II"))
   before = tab.stored(:local, "journal")
@@ -166,8 +164,7 @@ test "a plate is removed only on a yes, and takes no species or number with it" 
   tab.click("Remove it")
   tab.reload()
   expect text_of(tab, ".subtitle").ends_with("in which 5 of 16 species have stood in a tower")
-  tab.click(Monument.head.title)
-  call_off(tab)
+  make_plate(tab, :head)
   expect is_open_at(tab, "Plate IV") and not tab.is_visible("Remove")
   tab.click("Pin")
   tab.click("All tours")
@@ -180,7 +177,7 @@ test "a thirteenth pin is refused until one is unpinned, and that one is the nex
   set_time_limit(3m)
   var journal = journal_of(24)
   for number in 1..=12 { journal.set_pinned(number, true) }
-  tab = open_with(journal)
+  tab = open_game(journal: journal)
   tab.click("Album")
   tab.click(entry("Plate XIII"))
   place = tab.bounding_box("Pin")
@@ -205,7 +202,7 @@ test "a thirteenth pin is refused until one is unpinned, and that one is the nex
 
 test "the keys alone reach every part of the album" {
   set_time_limit(3m)
-  tab = open_with(journal_of(3))
+  tab = open_game(journal: journal_of(3))
   tab_to(tab, "Album")
   tab.press("enter")
   tab_to(tab, "Plates")

@@ -1,11 +1,14 @@
-import test_tabs { BrowserTab, css, open_blank_tab, open_tab, wait }
-import ./helpers { aim_at, begin_first_tour, color_at, text_of, white, yellow }
+import test_tabs { BrowserTab, css, wait }
+import ./helpers {
+  aim_at, begin_first_tour, color_at, full_size_head, full_size_minerva, open_game, text_of, white,
+  yellow,
+}
 
 with test_tabs
 
 test "the town fills its room, and again on a phone" {
   set_time_limit(120s)
-  tab = open_tab("/")
+  tab = open_game(is_smooth: true)
   wait(100ms)
   expect tab.color_at(css("#backdrop"), 2.0, 2.0).a == 255
   tab.resize(390, 800)
@@ -31,11 +34,7 @@ test "the umbrella follows the mouse, and the third tourist climbs up after it" 
 
 test "the umbrella rides above a finger, and stays when the touch is interrupted" {
   set_time_limit(120s)
-  tab = open_blank_tab()
-  tab.add_touch_screen()
-  tab.visit("/")
-  tab.resize(852, 1002)
-  tab.set_frame_rate(4)
+  tab = open_game(window: full_size_head, has_touch_screen: true)
   tab.tap("The Great Disapproving Head")
   tab.finger_down(css("#scene"), 326.0, 356.0)
   tab.cancel_touch()
@@ -54,16 +53,7 @@ test "the keys fly the umbrella as far as the edge of the stage" {
   expect color_at(tab, 380.0, 854.0) == yellow
 }
 
-// At this size it's drawn at one pixel to the unit.
-fn begin_minerva() -> BrowserTab {
-  tab = open_tab("/")
-  tab.resize(852, 1338)
-  tab.click("Minerva Awaiting the Omnibus")
-  wait(100ms)
-  tab
-}
-
-// How far down the picture the top of the umbrella is, if it has only moved up and down.
+// How far down Minerva's picture the top of the umbrella is, if it has only moved up and down.
 fn umbrella_depth(tab: BrowserTab) -> Int {
   is_yellow = List.filled_by(64, i => tab.color_at(css("#scene"), 504.0, F64(20 * i)) == yellow)
   var depth = 20 * (is_yellow.find(true) else panic("the umbrella has gone"))
@@ -73,7 +63,9 @@ fn umbrella_depth(tab: BrowserTab) -> Int {
 
 test "a tap of a key is fine, and a longer press gathers speed" {
   set_time_limit(120s)
-  tab = begin_minerva()
+  tab = open_game(window: full_size_minerva, is_smooth: true)
+  tab.click("Minerva Awaiting the Omnibus")
+  wait(100ms)
   for (key, time, rise) in [("up", 100ms, 50), ("up", 500ms, 494), ("down", 100ms, -50)] {
     before = umbrella_depth(tab)
     tab.key_down(key)
@@ -86,7 +78,9 @@ test "a tap of a key is fine, and a longer press gathers speed" {
 
 test "after a pause, a key that was never let go starts slowly" {
   set_time_limit(120s)
-  tab = begin_minerva()
+  tab = open_game(window: full_size_minerva, is_smooth: true)
+  tab.click("Minerva Awaiting the Omnibus")
+  wait(100ms)
   tab.key_down("up")
   wait(400ms)
   tab.press("escape")

@@ -1,5 +1,5 @@
-import test_tabs { BrowserTab, css, open_blank_tab, open_tab }
-import ./helpers { inscription, journal_of, listed, open_with, yellow }
+import test_tabs { BrowserTab, css }
+import ./helpers { inscription, journal_of, listed, open_game, yellow }
 
 with test_tabs
 
@@ -16,7 +16,7 @@ fn has_umbrella(tab: BrowserTab, place: Int) -> Bool {
 
 test "a first visit has sixteen silhouettes, and names none of them" {
   set_time_limit(120s)
-  tab = open_tab("/")
+  tab = open_game()
   open_species(tab)
   expect places(tab) == List.filled(16, "Not yet described")
   expect not Species.all.any(species => tab.screen().contains(species.title))
@@ -29,7 +29,7 @@ test "a first visit has sixteen silhouettes, and names none of them" {
 
 test "a study leads to the newest plate on which it stands, and outlasts them all" {
   set_time_limit(3m)
-  tab = open_with(journal_of(3))
+  tab = open_game(journal: journal_of(3))
   open_species(tab)
   expect places(tab)[..5] == [
     "Great Luncher Pransor maximus Feeds between meals. 14 stone Plate III",
@@ -50,13 +50,13 @@ test "a study leads to the newest plate on which it stands, and outlasts them al
 
 test "a journal from before the album has its studies, but no plates or buttons" {
   set_time_limit(120s)
-  tab = open_blank_tab()
+  tab = open_game()
   tab.store(
     :local,
     "journal",
     `{"plates":7,"described":["basker","packer"],"best_ticks":[["head",8520]]}`,
   )
-  tab.visit("/")
+  tab.reload()
   expect tab.texts(css(".ticket small"))[0].ends_with("Seen in 1:11")
   tab.click("Album")
   expect tab.is_visible("No plates yet.")

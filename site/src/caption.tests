@@ -1,22 +1,10 @@
 // The buttons under the square, and the pause.
-import test_tabs { BrowserTab, css, open_blank_tab, open_tab, wait }
-import ./art/camera { Camera }
-import ./helpers { text_of, yellow }
+import test_tabs { BrowserTab, css, wait }
+import ./helpers { begin_first_tour, desk, open_game, phone, tap_each, yellow }
 import ./rules/monument { Monument }
 import ./rules/point { Point }
 
 with test_tabs
-
-fn begin_on_phone() -> BrowserTab {
-  tab = open_blank_tab()
-  tab.add_touch_screen()
-  tab.resize(390, 800)
-  tab.set_frame_rate(4)
-  tab.visit("/")
-  tab.tap(Monument.head.title)
-  wait(600ms)
-  tab
-}
 
 fn touch(tab: BrowserTab, button: Str, finger: Int) {
   tab.finger_down(button, 20.0, 20.0, finger: finger)
@@ -31,7 +19,8 @@ fn is_paused(tab: BrowserTab) -> Bool { tab.is_visible("Carry on") }
 
 test "a second finger mutes and pauses while the first is steering" {
   set_time_limit(120s)
-  tab = begin_on_phone()
+  tab = open_game(window: phone, has_touch_screen: true)
+  tap_each(tab, [Monument.head.title])
   tab.finger_down(css("#scene"), 150.0, 356.0)
   tap_with_second_finger(tab, "Mute")
   wait(1s)
@@ -78,7 +67,8 @@ fn touch_in_order(tab: BrowserTab, button: Str, order: [Touching]) {
 
 test "a tap counts just once, however it overlaps with a thumb on the square" {
   set_time_limit(3m)
-  tab = begin_on_phone()
+  tab = open_game(window: phone, has_touch_screen: true)
+  tap_each(tab, [Monument.head.title])
   for order in every_order {
     for (button, next) in [("Mute", "Unmute"), ("Unmute", "Mute")] {
       touch_in_order(tab, button, order)
@@ -93,7 +83,8 @@ test "a tap counts just once, however it overlaps with a thumb on the square" {
 
 test "a second finger that slides off a button presses nothing, and doesn't steer" {
   set_time_limit(120s)
-  tab = begin_on_phone()
+  tab = open_game(window: phone, has_touch_screen: true)
+  tap_each(tab, [Monument.head.title])
   tab.finger_down(css("#scene"), 150.0, 356.0)
   for button in ["Mute", "Pause"] {
     touch(tab, button, 2)
@@ -108,7 +99,8 @@ test "a second finger that slides off a button presses nothing, and doesn't stee
 
 test "the pause's own buttons answer a second finger too" {
   set_time_limit(120s)
-  tab = begin_on_phone()
+  tab = open_game(window: phone, has_touch_screen: true)
+  tap_each(tab, [Monument.head.title])
   tab.finger_down(css("#scene"), 150.0, 156.0)
   for button in ["Pause", "Carry on", "Pause", "Call off the tour"] {
     tap_with_second_finger(tab, button)
@@ -121,7 +113,8 @@ test "the pause's own buttons answer a second finger too" {
 test "lifting the steering finger presses nothing, however the pause came and whatever is under it" {
   set_time_limit(3m)
   is_paused_by_key = each(false, true)
-  tab = begin_on_phone()
+  tab = open_game(window: phone, has_touch_screen: true)
+  tap_each(tab, [Monument.head.title])
   tab.press("escape")
   boxes = tab.bounding_boxes(css("dialog button"))
   tab.press("escape")
@@ -137,7 +130,8 @@ test "lifting the steering finger presses nothing, however the pause came and wh
 
 test "a double tap on Pause doesn't carry on, with or without a thumb on the square" {
   set_time_limit(120s)
-  tab = begin_on_phone()
+  tab = open_game(window: phone, has_touch_screen: true)
+  tap_each(tab, [Monument.head.title])
   place = tab.bounding_box("Pause")
   if each(false, true) { tab.finger_down(css("#scene"), 150.0, 156.0) }
   tap_with_second_finger(tab, "Pause")
@@ -147,17 +141,9 @@ test "a double tap on Pause doesn't carry on, with or without a thumb on the squ
   expect is_paused(tab)
 }
 
-fn begin_at_desk() -> BrowserTab {
-  tab = open_tab("/")
-  tab.resize(1366, 768)
-  tab.set_frame_rate(4)
-  tab.click(Monument.head.title)
-  tab
-}
-
 test "Space carries on after a click on the pause's words, but still presses “Call off the tour”" {
   set_time_limit(120s)
-  tab = begin_at_desk()
+  tab = begin_first_tour(window: desk)
   for words in ["Nobody will move until you do.", "A short stop for refreshments"] {
     tab.press("space")
     tab.click(css("dialog > *", text: words))
@@ -182,7 +168,7 @@ fn expect_space_to_carry_on(tab: BrowserTab) {
 test "a fresh press of Space carries on, wherever the pause was clicked or tapped" {
   set_time_limit(3m)
   is_tapped = each(false, true)
-  tab = begin_at_desk()
+  tab = begin_first_tour(window: desk)
   for (across, down) in [(0.01, 0.02), (0.3, 0.25), (0.5, 0.45), (0.95, 0.7), (0.5, 0.98)] {
     tab.key_down("space")
     pause = tab.bounding_box(css("dialog"))
@@ -204,7 +190,7 @@ test "a fresh press of Space carries on, wherever the pause was clicked or tappe
 
 test "Space carries on after a click in the pause, wherever Tab had taken the focus" {
   set_time_limit(3m)
-  tab = begin_at_desk()
+  tab = begin_first_tour(window: desk)
   for key in ["tab", "shift+tab"] {
     for presses in 0..4 {
       tab.click("Pause")

@@ -1,5 +1,5 @@
 // These hold the browser's own pixels against a tracing, which is what most tests of the art read.
-import test_tabs { BrowserTab, TestColor, browser_only, css, open_tab, wait }
+import test_tabs { BrowserTab, TestColor, browser_only, css, wait }
 import ./art/backdrop { draw_backdrop }
 import ./art/camera { Camera }
 import ./art/engraving { Sheet, landscape, portrait }
@@ -7,7 +7,7 @@ import ./art/paper { Paper }
 import ./art/pen { Pen }
 import ./art/tracing { Mark, Tracing }
 import ./darkroom { Darkroom, Line }
-import ./helpers { tracing_of_plate, tracing_of_scene, yellow }
+import ./helpers { open_game, phone, tracing_of_plate, tracing_of_scene, yellow }
 import ./picture { Picture, is_yellowish }
 import ./rules/legend { Plate }
 import ./rules/monument { Monument }
@@ -20,7 +20,6 @@ with test_tabs
 
 // Leaves the page's first tour alone until the rival has unfurled, and returns a twin of it.
 fn watch_first_tour(tab: BrowserTab, monument: Monument) -> Tour {
-  tab.set_frame_rate(4)
   wait(1s)
   tab.click(monument.title)
   wait(13s)
@@ -124,8 +123,7 @@ test "the picture that's kept is the whole plate, even after zooming, with no st
     (Monument.cat, 390, 800, portrait),
     (Monument.minerva, 1366, 768, landscape),
   )
-  tab = open_tab("/")
-  tab.resize(width, height)
+  tab = open_game(window: (width, height))
   plate = Plate { number: 1, tour: watch_first_tour(tab, monument) }
   picture = keep_plate(tab)
   expect (picture.width, picture.height) == pixel_of(Point(sheet.width, 0.0), sheet)
@@ -201,8 +199,7 @@ test "a kept plate has the right digits and letters, pixel by pixel"
   browser_only()
   set_time_limit(5m)
   (monument, number, sheet) = each(proofread)
-  tab = open_tab("/")
-  if sheet == portrait { tab.resize(390, 800) }
+  tab = open_game(window: if sheet == portrait { phone } else { (1280, 800) })
   tab.store(:local, "journal", "\{\"plates\":{number - 1}}")
   tab.click(monument.title)
   kept = keep_plate(tab)
@@ -247,8 +244,7 @@ fn compare_canvas(tab: BrowserTab, canvas: Str, camera: Camera, marks: [Mark]) -
 
 test "each monument's square is painted as it's traced, with no stray yellow" {
   set_time_limit(5m)
-  tab = open_tab("/")
-  tab.resize(1000, 1100)
+  tab = open_game(window: (1000, 1100))
   tour = watch_first_tour(tab, each(Monument.all))
   canvas = tab.bounding_box(css("#scene"))
   camera = Camera(tour.monument.stage(), canvas.width.round(), canvas.height.round())

@@ -1,5 +1,6 @@
+// What the page tests share.
 import json
-import test_tabs { BrowserTab, TestColor, becomes_true, css, open_blank_tab, open_tab, wait }
+import test_tabs { BrowserTab, TestColor, becomes_true, css, open_blank_tab, wait }
 import ./art/engraving { Sheet, draw_plate, draw_species, draw_vignette }
 import ./art/paper { Paper }
 import ./art/pen { Pen }
@@ -18,12 +19,43 @@ pub const yellow = TestColor { r: 255, g: 208, b: 0, a: 255 }
 pub const black = TestColor { r: 38, g: 34, b: 44, a: 255 }
 pub const white = TestColor { r: 255, g: 255, b: 255, a: 255 }
 
-// At this size the first tour is drawn at one pixel to the unit, with the foot of the trunk at 426
-// across and 900 down.
-pub fn begin_first_tour() -> BrowserTab {
-  tab = open_tab("/")
-  tab.resize(852, 1002)
-  tab.set_frame_rate(4)
+pub const phone = (390, 800)
+pub const desk = (1366, 768)
+
+// In these windows a tour is drawn at one pixel to the unit. The foot of the Head's trunk is at 426
+// across and 900 down, which is what `aim_at` and `color_at` measure from.
+pub const full_size_head = (852, 1002)
+pub const full_size_minerva = (852, 1338)
+
+// Opens a tab at the title page. Tabs share their storage, unless they're in different browsers. It
+// has four frames a second, which makes a long tour quick to test, unless it's smooth.
+pub fn open_game(
+  window: (Int, Int) = (1280, 800),
+  journal: Journal? = none,
+  is_storage_full: Bool = false,
+  has_touch_screen: Bool = false,
+  is_dark: Bool = false,
+  is_smooth: Bool = false,
+  browser: Str = "tab",
+) -> BrowserTab {
+  tab = open_blank_tab(browser: browser)
+  tab.resize(window.0, window.1)
+  if journal is some(saved) { store(tab, saved) }
+  if is_storage_full { tab.set_storage_full(true) }
+  if has_touch_screen { tab.add_touch_screen() }
+  if is_dark { tab.set_dark_mode(true) }
+  if not is_smooth { tab.set_frame_rate(4) }
+  tab.visit("/")
+  tab
+}
+
+// To an open page, it's as if another tab had saved it.
+pub fn store(tab: BrowserTab, journal: Journal, is_heard: Bool = true) {
+  tab.store(:local, "journal", json.encode(journal), is_heard: is_heard)
+}
+
+pub fn begin_first_tour(window: (Int, Int) = full_size_head) -> BrowserTab {
+  tab = open_game(window: window)
   tab.click("The Great Disapproving Head")
   tab
 }
@@ -43,10 +75,15 @@ pub fn call_off(tab: BrowserTab) {
   tab.click("Call off the tour")
 }
 
-// It leaves the title page showing.
-pub fn call_off_at_once(tab: BrowserTab, monument: Monument) {
+// Begins a tour and calls it off at once, which leaves its plate showing.
+pub fn make_plate(tab: BrowserTab, monument: Monument) {
   tab.click(monument.title)
   call_off(tab)
+}
+
+// It leaves the title page showing.
+pub fn call_off_at_once(tab: BrowserTab, monument: Monument) {
+  make_plate(tab, monument)
   tab.click("All tours")
 }
 
@@ -55,14 +92,6 @@ pub fn journal_of(plates: Int) -> Journal {
   var journal = Journal()
   for i in 0..plates { journal.record(Tour(Monument.all[i % 3], i + 3)) }
   journal
-}
-
-pub fn open_with(journal: Journal) -> BrowserTab {
-  tab = open_blank_tab()
-  tab.store(:local, "journal", json.encode(journal))
-  tab.set_frame_rate(4)
-  tab.visit("/")
-  tab
 }
 
 // The veteran plays a twin of the page's first tour, and the mouse copies each of its moves.
@@ -134,4 +163,12 @@ pub fn tab_to(tab: BrowserTab, target: Str) {
   }
 
   panic("Tab doesn't reach {target}")
+}
+
+// A quick second tap in the same place would be taken for a slip, and ignored.
+pub fn tap_each(tab: BrowserTab, targets: [Str]) {
+  for target in targets {
+    tab.tap(target)
+    wait(600ms)
+  }
 }

@@ -1,10 +1,8 @@
 import json
-import test_tabs {
-  BoundingBox, BrowserTab, becomes_true, css, open_blank_tab, open_tab, role, wait,
-}
+import test_tabs { BoundingBox, BrowserTab, becomes_true, css, role, wait }
 import ./helpers {
   begin_first_tour, call_off, call_off_at_once, entry, inscription, journal_of, keep, listed,
-  listed_after_reload, open_with, tab_to, text_of, topple,
+  listed_after_reload, open_game, phone, tab_to, text_of, topple,
 }
 import ./rules/journal { Journal }
 import ./rules/monument { Monument }
@@ -12,12 +10,6 @@ import ./rules/samples { won_in }
 import ./rules/tour { Tour }
 
 with test_tabs
-
-fn open_album_of(journal: Journal) -> BrowserTab {
-  tab = open_with(journal)
-  tab.click("Album")
-  tab
-}
 
 fn remove(tab: BrowserTab, heading: Str) {
   for button in [entry(heading), "Remove", "Remove it"] { tab.click(button) }
@@ -37,8 +29,7 @@ fn focused(tab: BrowserTab) -> Text { text_of(tab, ".entry:focus .heading") }
 
 test "a plate that's put back is in its place, has the focus, and can be found again" {
   set_time_limit(3m)
-  tab = open_tab("/")
-  tab.set_frame_rate(4)
+  tab = open_game()
   for monument in Monument.all { call_off_at_once(tab, monument) }
   tab.click("Album")
   expect offered(tab) == []
@@ -88,7 +79,8 @@ test "a pinned record is put back with its pin and its mark" {
   var journal = Journal()
   for tour in [won_in(:head, 8520), Tour(:cat, 4), Tour(:minerva, 5)] { journal.record(tour) }
   journal.set_pinned(1, true)
-  tab = open_album_of(journal)
+  tab = open_game(journal: journal)
+  tab.click("Album")
   remove(tab, "Plate I")
   tab.click("All tours")
   expect tab.texts(css(".ticket small"))[0].ends_with("Seen in 1:11")
@@ -101,7 +93,8 @@ test "a pinned record is put back with its pin and its mark" {
 
 test "the offer outlasts a tour and a look at other plates, and isn't among the species" {
   set_time_limit(3m)
-  tab = open_album_of(journal_of(3))
+  tab = open_game(journal: journal_of(3))
+  tab.click("Album")
   remove(tab, "Plate II")
   play_a_tour(tab)
   expect offered(tab) == offer_of("Plate II")
@@ -117,7 +110,8 @@ test "the offer outlasts a tour and a look at other plates, and isn't among the 
 
 test "only the last plate that was removed is on offer, and a reload ends that" {
   set_time_limit(3m)
-  tab = open_album_of(journal_of(3))
+  tab = open_game(journal: journal_of(3))
+  tab.click("Album")
   for heading in ["Plate III", "Plate I"] { remove(tab, heading) }
   for button in [entry("Plate II"), "Remove"] { tab.click(button) }
   expect tab.texts(css("dialog p")) == ["Your best times and species will stay as they are."]
@@ -132,7 +126,8 @@ test "only the last plate that was removed is on offer, and a reload ends that" 
 test "if putting a plate back can't be saved, it lasts for the visit, and the album says so" {
   set_time_limit(3m)
   is_saved_later = each(false, true)
-  tab = open_album_of(journal_of(3))
+  tab = open_game(journal: journal_of(3))
+  tab.click("Album")
   remove(tab, "Plate II")
   tab.set_storage_full(true)
   tab.click("Put it back")
@@ -149,20 +144,17 @@ test "if putting a plate back can't be saved, it lasts for the visit, and the al
   }
 }
 
-// Plate I, which is pinned, has been removed. Twelve others have been pinned since, and one made.
-fn open_crowded_album() -> BrowserTab {
+test "a full album says which plate would make room, and a thirteenth pin waits for an unpinning" {
+  set_time_limit(5m)
   var journal = journal_of(24)
   for number in 1..=12 { journal.set_pinned(number, true) }
-  tab = open_album_of(journal)
+  tab = open_game(journal: journal)
+  tab.click("Album")
+
+  // Plate I is removed with its pin. Another plate takes that pin, and a new one fills the album.
   remove(tab, "Plate I")
   for button in [entry("Plate XIII"), "Pin", "Back to the album"] { tab.click(button) }
   play_a_tour(tab)
-  tab
-}
-
-test "a full album says which plate would make room, and a thirteenth pin waits for an unpinning" {
-  set_time_limit(5m)
-  tab = open_crowded_album()
   warning = offer_of("Plate I") + ["The album is full, so Plate XIV would go to make room."]
   expect offered(tab) == warning
   before = tab.stored(:local, "journal")
@@ -183,16 +175,17 @@ test "a full album says which plate would make room, and a thirteenth pin waits 
 
 test "a plate that left to make room isn't offered" {
   set_time_limit(3m)
-  tab = open_album_of(journal_of(24))
+  tab = open_game(journal: journal_of(24))
+  tab.click("Album")
   play_a_tour(tab)
   expect listed(tab) is ["Plate XXV", .., "Plate II"] and offered(tab) == []
 }
 
 test "each tab has its own offer, and putting a plate back undoes nothing that the other did" {
   set_time_limit(5m)
-  first = open_album_of(journal_of(3))
-  second = open_tab("/")
-  second.set_frame_rate(4)
+  first = open_game(journal: journal_of(3))
+  first.click("Album")
+  second = open_game()
   for button in ["Album", entry("Plate II"), "Pin"] { second.click(button) }
   remove(first, "Plate II")
   expect listed(second) == ["Plate III", "Plate I"] and offered(second) == []
@@ -208,7 +201,8 @@ test "each tab has its own offer, and putting a plate back undoes nothing that t
 test "the offer ends for good if the plate is back already, or the journal has started afresh" {
   set_time_limit(3m)
   (plates, is_heard) = (each(0, 3), each(true, false))
-  tab = open_album_of(journal_of(3))
+  tab = open_game(journal: journal_of(3))
+  tab.click("Album")
   remove(tab, "Plate II")
   (without, outside) = (tab.stored(:local, "journal"), json.encode(journal_of(plates)))
   tab.store(:local, "journal", outside, is_heard: is_heard)
@@ -249,8 +243,7 @@ fn press_until(tab: BrowserTab, key: Str, is_there: fn() -> Bool) {
 test "the keys alone put a plate back, by an offer that's in view at either end of the list" {
   set_time_limit(5m)
   (width, height) = each((390, 800), (1280, 800))
-  tab = open_with(journal_of(20))
-  tab.resize(width, height)
+  tab = open_game(window: (width, height), journal: journal_of(20))
   tab_to(tab, "Album")
   tab.press("enter")
   press_until(tab, "tab", () => focused(tab) == "Plate I")
@@ -273,12 +266,7 @@ test "the keys alone put a plate back, by an offer that's in view at either end 
 test "a finger puts a plate back, and the list shows it even if a notice takes some of its room" {
   set_time_limit(5m)
   (width, height) = each((390, 800), (800, 390))
-  tab = open_blank_tab()
-  tab.add_touch_screen()
-  tab.resize(width, height)
-  tab.set_frame_rate(4)
-  tab.store(:local, "journal", json.encode(journal_of(24)))
-  tab.visit("/")
+  tab = open_game(window: (width, height), journal: journal_of(24), has_touch_screen: true)
   for button in ["Album", entry("Plate I"), "Remove", "Remove it"] { tab.tap(button) }
   play_a_tour(tab)
   expect offered(tab).size == 3 and is_in_view(tab, "Plate XXV")
@@ -290,8 +278,8 @@ test "a finger puts a plate back, and the list shows it even if a notice takes s
 
 test "the list moves to show all of a plate that would have been partly in view" {
   set_time_limit(3m)
-  tab = open_album_of(journal_of(8))
-  tab.resize(390, 800)
+  tab = open_game(window: phone, journal: journal_of(8))
+  tab.click("Album")
   remove(tab, "Plate V")
   tab.scroll_by(css(".pages"), 0.0, -9000.0)
   expect becomes_true(2s, () => is_in_view(tab, "Plate VIII"))

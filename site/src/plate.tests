@@ -1,21 +1,12 @@
-import test_tabs {
-  BoundingBox, BrowserTab, becomes_true, css, open_blank_tab, open_tab, role, wait,
-}
+import test_tabs { BoundingBox, BrowserTab, becomes_true, css, role, wait }
 import ./art/layout { Layout }
-import ./helpers { begin_first_tour, call_off, inscription, play_until, text_of, topple, white }
+import ./helpers {
+  begin_first_tour, call_off, desk, inscription, make_plate, open_game, phone, play_until, tap_each,
+  text_of, topple, white,
+}
 import ./rules/tour { Tour }
 
 with test_tabs
-
-fn call_off_minerva(width: Int, height: Int, time: Duration) -> BrowserTab {
-  tab = open_tab("/")
-  tab.resize(width, height)
-  tab.set_frame_rate(4)
-  tab.click("Minerva Awaiting the Omnibus")
-  wait(time)
-  call_off(tab)
-  tab
-}
 
 test "a tour that's called off still gets its plate, which can be kept" {
   set_time_limit(120s)
@@ -47,7 +38,10 @@ test "a tour that's called off still gets its plate, which can be kept" {
 
 test "Minerva's plate names all twelve, though only three are aloft" {
   set_time_limit(120s)
-  tab = call_off_minerva(1366, 768, 8s)
+  tab = open_game(window: desk)
+  tab.click("Minerva Awaiting the Omnibus")
+  wait(8s)
+  call_off(tab)
   names = tab.texts(css("li"))
   expect names.size == 12 and inscription(tab).contains("A column of 3 tourists")
   expect names[3] == "Bearded Explainer (climbing), following the umbrella"
@@ -57,7 +51,8 @@ test "Minerva's plate names all twelve, though only three are aloft" {
 test "all twelve numbers are engraved where they were laid out, on either sheet" {
   set_time_limit(120s)
   (width, height, sheet) = each((1366, 768, landscape), (390, 800, portrait))
-  tab = call_off_minerva(width, height, 0s)
+  tab = open_game(window: (width, height))
+  make_plate(tab, :minerva)
   area = sheet.view
   layout = Layout(
     Plate { number: 1, tour: Tour(:minerva, 3) },
@@ -84,7 +79,8 @@ const window_shapes = [
 
 test "the zoom buttons are clear of the plate and the choices, in a window of any shape" {
   set_time_limit(3m)
-  tab = call_off_minerva(1366, 768, 0s)
+  tab = open_game(window: desk)
+  make_plate(tab, :minerva)
   for (width, height) in window_shapes {
     tab.resize(width, height)
     wait(100ms)
@@ -148,7 +144,8 @@ fn is_foot_in_view(tab: BrowserTab) -> Bool {
 test "a finger drags a zoomed plate to its foot and its top, wherever it had been scrolled to" {
   set_time_limit(3m)
   (width, height) = each((390, 664), (820, 1100))
-  tab = call_off_minerva(width, height, 0s)
+  tab = open_game(window: (width, height))
+  make_plate(tab, :minerva)
   if each(false, true) {
     tab.scroll_by(css("#plate"), 0.0, 9000.0)
     expect becomes_true(2s, () => is_foot_in_view(tab)) and not is_top_in_view(tab)
@@ -172,7 +169,8 @@ fn is_corner_in_view(tab: BrowserTab, is_top_left: Bool) -> Bool {
 test "dragging the plate reaches all four edges, by finger or mouse, at any zoom in any window" {
   set_time_limit(10m)
   (hand, doublings) = (each(Hand.all), each(0, 2))
-  tab = call_off_minerva(568, 320, 0s)
+  tab = open_game(window: (568, 320))
+  make_plate(tab, :minerva)
   for (width, height) in [(568, 320), (801, 800), (800, 800), (390, 800), (320, 568)] {
     tab.resize(width, height)
     wait(500ms)
@@ -204,7 +202,8 @@ test "dragging the plate reaches all four edges, by finger or mouse, at any zoom
 test "a plate keeps pace with quick drags, takes none for a tap, and stays put after them" {
   set_time_limit(3m)
   (hand, is_zoomed) = each((Hand.mouse, false), (Hand.mouse, true), (Hand.finger, true))
-  tab = call_off_minerva(820, 1100, 0s)
+  tab = open_game(window: (820, 1100))
+  make_plate(tab, :minerva)
   if is_zoomed { tab.click("Zoom in") }
   wait(500ms)
   for share in [-0.4, 0.4, -0.2, 0.2] {
@@ -229,22 +228,10 @@ fn expect_all_in_view(tab: BrowserTab, buttons: Int, width: F64, height: F64) {
   }
 }
 
-// A quick second tap in the same place would be taken for a slip, and ignored.
-fn tap_each(tab: BrowserTab, targets: [Str]) {
-  for target in targets {
-    tab.tap(target)
-    wait(600ms)
-  }
-}
-
 test "on a phone, the whole plate and all of its buttons are in view, with or without notices" {
   set_time_limit(3m)
   (width, height) = each((390, 800), (568, 320))
-  tab = open_blank_tab()
-  tab.add_touch_screen()
-  tab.resize(width, height)
-  tab.set_frame_rate(4)
-  tab.visit("/")
+  tab = open_game(window: (width, height), has_touch_screen: true)
   for is_full in [false, true] {
     tab.set_storage_full(is_full)
     tap_each(tab, ["Minerva Awaiting the Omnibus", "Pause", "Call off the tour", "Pin"])
@@ -258,7 +245,8 @@ test "on a phone, the whole plate and all of its buttons are in view, with or wi
 
 test "on a phone, Minerva's numbers are in discs that are at least 10 pixels across" {
   set_time_limit(120s)
-  tab = call_off_minerva(390, 800, 0s)
+  tab = open_game(window: phone)
+  make_plate(tab, :minerva)
   (plate, area) = (Plate { number: 1, tour: Tour(:minerva, 3) }, portrait.view)
   layout = Layout(plate, area.width, area.height, portrait.label_radius)
   scale = layout.camera.scale * tab.bounding_box(css("#plate")).width / portrait.width
@@ -320,8 +308,7 @@ test "plates are numbered on after a reload, and their species are counted" {
   tab = begin_first_tour()
   call_off(tab)
   tab.reload()
-  tab.click("The Great Disapproving Head")
-  call_off(tab)
+  make_plate(tab, :head)
   expect inscription(tab).starts_with("Plate II.")
   tab.click("All tours")
 
@@ -331,28 +318,18 @@ test "plates are numbered on after a reload, and their species are counted" {
 
 test "a journal that can't be read or saved doesn't stop the plates" {
   set_time_limit(120s)
-  tab = open_blank_tab()
+  tab = open_game()
   tab.store(:local, "journal", "smudged")
   tab.set_storage_full(true)
-  tab.visit("/")
-  tab.click("The Cat of Nine Dynasties")
-  call_off(tab)
+  tab.reload()
+  make_plate(tab, :cat)
   expect inscription(tab).starts_with("Plate I. The Cat of Nine Dynasties.")
-}
-
-fn open_with_storage_full(width: Int, height: Int) -> BrowserTab {
-  tab = open_tab("/")
-  tab.resize(width, height)
-  tab.set_frame_rate(4)
-  tab.set_storage_full(true)
-  tab
 }
 
 test "with storage full, a phone says so on the plate's page, and not in the next tour" {
   set_time_limit(120s)
-  tab = open_with_storage_full(390, 800)
-  tab.click("The Great Disapproving Head")
-  call_off(tab)
+  tab = open_game(window: phone, is_storage_full: true)
+  make_plate(tab, :head)
   (said, parts) = (tab.texts(role(:alert)), tab.bounding_boxes(css("#plate, button, [role=alert]")))
   tab.click("Try again")
   expect tab.count(role(:alert)) == 0
@@ -367,8 +344,7 @@ test "with storage full, a phone says so on the plate's page, and not in the nex
 
 test "whatever fails to be saved, only a plate's page looks any different" {
   set_time_limit(3m)
-  (full, roomy) = (open_with_storage_full(390, 800), open_tab("/", browser: "roomy"))
-  roomy.set_frame_rate(4)
+  (full, roomy) = (open_game(window: phone, is_storage_full: true), open_game(browser: "roomy"))
   for button in [
     "The Great Disapproving Head", "Mute", "Pause", "Call off the tour", "Try again", "Unmute",
     "Pause", "Call off the tour", "All tours",
@@ -399,9 +375,8 @@ test "a fall that can't be saved is watched in peace, and a later plate that's s
 
 test "the notice that a tour wasn't saved is in view and covers nothing, in a window of any shape" {
   set_time_limit(3m)
-  tab = open_with_storage_full(1366, 768)
-  tab.click("Minerva Awaiting the Omnibus")
-  call_off(tab)
+  tab = open_game(window: desk, is_storage_full: true)
+  make_plate(tab, :minerva)
   for (width, height) in window_shapes {
     tab.resize(width, height)
     wait(100ms)

@@ -1,9 +1,8 @@
 // How long a refusal shows, while another tab changes the album.
 import json
-import test_tabs { BrowserTab, css, open_tab, role }
-import ./helpers { call_off, entry, journal_of, listed, open_with, text_of }
+import test_tabs { BrowserTab, css, role }
+import ./helpers { entry, journal_of, listed, make_plate, open_game, store, text_of }
 import ./rules/journal { Journal }
-import ./rules/monument { Monument }
 import ./rules/tour { Tour }
 
 with test_tabs
@@ -21,15 +20,9 @@ fn click_each(tab: BrowserTab, targets: [Str]) {
   for target in targets { tab.click(target) }
 }
 
-fn open_second_tab() -> BrowserTab {
-  tab = open_tab("/")
-  tab.set_frame_rate(4)
-  tab
-}
-
 test "the offer's refusal goes when another tab unpins a plate, and the offer stays" {
   set_time_limit(3m)
-  (first, second) = (open_with(crowded_journal()), open_second_tab())
+  (first, second) = (open_game(journal: crowded_journal()), open_game())
   click_each(first, ["Album", entry("Plate I"), "Remove", "Remove it"])
   click_each(second, ["Album", entry("Plate XIII"), "Pin"])
   first.click("Put it back")
@@ -44,17 +37,13 @@ test "the offer's refusal goes when another tab unpins a plate, and the offer st
 
 test "a plate's refusal goes when another tab unpins one, and it's pinned only by another press" {
   set_time_limit(3m)
-  (first, second) = (open_with(crowded_journal()), open_second_tab())
+  (first, second) = (open_game(journal: crowded_journal()), open_game())
   click_each(first, ["Album", entry("Plate XIII"), "Pin"])
   expect first.texts(role(:alert)) == [too_many]
   click_each(second, ["Album", entry("Plate I"), "Unpin"])
   expect first.count(role(:alert)) == 0 and text_of(first, ".pin") == "Pin"
   click_each(first, ["Pin", "Back to the album"])
   expect text_of(first, "li:first-child .pinned") == "Pinned"
-}
-
-fn store(tab: BrowserTab, journal: Journal, is_heard: Bool = true) {
-  tab.store(:local, "journal", json.encode(journal), is_heard: is_heard)
 }
 
 type Elsewhere = unpinning | removing_a_pinned_plate | ending_a_tour
@@ -72,7 +61,7 @@ fn after(take journal: Journal, change: Elsewhere) -> Journal {
 test "a refusal shows from its press for just as long as twelve are pinned, and presses nothing" {
   set_time_limit(3m)
   (button, is_heard) = (each("Put it back", "Pin"), each(true, false))
-  tab = open_with(crowded_journal())
+  tab = open_game(journal: crowded_journal())
   click_each(tab, ["Album", entry("Plate I"), "Remove", "Remove it"])
   var journal = crowded_journal()
   journal.remove_plate(1)
@@ -96,9 +85,8 @@ test "a refusal shows from its press for just as long as twelve are pinned, and 
 
 test "a plate is said to have left the album only until another tab puts it back" {
   set_time_limit(3m)
-  (first, second) = (open_with(Journal()), open_second_tab())
-  first.click(Monument.head.title)
-  call_off(first)
+  (first, second) = (open_game(journal: Journal()), open_game())
+  make_plate(first, :head)
   click_each(second, ["Album", entry("Plate I"), "Remove", "Remove it"])
   first.click("Pin")
   expect first.texts(role(:alert)) == ["This plate is no longer in the album."]

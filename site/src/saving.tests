@@ -1,9 +1,9 @@
 // How the album fares in the browser's storage.
 import json
-import test_tabs { BrowserTab, becomes_true, css, open_blank_tab, open_tab, role, wait }
+import test_tabs { becomes_true, css, role }
 import ./helpers {
   call_off, call_off_at_once, entry, inscription, journal_of, listed, listed_after_reload,
-  open_with,
+  make_plate, open_game, phone, store,
 }
 import ./rules/monument { Monument }
 
@@ -13,10 +13,8 @@ const unsaved_tour = "This tour couldn’t be saved in your browser."
 
 test "a tour that can't be saved lasts for the visit, and only its own plate says so" {
   set_time_limit(3m)
-  tab = open_with(journal_of(24))
-  tab.set_storage_full(true)
-  tab.click(Monument.head.title)
-  call_off(tab)
+  tab = open_game(journal: journal_of(24), is_storage_full: true)
+  make_plate(tab, :head)
   expect inscription(tab).starts_with("Plate XXV.") and tab.texts(role(:alert)) == [unsaved_tour]
   tab.click("All tours")
   tab.click("Album")
@@ -33,9 +31,7 @@ test "a tour that can't be saved lasts for the visit, and only its own plate say
 test "a pin or a removal that can't be saved says so, until a later save takes it along" {
   set_time_limit(3m)
   is_saved_later = each(false, true)
-  tab = open_with(journal_of(3))
-  tab.resize(390, 800)
-  tab.set_storage_full(true)
+  tab = open_game(window: phone, journal: journal_of(3), is_storage_full: true)
   tab.click("Album")
   tab.click(entry("Plate III"))
   tab.click("Pin")
@@ -68,24 +64,17 @@ test "a pin or a removal that can't be saved says so, until a later save takes i
 test "a damaged plate is left out, and the rest can still be saved" {
   set_time_limit(3m)
   is_damaged_while_open = each(false, true)
-  tab = open_with(journal_of(3))
+  tab = open_game(journal: journal_of(3))
   tab.store(:local, "journal", json.encode(journal_of(3)).replace(`"cat"`, `"sphinx"`))
   if not is_damaged_while_open { tab.reload() }
-  tab.click(Monument.head.title)
-  call_off(tab)
+  make_plate(tab, :head)
   expect tab.count(role(:alert)) == 0
   expect listed_after_reload(tab) == ["Plate IV", "Plate III", "Plate I"]
 }
 
-fn open_two_tabs() -> (BrowserTab, BrowserTab) {
-  (first, second) = (open_tab("/"), open_tab("/"))
-  for tab in [first, second] { tab.set_frame_rate(4) }
-  (first, second)
-}
-
 test "tours that were begun in two tabs are both kept, under different numbers" {
   set_time_limit(3m)
-  (first, second) = open_two_tabs()
+  (first, second) = (open_game(), open_game())
   first.click(Monument.head.title)
   second.click(Monument.cat.title)
   for tab in [second, first] { call_off(tab) }
@@ -108,23 +97,22 @@ test "tours that were begun in two tabs are both kept, under different numbers" 
 
 test "a plate that's open in the album gives way to the list if another tab removes it" {
   set_time_limit(3m)
-  tab = open_with(journal_of(3))
+  tab = open_game(journal: journal_of(3))
   for button in ["Album", entry("Plate II"), "Remove"] { tab.click(button) }
   var journal = journal_of(3)
   journal.remove_plate(2)
-  tab.store(:local, "journal", json.encode(journal))
+  store(tab, journal)
   expect listed(tab) == ["Plate III", "Plate I"] and tab.count(css("dialog")) == 0
 }
 
 test "a tab that couldn't save erases nothing that another has saved since" {
   set_time_limit(3m)
-  (first, second) = open_two_tabs()
+  (first, second) = (open_game(), open_game())
   first.set_storage_full(true)
   call_off_at_once(first, :head)
   first.set_storage_full(false)
   call_off_at_once(second, :cat)
-  first.click(Monument.minerva.title)
-  call_off(first)
+  make_plate(first, :minerva)
   expect first.texts(role(:alert)) == [unsaved_tour]
   expect listed_after_reload(first) == ["Plate I"]
   expect first.texts(css(".entry strong")) == [Monument.cat.title]
@@ -132,7 +120,7 @@ test "a tab that couldn't save erases nothing that another has saved since" {
 
 test "towers that fall in two tabs at the same instant are both kept" {
   set_time_limit(5m)
-  (first, second) = open_two_tabs()
+  (first, second) = (open_game(), open_game())
   for tab in [first, second] { tab.click(Monument.head.title) }
   for tab in [first, second] { tab.point_at(css("#scene"), 900.0, 500.0) }
   expect becomes_true(60s, () => [first, second].all(tab => tab.count(css("#plate")) == 1))

@@ -1,12 +1,11 @@
 // These read every pixel that the window shows, whoever painted it. Scripts in test/ run them.
-import json
-import test_tabs { BrowserTab, browser_only, css, open_blank_tab, wait }
+import test_tabs { BrowserTab, browser_only, css, wait }
 import ./art/camera { Camera }
 import ./art/engraving { landscape, portrait, species_card, vignette }
 import ./art/tracing { Mark }
 import ./darkroom { Darkroom }
 import ./helpers {
-  text_of, tracing_of_plate, tracing_of_scene, tracing_of_species, tracing_of_vignette,
+  open_game, text_of, tracing_of_plate, tracing_of_scene, tracing_of_species, tracing_of_vignette,
 }
 import ./picture { Picture }
 import ./rules/journal { Journal }
@@ -99,21 +98,20 @@ fn expect_clean_screen(
   }
 }
 
-fn open_on(device: Device) -> BrowserTab {
-  tab = open_blank_tab()
-  tab.resize(device.width, device.height)
-  tab.set_dark_mode(device.is_dark)
-  tab.set_frame_rate(4)
-
-  // So the plate's page is seen both with its notice and without.
-  tab.set_storage_full(device.is_dark)
-  tab.visit("/")
+// Storage is full in the dark, so that a plate's page is seen both with its notice and without.
+fn Device.open(self, journal: Journal? = none) -> BrowserTab {
+  tab = open_game(
+    window: (@width, @height),
+    journal: journal,
+    is_storage_full: @is_dark,
+    is_dark: @is_dark,
+  )
   wait(1s)
   tab
 }
 
 fn expect_clean_visit(device: Device, manner: Manner) {
-  tab = open_on(device)
+  tab = device.open()
 
   // Each twin is kept in step with the page.
   var twin = showpiece(), veteran = Veteran { is_ambitious: false }
@@ -151,7 +149,7 @@ test "on the title, a tour, the pause and a plate, the window has no stray yello
 test "through warnings, danger and a fall, the window has no stray yellow" {
   browser_only()
   set_time_limit(5m)
-  tab = open_on(:light_desk)
+  tab = Device.light_desk.open()
   tab.click(Monument.head.title)
   var twin = Tour(:head, 3), remarks = Set<Text>()
   canvas = tab.bounding_box(css("#scene"))
@@ -182,11 +180,7 @@ fn expect_clean_album(device: Device, manner: Manner) {
 
   journal.set_pinned(1, true)
   plates = journal.album.leaves.map(leaf => leaf.plate)
-  tab = open_on(device)
-  tab.set_storage_full(false)
-  tab.store(:local, "journal", json.encode(journal))
-  tab.set_storage_full(device.is_dark)
-
+  tab = device.open(journal: journal)
   tab.click("Album")
   tab.click("Species")
   studies = heaviest_first().map(species => {

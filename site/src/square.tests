@@ -1,7 +1,7 @@
 // These read the picture back, a pixel at a time.
-import test_tabs { BrowserTab, TestColor, css, open_tab, wait }
+import test_tabs { BrowserTab, TestColor, css, wait }
 import ./art/plumage { plumage_of }
-import ./helpers { aim_at, begin_first_tour, black, color_at }
+import ./helpers { aim_at, begin_first_tour, black, color_at, open_game }
 import ./rules/figure { all_figures }
 import ./rules/point { Point }
 import ./rules/samples { left_alone }
@@ -71,8 +71,7 @@ test "the umbrella and the open parasol are the only yellow in the picture" {
 test "all twelve of Minerva's faces are in the first frame, and the trunk is drawn no smaller" {
   set_time_limit(120s)
   (width, height, trunk_pixels) = each((390, 800, 91.5), (852, 1002, 147.5), (1366, 768, 111.0))
-  tab = open_tab("/")
-  tab.resize(width, height)
+  tab = open_game(window: (width, height), is_smooth: true)
   tab.click("Minerva Awaiting the Omnibus")
   wait(17ms)
   (tour, canvas) = (left_alone(:minerva, 2), tab.bounding_box(css("#scene")))

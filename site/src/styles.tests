@@ -1,5 +1,6 @@
 // Nothing around the pictures may be yellow.
-import test_tabs { css, open_tab }
+import test_tabs { css }
+import ./helpers { open_game }
 
 const sources = embed "../src/"
 const main_sheet: Str = embed "../style.css"
@@ -81,7 +82,7 @@ test "no style sheet has any yellow" {
 test "no screen has markup that's yellow without a style of ours" with test_tabs {
   set_time_limit(120s)
   colored = css(`mark, img, .warning, [class*="hue-"], [style*="color"], [style*="background"]`)
-  tab = open_tab("/")
+  tab = open_game()
   expect tab.count(colored) == 0
   for button in [
     "The Cat of Nine Dynasties",
