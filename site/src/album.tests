@@ -1,8 +1,9 @@
 import test_tabs { BrowserTab, becomes_true, css, role, wait }
 import ./art/engraving { vignette }
 import ./helpers {
-  begin_first_tour, call_off_at_once, entry, inscription, journal_of, keep, listed, make_plate,
-  open_game, phone, tab_to, text_of, topple, tracing_of_vignette,
+  begin_first_tour, call_off_at_once, click_each, entry, expect_same_pixels, focused,
+  fully_pinned_journal_of, inscription, journal_of, keep, listed, make_plate, open_game, phone,
+  tab_to, text_of, too_many_pins, topple, tracing_of_vignette, words_of_plate,
 }
 import ./picture { is_yellowish }
 import ./rules/journal { Journal }
@@ -89,8 +90,7 @@ fn is_open_at(tab: BrowserTab, heading: Str) -> Bool { inscription(tab).starts_w
 test "the page turns to the newer or the older plate, and stops at the ends" {
   set_time_limit(120s)
   tab = open_game(journal: journal_of(3))
-  tab.click("Album")
-  tab.click(entry("Plate III"))
+  click_each(tab, ["Album", entry("Plate III")])
   expect is_open_at(tab, "Plate III") and tab.is_disabled("Newer")
   width = tab.bounding_box(css("#plate")).width
   tab.click("Zoom in")
@@ -109,11 +109,8 @@ test "the page turns to the newer or the older plate, and stops at the ends" {
 test "going back returns to the place of the plate that was showing" {
   set_time_limit(120s)
   tab = open_game(window: each((1280, 800), phone), journal: journal_of(24))
-  tab.click("Album")
-  tab.click(entry("Plate V"))
-  tab.click("Older")
-  tab.click("Back to the album")
-  expect text_of(tab, ".entry:focus .heading") == "Plate IV"
+  click_each(tab, ["Album", entry("Plate V"), "Older", "Back to the album"])
+  expect focused(tab) == "Plate IV"
   (focused, pages) = (tab.bounding_box(css(".entry:focus")), tab.bounding_box(css(".pages")))
   expect pages.y <= focused.y and focused.y + focused.height <= pages.y + pages.height
   expect tab.count(css(".entry:focus canvas[width]")) == 1
@@ -125,71 +122,52 @@ test "a toppled tour's plate is the same in the album, pixel for pixel, even if 
   topple(tab)
   in_mid_air = tab.stored(:local, "journal")
   wait(3500ms)
-  (picture, words) = keep(tab)
+  (picture, words) = (keep(tab, 1), words_of_plate(tab))
   expect words[0].contains("about to fall to the right")
   tab.click("All tours")
   call_off_at_once(tab, :cat)
   for journal in [tab.stored(:local, "journal"), in_mid_air] {
     tab.store(:local, "journal", journal, is_heard: false)
     tab.reload()
-    tab.click("Album")
-    tab.click(entry("Plate I"))
-    (picture_again, words_again) = keep(tab)
-    expect words_again == words
-
-    // A failure would otherwise print every pixel.
-    is_same_picture = picture_again == picture
-    expect is_same_picture
+    click_each(tab, ["Album", entry("Plate I")])
+    expect_same_pixels(keep(tab, 1), picture)
+    expect words_of_plate(tab) == words
   }
 }
 
 test "a plate is removed only on a yes, and takes no species or number with it" {
   set_time_limit(3m)
   tab = open_game(journal: journal_of(3))
-  tab.click("Album")
-  tab.click(entry("Plate II"))
+  click_each(tab, ["Album", entry("Plate II")])
   before = tab.stored(:local, "journal")
-  tab.click("Remove")
-  tab.click("Leave it in")
+  click_each(tab, ["Remove", "Leave it in"])
   expect is_open_at(tab, "Plate II") and tab.stored(:local, "journal") == before
-  tab.click("Remove")
-  tab.click("Remove it")
-  expect listed(tab) == ["Plate III", "Plate I"]
-    and text_of(tab, ".entry:focus .heading") == "Plate I"
-  tab.click(entry("Plate III"))
-  tab.click("Older")
+  click_each(tab, ["Remove", "Remove it"])
+  expect listed(tab) == ["Plate III", "Plate I"] and focused(tab) == "Plate I"
+  click_each(tab, [entry("Plate III"), "Older"])
   expect is_open_at(tab, "Plate I")
-  tab.click("Newer")
-  tab.click("Remove")
-  tab.click("Remove it")
+  click_each(tab, ["Newer", "Remove", "Remove it"])
   tab.reload()
   expect text_of(tab, ".subtitle").ends_with("in which 5 of 16 species have stood in a tower")
   make_plate(tab, :head)
   expect is_open_at(tab, "Plate IV") and not tab.is_visible("Remove")
-  tab.click("Pin")
-  tab.click("All tours")
-  tab.click("Album")
+  click_each(tab, ["Pin", "All tours", "Album"])
   expect listed(tab) == ["Plate IV", "Plate I"]
   expect text_of(tab, ".entry:has(.pinned) .heading") == "Plate IV"
 }
 
 test "a thirteenth pin is refused until one is unpinned, and that one is the next to go" {
   set_time_limit(3m)
-  var journal = journal_of(24)
-  for number in 1..=12 { journal.set_pinned(number, true) }
-  tab = open_game(journal: journal)
-  tab.click("Album")
-  tab.click(entry("Plate XIII"))
+  tab = open_game(journal: fully_pinned_journal_of(24))
+  click_each(tab, ["Album", entry("Plate XIII")])
   place = tab.bounding_box("Pin")
   tab.click("Pin")
-  expect tab.texts(role(:alert)) == ["Twelve plates are pinned already. Unpin one first."]
+  expect tab.texts(role(:alert)) == [too_many_pins]
   expect tab.bounding_box("Pin") == place
   tab.click("Older")
   expect tab.count(role(:alert)) == 0 and tab.is_visible("Unpin")
   for (heading, button) in [("Plate V", "Unpin"), ("Plate XIII", "Pin")] {
-    tab.click("Back to the album")
-    tab.click(entry(heading))
-    tab.click(button)
+    click_each(tab, ["Back to the album", entry(heading), button])
     expect tab.count(role(:alert)) == 0 and not tab.is_visible(button)
   }
 
@@ -223,7 +201,7 @@ test "the keys alone reach every part of the album" {
   }
 
   expect listed(tab) == ["Plate III", "Plate II"]
-  expect text_of(tab, ".entry:focus .heading") == "Plate II"
+  expect focused(tab) == "Plate II"
   tab_to(tab, "All tours")
   tab.press("enter")
   expect tab.is_visible("Choose a tour")

@@ -1,7 +1,7 @@
 import test_tabs { BrowserTab, css, wait }
 import ./helpers {
-  aim_at, begin_first_tour, color_at, full_size_head, full_size_minerva, open_game, text_of, white,
-  yellow,
+  aim_at, begin_first_tour, click_each, color_at, full_size_head, full_size_minerva, open_game,
+  text_of, white, yellow,
 }
 
 with test_tabs
@@ -167,7 +167,6 @@ test "the sound stays off after a reload" {
   tab = begin_first_tour()
   tab.click("Mute")
   tab.reload()
-  tab.click("The Cat of Nine Dynasties")
-  tab.click("Unmute")
+  click_each(tab, ["The Cat of Nine Dynasties", "Unmute"])
   expect tab.is_visible("Mute")
 }

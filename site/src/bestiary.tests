@@ -1,13 +1,9 @@
 import test_tabs { BrowserTab, css }
-import ./helpers { inscription, journal_of, listed, open_game, yellow }
+import ./helpers { click_each, inscription, journal_of, listed, open_game, yellow }
 
 with test_tabs
 
 fn places(tab: BrowserTab) -> List<Text> { tab.texts(css(".species li")) }
-
-fn open_species(tab: BrowserTab) {
-  for button in ["Album", "Species"] { tab.click(button) }
-}
 
 // The spot is on a study's umbrella.
 fn has_umbrella(tab: BrowserTab, place: Int) -> Bool {
@@ -17,7 +13,7 @@ fn has_umbrella(tab: BrowserTab, place: Int) -> Bool {
 test "a first visit has sixteen silhouettes, and names none of them" {
   set_time_limit(120s)
   tab = open_game()
-  open_species(tab)
+  click_each(tab, ["Album", "Species"])
   expect places(tab) == List.filled(16, "Not yet described")
   expect not Species.all.any(species => tab.screen().contains(species.title))
   for place in 1..=16 {
@@ -30,7 +26,7 @@ test "a first visit has sixteen silhouettes, and names none of them" {
 test "a study leads to the newest plate on which it stands, and outlasts them all" {
   set_time_limit(3m)
   tab = open_game(journal: journal_of(3))
-  open_species(tab)
+  click_each(tab, ["Album", "Species"])
   expect places(tab)[..5] == [
     "Great Luncher Pransor maximus Feeds between meals. 14 stone Plate III",
     "Bowler-crested Grumbler Querulus domi-melius Has a better one at home. 13 stone Plate III",
@@ -42,7 +38,7 @@ test "a study leads to the newest plate on which it stands, and outlasts them al
   for place in 1..=6 { expect has_umbrella(tab, place) == (place <= 5) }
   tab.click(css("li:nth-child(3) button"))
   expect inscription(tab).starts_with("Plate II. The Cat")
-  for button in ["Remove", "Remove it"] { tab.click(button) }
+  click_each(tab, ["Remove", "Remove it"])
   expect listed(tab) == ["Plate III", "Plate I"]
   tab.click("Species")
   expect places(tab)[2].ends_with("queue. 13 stone") and places(tab)[3].ends_with("stone Plate I")

@@ -7,7 +7,9 @@ import ./art/paper { Paper }
 import ./art/pen { Pen }
 import ./art/tracing { Mark, Tracing }
 import ./darkroom { Darkroom, Line }
-import ./helpers { open_game, phone, tracing_of_plate, tracing_of_scene, yellow }
+import ./helpers {
+  call_off, keep, make_plate, open_game, phone, tracing_of_plate, tracing_of_scene, yellow,
+}
 import ./picture { Picture, is_yellowish }
 import ./rules/legend { Plate }
 import ./rules/monument { Monument }
@@ -105,12 +107,6 @@ fn expect_written(words: Mark, picture: Picture, sheet: Sheet) {
   expect 0.2 < (high.x - low.x) / (size * F64(text.char_count())) < 0.9
 }
 
-fn keep_plate(tab: BrowserTab) -> Picture {
-  for button in ["Pause", "Call off the tour", "Zoom in", "Keep this plate"] { tab.click(button) }
-  while tab.downloads().is_empty() { wait(10ms) }
-  Picture(tab.downloads()[0].body)
-}
-
 // The signs in the town are too faint to read.
 fn is_lettering(mark: Mark) -> Bool {
   mark.text() is some(text) and (mark.stencils.is_empty() or text.to_int() is not none)
@@ -125,7 +121,9 @@ test "the picture that's kept is the whole plate, even after zooming, with no st
   )
   tab = open_game(window: (width, height))
   plate = Plate { number: 1, tour: watch_first_tour(tab, monument) }
-  picture = keep_plate(tab)
+  call_off(tab)
+  tab.click("Zoom in")
+  picture = keep(tab, 1)
   expect (picture.width, picture.height) == pixel_of(Point(sheet.width, 0.0), sheet)
 
   marks = tracing_of_plate(plate, sheet)
@@ -201,8 +199,9 @@ test "a kept plate has the right digits and letters, pixel by pixel"
   (monument, number, sheet) = each(proofread)
   tab = open_game(window: if sheet == portrait { phone } else { (1280, 800) })
   tab.store(:local, "journal", "\{\"plates\":{number - 1}}")
-  tab.click(monument.title)
-  kept = keep_plate(tab)
+  make_plate(tab, monument)
+  tab.click("Zoom in")
+  kept = keep(tab, number)
 
   marks = tracing_of_plate(unstarted_plate(monument, number), sheet)
   (lettering, shapes) = (marks.filter(is_lettering), marks.filter(mark => mark.text() is none))

@@ -60,6 +60,27 @@ pub fn begin_first_tour(window: (Int, Int) = full_size_head) -> BrowserTab {
   tab
 }
 
+pub fn click_each(tab: BrowserTab, targets: [Str]) {
+  for target in targets { tab.click(target) }
+}
+
+// A quick second tap in the same place would be taken for a slip, and ignored.
+pub fn tap_each(tab: BrowserTab, targets: [Str]) {
+  for target in targets {
+    tab.tap(target)
+    wait(600ms)
+  }
+}
+
+pub fn tab_to(tab: BrowserTab, target: Str) {
+  for _ in 0..12 {
+    if tab.is_focused(target) { return }
+    tab.press("tab")
+  }
+
+  panic("Tab doesn't reach {target}")
+}
+
 pub fn aim_at(tab: BrowserTab, x: F64, y: F64) { tab.point_at(css("#scene"), 426.0 + x, 900.0 - y) }
 
 pub fn color_at(tab: BrowserTab, x: F64, y: F64) -> TestColor {
@@ -70,10 +91,7 @@ pub fn text_of(tab: BrowserTab, selector: Str) -> Text { tab.texts(css(selector)
 
 pub fn inscription(tab: BrowserTab) -> Text { tab.name_of(css("#plate")) }
 
-pub fn call_off(tab: BrowserTab) {
-  tab.click("Pause")
-  tab.click("Call off the tour")
-}
+pub fn call_off(tab: BrowserTab) { click_each(tab, ["Pause", "Call off the tour"]) }
 
 // Begins a tour and calls it off at once, which leaves its plate showing.
 pub fn make_plate(tab: BrowserTab, monument: Monument) {
@@ -93,6 +111,15 @@ pub fn journal_of(plates: Int) -> Journal {
   for i in 0..plates { journal.record(Tour(Monument.all[i % 3], i + 3)) }
   journal
 }
+
+// Plates I to XII are pinned, which is as many as can be.
+pub fn fully_pinned_journal_of(plates: Int) -> Journal {
+  var journal = journal_of(plates)
+  for number in 1..=12 { journal.set_pinned(number, true) }
+  journal
+}
+
+pub const too_many_pins = "Twelve plates are pinned already. Unpin one first."
 
 // The veteran plays a twin of the page's first tour, and the mouse copies each of its moves.
 pub fn play_until(tab: BrowserTab, is_done: fn(Tour) -> Bool) {
@@ -141,34 +168,36 @@ pub fn listed(tab: BrowserTab) -> List<Text> { tab.texts(css(".entry .heading"))
 
 pub fn entry(heading: Str) -> Text { css(".entry .heading", text: heading) }
 
+pub fn focused(tab: BrowserTab) -> Text { text_of(tab, ".entry:focus .heading") }
+
 pub fn listed_after_reload(tab: BrowserTab) -> List<Text> {
   tab.reload()
   tab.click("Album")
   listed(tab)
 }
 
-// The picture that's kept, and the words of the text alternative.
-pub fn keep(tab: BrowserTab) -> (Picture, List<Text>) {
+// It begins and ends at the album's list.
+pub fn remove(tab: BrowserTab, heading: Str) {
+  click_each(tab, [entry(heading), "Remove", "Remove it"])
+}
+
+// Presses "Keep this plate" on the plate that has this number, and opens the file.
+pub fn keep(tab: BrowserTab, number: Int) -> Picture {
   earlier = tab.downloads().size
   tab.click("Keep this plate")
+
+  // The browser encodes the picture in real time, which the test's clock knows nothing of.
   while tab.downloads().size == earlier { wait(10ms) }
-  expect tab.downloads()[earlier].name == "yellow-umbrella-plate-1.png"
-  (Picture(tab.downloads()[earlier].body), [inscription(tab)] + tab.texts(css("li")))
+  file = tab.downloads()[earlier]
+  expect file.name == "yellow-umbrella-plate-{number}.png" and file.body[1..4] == "PNG".bytes
+  Picture(file.body)
 }
 
-pub fn tab_to(tab: BrowserTab, target: Str) {
-  for _ in 0..12 {
-    if tab.is_focused(target) { return }
-    tab.press("tab")
-  }
-
-  panic("Tab doesn't reach {target}")
+pub fn expect_same_pixels(picture: Picture, other: Picture) {
+  // A failure would otherwise print every pixel.
+  is_same = picture == other
+  expect is_same
 }
 
-// A quick second tap in the same place would be taken for a slip, and ignored.
-pub fn tap_each(tab: BrowserTab, targets: [Str]) {
-  for target in targets {
-    tab.tap(target)
-    wait(600ms)
-  }
-}
+// A plate's text alternative.
+pub fn words_of_plate(tab: BrowserTab) -> List<Text> { [inscription(tab)] + tab.texts(css("li")) }

@@ -1,8 +1,9 @@
 import json
 import test_tabs { BoundingBox, BrowserTab, becomes_true, css, role, wait }
 import ./helpers {
-  begin_first_tour, call_off, call_off_at_once, entry, inscription, journal_of, keep, listed,
-  listed_after_reload, open_game, phone, tab_to, text_of, topple,
+  begin_first_tour, call_off, call_off_at_once, click_each, entry, expect_same_pixels, focused,
+  fully_pinned_journal_of, inscription, journal_of, keep, listed, listed_after_reload, open_game,
+  phone, remove, tab_to, text_of, too_many_pins, topple, words_of_plate,
 }
 import ./rules/journal { Journal }
 import ./rules/monument { Monument }
@@ -10,10 +11,6 @@ import ./rules/samples { won_in }
 import ./rules/tour { Tour }
 
 with test_tabs
-
-fn remove(tab: BrowserTab, heading: Str) {
-  for button in [entry(heading), "Remove", "Remove it"] { tab.click(button) }
-}
 
 fn play_a_tour(tab: BrowserTab) {
   tab.click("All tours")
@@ -24,8 +21,6 @@ fn play_a_tour(tab: BrowserTab) {
 fn offered(tab: BrowserTab) -> List<Text> { tab.texts(css(".offer > *")) }
 
 fn offer_of(heading: Str) -> List<Text> { ["{heading} was removed.", "Put it back"] }
-
-fn focused(tab: BrowserTab) -> Text { text_of(tab, ".entry:focus .heading") }
 
 test "a plate that's put back is in its place, has the focus, and can be found again" {
   set_time_limit(3m)
@@ -40,7 +35,7 @@ test "a plate that's put back is in its place, has the focus, and can be found a
   expect listed(tab) == ["Plate III", "Plate II", "Plate I"] and focused(tab) == "Plate II"
   expect offered(tab) == [] and tab.stored(:local, "journal") == before
   for (from, turn) in [("Plate III", "Older"), ("Plate I", "Newer")] {
-    for button in [entry(from), turn] { tab.click(button) }
+    click_each(tab, [entry(from), turn])
     expect inscription(tab).starts_with("Plate II. The Cat")
     tab.click("Back to the album")
   }
@@ -49,7 +44,7 @@ test "a plate that's put back is in its place, has the focus, and can be found a
   expect tab.texts(css("li h2"))[2..4] == ["Plumed Dowager", "Humpbacked Overpacker"]
   expect tab.texts(css("li button"))[2..4] == ["Plate II", "Plate II"]
   expect listed_after_reload(tab) == ["Plate III", "Plate II", "Plate I"]
-  for button in ["All tours", Monument.head.title] { tab.click(button) }
+  click_each(tab, ["All tours", Monument.head.title])
   call_off(tab)
   expect inscription(tab).starts_with("Plate IV.")
 }
@@ -59,19 +54,15 @@ test "a toppled tour's plate is the same when it's put back, pixel for pixel" {
   tab = begin_first_tour()
   topple(tab)
   wait(3500ms)
-  (picture, words) = keep(tab)
-  for button in ["All tours", "Album"] { tab.click(button) }
+  (picture, words) = (keep(tab, 1), words_of_plate(tab))
+  click_each(tab, ["All tours", "Album"])
   remove(tab, "Plate I")
   expect tab.is_visible("No plates yet.") and offered(tab) == offer_of("Plate I")
   tab.click("Put it back")
   expect focused(tab) == "Plate I"
   tab.click(entry("Plate I"))
-  (picture_again, words_again) = keep(tab)
-  expect words_again == words
-
-  // A failure would otherwise print every pixel.
-  is_same_picture = picture_again == picture
-  expect is_same_picture
+  expect_same_pixels(keep(tab, 1), picture)
+  expect words_of_plate(tab) == words
 }
 
 test "a pinned record is put back with its pin and its mark" {
@@ -84,7 +75,7 @@ test "a pinned record is put back with its pin and its mark" {
   remove(tab, "Plate I")
   tab.click("All tours")
   expect tab.texts(css(".ticket small"))[0].ends_with("Seen in 1:11")
-  for button in ["Album", "Put it back"] { tab.click(button) }
+  click_each(tab, ["Album", "Put it back"])
   expect listed(tab) == ["Plate III", "Plate II", "Plate I"] and focused(tab) == "Plate I"
   expect text_of(tab, "li:last-child .marks > span") == "Record|Pinned"
   expect listed_after_reload(tab) == ["Plate III", "Plate II", "Plate I"]
@@ -100,10 +91,7 @@ test "the offer outlasts a tour and a look at other plates, and isn't among the 
   expect offered(tab) == offer_of("Plate II")
   tab.click("Species")
   expect offered(tab) == []
-  for button in ["Plates", entry("Plate I"), "Back to the album", "Put it back"] {
-    tab.click(button)
-  }
-
+  click_each(tab, ["Plates", entry("Plate I"), "Back to the album", "Put it back"])
   expect listed(tab) == ["Plate IV", "Plate III", "Plate II", "Plate I"]
   expect focused(tab) == "Plate II"
 }
@@ -113,9 +101,9 @@ test "only the last plate that was removed is on offer, and a reload ends that" 
   tab = open_game(journal: journal_of(3))
   tab.click("Album")
   for heading in ["Plate III", "Plate I"] { remove(tab, heading) }
-  for button in [entry("Plate II"), "Remove"] { tab.click(button) }
+  click_each(tab, [entry("Plate II"), "Remove"])
   expect tab.texts(css("dialog p")) == ["Your best times and species will stay as they are."]
-  for button in ["Leave it in", "Back to the album"] { tab.click(button) }
+  click_each(tab, ["Leave it in", "Back to the album"])
   expect offered(tab) == offer_of("Plate I")
   tab.click("Put it back")
   expect listed(tab) == ["Plate II", "Plate I"] and offered(tab) == []
@@ -146,24 +134,22 @@ test "if putting a plate back can't be saved, it lasts for the visit, and the al
 
 test "a full album says which plate would make room, and a thirteenth pin waits for an unpinning" {
   set_time_limit(5m)
-  var journal = journal_of(24)
-  for number in 1..=12 { journal.set_pinned(number, true) }
-  tab = open_game(journal: journal)
+  tab = open_game(journal: fully_pinned_journal_of(24))
   tab.click("Album")
 
   // Plate I is removed with its pin. Another plate takes that pin, and a new one fills the album.
   remove(tab, "Plate I")
-  for button in [entry("Plate XIII"), "Pin", "Back to the album"] { tab.click(button) }
+  click_each(tab, [entry("Plate XIII"), "Pin", "Back to the album"])
   play_a_tour(tab)
   warning = offer_of("Plate I") + ["The album is full, so Plate XIV would go to make room."]
   expect offered(tab) == warning
   before = tab.stored(:local, "journal")
   place = tab.bounding_box("Put it back")
   tab.click("Put it back")
-  expect tab.texts(role(:alert)) == ["Twelve plates are pinned already. Unpin one first."]
+  expect tab.texts(role(:alert)) == [too_many_pins]
   expect offered(tab)[..3] == warning and tab.bounding_box("Put it back") == place
   expect not listed(tab).has("Plate I") and tab.stored(:local, "journal") == before
-  for button in [entry("Plate III"), "Unpin", "Back to the album"] { tab.click(button) }
+  click_each(tab, [entry("Plate III"), "Unpin", "Back to the album"])
   expect offered(tab)
     == offer_of("Plate I") + ["The album is full, so Plate III would go to make room."]
   tab.click("Put it back")
@@ -186,12 +172,12 @@ test "each tab has its own offer, and putting a plate back undoes nothing that t
   first = open_game(journal: journal_of(3))
   first.click("Album")
   second = open_game()
-  for button in ["Album", entry("Plate II"), "Pin"] { second.click(button) }
+  click_each(second, ["Album", entry("Plate II"), "Pin"])
   remove(first, "Plate II")
   expect listed(second) == ["Plate III", "Plate I"] and offered(second) == []
   remove(second, "Plate III")
   expect offered(first) == offer_of("Plate II") and offered(second) == offer_of("Plate III")
-  for button in [entry("Plate I"), "Pin", "Back to the album"] { second.click(button) }
+  click_each(second, [entry("Plate I"), "Pin", "Back to the album"])
   for tab in [first, second] { tab.click("Put it back") }
   play_a_tour(second)
   expect listed_after_reload(first) == ["Plate IV", "Plate III", "Plate II", "Plate I"]

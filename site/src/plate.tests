@@ -1,8 +1,8 @@
 import test_tabs { BoundingBox, BrowserTab, becomes_true, css, role, wait }
 import ./art/layout { Layout }
 import ./helpers {
-  begin_first_tour, call_off, desk, inscription, make_plate, open_game, phone, play_until, tap_each,
-  text_of, topple, white,
+  begin_first_tour, call_off, desk, inscription, keep, make_plate, open_game, phone, play_until,
+  tap_each, text_of, topple, white,
 }
 import ./rules/tour { Tour }
 
@@ -25,13 +25,7 @@ test "a tour that's called off still gets its plate, which can be kept" {
     "Souvenir Magpie (waiting), following the umbrella",
     "Lesser Straggler (waiting), following the umbrella",
   ]
-  tab.click("Keep this plate")
-
-  // The browser encodes the picture in real time, which the test's clock knows nothing of.
-  while tab.downloads().is_empty() { wait(10ms) }
-  file = tab.downloads()[0]
-  expect file.name == "yellow-umbrella-plate-1.png"
-  expect file.body[1..4] == "PNG".bytes and file.body.be32(16) == 1290
+  expect keep(tab, 1).width == 1290
   tab.click("All tours")
   expect text_of(tab, ".subtitle").ends_with("in which 3 of 16 species have stood in a tower")
 }

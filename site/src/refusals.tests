@@ -1,32 +1,23 @@
 // How long a refusal shows, while another tab changes the album.
 import json
-import test_tabs { BrowserTab, css, role }
-import ./helpers { entry, journal_of, listed, make_plate, open_game, store, text_of }
+import test_tabs { css, role }
+import ./helpers {
+  click_each, entry, fully_pinned_journal_of, listed, make_plate, open_game, remove, store, text_of,
+  too_many_pins,
+}
 import ./rules/journal { Journal }
 import ./rules/tour { Tour }
 
 with test_tabs
 
-const too_many = "Twelve plates are pinned already. Unpin one first."
-
-// Of its thirteen plates, I to XII are pinned.
-fn crowded_journal() -> Journal {
-  var journal = journal_of(13)
-  for number in 1..=12 { journal.set_pinned(number, true) }
-  journal
-}
-
-fn click_each(tab: BrowserTab, targets: [Str]) {
-  for target in targets { tab.click(target) }
-}
-
 test "the offer's refusal goes when another tab unpins a plate, and the offer stays" {
   set_time_limit(3m)
-  (first, second) = (open_game(journal: crowded_journal()), open_game())
-  click_each(first, ["Album", entry("Plate I"), "Remove", "Remove it"])
+  (first, second) = (open_game(journal: fully_pinned_journal_of(13)), open_game())
+  first.click("Album")
+  remove(first, "Plate I")
   click_each(second, ["Album", entry("Plate XIII"), "Pin"])
   first.click("Put it back")
-  expect first.texts(role(:alert)) == [too_many]
+  expect first.texts(role(:alert)) == [too_many_pins]
   second.click("Unpin")
   expect first.count(css(".pinned")) == 11 and not listed(first).has("Plate I")
   expect first.texts(css(".offer > *")) == ["Plate I was removed.", "Put it back"]
@@ -37,9 +28,9 @@ test "the offer's refusal goes when another tab unpins a plate, and the offer st
 
 test "a plate's refusal goes when another tab unpins one, and it's pinned only by another press" {
   set_time_limit(3m)
-  (first, second) = (open_game(journal: crowded_journal()), open_game())
+  (first, second) = (open_game(journal: fully_pinned_journal_of(13)), open_game())
   click_each(first, ["Album", entry("Plate XIII"), "Pin"])
-  expect first.texts(role(:alert)) == [too_many]
+  expect first.texts(role(:alert)) == [too_many_pins]
   click_each(second, ["Album", entry("Plate I"), "Unpin"])
   expect first.count(role(:alert)) == 0 and text_of(first, ".pin") == "Pin"
   click_each(first, ["Pin", "Back to the album"])
@@ -61,9 +52,10 @@ fn after(take journal: Journal, change: Elsewhere) -> Journal {
 test "a refusal shows from its press for just as long as twelve are pinned, and presses nothing" {
   set_time_limit(3m)
   (button, is_heard) = (each("Put it back", "Pin"), each(true, false))
-  tab = open_game(journal: crowded_journal())
-  click_each(tab, ["Album", entry("Plate I"), "Remove", "Remove it"])
-  var journal = crowded_journal()
+  tab = open_game(journal: fully_pinned_journal_of(13))
+  tab.click("Album")
+  remove(tab, "Plate I")
+  var journal = fully_pinned_journal_of(13)
   journal.remove_plate(1)
   journal.record(Tour(:head, 3))
   store(tab, journal)
@@ -74,7 +66,7 @@ test "a refusal shows from its press for just as long as twelve are pinned, and 
     store(tab, journal, is_heard: is_heard)
     expect tab.count(role(:alert)) == 0
     tab.click(button)
-    expect tab.texts(role(:alert)) == [too_many]
+    expect tab.texts(role(:alert)) == [too_many_pins]
     changed = after(journal, change)
     store(tab, changed)
     is_crowded = changed.album.leaves.count(leaf => leaf.is_pinned) == 12
@@ -87,7 +79,8 @@ test "a plate is said to have left the album only until another tab puts it back
   set_time_limit(3m)
   (first, second) = (open_game(journal: Journal()), open_game())
   make_plate(first, :head)
-  click_each(second, ["Album", entry("Plate I"), "Remove", "Remove it"])
+  second.click("Album")
+  remove(second, "Plate I")
   first.click("Pin")
   expect first.texts(role(:alert)) == ["This plate is no longer in the album."]
   second.click("Put it back")

@@ -2,8 +2,8 @@
 import json
 import test_tabs { becomes_true, css, role }
 import ./helpers {
-  call_off, call_off_at_once, entry, inscription, journal_of, listed, listed_after_reload,
-  make_plate, open_game, phone, store,
+  call_off, call_off_at_once, click_each, entry, inscription, journal_of, listed,
+  listed_after_reload, make_plate, open_game, phone, remove, store,
 }
 import ./rules/monument { Monument }
 
@@ -16,8 +16,7 @@ test "a tour that can't be saved lasts for the visit, and only its own plate say
   tab = open_game(journal: journal_of(24), is_storage_full: true)
   make_plate(tab, :head)
   expect inscription(tab).starts_with("Plate XXV.") and tab.texts(role(:alert)) == [unsaved_tour]
-  tab.click("All tours")
-  tab.click("Album")
+  click_each(tab, ["All tours", "Album"])
   expect listed(tab) is ["Plate XXV", .., "Plate II"] and listed(tab).size == 24
   for (heading, notices) in [("Plate II", 0), ("Plate XXV", 1)] {
     tab.click(entry(heading))
@@ -32,24 +31,20 @@ test "a pin or a removal that can't be saved says so, until a later save takes i
   set_time_limit(3m)
   is_saved_later = each(false, true)
   tab = open_game(window: phone, journal: journal_of(3), is_storage_full: true)
-  tab.click("Album")
-  tab.click(entry("Plate III"))
-  tab.click("Pin")
+  click_each(tab, ["Album", entry("Plate III"), "Pin"])
   expect tab.texts(role(:alert)) == ["This pin couldn’t be saved in your browser."]
   tab.click("Older")
   expect tab.count(role(:alert)) == 0
-  for button in ["Pin", "Unpin"] { tab.click(button) }
+  click_each(tab, ["Pin", "Unpin"])
   expect tab.texts(role(:alert)) == ["Unpinning couldn’t be saved in your browser."]
-  tab.click("Remove")
-  tab.click("Remove it")
+  click_each(tab, ["Remove", "Remove it"])
   expect tab.texts(role(:alert)) == ["A plate’s removal couldn’t be saved in your browser."]
   notice = tab.bounding_box(role(:alert))
   expect not tab.bounding_boxes(css("h1, .pages, header button")).any(part => part.overlaps(notice))
   expect listed(tab) == ["Plate III", "Plate I"] and tab.count(css(".pinned")) == 1
   if is_saved_later {
     tab.set_storage_full(false)
-    tab.click(entry("Plate I"))
-    tab.click("Pin")
+    click_each(tab, [entry("Plate I"), "Pin"])
     for button in ["Newer", "Back to the album"] {
       tab.click(button)
       expect tab.count(role(:alert)) == 0
@@ -85,9 +80,7 @@ test "tours that were begun in two tabs are both kept, under different numbers" 
   expect first.texts(css(".entry:has(.pinned) strong")) == [Monument.cat.title]
 
   // The second tab is still showing the plate that the first removes.
-  first.click(entry("Plate I"))
-  first.click("Remove")
-  first.click("Remove it")
+  remove(first, "Plate I")
   expect becomes_true(1s, () => second.is_visible("Pin"))
   second.click("Pin")
   expect second.texts(role(:alert)) == ["This plate is no longer in the album."]
@@ -98,7 +91,7 @@ test "tours that were begun in two tabs are both kept, under different numbers" 
 test "a plate that's open in the album gives way to the list if another tab removes it" {
   set_time_limit(3m)
   tab = open_game(journal: journal_of(3))
-  for button in ["Album", entry("Plate II"), "Remove"] { tab.click(button) }
+  click_each(tab, ["Album", entry("Plate II"), "Remove"])
   var journal = journal_of(3)
   journal.remove_plate(2)
   store(tab, journal)

@@ -5,7 +5,8 @@ import ./art/engraving { landscape, portrait, species_card, vignette }
 import ./art/tracing { Mark }
 import ./darkroom { Darkroom }
 import ./helpers {
-  open_game, text_of, tracing_of_plate, tracing_of_scene, tracing_of_species, tracing_of_vignette,
+  click_each, open_game, remove, text_of, tracing_of_plate, tracing_of_scene, tracing_of_species,
+  tracing_of_vignette,
 }
 import ./picture { Picture }
 import ./rules/journal { Journal }
@@ -181,8 +182,7 @@ fn expect_clean_album(device: Device, manner: Manner) {
   journal.set_pinned(1, true)
   plates = journal.album.leaves.map(leaf => leaf.plate)
   tab = device.open(journal: journal)
-  tab.click("Album")
-  tab.click("Species")
+  click_each(tab, ["Album", "Species"])
   studies = heaviest_first().map(species => {
     if journal.described.has(species) { gilded_in(tracing_of_species(species)) } else { [] }
   })
@@ -192,8 +192,7 @@ fn expect_clean_album(device: Device, manner: Manner) {
     shown_prints(tab, "canvas", species_card.x, studies)
   })
 
-  tab.click(css("li:nth-child(5) button"))
-  tab.click("Pin")
+  click_each(tab, [css("li:nth-child(5) button"), "Pin"])
   sheet = if device.width > device.height { landscape } else { portrait }
   gilded = gilded_in(tracing_of_plate(plates[0], sheet))
   for (control, next) in [("Unpin", "Remove"), ("Remove it", "Leave it in")] {
@@ -211,7 +210,7 @@ fn expect_clean_album(device: Device, manner: Manner) {
     shown_prints(tab, "canvas", vignette.x, pictures, frame: 4.0)
   })
 
-  for button in [css("li:first-child .entry"), "Remove", "Remove it"] { tab.click(button) }
+  remove(tab, "Plate II")
   wait(1s)
   expect_clean_screen(tab, device, manner, ["Put it back"], () => {
     shown_prints(tab, "canvas", vignette.x, pictures[1..], frame: 4.0)

@@ -1,7 +1,8 @@
 // These read the picture back, a pixel at a time.
 import test_tabs { BrowserTab, TestColor, css, wait }
 import ./art/plumage { plumage_of }
-import ./helpers { aim_at, begin_first_tour, black, color_at, open_game }
+import ./helpers { aim_at, begin_first_tour, black, color_at, open_game, yellow }
+import ./picture { is_yellowish }
 import ./rules/figure { all_figures }
 import ./rules/point { Point }
 import ./rules/samples { left_alone }
@@ -25,7 +26,6 @@ fn plumb_bob(tab: BrowserTab) -> F64 {
 
 fn is_scarlet(color: TestColor) -> Bool { color.a > 100 and color.r > 180 and color.g < 70 }
 fn is_navy(color: TestColor) -> Bool { color.a > 100 and color.r < 60 and color.b > 110 }
-fn is_yellowish(color: TestColor) -> Bool { color.a > 100 and color.g - color.b > 40 }
 
 // With the umbrella straight overhead, the tower stays upright until the rival unfurls, which he
 // does after twelve seconds at about this spot.
@@ -59,13 +59,17 @@ test "the umbrella and the open parasol are the only yellow in the picture" {
   for row in 0..28 {
     for column in 0..28 {
       spot = Point(F64(column) * 30.0 - 410.0, F64(row) * 30.0 + 20.0)
-      if is_yellowish(color_at(tab, spot.x, spot.y)) { found.push(spot) }
+      color = color_at(tab, spot.x, spot.y)
+      if color.a > 100 and is_yellowish(color) { found.push(spot) }
     }
   }
 
-  high = found.count(spot => spot.distance_to(overhead) < 50.0)
-  low = found.count(spot => spot.distance_to(parasol) < 60.0)
-  expect high > 0 and low > 0 and high + low == found.size
+  high = found.filter(spot => spot.distance_to(overhead) < 50.0)
+  low = found.filter(spot => spot.distance_to(parasol) < 60.0)
+  expect high.size + low.size == found.size
+  for spots in [high, low] {
+    expect spots.any(spot => color_at(tab, spot.x, spot.y) == yellow)
+  }
 }
 
 test "all twelve of Minerva's faces are in the first frame, and the trunk is drawn no smaller" {
