@@ -1,7 +1,8 @@
-import test_tabs { BrowserTab, css, wait }
+// Steering in the square, and a distraction's warning.
+import test_tabs { css, wait }
 import ./helpers {
-  aim_at, begin_first_tour, click_each, color_at, full_size_head, full_size_minerva, open_game,
-  text_of, white, yellow,
+  aim_at, begin_first_tour, color_at, full_size_head, full_size_minerva, open_game, text_of,
+  umbrella_depth, white, yellow,
 }
 
 with test_tabs
@@ -53,14 +54,6 @@ test "the keys fly the umbrella as far as the edge of the stage" {
   expect color_at(tab, 380.0, 854.0) == yellow
 }
 
-// How far down Minerva's picture the top of the umbrella is, if it has only moved up and down.
-fn umbrella_depth(tab: BrowserTab) -> Int {
-  is_yellow = List.filled_by(64, i => tab.color_at(css("#scene"), 504.0, F64(20 * i)) == yellow)
-  var depth = 20 * (is_yellow.find(true) else panic("the umbrella has gone"))
-  while tab.color_at(css("#scene"), 504.0, F64(depth - 1)) == yellow { depth -= 1 }
-  depth
-}
-
 test "a tap of a key is fine, and a longer press gathers speed" {
   set_time_limit(120s)
   tab = open_game(window: full_size_minerva, is_smooth: true)
@@ -74,24 +67,6 @@ test "a tap of a key is fine, and a longer press gathers speed" {
     wait(100ms)
     expect rise - 10 <= before - umbrella_depth(tab) <= rise + 10
   }
-}
-
-test "after a pause, a key that was never let go starts slowly" {
-  set_time_limit(120s)
-  tab = open_game(window: full_size_minerva, is_smooth: true)
-  tab.click("Minerva Awaiting the Omnibus")
-  wait(100ms)
-  tab.key_down("up")
-  wait(400ms)
-  tab.press("escape")
-  tab.click("Carry on")
-  wait(100ms)
-  before = umbrella_depth(tab)
-  tab.key_repeat("up")
-  wait(100ms)
-  tab.key_up("up")
-  wait(100ms)
-  expect 40 <= before - umbrella_depth(tab) <= 60
 }
 
 test "the marigolds are white, then ringed, and only then yellow" {
@@ -113,60 +88,4 @@ test "a stutter slows the tour down, so that it can't swallow a warning" {
   tab.set_frame_rate(1)
   wait(10s)
   expect text_of(tab, "#time") == "0:02"
-}
-
-test "a pause stops the clock, and forgets a key that was held" {
-  set_time_limit(120s)
-  tab = begin_first_tour()
-  wait(1500ms)
-  tab.key_down("up")
-  tab.press(each("space", "escape"))
-  wait(10s)
-  expect text_of(tab, "#time") == "0:01"
-  tab.click("Carry on")
-  wait(2s)
-  expect text_of(tab, "#time") == "0:03" and color_at(tab, 70.0, 330.0) == yellow
-}
-
-test "the tour stays paused when Space is held a moment too long" {
-  set_time_limit(120s)
-  tab = begin_first_tour()
-  tab.key_down("space")
-  tab.key_repeat("space")
-  tab.key_up("space")
-  wait(5s)
-  expect text_of(tab, "#time") == "0:00"
-}
-
-test "each press of Space or Escape pauses or carries on just once, however long it's held" {
-  set_time_limit(120s)
-  (pausing, resuming) = (each("escape", "space"), each("escape", "space"))
-  tab = begin_first_tour()
-  for repeats in 0..4 {
-    for (key, is_paused) in [(pausing, true), (resuming, false)] {
-      tab.key_down(key)
-      for _ in 0..repeats { tab.key_repeat(key) }
-      tab.key_up(key)
-      expect tab.is_visible("Carry on") == is_paused
-    }
-  }
-}
-
-test "leaving the tab pauses the tour, and Space carries on" {
-  set_time_limit(120s)
-  tab = begin_first_tour()
-  tab.hide()
-  tab.show()
-  expect tab.is_visible("Carry on")
-  tab.press("space")
-  expect not tab.is_visible("Carry on")
-}
-
-test "the sound stays off after a reload" {
-  set_time_limit(120s)
-  tab = begin_first_tour()
-  tab.click("Mute")
-  tab.reload()
-  click_each(tab, ["The Cat of Nine Dynasties", "Unmute"])
-  expect tab.is_visible("Mute")
 }

@@ -22,6 +22,11 @@ pub const white = TestColor { r: 255, g: 255, b: 255, a: 255 }
 pub const phone = (390, 800)
 pub const desk = (1366, 768)
 
+pub const window_shapes = [
+  (1366, 768), (2400, 700), (801, 800), (800, 390), (568, 320), (800, 800), (390, 800), (320, 1000),
+  (320, 568),
+]
+
 // In these windows a tour is drawn at one pixel to the unit. The foot of the Head's trunk is at 426
 // across and 900 down, which is what `aim_at` and `color_at` measure from.
 pub const full_size_head = (852, 1002)
@@ -85,6 +90,14 @@ pub fn aim_at(tab: BrowserTab, x: F64, y: F64) { tab.point_at(css("#scene"), 426
 
 pub fn color_at(tab: BrowserTab, x: F64, y: F64) -> TestColor {
   tab.color_at(css("#scene"), 426.0 + x, 900.0 - y)
+}
+
+// How far down Minerva's picture the top of the umbrella is, if it has only moved up and down.
+pub fn umbrella_depth(tab: BrowserTab) -> Int {
+  is_yellow = List.filled_by(64, i => tab.color_at(css("#scene"), 504.0, F64(20 * i)) == yellow)
+  var depth = 20 * (is_yellow.find(true) else panic("the umbrella has gone"))
+  while tab.color_at(css("#scene"), 504.0, F64(depth - 1)) == yellow { depth -= 1 }
+  depth
 }
 
 pub fn text_of(tab: BrowserTab, selector: Str) -> Text { tab.texts(css(selector)).join("|") }
@@ -170,6 +183,8 @@ pub fn entry(heading: Str) -> Text { css(".entry .heading", text: heading) }
 
 pub fn focused(tab: BrowserTab) -> Text { text_of(tab, ".entry:focus .heading") }
 
+pub fn offered(tab: BrowserTab) -> List<Text> { tab.texts(css(".offer > *")) }
+
 pub fn listed_after_reload(tab: BrowserTab) -> List<Text> {
   tab.reload()
   tab.click("Album")
@@ -179,6 +194,13 @@ pub fn listed_after_reload(tab: BrowserTab) -> List<Text> {
 // It begins and ends at the album's list.
 pub fn remove(tab: BrowserTab, heading: Str) {
   click_each(tab, [entry(heading), "Remove", "Remove it"])
+}
+
+// Leaves the album to call off a tour, and comes back.
+pub fn play_a_tour(tab: BrowserTab) {
+  tab.click("All tours")
+  call_off_at_once(tab, :head)
+  tab.click("Album")
 }
 
 // Presses "Keep this plate" on the plate that has this number, and opens the file.
@@ -201,3 +223,13 @@ pub fn expect_same_pixels(picture: Picture, other: Picture) {
 
 // A plate's text alternative.
 pub fn words_of_plate(tab: BrowserTab) -> List<Text> { [inscription(tab)] + tab.texts(css("li")) }
+
+// The page has so many buttons, and they, the plate and any notices are in view and apart.
+pub fn expect_all_in_view(tab: BrowserTab, buttons: Int, width: F64, height: F64) {
+  expect tab.count(css("button")) == buttons
+  boxes = tab.bounding_boxes(css("#plate, button, [role=alert]"))
+  for i, box in boxes {
+    expect 0.0 <= box.x <= width - box.width and 0.0 <= box.y <= height - box.height
+    expect not boxes[..i].any(other => other.overlaps(box))
+  }
+}

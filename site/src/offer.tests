@@ -2,8 +2,8 @@ import json
 import test_tabs { BoundingBox, BrowserTab, becomes_true, css, role, wait }
 import ./helpers {
   begin_first_tour, call_off, call_off_at_once, click_each, entry, expect_same_pixels, focused,
-  fully_pinned_journal_of, inscription, journal_of, keep, listed, listed_after_reload, open_game,
-  phone, remove, tab_to, text_of, too_many_pins, topple, words_of_plate,
+  fully_pinned_journal_of, inscription, journal_of, keep, listed, listed_after_reload, offered,
+  open_game, phone, play_a_tour, remove, tab_to, text_of, too_many_pins, topple, words_of_plate,
 }
 import ./rules/journal { Journal }
 import ./rules/monument { Monument }
@@ -11,14 +11,6 @@ import ./rules/samples { won_in }
 import ./rules/tour { Tour }
 
 with test_tabs
-
-fn play_a_tour(tab: BrowserTab) {
-  tab.click("All tours")
-  call_off_at_once(tab, :head)
-  tab.click("Album")
-}
-
-fn offered(tab: BrowserTab) -> List<Text> { tab.texts(css(".offer > *")) }
 
 fn offer_of(heading: Str) -> List<Text> { ["{heading} was removed.", "Put it back"] }
 
@@ -109,27 +101,6 @@ test "only the last plate that was removed is on offer, and a reload ends that" 
   expect listed(tab) == ["Plate II", "Plate I"] and offered(tab) == []
   remove(tab, "Plate II")
   expect listed_after_reload(tab) == ["Plate I"] and offered(tab) == []
-}
-
-test "if putting a plate back can't be saved, it lasts for the visit, and the album says so" {
-  set_time_limit(3m)
-  is_saved_later = each(false, true)
-  tab = open_game(journal: journal_of(3))
-  tab.click("Album")
-  remove(tab, "Plate II")
-  tab.set_storage_full(true)
-  tab.click("Put it back")
-  expect listed(tab) == ["Plate III", "Plate II", "Plate I"] and offered(tab) == []
-  expect text_of(tab, "header [role=alert]")
-    == "Putting a plate back couldn’t be saved in your browser."
-  if is_saved_later {
-    tab.set_storage_full(false)
-    play_a_tour(tab)
-    expect tab.count(role(:alert)) == 0
-    expect listed_after_reload(tab) == ["Plate IV", "Plate III", "Plate II", "Plate I"]
-  } else {
-    expect listed_after_reload(tab) == ["Plate III", "Plate I"]
-  }
 }
 
 test "a full album says which plate would make room, and a thirteenth pin waits for an unpinning" {

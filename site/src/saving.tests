@@ -1,9 +1,10 @@
-// How the album fares in the browser's storage.
+// What's saved in the browser, and what the page does when saving fails or two tabs save at once.
 import json
-import test_tabs { becomes_true, css, role }
+import test_tabs { becomes_true, css, role, wait }
 import ./helpers {
-  call_off, call_off_at_once, click_each, entry, inscription, journal_of, listed,
-  listed_after_reload, make_plate, open_game, phone, remove, store,
+  begin_first_tour, call_off, call_off_at_once, click_each, desk, entry, inscription, journal_of,
+  listed, listed_after_reload, make_plate, offered, open_game, phone, play_a_tour, remove, store,
+  text_of, topple, window_shapes,
 }
 import ./rules/monument { Monument }
 
@@ -120,4 +121,118 @@ test "towers that fall in two tabs at the same instant are both kept" {
   expect [first, second].map(tab => Text(inscription(tab).cut('.').0)).sorted()
     == ["Plate I", "Plate II"]
   expect listed_after_reload(first) == ["Plate II", "Plate I"]
+}
+
+test "plates are numbered on after a reload, and their species are counted" {
+  set_time_limit(120s)
+  tab = begin_first_tour()
+  call_off(tab)
+  tab.reload()
+  make_plate(tab, :head)
+  expect inscription(tab).starts_with("Plate II.")
+  tab.click("All tours")
+
+  // The Overpacker was in both towers.
+  expect text_of(tab, ".subtitle").ends_with("in which 3 of 16 species have stood in a tower")
+}
+
+test "a journal that can't be read or saved doesn't stop the plates" {
+  set_time_limit(120s)
+  tab = open_game()
+  tab.store(:local, "journal", "smudged")
+  tab.set_storage_full(true)
+  tab.reload()
+  make_plate(tab, :cat)
+  expect inscription(tab).starts_with("Plate I. The Cat of Nine Dynasties.")
+}
+
+test "with storage full, a phone says so on the plate's page, and not in the next tour" {
+  set_time_limit(120s)
+  tab = open_game(window: phone, is_storage_full: true)
+  make_plate(tab, :head)
+  (said, parts) = (tab.texts(role(:alert)), tab.bounding_boxes(css("#plate, button, [role=alert]")))
+  tab.click("Try again")
+  expect tab.count(role(:alert)) == 0
+  expect said == [unsaved_tour]
+  for boxes in [parts, tab.bounding_boxes(css("#commentary, button"))] {
+    for i, box in boxes {
+      expect 0.0 <= box.x <= 390.0 - box.width and 0.0 <= box.y <= 800.0 - box.height
+      expect not boxes[..i].any(other => other.overlaps(box))
+    }
+  }
+}
+
+test "whatever fails to be saved, only a plate's page looks any different" {
+  set_time_limit(3m)
+  (full, roomy) = (open_game(window: phone, is_storage_full: true), open_game(browser: "roomy"))
+  for button in [
+    "The Great Disapproving Head", "Mute", "Pause", "Call off the tour", "Try again", "Unmute",
+    "Pause", "Call off the tour", "All tours",
+  ] {
+    for tab in [full, roomy] { tab.click(button) }
+    expect roomy.count(role(:alert)) == 0
+    if button == "Call off the tour" {
+      expect full.count(role(:alert)) == 1
+    } else {
+      expect full.screen() == roomy.screen()
+    }
+  }
+}
+
+test "a fall that can't be saved is watched in peace, and a later plate that's saved has no notice" {
+  set_time_limit(5m)
+  tab = begin_first_tour()
+  tab.set_storage_full(true)
+  topple(tab)
+  expect tab.count(role(:alert)) == 0
+  wait(3500ms)
+  expect tab.count(role(:alert)) == 1
+  tab.set_storage_full(false)
+  tab.click("Try again")
+  call_off(tab)
+  expect tab.count(role(:alert)) == 0
+}
+
+test "the notice that a tour wasn't saved is in view and covers nothing, in a window of any shape" {
+  set_time_limit(3m)
+  tab = open_game(window: desk, is_storage_full: true)
+  make_plate(tab, :minerva)
+  for (width, height) in window_shapes {
+    tab.resize(width, height)
+    wait(100ms)
+    notice = tab.bounding_box(role(:alert))
+    expect not tab.bounding_boxes(css("#plate, main button")).any(part => part.overlaps(notice))
+    expect 0.0 <= notice.x <= F64(width) - notice.width
+    expect 0.0 <= notice.y <= F64(height) - notice.height
+  }
+}
+
+test "if putting a plate back can't be saved, it lasts for the visit, and the album says so" {
+  set_time_limit(3m)
+  is_saved_later = each(false, true)
+  tab = open_game(journal: journal_of(3))
+  tab.click("Album")
+  remove(tab, "Plate II")
+  tab.set_storage_full(true)
+  tab.click("Put it back")
+  expect listed(tab) == ["Plate III", "Plate II", "Plate I"] and offered(tab) == []
+  expect text_of(tab, "header [role=alert]")
+    == "Putting a plate back couldn’t be saved in your browser."
+  if is_saved_later {
+    tab.set_storage_full(false)
+    play_a_tour(tab)
+    expect tab.count(role(:alert)) == 0
+    expect listed_after_reload(tab) == ["Plate IV", "Plate III", "Plate II", "Plate I"]
+  } else {
+    expect listed_after_reload(tab) == ["Plate III", "Plate I"]
+  }
+}
+
+test "the sound stays off after a reload" {
+  set_time_limit(120s)
+  tab = begin_first_tour()
+  tab.click("Mute")
+  tab.reload()
+  click_each(tab, ["The Cat of Nine Dynasties", "Unmute"])
+  expect tab.is_visible("Mute")
 }

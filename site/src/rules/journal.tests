@@ -140,8 +140,8 @@ test "a journal that has started afresh has no place for an earlier one's plate"
   expect journal.put_back(leaf) fails ReturnRefusal.no_place
 }
 
-// The album as the ticket words it. It keeps every plate there has ever been, oldest first, and
-// works out the rest from those.
+// A model of the album's rules in README.md, which must share no code with the album. It keeps
+// every plate there has ever been, oldest first, and works out the rest from those.
 data Entry { tour: Tour, is_won: Bool, is_pinned: Bool = false, is_gone: Bool = false }
 
 fn is_record(history: [Entry], at: Int) -> Bool {
