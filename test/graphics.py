@@ -1,7 +1,7 @@
 #!/usr/bin/env python3
 """Restarts the browser's graphics, which wipes its canvases, and looks at what the page does.
 
-Any arguments are flags for Chromium.
+Arguments that begin with -- are flags for Chromium. Any others name the tests to run.
 """
 import json
 import struct
@@ -14,6 +14,18 @@ sys.path.insert(0, "site/drivers")
 from chromium import Tab, wait_until
 
 HEAD = "The Great Disapproving Head"
+
+
+def fill_album(tab, plates):
+    """Calls off one tour, and saves so many copies of its plate. It leaves the title showing."""
+    tab.press(HEAD, "Pause", "Call off the tour")
+    tab.wait_for("localStorage.journal")
+    journal = json.loads(tab.ask("localStorage.journal"))
+    leaf = journal["album"]["leaves"][0]
+    leaves = [{**leaf, "plate": {**leaf["plate"], "number": plates - i}} for i in range(plates)]
+    journal.update(plates=plates, album={"leaves": leaves})
+    tab.ask(f"localStorage.journal = {json.dumps(json.dumps(journal))}")
+    tab.visit()
 
 
 def expect_pictures_back(tab, count, selector="canvas"):
@@ -68,22 +80,20 @@ def a_plate_comes_back_and_is_kept_the_same(tab):
 
 
 def six_small_pictures_come_back(tab):
-    journal = json.loads(tab.ask("localStorage.journal"))
-    leaf = journal["album"]["leaves"][0]
-    leaves = [{**leaf, "plate": {**leaf["plate"], "number": number}} for number in range(6, 0, -1)]
-    journal.update(plates=6, album={"leaves": leaves})
-    tab.ask(f"localStorage.journal = {json.dumps(json.dumps(journal))}")
-    tab.visit()
+    fill_album(tab, 6)
     tab.press("Album")
     expect_pictures_back(tab, 6)
 
 
 def sixteen_species_come_back(tab):
+    # With a plate, two of them are studies and the rest are silhouettes.
+    fill_album(tab, 1)
     tab.press("Album", "Species")
     expect_pictures_back(tab, 16)
 
 
 def whenever_a_plate_is_kept_it_is_whole_or_the_page_says_that_it_was_not(tab):
+    fill_album(tab, 1)
     tab.press("Album", "Plate I")
     plate = keep(tab)
     tab.ask("plate.getContext('2d').reset()")
@@ -103,6 +113,7 @@ def whenever_a_plate_is_kept_it_is_whole_or_the_page_says_that_it_was_not(tab):
 
 
 def pictures_come_back_from_a_restart_that_strikes_as_they_are_drawn(tab):
+    fill_album(tab, 6)
     tab.press("Album")
     tab.wait_for("all('canvas[width]').length == 6")
     before = tab.pictures()
@@ -120,7 +131,7 @@ def the_title_gets_its_statue_back(tab):
     assert not tab.texts("dialog")
 
 
-# Each begins at the title page. The album's need the plate that an earlier one has made.
+# Each begins at the title page, in a browser of its own.
 TESTS = [
     the_title_gets_its_statue_back,
     a_tour_pauses_and_gets_its_statue_back,
@@ -132,11 +143,14 @@ TESTS = [
     pictures_come_back_from_a_restart_that_strikes_as_they_are_drawn,
 ]
 
+flags = [word for word in sys.argv[1:] if word.startswith("--")]
+by_name = {test.__name__: test for test in TESTS}
+chosen = [by_name[word] for word in sys.argv[1:] if word not in flags]
+
 has_failed = False
-with Tab(sys.argv[1:]) as tab:
-    for test in TESTS:
+for test in chosen or TESTS:
+    with Tab(flags) as tab:
         try:
-            tab.visit()
             test(tab)
         except AssertionError:
             traceback.print_exc()
