@@ -112,6 +112,30 @@ def whenever_a_plate_is_kept_it_is_whole_or_the_page_says_that_it_was_not(tab):
     assert keep(tab) == plate and not tab.texts("[role=alert]")
 
 
+def the_notice_that_a_plate_was_not_kept_goes_when_the_page_is_turned(tab):
+    fill_album(tab, 3)
+    tab.press("Album", "Plate III")
+    plate = keep(tab)
+    tab.ask("plate.getContext('2d').reset()")
+    assert keep(tab) is None
+    assert tab.texts("[role=alert]") == ["Plate III couldn’t be kept just now."]
+    for button, heading in [("Older", "Plate II."), ("Newer", "Plate III.")]:
+        tab.press(button)
+        tab.wait_for(f"plate.ariaLabel.startsWith({heading!r})")
+        assert not tab.texts("[role=alert]")
+    assert keep(tab) == plate and len(tab.downloads) == 2
+
+
+def a_plate_that_was_not_kept_is_named_even_if_the_page_has_been_turned_meanwhile(tab):
+    fill_album(tab, 3)
+    tab.press("Album", "Plate III")
+    tab.wait_for("all('#plate[width]').length")
+    tab.ask("plate.getContext('2d').reset(); named('Keep this plate').click(); older.click()")
+    tab.wait_for("all('[role=alert]').length")
+    assert tab.ask("plate.ariaLabel").startswith("Plate II.")
+    assert tab.texts("[role=alert]") == ["Plate III couldn’t be kept just now."]
+
+
 def pictures_come_back_from_a_restart_that_strikes_as_they_are_drawn(tab):
     fill_album(tab, 6)
     tab.press("Album")
@@ -140,6 +164,8 @@ TESTS = [
     six_small_pictures_come_back,
     sixteen_species_come_back,
     whenever_a_plate_is_kept_it_is_whole_or_the_page_says_that_it_was_not,
+    the_notice_that_a_plate_was_not_kept_goes_when_the_page_is_turned,
+    a_plate_that_was_not_kept_is_named_even_if_the_page_has_been_turned_meanwhile,
     pictures_come_back_from_a_restart_that_strikes_as_they_are_drawn,
 ]
 

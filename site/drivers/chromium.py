@@ -83,7 +83,8 @@ class Tab:
         self.process.stdin.flush()
         while (message := self.receive()).get("id") != self.sent:
             assert message.get("method") != "Runtime.exceptionThrown", message
-            if message.get("params", {}).get("state") == "completed":
+            is_download = message.get("method") == "Browser.downloadProgress"
+            if is_download and message["params"]["state"] == "completed":
                 self.downloads.append(Path(self.folder.name, message["params"]["guid"]))
         assert "error" not in message, message
         return message["result"]

@@ -54,6 +54,21 @@ test "the keys fly the umbrella as far as the edge of the stage" {
   expect color_at(tab, 380.0, 854.0) == yellow
 }
 
+test "an arrow that's held with Ctrl, Alt or Meta doesn't steer" {
+  set_time_limit(120s)
+  tab = begin_first_tour()
+  for modifier in ["ctrl", "alt", "meta"] {
+    for key in [modifier, "up"] { tab.key_down(key) }
+    wait(500ms)
+    for key in ["up", modifier] { tab.key_up(key) }
+    expect color_at(tab, 70.0, 330.0) == yellow
+  }
+
+  tab.key_down("up")
+  wait(500ms)
+  expect color_at(tab, 70.0, 330.0) != yellow
+}
+
 test "a tap of a key is fine, and a longer press gathers speed" {
   set_time_limit(120s)
   tab = open_game(window: full_size_minerva, is_smooth: true)

@@ -138,6 +138,19 @@ test "a plate that left to make room isn't offered" {
   expect listed(tab) is ["Plate XXV", .., "Plate II"] and offered(tab) == []
 }
 
+test "a plate that's put back is as old as its number, so the next tour may push it out" {
+  set_time_limit(3m)
+  tab = open_game(journal: journal_of(24))
+  tab.click("Album")
+  remove(tab, "Plate I")
+  play_a_tour(tab)
+  tab.click("Put it back")
+  expect listed(tab)[21..] == ["Plate IV", "Plate III", "Plate I"]
+  play_a_tour(tab)
+  expect listed(tab) is ["Plate XXVI", .., "Plate III"] and listed(tab).size == 24
+  expect offered(tab) == []
+}
+
 test "each tab has its own offer, and putting a plate back undoes nothing that the other did" {
   set_time_limit(5m)
   first = open_game(journal: journal_of(3))

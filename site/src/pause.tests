@@ -1,7 +1,7 @@
 // Pausing and carrying on, by key, mouse and finger. Mute is tapped as Pause is, so it's here too.
 import test_tabs { BrowserTab, css, wait }
 import ./helpers {
-  begin_first_tour, color_at, desk, full_size_minerva, open_game, phone, tap_each, text_of,
+  begin_first_tour, color_at, desk, full_size_minerva, open_game, phone, tab_to, tap_each, text_of,
   umbrella_depth, yellow,
 }
 import ./rules/monument { Monument }
@@ -74,6 +74,17 @@ test "leaving the tab pauses the tour, and Space carries on" {
   expect is_paused(tab)
   tab.press("space")
   expect not is_paused(tab)
+}
+
+test "the tour pauses when the window loses the focus, though it's still showing" {
+  set_time_limit(120s)
+  tab = begin_first_tour()
+  tab_to(tab, "Pause")
+  expect not is_paused(tab)
+
+  // Pause is the last button, so this takes the focus out of the page.
+  tab.press("tab")
+  expect is_paused(tab)
 }
 
 test "Space carries on after a click on the pause's words, but still presses “Call off the tour”" {

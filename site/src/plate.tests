@@ -2,8 +2,9 @@
 import test_tabs { becomes_true, css, role, wait }
 import ./art/layout { Layout }
 import ./helpers {
-  begin_first_tour, call_off, desk, expect_all_in_view, inscription, keep, make_plate, open_game,
-  phone, tap_each, text_of, white, window_shapes,
+  begin_first_tour, call_off, click_each, desk, entry, expect_all_in_view, expect_same_pixels,
+  inscription, journal_of, keep, make_plate, open_game, phone, tap_each, text_of, white,
+  window_shapes,
 }
 import ./rules/tour { Tour }
 
@@ -29,6 +30,19 @@ test "a tour that's called off still gets its plate, which can be kept" {
   expect keep(tab, 1).width == 1290
   tab.click("All tours")
   expect text_of(tab, ".subtitle").ends_with("in which 3 of 16 species have stood in a tower")
+}
+
+test "the picture that's kept is on the sheet that suits the window, and a square one is upright" {
+  set_time_limit(5m)
+  tab = open_game(window: desk, journal: journal_of(3))
+  click_each(tab, ["Album", entry("Plate III")])
+  wide = keep(tab, 3)
+  expect (wide.width, wide.height) == (2400, 1590)
+  tab.resize(800, 800)
+  upright = keep(tab, 3)
+  expect (upright.width, upright.height) == (1290, 2790)
+  tab.resize(801, 800)
+  expect_same_pixels(keep(tab, 3), wide)
 }
 
 test "Minerva's plate names all twelve, though only three are aloft" {

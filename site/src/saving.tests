@@ -2,9 +2,9 @@
 import json
 import test_tabs { becomes_true, css, role, wait }
 import ./helpers {
-  begin_first_tour, call_off, call_off_at_once, click_each, desk, entry, inscription, journal_of,
-  listed, listed_after_reload, make_plate, offered, open_game, phone, play_a_tour, remove, store,
-  text_of, topple, window_shapes,
+  begin_first_tour, call_off, call_off_at_once, click_each, desk, entry, fully_pinned_journal_of,
+  inscription, journal_of, listed, listed_after_reload, make_plate, offered, open_game, phone,
+  play_a_tour, remove, store, text_of, too_many_pins, topple, window_shapes,
 }
 import ./rules/monument { Monument }
 
@@ -235,4 +235,50 @@ test "the sound stays off after a reload" {
   tab.reload()
   click_each(tab, ["The Cat of Nine Dynasties", "Unmute"])
   expect tab.is_visible("Mute")
+}
+
+test "a plate's page tells of a failed save before a refusal, and only the first outlasts the page" {
+  set_time_limit(3m)
+  tab = open_game(journal: fully_pinned_journal_of(12), is_storage_full: true)
+  make_plate(tab, :head)
+  tab.click("Pin")
+  expect tab.texts(role(:alert)) == [unsaved_tour, too_many_pins]
+  click_each(tab, ["All tours", "Album", entry("Plate XIII")])
+  expect tab.texts(role(:alert)) == [unsaved_tour]
+}
+
+test "the album tells of both a removal and a return that weren't saved, in either of its parts" {
+  set_time_limit(3m)
+  tab = open_game()
+
+  // The space makes this differ from what the page would write. The next test has no such space.
+  tab.store(:local, "journal", json.encode(journal_of(3)) + " ")
+  tab.set_storage_full(true)
+  tab.click("Album")
+  remove(tab, "Plate II")
+  tab.click("Put it back")
+  expect listed(tab) == ["Plate III", "Plate II", "Plate I"]
+  notices: List<Text> = [
+    "A plate’s removal couldn’t be saved in your browser.",
+    "Putting a plate back couldn’t be saved in your browser.",
+  ]
+  expect tab.texts(css("header [role=alert]")) == notices
+  tab.click("Species")
+  expect tab.texts(css("header [role=alert]")) == notices
+
+  // A second failure of the same kind adds nothing, and moves nothing.
+  tab.click("Plates")
+  remove(tab, "Plate I")
+  expect tab.texts(css("header [role=alert]")) == notices
+}
+
+test "a return that leaves the very text that was last saved needs no saving, so no notice stays" {
+  set_time_limit(3m)
+  tab = open_game(journal: journal_of(3), is_storage_full: true)
+  tab.click("Album")
+  remove(tab, "Plate II")
+  expect tab.count(role(:alert)) == 1
+  tab.click("Put it back")
+  expect tab.count(role(:alert)) == 0
+  expect listed_after_reload(tab) == ["Plate III", "Plate II", "Plate I"]
 }

@@ -245,6 +245,33 @@ test "a warning of a distraction or of danger comes before advice on the gaze" {
   expect commentary(tour) == "Too much weight on the right! Lead the lower floors left."
 }
 
+test "with all aloft, the commentary points to the ring, unless the top tourist has to be won back" {
+  over_the_trunk = Point(0.0, 300.0)
+  var tour = Tour(:head, 1, aloft: 8)
+  weathercock = tour.sights.lures.filter(lure => lure.route.thing == :weathercock)
+  tour.sights = Sights { umbrella: over_the_trunk }
+  expect commentary(tour) == "Now lead that gaze to the ring before the statue’s eye."
+
+  tour.sights.lures = weathercock
+  for _ in 0..359 { tour.advance(over_the_trunk) }
+  expect commentary(tour) == "The sun is about to catch the weathercock."
+  tour.advance(over_the_trunk)
+  expect commentary(tour) == "All aloft! Win the top tourist back from the weathercock."
+}
+
+test "the commentary says when a balanced tower is too bent to reach the statue's eye" {
+  tour = at_the_ring([1.0, -1.48, 1.48, -1.48, 0.48])
+  expect not tour.is_in_danger() and tour.tower.poses()[7].eye().y < 724.0 - 90.0
+  expect commentary(tour) == "The tower is too bent to reach. Straighten it!"
+}
+
+test "a tower that's led too far to the left is told to go right" {
+  var tour = Tour(:head, 1, aloft: 8)
+  tour.sights.lures = []
+  while not tour.is_in_danger() { tour.advance(Point(-380.0, 400.0)) }
+  expect commentary(tour) == "Too much weight on the left! Lead the lower floors right."
+}
+
 // The proof about one tick has limits on leans, swings and distances, which tours have to stay in.
 test "on every tick of a tour, everyone is drawn toward the nearest yellow thing" (
   monument: Monument,
