@@ -1,6 +1,7 @@
 // The book of plates.
 import widgets/dialog
 import widgets/tabs
+import ./archive
 import ./bestiary { Bestiary }
 import ./contents { Contents }
 import ./offer { Offer }
@@ -22,7 +23,7 @@ pub view AlbumPage() {
 
   // If the open plate goes, whether from this tab or another, the list shows again.
   live open_leaf = if @is_open and @bookmark is some(number) {
-    session.album.leaf(number)
+    archive.album.leaf(number)
   } else {
     none
   }
@@ -63,14 +64,14 @@ pub view AlbumPage() {
             view label(tab) { {tab.title} }
           </tabs.Tabs>
           <button on.click={session.show_title()}>"All tours"</button>
-          if session.unsaved.has(:removal) {
+          if archive.unsaved.has(:removal) {
             <p role="alert">"A plate’s removal couldn’t be saved in your browser."</p>
           }
-          if session.unsaved.has(:putting_back) {
+          if archive.unsaved.has(:putting_back) {
             <p role="alert">"Putting a plate back couldn’t be saved in your browser."</p>
           }
         </header>
-        if @part == :plates and session.offer is some(leaf) {
+        if @part == :plates and archive.offer is some(leaf) {
           <Offer plate={leaf.plate} on.put_back={@bookmark = value}/>
         }
         <div class="pages" key={@part}>
@@ -89,15 +90,15 @@ pub view AlbumPage() {
 
 view BoundPlate(plate: Plate, on.turn: Int, on.close) {
   var is_asking = false
-  live newer = session.album.newer_than(plate.number)
-  live older = session.album.older_than(plate.number)
+  live newer = archive.album.newer_than(plate.number)
+  live older = archive.album.older_than(plate.number)
 
   // A button that's disabled can't keep the focus, so at either end it passes to the other.
   fn turn(to: Int?) {
     number = to else return
     on.turn(number)
-    if session.album.newer_than(number) is none { Window.focus("older") }
-    if session.album.older_than(number) is none { Window.focus("newer") }
+    if archive.album.newer_than(number) is none { Window.focus("older") }
+    if archive.album.older_than(number) is none { Window.focus("newer") }
   }
 
   // As a task, it takes its question away if the plate goes meanwhile.
@@ -111,7 +112,7 @@ view BoundPlate(plate: Plate, on.turn: Int, on.close) {
       decline: "Leave it in",
       is_destructive: true,
     )
-    if is_sure { session.remove_plate(plate.number) }
+    if is_sure { archive.remove_plate(plate.number) }
     @is_asking = false
   }
 

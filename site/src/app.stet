@@ -1,5 +1,6 @@
 import widgets/dialog
 import ./album { AlbumPage }
+import ./archive
 import ./art/engraving { draw_plate, draw_species, draw_vignette }
 import ./art/scene { draw_scene }
 import ./art/yellow { gild }
@@ -14,7 +15,7 @@ import ./title { Title }
 claim never uses gild except [draw_scene, draw_plate, draw_vignette, draw_species]
 
 // No plate is removed without a yes.
-claim before session.remove_plate(_) { dialog.confirm returned true }
+claim before archive.remove_plate(_) { dialog.confirm returned true }
 
 fn press_key(event: KeyEvent) {
   if session.phase != :playing { return }

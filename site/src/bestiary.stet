@@ -1,12 +1,12 @@
 // The album's list of species.
 import browser
+import ./archive
 import ./art/engraving { draw_silhouette, draw_species, species_card }
 import ./art/paper { Paper }
 import ./art/pen { burin }
 import ./easel { keep_printed }
 import ./rules/legend { habit_of }
 import ./rules/species { Species, heaviest_first }
-import ./session
 
 fn engrave(canvas: HTMLCanvasElement, species: Species) {
   await keep_printed(canvas, species_card, paper => {
@@ -24,7 +24,7 @@ pub view Bestiary(on.choose: Int) {
   <ol class="species">
     for i, species in heaviest_first() key i {
       <li>
-        if session.notes.described.has(species) {
+        if archive.journal.described.has(species) {
           <Study species={species} on.choose={on.choose(value)}/>
         } else {
           <canvas aria-hidden="true" on.mount={await black_in(element, species)}></canvas>
@@ -45,7 +45,7 @@ view Study(species: Species, on.choose: Int) {
   <em lang="la">{species.latin}</em>
   <p class="habit">{habit_of(species)}</p>
   <p>"{species.weight} stone"</p>
-  if session.album.newest_showing(species) is some(plate) {
+  if archive.album.newest_showing(species) is some(plate) {
     <button on.click={on.choose(plate.number)}>{plate.heading()}</button>
   }
 }

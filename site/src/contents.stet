@@ -1,12 +1,12 @@
 // The album's list of plates.
 import browser
+import ./archive
 import ./art/engraving { draw_vignette, vignette }
 import ./art/paper { Paper }
 import ./art/pen { Pen }
 import ./easel { keep_printed }
 import ./rules/album { Leaf }
 import ./rules/legend { Plate }
-import ./session
 
 // The pictures take turns, a frame apart, so that a press never has to wait for them all.
 fn engrave_in_turn(canvas: HTMLCanvasElement, plate: Plate, turn: Int) {
@@ -24,13 +24,13 @@ expect [0, 1, 2, 3, 4].map(i => turn_of(i, 1)) == [2, 0, 1, 3, 4]
 
 // The list opens at the bookmark, or next to it if that plate has gone.
 pub view Contents(bookmark: Int?, on.choose: Int) {
-  place = bookmark.map(number => session.album.place_of(number))
+  place = bookmark.map(number => archive.album.place_of(number))
 
-  if session.album.leaves.is_empty() {
+  if archive.album.leaves.is_empty() {
     <p class="blank">"No plates yet."</p>
   } else {
     <ol class="plates">
-      for i, leaf in session.album.leaves key leaf.plate.number {
+      for i, leaf in archive.album.leaves key leaf.plate.number {
         <li>
           <Entry
             leaf={leaf}

@@ -1,7 +1,7 @@
 // The offer to put back the plate that was last removed.
+import ./archive
 import ./plate { reason_for }
 import ./rules/legend { Plate }
-import ./session
 
 // It sends the plate's number once that's back in the album.
 pub view Offer(plate: Plate, on.put_back: Int) {
@@ -9,7 +9,7 @@ pub view Offer(plate: Plate, on.put_back: Int) {
 
   fn put_back() {
     number = plate.number
-    session.put_back() catch refusal {
+    archive.put_back() catch refusal {
       @lacks_pin = refusal == :too_many_pins
       return
     }
@@ -18,7 +18,7 @@ pub view Offer(plate: Plate, on.put_back: Int) {
   }
 
   task withdraw_refusal {
-    run while @lacks_pin and session.album.has_pin_for(plate.number)
+    run while @lacks_pin and archive.album.has_pin_for(plate.number)
 
     @lacks_pin = false
   }
@@ -26,7 +26,7 @@ pub view Offer(plate: Plate, on.put_back: Int) {
   <div class="offer">
     <p id="removed" role="status">"{plate.heading()} was removed."</p>
     <button aria-describedby="removed" on.click={put_back()}>"Put it back"</button>
-    if session.album.next_to_go() is some(spare) {
+    if archive.album.next_to_go() is some(spare) {
       <p class="aside">"The album is full, so {spare.heading()} would go to make room."</p>
     }
     if @lacks_pin { <p class="aside" role="alert">{reason_for(:too_many)}</p> }

@@ -1,6 +1,7 @@
 // A plate's page, at the end of its tour or in the album.
 import browser
 import icons { Icon }
+import ./archive { UnsavedChange }
 import ./art/engraving { Sheet, draw_plate, landscape, portrait }
 import ./art/paper { Paper }
 import ./art/pen { Pen }
@@ -9,7 +10,7 @@ import ./print { Print }
 import ./rules/album { Album, PinRefusal }
 import ./rules/legend { Plate, describe }
 import ./rules/point { Point }
-import ./session { Change }
+import ./session
 
 fn engrave(canvas: HTMLCanvasElement, plate: Plate, sheet: Sheet) {
   await keep_printed(canvas, Point(sheet.width, sheet.height), paper => {
@@ -43,7 +44,7 @@ table still_holds(refusal: PinRefusal, album: Album, number: Int) -> Bool {
 fn notices_for(
   number: Int,
   is_pinned: Bool,
-  unsaved: [Change],
+  unsaved: [UnsavedChange],
   refusal: PinRefusal?,
   unkept: Text?,
 ) -> List<Text> {
@@ -68,12 +69,12 @@ pub view PlatePage(plate: Plate, onward: view(), away: view()) {
   // The heading of the plate that couldn't be kept, since the page may be turned before that's
   // known.
   var unkept: Text? = none
-  live is_pinned = session.album.leaf(plate.number)?.is_pinned else false
-  live notices = notices_for(plate.number, @is_pinned, session.unsaved, @refusal, @unkept)
+  live is_pinned = archive.album.leaf(plate.number)?.is_pinned else false
+  live notices = notices_for(plate.number, @is_pinned, archive.unsaved, @refusal, @unkept)
 
   fn set_pinned(is_wanted: Bool) {
     @refusal = none
-    session.set_pinned(plate.number, is_wanted) catch reason { @refusal = reason }
+    archive.set_pinned(plate.number, is_wanted) catch reason { @refusal = reason }
   }
 
   fn keep() {
@@ -91,7 +92,7 @@ pub view PlatePage(plate: Plate, onward: view(), away: view()) {
   }
 
   task withdraw_refusal {
-    run while @refusal is some(reason) and not still_holds(reason, session.album, plate.number)
+    run while @refusal is some(reason) and not still_holds(reason, archive.album, plate.number)
 
     @refusal = none
   }

@@ -1,9 +1,7 @@
 // The tour that's on the screen, and how far the player has got with it.
-import storage
+import ./archive
 import ./controls
-import ./rules/album { Leaf }
 import ./rules/figure { Figure, all_figures }
-import ./rules/journal { Journal }
 import ./rules/legend { Plate }
 import ./rules/monument { Monument }
 import ./rules/ticks { tick_seconds }
@@ -15,9 +13,6 @@ import ./sound
 // A tour that has ended is `closing` for a few seconds, so that the player sees how it did.
 pub type Phase = title | playing | paused | closing | engraved | album
 
-// A tour and a pin have their plate's number.
-pub type Change = tour(Int) | pin(Int) | removal | putting_back
-
 // Each attempt has a new party, and the very first has the Lesser Straggler on top.
 const first_seed = 3
 
@@ -27,26 +22,15 @@ var guide = Veteran { is_ambitious: false }
 var fall: Tumble? = none
 pub var plate: Plate? = none
 
-// Stet's notice of a failed save would float over the game, so the plate's page has its own.
-live saved = storage.slot("journal", Journal(), from_text: Journal.from_saved, shows_notice: false)
-pub live notes = @saved.value
-pub live album = @notes.album
-
-// What has been done since the last save that worked, which had everything before it.
-pub var unsaved: List<Change> = []
-
-// The last plate that the player removed in this tab. It's never saved.
-pub var offer: Leaf? = none
-
 // The player can leave as soon as a tour is over, and lose nothing from the journal.
-tested claim if @phase is :closing | :engraved { @notes.remembers(@current) }
+tested claim if @phase is :closing | :engraved { archive.journal.remembers(@current) }
 
 pub fn figures() -> List<Figure> { @fall?.figures() else all_figures(@current) }
 
 pub fn begin(monument: Monument) {
   sound.wake()
   controls.release_all()
-  @current = Tour(monument, first_seed + @notes.plates)
+  @current = Tour(monument, first_seed + archive.journal.plates)
   @phase = :playing
 }
 
@@ -61,44 +45,8 @@ pub fn resume() {
 
 pub fn call_off() {
   if @phase != :paused { return }
-  record_tour()
+  @plate = archive.record(@current)
   @phase = :engraved
-}
-
-fn record_tour() {
-  finished = @current
-  newest = @saved.change(journal => journal.record(finished))
-  @plate = newest
-  note_save(:tour(newest.number))
-}
-
-pub fn set_pinned(number: Int, is_pinned: Bool) {
-  @saved.change(journal => journal.set_pinned(number, is_pinned))
-  note_save(:pin(number))
-}
-
-pub fn remove_plate(number: Int) {
-  removed = @saved.change(journal => journal.remove_plate(number))
-  if removed is not none { @offer = removed }
-  note_save(:removal)
-}
-
-// If it's refused, the offer stays.
-pub fn put_back() {
-  leaf = @offer else return
-  @saved.change(journal => journal.put_back(leaf))
-  @offer = none
-  note_save(:putting_back)
-}
-
-task withdraw_offer {
-  run while @offer is some(leaf) and not @notes.has_place_for(leaf.plate)
-
-  @offer = none
-}
-
-fn note_save(change: Change) {
-  if @saved.has_failed { @unsaved.push(change) } else { @unsaved.clear() }
 }
 
 pub fn show_title() {
@@ -131,7 +79,7 @@ fn play_tick() {
 action close(ending: Ending) {
   skip if running
 
-  record_tour()
+  @plate = archive.record(@current)
   @phase = :closing
   match ending {
     :saw => sound.triumph()

@@ -1,4 +1,5 @@
 // The title page, which stands beside a tour that plays itself.
+import ./archive
 import ./rules/monument { Monument }
 import ./rules/species { Species }
 import ./rules/ticks { clock_text }
@@ -9,7 +10,7 @@ pub view Title() {
     <h1><small>"Kindly Follow the "</small>"Yellow Umbrella"</h1>
     <p class="subtitle">
       "Being a natural history of the tourist, "
-      match session.notes.described.size {
+      match archive.journal.described.size {
         0 => "as observed in stacks"
         count => "in which {count} of {Species.all.size} species have stood in a tower"
       }
@@ -40,7 +41,7 @@ view Ticket(monument: Monument) {
     <strong>{monument.title}</strong>
     <small>
       "{monument.party_size} tourists, {monument.routes().size} distractions"
-      if session.notes.best_ticks.get(monument) is some(ticks) { ". Seen in {clock_text(ticks)}" }
+      if archive.journal.best_ticks.get(monument) is some(ticks) { ". Seen in {clock_text(ticks)}" }
     </small>
   </button>
 }
