@@ -1,26 +1,27 @@
 // The offer to put back the plate that was last removed.
 import ./archive
-import ./plate { reason_for }
+import ./notices { RefusalNotice }
+import ./rules/album { NoPlace, PinRefusal }
 import ./rules/legend { Plate }
 
 // It sends the plate's number once that's back in the album.
 pub view Offer(plate: Plate, on.put_back: Int) {
-  var lacks_pin = false
+  var refusal: PinRefusal? = none
 
   fn put_back() {
     number = plate.number
-    archive.put_back() catch refusal {
-      @lacks_pin = refusal == :too_many_pins
+    archive.put_back() catch failure {
+      match failure {
+        PinRefusal(reason) => @refusal = reason
+
+        // The offer is about to be withdrawn, so there's nothing to say.
+        NoPlace(_) => @refusal = none
+      }
+
       return
     }
 
     on.put_back(number)
-  }
-
-  task withdraw_refusal {
-    run while @lacks_pin and archive.album.has_pin_for(plate.number)
-
-    @lacks_pin = false
   }
 
   <div class="offer">
@@ -29,6 +30,6 @@ pub view Offer(plate: Plate, on.put_back: Int) {
     if archive.album.next_to_go() is some(spare) {
       <p class="aside">"The album is full, so {spare.heading()} would go to make room."</p>
     }
-    if @lacks_pin { <p class="aside" role="alert">{reason_for(:too_many)}</p> }
+    <RefusalNotice class="aside" number={plate.number} refusal={edit @refusal}/>
   </div>
 }

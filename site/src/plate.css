@@ -60,7 +60,7 @@ nav {
 }
 
 /* It takes the width of the choices, and adds none of its own. */
-.notices p {
+.notices :global(p) {
   width: 0;
   min-width: 100%;
   margin: 0 0 0.5rem;
@@ -112,7 +112,7 @@ nav {
     padding: 0.5rem 0;
   }
 
-  .notices p {
+  .notices :global(p) {
     padding: 0 0.5rem;
   }
 
@@ -123,7 +123,7 @@ nav {
   }
 
   /* The portrait sheet shrinks to make room for a notice, so that none of it is cut off. */
-  .has-notice .print :global(.zoomable) {
+  .folio:has(.notices :global(p)) .print :global(.zoomable) {
     grid-template-columns: minmax(0, calc(100cqh * 860 / 1860)) auto;
   }
 }

@@ -6,8 +6,9 @@ import ./art/engraving { Sheet, draw_plate, landscape, portrait }
 import ./art/paper { Paper }
 import ./art/pen { Pen }
 import ./easel { keep_printed, png_of }
+import ./notices { RefusalNotice }
 import ./print { Print }
-import ./rules/album { Album, PinRefusal }
+import ./rules/album { PinRefusal }
 import ./rules/legend { Plate, describe }
 import ./rules/point { Point }
 import ./session
@@ -31,23 +32,7 @@ fn is_window_tall() -> Bool {
   height >= width
 }
 
-pub table reason_for(refusal: PinRefusal) -> Str {
-  :too_many => "Twelve plates are pinned already. Unpin one first."
-  :gone     => "This plate is no longer in the album."
-}
-
-table still_holds(refusal: PinRefusal, album: Album, number: Int) -> Bool {
-  :too_many | _ | _ => not album.has_pin_for(number)
-  :gone     | _ | _ => album.leaf(number) is none
-}
-
-fn notices_for(
-  number: Int,
-  is_pinned: Bool,
-  unsaved: [UnsavedChange],
-  refusal: PinRefusal?,
-  unkept: Text?,
-) -> List<Text> {
+fn notices_for(number: Int, is_pinned: Bool, unsaved: [UnsavedChange]) -> List<Text> {
   var notices = List<Text>()
   if unsaved.has(:tour(number)) { notices.push("This tour couldn’t be saved in your browser.") }
   if unsaved.has(:pin(number)) {
@@ -56,8 +41,6 @@ fn notices_for(
     )
   }
 
-  if refusal is some(reason) { notices.push(reason_for(reason)) }
-  if unkept is some(heading) { notices.push("{heading} couldn’t be kept just now.") }
   notices
 }
 
@@ -70,7 +53,7 @@ pub view PlatePage(plate: Plate, onward: view(), away: view()) {
   // known.
   var unkept: Text? = none
   live is_pinned = archive.album.leaf(plate.number)?.is_pinned else false
-  live notices = notices_for(plate.number, @is_pinned, archive.unsaved, @refusal, @unkept)
+  live notices = notices_for(plate.number, @is_pinned, archive.unsaved)
 
   fn set_pinned(is_wanted: Bool) {
     @refusal = none
@@ -91,12 +74,6 @@ pub view PlatePage(plate: Plate, onward: view(), away: view()) {
     @unkept = none
   }
 
-  task withdraw_refusal {
-    run while @refusal is some(reason) and not still_holds(reason, archive.album, plate.number)
-
-    @refusal = none
-  }
-
   task follow_window {
     loop {
       await Window.wait_for(["resize"])
@@ -104,7 +81,7 @@ pub view PlatePage(plate: Plate, onward: view(), away: view()) {
     }
   }
 
-  <section class="folio" class.has-notice={not @notices.is_empty()} aria-label={plate.heading()}>
+  <section class="folio" aria-label={plate.heading()}>
     <Print class="print" key={plate.number}>
       <canvas
         id="plate"
@@ -122,6 +99,8 @@ pub view PlatePage(plate: Plate, onward: view(), away: view()) {
     <div class="margin">
       <div class="notices">
         for notice in @notices { <p role="alert">{notice}</p> }
+        <RefusalNotice number={plate.number} refusal={edit @refusal}/>
+        if @unkept is some(heading) { <p role="alert">"{heading} couldn’t be kept just now."</p> }
       </div>
       <nav aria-label="What next">
         onward()

@@ -15,8 +15,11 @@ fn Leaf.is_record_at(self, monument: Monument) -> Bool {
   @is_record and @plate.tour.monument == monument
 }
 
+// Why a plate can't have a pin, whether it's being pinned or is being put back with one.
 pub type PinRefusal = too_many | gone
-pub type ReturnRefusal = too_many_pins | no_place
+
+// A plate can't be put back, because its number isn't free.
+pub data NoPlace {}
 
 // The newest is first. The limits are written out, so that a slip in a constant can't change them.
 pub type Album { pub readonly leaves: List<Leaf> = [] }
@@ -140,8 +143,15 @@ pub fn Album.add(edit self, plate: Plate, is_record: Bool) {
 }
 
 // Whether the other plates leave a pin for this one.
-pub fn Album.has_pin_for(self, number: Int) -> Bool {
+fn Album.has_pin_for(self, number: Int) -> Bool {
   @leaves.count(leaf => leaf.is_pinned and leaf.plate.number != number) < most_pins
+}
+
+pub fn Album.still_refuses(self, number: Int, refusal: PinRefusal) -> Bool {
+  match refusal {
+    :too_many => not @has_pin_for(number)
+    :gone => @leaf(number) is none
+  }
 }
 
 pub fn Album.set_pinned(edit self, number: Int, is_pinned: Bool) {
@@ -215,10 +225,8 @@ pub fn Album.put_back(edit self, leaf: Leaf) {
   }
 
   Plate { number, tour } = leaf.plate
-  if @leaf(number) is not none { fail ReturnRefusal.no_place }
-  if leaf.is_pinned and @leaves.count(other => other.is_pinned) >= most_pins {
-    fail ReturnRefusal.too_many_pins
-  }
+  if @leaf(number) is not none { fail NoPlace {} }
+  if leaf.is_pinned and not @has_pin_for(number) { fail PinRefusal.too_many }
 
   is_record = leaf.is_record and not @leaves.any(other => other.is_record_at(tour.monument))
   if @leaves.size == most_plates { _ = @leaves.remove(oldest_spare(@leaves)) }

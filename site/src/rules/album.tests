@@ -68,7 +68,7 @@ test "a plate that's put back returns to its place, at either end or between" {
   expect album.next_to_go() is none
   album.put_back(Leaf { plate: plate_of(number) })
   expect album == album_of(count)
-  expect album.put_back(Leaf { plate: plate_of(number) }) fails ReturnRefusal.no_place
+  expect album.put_back(Leaf { plate: plate_of(number) }) fails NoPlace {}
 }
 
 test "a full album makes room for a plate that's put back, even if that one is the oldest" {
@@ -86,7 +86,7 @@ test "a plate isn't put back as a thirteenth pin, and no room is made for it" {
   var album = album_of(25)
   for number in 2..=13 { album.set_pinned(number, true) }
   (before, pinned) = (album, Leaf { plate: plate_of(1), is_pinned: true })
-  expect album.put_back(pinned) fails ReturnRefusal.too_many_pins
+  expect album.put_back(pinned) fails PinRefusal.too_many
   expect album == before
   album.set_pinned(13, false)
   album.put_back(pinned)

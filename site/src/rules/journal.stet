@@ -1,6 +1,6 @@
 // What the page remembers from one visit to the next.
 import json { Json, RawJson }
-import ./album { Album, Leaf, ReturnRefusal }
+import ./album { Album, Leaf, NoPlace }
 import ./legend { Plate }
 import ./monument { Monument }
 import ./species { Species }
@@ -136,7 +136,7 @@ pub fn Journal.put_back(edit self, leaf: Leaf) {
       or any now in @album.leaves { identical(now, was) }
   }
 
-  if not @has_place_for(leaf.plate) { fail ReturnRefusal.no_place }
+  if not @has_place_for(leaf.plate) { fail NoPlace {} }
   is_unbeaten = @best_ticks.get(leaf.plate.tour.monument) == leaf.plate.tour.ticks
   @album.put_back(Leaf { ..leaf, is_record: leaf.is_record and is_unbeaten })
 }

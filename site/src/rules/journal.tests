@@ -135,9 +135,9 @@ test "a beaten record doesn't get its mark back, even if the faster plate has go
 test "a journal that has started afresh has no place for an earlier one's plate" {
   leaf = three_plates().album.leaves[2]
   var journal = Journal()
-  expect journal.put_back(leaf) fails ReturnRefusal.no_place
+  expect journal.put_back(leaf) fails NoPlace {}
   journal.record(Tour(:cat, 3))
-  expect journal.put_back(leaf) fails ReturnRefusal.no_place
+  expect journal.put_back(leaf) fails NoPlace {}
 }
 
 // A model of the album's rules in README.md, which must share no code with the album. It keeps
@@ -204,7 +204,7 @@ test "through a long run of tours, pins, removals, returns and visits, the album
       20..=22 => {
         (place, leaf) = offer else continue
         if history[place].is_pinned and kept(history).count(i => history[i].is_pinned) == 12 {
-          expect journal.put_back(leaf) fails ReturnRefusal.too_many_pins
+          expect journal.put_back(leaf) fails PinRefusal.too_many
         } else {
           journal.put_back(leaf)
           offer = none
