@@ -52,7 +52,7 @@ header :global([role="tab"]) {
   font-weight: 400;
 }
 
-header > p {
+header > :global(p) {
   grid-column: 1 / -1;
   margin: 0;
   font-style: italic;

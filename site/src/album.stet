@@ -4,6 +4,7 @@ import widgets/tabs
 import ./archive
 import ./bestiary { Bestiary }
 import ./contents { Contents }
+import ./notices { UnsavedNotices }
 import ./offer { Offer }
 import ./plate { PlatePage }
 import ./rules/legend { Plate }
@@ -64,12 +65,7 @@ pub view AlbumPage() {
             view label(tab) { {tab.title} }
           </tabs.Tabs>
           <button on.click={session.show_title()}>"All tours"</button>
-          if archive.unsaved.has(:removal) {
-            <p role="alert">"A plate’s removal couldn’t be saved in your browser."</p>
-          }
-          if archive.unsaved.has(:putting_back) {
-            <p role="alert">"Putting a plate back couldn’t be saved in your browser."</p>
-          }
+          <UnsavedNotices changes={[:removal, :putting_back]}/>
         </header>
         if @part == :plates and archive.offer is some(leaf) {
           <Offer plate={leaf.plate} on.put_back={@bookmark = value}/>

@@ -1,12 +1,12 @@
 // A plate's page, at the end of its tour or in the album.
 import browser
 import icons { Icon }
-import ./archive { UnsavedChange }
+import ./archive
 import ./art/engraving { Sheet, draw_plate, landscape, portrait }
 import ./art/paper { Paper }
 import ./art/pen { Pen }
 import ./easel { keep_printed, png_of }
-import ./notices { RefusalNotice }
+import ./notices { RefusalNotice, UnsavedNotices }
 import ./print { Print }
 import ./rules/album { PinRefusal }
 import ./rules/legend { Plate, describe }
@@ -32,18 +32,6 @@ fn is_window_tall() -> Bool {
   height >= width
 }
 
-fn notices_for(number: Int, is_pinned: Bool, unsaved: [UnsavedChange]) -> List<Text> {
-  var notices = List<Text>()
-  if unsaved.has(:tour(number)) { notices.push("This tour couldn’t be saved in your browser.") }
-  if unsaved.has(:pin(number)) {
-    notices.push(
-      "{if is_pinned { "This pin" } else { "Unpinning" }} couldn’t be saved in your browser."
-    )
-  }
-
-  notices
-}
-
 // The buttons that lead `onward` come before the plate's own, and those that lead `away` after.
 pub view PlatePage(plate: Plate, onward: view(), away: view()) {
   var is_tall = is_window_tall()
@@ -52,8 +40,7 @@ pub view PlatePage(plate: Plate, onward: view(), away: view()) {
   // The heading of the plate that couldn't be kept, since the page may be turned before that's
   // known.
   var unkept: Text? = none
-  live is_pinned = archive.album.leaf(plate.number)?.is_pinned else false
-  live notices = notices_for(plate.number, @is_pinned, archive.unsaved)
+  live is_pinned = archive.album.is_pinned(plate.number)
 
   fn set_pinned(is_wanted: Bool) {
     @refusal = none
@@ -98,7 +85,7 @@ pub view PlatePage(plate: Plate, onward: view(), away: view()) {
     </ol>
     <div class="margin">
       <div class="notices">
-        for notice in @notices { <p role="alert">{notice}</p> }
+        <UnsavedNotices changes={[:tour(plate.number), :pin(plate.number)]}/>
         <RefusalNotice number={plate.number} refusal={edit @refusal}/>
         if @unkept is some(heading) { <p role="alert">"{heading} couldn’t be kept just now."</p> }
       </div>

@@ -41,6 +41,8 @@ pub fn Album.leaf(self, number: Int) -> Leaf? {
   @leaves.first_where(leaf => leaf.plate.number == number)
 }
 
+pub fn Album.is_pinned(self, number: Int) -> Bool { @leaf(number)?.is_pinned else false }
+
 // Where a plate is in the list. If it has gone, that's the next older one's place, or the last.
 pub fn Album.place_of(self, number: Int) -> Int {
   @leaves.find_where(leaf => leaf.plate.number <= number) else @leaves.size - 1
