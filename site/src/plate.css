@@ -32,11 +32,6 @@
   place-self: end;
 }
 
-canvas {
-  display: block;
-  width: 100%;
-}
-
 /* The choices stay in the middle while there's room, so that a notice doesn't move them. */
 .margin {
   display: grid;

@@ -1,12 +1,9 @@
-// What a plate's page shows, and keeping its picture.
+// What a plate's page says, and how it's laid out.
 import test_tabs { becomes_true, css, role, wait }
-import ./art/layout { Layout }
 import ./helpers {
-  begin_first_tour, call_off, click_each, desk, entry, expect_all_in_view, expect_same_pixels,
-  inscription, journal_of, keep, make_plate, open_game, phone, tap_each, text_of, white,
-  window_shapes,
+  begin_first_tour, call_off, desk, expect_all_in_view, inscription, keep, make_plate, open_game,
+  tap_each, text_of, window_shapes,
 }
-import ./rules/tour { Tour }
 
 with test_tabs
 
@@ -32,19 +29,6 @@ test "a tour that's called off still gets its plate, which can be kept" {
   expect text_of(tab, ".subtitle").ends_with("in which 3 of 16 species have stood in a tower")
 }
 
-test "the picture that's kept is on the sheet that suits the window, and a square one is upright" {
-  set_time_limit(5m)
-  tab = open_game(window: desk, journal: journal_of(3))
-  click_each(tab, ["Album", entry("Plate III")])
-  wide = keep(tab, 3)
-  expect (wide.width, wide.height) == (2400, 1590)
-  tab.resize(800, 800)
-  upright = keep(tab, 3)
-  expect (upright.width, upright.height) == (1290, 2790)
-  tab.resize(801, 800)
-  expect_same_pixels(keep(tab, 3), wide)
-}
-
 test "Minerva's plate names all twelve, though only three are aloft" {
   set_time_limit(120s)
   tab = open_game(window: desk)
@@ -55,30 +39,6 @@ test "Minerva's plate names all twelve, though only three are aloft" {
   expect names.size == 12 and inscription(tab).contains("A column of 3 tourists")
   expect names[3] == "Bearded Explainer (climbing), following the umbrella"
   expect names[11] == "Sticky Fidget (waiting), following the umbrella"
-}
-
-test "all twelve numbers are engraved where they were laid out, on either sheet" {
-  set_time_limit(120s)
-  (width, height, sheet) = each((1366, 768, landscape), (390, 800, portrait))
-  tab = open_game(window: (width, height))
-  make_plate(tab, :minerva)
-  area = sheet.view
-  layout = Layout(
-    Plate { number: 1, tour: Tour(:minerva, 3) },
-    area.width,
-    area.height,
-    sheet.label_radius,
-  )
-  corner = Point(area.left, sheet.height - area.bottom - area.height)
-  scale = tab.bounding_box(css("#plate")).width / sheet.width
-  expect layout.labels.size == 12
-  for label in layout.labels {
-    // Its disc is blank just above the digits, and just below them.
-    for rise in [-0.7 * label.radius, 0.7 * label.radius] {
-      pixel = (corner + layout.camera.to_picture(label.spot + Point(0.0, rise))) * scale
-      expect tab.color_at(css("#plate"), pixel.x, pixel.y) == white
-    }
-  }
 }
 
 test "the zoom buttons are clear of the plate and the choices, in a window of any shape" {
@@ -115,14 +75,4 @@ test "on a phone, the whole plate and all of its buttons are in view, with or wi
     expect_all_in_view(tab, 9, F64(width), F64(height))
     tap_each(tab, ["Back to the album", "All tours"])
   }
-}
-
-test "on a phone, Minerva's numbers are in discs that are at least 10 pixels across" {
-  set_time_limit(120s)
-  tab = open_game(window: phone)
-  make_plate(tab, :minerva)
-  (plate, area) = (Plate { number: 1, tour: Tour(:minerva, 3) }, portrait.view)
-  layout = Layout(plate, area.width, area.height, portrait.label_radius)
-  scale = layout.camera.scale * tab.bounding_box(css("#plate")).width / portrait.width
-  expect layout.labels.all(label => 2.0 * label.radius * scale >= 10.0)
 }

@@ -1,0 +1,4 @@
+canvas {
+  display: block;
+  width: 100%;
+}
