@@ -1,7 +1,7 @@
 // Steering in the square, and a distraction's warning.
 import test_tabs { css, wait }
 import ./helpers {
-  aim_at, begin_first_tour, color_at, full_size_head, full_size_minerva, open_game, text_of,
+  aim_at, begin_first_tour, color_at, desk, full_size_head, full_size_minerva, open_game, text_of,
   umbrella_depth, white, yellow,
 }
 
@@ -20,6 +20,16 @@ test "the town fills its room, and again on a phone" {
   expect tab.attribute(css("#backdrop"), "width") == "780"
   expect text_of(tab, "#aloft") == "2 of 12 aloft"
   expect not tab.overflows_horizontally(css("html"))
+}
+
+test "the town is drawn again when only the window has changed" {
+  set_time_limit(120s)
+  tab = begin_first_tour(window: desk)
+  wait(500ms)
+  expect tab.attribute(css("#backdrop"), "width") == "2732"
+  tab.resize(390, 800)
+  wait(500ms)
+  expect tab.attribute(css("#backdrop"), "width") == "780"
 }
 
 test "the umbrella follows the mouse, and the third tourist climbs up after it" {

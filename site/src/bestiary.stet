@@ -4,18 +4,18 @@ import ./archive
 import ./art/engraving { draw_silhouette, draw_species, species_card }
 import ./art/paper { Paper }
 import ./art/pen { burin }
-import ./easel { keep_printed }
+import ./easel { show_engraving }
 import ./rules/legend { habit_of }
 import ./rules/species { Species, heaviest_first }
 
 fn engrave(canvas: HTMLCanvasElement, species: Species) {
-  await keep_printed(canvas, species_card, paper => {
+  await show_engraving(canvas, species_card, paper => {
     with Paper = paper.with_tones() { draw_species(burin, species) }
   })
 }
 
 fn black_in(canvas: HTMLCanvasElement, species: Species) {
-  await keep_printed(canvas, species_card, paper => {
+  await show_engraving(canvas, species_card, paper => {
     with Paper = paper { draw_silhouette(species) }
   })
 }

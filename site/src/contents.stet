@@ -4,13 +4,13 @@ import ./archive
 import ./art/engraving { draw_vignette, vignette }
 import ./art/paper { Paper }
 import ./art/pen { Pen }
-import ./easel { keep_printed }
+import ./easel { show_engraving }
 import ./rules/album { Leaf }
 import ./rules/legend { Plate }
 
 // The pictures take turns, a frame apart, so that a press never has to wait for them all.
 fn engrave_in_turn(canvas: HTMLCanvasElement, plate: Plate, turn: Int) {
-  await keep_printed(canvas, vignette, after_frames: turn + 2, draw: paper => {
+  await show_engraving(canvas, vignette, after_frames: turn + 2, draw: paper => {
     with Paper = paper { draw_vignette(Pen {}, plate) }
   })
 }

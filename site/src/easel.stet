@@ -1,4 +1,4 @@
-// Gets a canvas ready to be drawn on.
+// Gets a canvas ready to be drawn on, and reads its picture back.
 import browser
 import ./art/camera { Camera }
 import ./art/canvas { CanvasPaper }
@@ -21,25 +21,26 @@ fn blank_sheet(canvas: HTMLCanvasElement, size: Point, origin: Point, scale: F64
   CanvasPaper(context)
 }
 
-// The same, for an engraving of this size. There are pixels to spare for zooming in, but not so
-// many that a coarse screen makes them jagged.
-fn blank_print(canvas: HTMLCanvasElement, size: Point) -> CanvasPaper? {
-  // A canvas that's meant for reading is kept off the GPU. A slow one takes seconds over hatching,
+// Wipes a canvas for an engraving of this size, with its origin at the bottom left. There are
+// pixels to spare for zooming in, but not so many that a coarse screen makes them jagged.
+fn blank_engraving(canvas: HTMLCanvasElement, size: Point) -> CanvasPaper? {
+  // A canvas that's meant for reading stays off the GPU. A slow one takes seconds over hatching,
   // and doesn't draw it quite the same way twice.
   _ = canvas.get_context("2d", will_read_frequently: true)
   density = window.device_pixel_ratio.clamp(1.5, 2.0)
   blank_sheet(canvas, size * density, Point(0.0, size.y * density), density)
 }
 
-// The same, for drawing in the square's own units.
+// Wipes a canvas for drawing in the square's own units, as the camera shows them.
 pub fn blank_square(canvas: HTMLCanvasElement, camera: Camera, density: F64) -> CanvasPaper? {
   size = Point(camera.width, camera.height) * density
   blank_sheet(canvas, size, camera.to_picture(Point {}) * density, camera.scale * density)
 }
 
 // Draws an engraving after so many frames. A browser wipes its canvases when it restarts its
-// graphics, so this does it again each time that they return.
-pub fn keep_printed(
+// graphics, so this draws it again each time that they return. Nothing else makes an engraving
+// stale, so it can sleep until then. The square can't, and square.stet says why.
+pub fn show_engraving(
   canvas: HTMLCanvasElement,
   size: Point,
   draw: fn(CanvasPaper),
@@ -47,7 +48,7 @@ pub fn keep_printed(
 ) {
   loop {
     for _ in 0..after_frames { _ = await Window.next_frame() }
-    if blank_print(canvas, size) is some(paper) { draw(paper) }
+    if blank_engraving(canvas, size) is some(paper) { draw(paper) }
     _ = await canvas.next_contextrestored()
   }
 }

@@ -4,12 +4,12 @@ import icons { Icon }
 import ./art/engraving { Sheet, draw_plate, landscape, portrait }
 import ./art/paper { Paper }
 import ./art/pen { Pen }
-import ./easel { keep_printed, png_of }
+import ./easel { show_engraving, png_of }
 import ./rules/legend { Plate }
 import ./rules/point { Point }
 
 fn engrave(canvas: HTMLCanvasElement, plate: Plate, sheet: Sheet) {
-  await keep_printed(canvas, Point(sheet.width, sheet.height), paper => {
+  await show_engraving(canvas, Point(sheet.width, sheet.height), paper => {
     with Paper = paper.with_tones() { draw_plate(Pen {}, plate, sheet) }
   })
 }

@@ -18,7 +18,7 @@ fn camera_for(canvas: HTMLCanvasElement) -> Camera? {
   Camera(session.current.monument.stage(), F64(canvas.client_width), F64(canvas.client_height))
 }
 
-fn animate(canvas: HTMLCanvasElement) {
+fn show_scene(canvas: HTMLCanvasElement) {
   loop {
     _ = await Window.next_frame()
     camera = camera_for(canvas) else continue
@@ -42,12 +42,16 @@ fn ignore_lifts_in_pause(square: HTMLElement) {
 }
 
 pub view Square() {
+  // What the backdrop now shows.
   var drawn: (Monument, Camera)? = none
 
   // The ids of the canvases that the browser has wiped, and hasn't yet given back.
   var lost = Set<Text>()
 
-  fn watch_graphics(canvas: HTMLCanvasElement) {
+  // The square doesn't just wait for the graphics to return, as `show_engraving` does. A tour has
+  // to pause while its picture is lost, and the backdrop also goes stale when the monument or the
+  // window changes. So a restart is one more reason for the next frame to draw it again.
+  fn track_loss(canvas: HTMLCanvasElement) {
     canvas.on_contextlost(_ => @lost.add(canvas.id))
     canvas.on_contextrestored(_ => {
       @lost.swap_remove(canvas.id)
@@ -55,7 +59,7 @@ pub view Square() {
     })
   }
 
-  fn keep_backdrop(canvas: HTMLCanvasElement) {
+  fn show_backdrop(canvas: HTMLCanvasElement) {
     loop {
       _ = await Window.next_frame()
       camera = camera_for(canvas) else continue
@@ -83,8 +87,8 @@ pub view Square() {
       id="backdrop"
       aria-hidden="true"
       on.mount={
-        watch_graphics(element)
-        await keep_backdrop(element)
+        track_loss(element)
+        await show_backdrop(element)
       }
     ></canvas>
     <canvas
@@ -92,8 +96,8 @@ pub view Square() {
       role="img"
       aria-label="A tower of tourists before {session.current.monument.title}"
       on.mount={
-        watch_graphics(element)
-        await animate(element)
+        track_loss(element)
+        await show_scene(element)
       }
     ></canvas>
   </div>

@@ -1,4 +1,4 @@
-// Everything that stands still. It has thousands of lines, so it's drawn once and kept.
+// Everything that stands still. It has thousands of lines, so it isn't drawn every frame.
 import ../rules/monument { Monument }
 import ../rules/point { Point }
 import ./camera { Camera }

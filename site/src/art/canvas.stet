@@ -17,7 +17,8 @@ pub type CanvasPaper { context: CanvasRenderingContext2D, tones: Map<Ink, Canvas
 
 pub fn CanvasPaper.new(context: CanvasRenderingContext2D) -> CanvasPaper { CanvasPaper { context } }
 
-// Tones take a while to make, so only a plate's paper has them.
+// Tones take a while to make, so only a plate and the species' studies have them. On other paper,
+// an engraved finish comes out flat.
 pub fn CanvasPaper.with_tones(self) -> CanvasPaper {
   var tones = Map<Ink, CanvasPattern>()
   for ink in Ink.all {
@@ -34,7 +35,7 @@ fn CanvasPaper.tone_of(self, ink: Ink) -> CanvasPattern? {
   darkness = 1.0 - F64(ink.r + ink.g + ink.b) / 765.0
   tile = OffscreenCanvas(tile_pixels, tile_pixels)
 
-  // Like the engraving, it's kept off the GPU, whose restart would leave a hole for each tone.
+  // Like the engraving, it stays off the GPU, whose restart would leave a hole for each tone.
   context = try tile.get_context("2d", will_read_frequently: true)
   for (color, opacity, share) in [
     (Ink.paper, 1.0, 1.0),

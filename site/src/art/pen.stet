@@ -6,7 +6,7 @@ import ./paper { Face, Finish, Paper }
 // Its finish is for shapes and limbs. Lines are always flat. With `only_ink`, it draws silhouettes.
 pub data Pen { finish: Finish = :flat, only_ink: Ink? = none }
 
-// The pen for the tourists on a plate.
+// The pen for the tourists on a plate, and for the species' studies.
 pub const burin = Pen { finish: :engraved }
 
 pub fn Pen.fill(self, path: Str, ink: Ink) { Paper.fill(path, @only_ink else ink, @finish) }
