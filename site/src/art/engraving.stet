@@ -4,6 +4,7 @@ import ../rules/legend { Plate, habit_of, mark_of }
 import ../rules/point { Point }
 import ../rules/sight { Leader, Sights }
 import ../rules/species { Species }
+import ../rules/tour { Tour }
 import ../rules/tower { Pose }
 import ./backdrop { draw_backdrop }
 import ./camera { Camera }
@@ -18,9 +19,16 @@ import ./tourist { draw_body, draw_face, draw_pointing_arm }
 
 pub data Area { left: F64, bottom: F64, width: F64, height: F64 }
 
-fn Area.grown(self, by: F64) -> Text {
-  box(@left - by, @bottom - by, @width + 2.0 * by, @height + 2.0 * by)
+fn Area.grown(self, by: F64) -> Area {
+  Area {
+    left: @left - by,
+    bottom: @bottom - by,
+    width: @width + 2.0 * by,
+    height: @height + 2.0 * by,
+  }
 }
+
+fn Area.path(self) -> Text { box(@left, @bottom, @width, @height) }
 
 // The origin of a sheet is at its bottom left.
 pub data Sheet {
@@ -58,16 +66,16 @@ pub fn draw_plate(pen: Pen, plate: Plate, sheet: Sheet) {
   claim never uses Paper.gild except [draw_scene, draw_likeness]
 
   paper = Area { left: 0.0, bottom: 0.0, width: sheet.width, height: sheet.height }
-  pen.fill(paper.grown(0.0), :paper)
-  draw_frame(pen, paper, -32.0)
+  pen.fill(paper.path(), :paper)
+  draw_frame(pen, paper.grown(-32.0))
   draw_lettering(pen, plate, sheet)
   draw_view(pen, plate, sheet)
   draw_studies(burin, plate.specimens(), sheet.studies)
 }
 
-fn draw_frame(pen: Pen, area: Area, outset: F64) {
-  pen.line(area.grown(outset), width: 1.0)
-  pen.line(area.grown(outset + 6.0), width: 2.6)
+fn draw_frame(pen: Pen, area: Area) {
+  pen.line(area.path(), width: 1.0)
+  pen.line(area.grown(6.0).path(), width: 2.6)
 }
 
 fn draw_lettering(pen: Pen, plate: Plate, sheet: Sheet) {
@@ -92,20 +100,35 @@ fn draw_lettering(pen: Pen, plate: Plate, sheet: Sheet) {
   pen.write(credit, Point(222.0, 44.0), 15.0, face: :italic, room: 340.0)
 }
 
-fn draw_view(pen: Pen, plate: Plate, sheet: Sheet) {
-  (tour, area) = (plate.tour, sheet.view)
-  Layout { figures, labels, camera } = Layout(plate, area.width, area.height, sheet.label_radius)
+// Draws in the square's own units, as the camera shows them in an area.
+fn in_square(pen: Pen, area: Area, camera: Camera, draw: fn()) {
   origin = Point(area.left + area.width / 2.0, area.bottom + area.height - camera.ground)
-  pen.inside(area.grown(0.0), () => {
-    pen.placed(origin, size: camera.scale, () => draw_backdrop(pen, tour.monument, camera))
-    Paper.bleach(area.grown(0.0))
-    pen.placed(origin, size: camera.scale, () => {
-      draw_scene(burin, tour, figures, :plate)
-      for i, label in labels { draw_number(pen, i + 1, label) }
-    })
+  pen.placed(origin, size: camera.scale, draw)
+}
+
+// The backdrop is bleached, so that the party stands out.
+fn draw_square(
+  pen: Pen,
+  party_pen: Pen,
+  tour: Tour,
+  figures: [Figure],
+  area: Area,
+  camera: Camera,
+) {
+  in_square(pen, area, camera, () => draw_backdrop(pen, tour.monument, camera))
+  Paper.bleach(area.path())
+  in_square(pen, area, camera, () => draw_scene(party_pen, tour, figures, :plate))
+}
+
+fn draw_view(pen: Pen, plate: Plate, sheet: Sheet) {
+  area = sheet.view
+  Layout { figures, labels, camera } = Layout(plate, area.width, area.height, sheet.label_radius)
+  pen.inside(area.path(), () => {
+    draw_square(pen, burin, plate.tour, figures, area, camera)
+    in_square(pen, area, camera, () => for i, label in labels { draw_number(pen, i + 1, label) })
   })
 
-  draw_frame(pen, area, 0.0)
+  draw_frame(pen, area)
 }
 
 // The size of a plate's small picture in the album.
@@ -118,10 +141,8 @@ pub fn draw_vignette(pen: Pen, plate: Plate) {
   (tour, figures) = (plate.tour, plate.specimens())
   camera =
     Camera.showing(figures.flat_map(outline_of), tour.monument.stage(), vignette.x, vignette.y)
-  origin = Point(vignette.x / 2.0, vignette.y - camera.ground)
-  pen.placed(origin, size: camera.scale, () => draw_backdrop(pen, tour.monument, camera))
-  Paper.bleach(box(0.0, 0.0, vignette.x, vignette.y))
-  pen.placed(origin, size: camera.scale, () => draw_scene(pen, tour, figures, :plate))
+  area = Area { left: 0.0, bottom: 0.0, width: vignette.x, height: vignette.y }
+  draw_square(pen, pen, tour, figures, area, camera)
 }
 
 fn draw_number(pen: Pen, number: Int, label: Label) {
